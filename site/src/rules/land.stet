@@ -1,0 +1,56 @@
+// The map is cut into square cells, and each cell belongs to exactly one zone.
+import json { Json }
+import ./geometry { Point, map_height, map_width }
+
+pub const cell_size = 50
+pub const columns = map_width / cell_size
+pub const rows = map_height / cell_size
+pub const cell_count = columns * rows
+
+// This is half of a cell's diagonal, rounded up.
+const cell_reach = 36
+
+// Cells are numbered along each row, from the top left.
+pub type Cell = Int where 0 <= it < cell_count
+pub type Zone = field | buffer | outside
+
+pub type StripWidth = Int where 50 <= it <= 1500
+
+// A buffer strip is all the ground within half its width of the line between its ends.
+pub data Strip { from: Point, to: Point, width: StripWidth }
+pub Strip is Json
+
+pub fn cell_at(point: Point) -> Cell {
+  min(point.y / cell_size, rows - 1) * columns + min(point.x / cell_size, columns - 1)
+}
+
+pub fn middle_of(cell: Cell) -> Point {
+  Point {
+    x: cell % columns * cell_size + cell_size / 2,
+    y: cell / columns * cell_size + cell_size / 2,
+  }
+}
+
+// This errs toward the buffer, so that a cell with only a corner in the strip is protected too.
+pub fn Strip.touches(self, cell: Cell) -> Bool {
+  middle_of(cell).distance_to_segment(@from, @to) <= F64(@width) / 2.0 + F64(cell_reach)
+}
+
+pub type Land { zones: List<Zone> }
+  claim @zones.size == cell_count
+
+pub fn Land.zone(self, cell: Cell) -> Zone { @zones[cell] }
+
+// A buffer strip takes the cells that it touches, even those inside the field's outline.
+pub fn survey(outline: [Point], strips: [Strip]) -> Land {
+  claim every cell: Cell {
+    (result.zone(cell) == :buffer) == strips.any(strip => strip.touches(cell))
+  }
+
+  Land { zones: List.filled_by(cell_count, cell => zone_of(cell, outline, strips)) }
+}
+
+fn zone_of(cell: Cell, outline: [Point], strips: [Strip]) -> Zone {
+  if strips.any(strip => strip.touches(cell)) { return :buffer }
+  if middle_of(cell).is_inside(outline) { :field } else { :outside }
+}
