@@ -1,0 +1,33 @@
+// Stretches of time or of distance, during which something is switched on.
+import json { Json }
+
+// A span includes `from`, and stops just short of `to`.
+pub data Span { from: Int, to: Int }
+pub Span is Json
+
+pub fn Span.has(self, at: Int) -> Bool { @from <= at < @to }
+
+// The unbroken stretches where the flags are true.
+pub fn stretches(flags: [Bool]) -> List<Span> {
+  claim every span in result { 0 <= span.from < span.to <= flags.size }
+  claim every i in 1..result.size { result[i - 1].to < result[i].from }
+  claim every span in result {
+    every at in span.from..span.to { flags[at] }
+  }
+
+  claim every at in 0..flags.size {
+    if flags[at] { result.any(span => span.has(at)) }
+  }
+
+  var found = List<Span>()
+  for at, flag in flags {
+    if not flag { continue }
+    if found.last() is some(last) and last.to == at {
+      found[found.size - 1].to = at + 1
+    } else {
+      found.push(Span { from: at, to: at + 1 })
+    }
+  }
+
+  found
+}

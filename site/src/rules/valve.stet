@@ -1,0 +1,72 @@
+// A valve answers late, so the switches that are sent to it have to go early. Times are in ticks.
+import json { Json }
+import ./spans { Span, stretches }
+
+// The model moves in steps of one tick, as a flight controller that runs at 20 Hz does.
+pub const tick_ms = 50
+pub const ticks_per_second = 1000 / tick_ms
+pub const longest_delay = 30
+
+pub type Delay = Int where 0 <= it <= longest_delay
+
+// How long the spray takes to start after "on" is sent, and to stop after "off".
+pub data Lag { opening: Delay, closing: Delay }
+pub Lag is Json
+
+// A command sends "on" at its `from`, and "off" at its `to`.
+pub fn is_spraying(commands: [Span], lag: Lag, tick: Int) -> Bool {
+  commands.any(command => command.from + lag.opening <= tick < command.to + lag.closing)
+}
+
+// A stretch has room if it outlasts the closing lag, and the pause before it the opening lag.
+spec fn has_room(spans: [Span], i: Int, lag: Lag) -> Bool {
+  require 0 <= i < spans.size
+
+  pause_start = if i == 0 { 0 } else { spans[i - 1].to + 1 }
+  spans[i].to - spans[i].from > lag.closing and spans[i].from - pause_start >= lag.opening
+}
+
+spec fn is_shifted(command: Span, stretch: Span, lag: Lag) -> Bool {
+  command.from == stretch.from - lag.opening and command.to == stretch.to - lag.closing
+}
+
+// The commands that make a valve spray at the allowed ticks, and at no others.
+pub fn suggest(allowed: [Bool], lag: Lag) -> List<Span> {
+  spec wanted = stretches(allowed)
+  claim every tick: Int {
+    if is_spraying(result, lag, tick) { 0 <= tick < allowed.size and allowed[tick] }
+  }
+
+  // Wherever there's room, each switch goes early by exactly its lag.
+  claim every i in 0..wanted.size {
+    if has_room(wanted, i, lag) { result.any(command => is_shifted(command, wanted[i], lag)) }
+  }
+
+  // The commands can really be sent: none comes before the start, and "on" and "off" take turns.
+  claim every command in result { 0 <= command.from < command.to }
+  claim every i in 1..result.size { result[i - 1].to < result[i].from }
+
+  var commands = List<Span>()
+  for at, stretch in stretches(allowed) {
+    invariant every command in commands {
+      every tick in command.from + lag.opening..command.to + lag.closing {
+        0 <= tick < allowed.size and allowed[tick]
+      }
+    }
+
+    invariant if commands.last() is some(last) { at > 0 and last.to <= wanted[at - 1].to }
+    invariant every i in 0..at {
+      if has_room(wanted, i, lag) { commands.any(command => is_shifted(command, wanted[i], lag)) }
+    }
+
+    // If "on" overtook the last "off", the valve would stay open right across the gap.
+    earliest = if commands.last() is some(last) { last.to + 1 } else { 0 }
+    on = max(stretch.from - lag.opening, earliest)
+    off = stretch.to - lag.closing
+
+    // A stretch that's too short for the valve is left dry, since it would be overshot.
+    if on < off and on + lag.opening < stretch.to { commands.push(Span { from: on, to: off }) }
+  }
+
+  commands
+}

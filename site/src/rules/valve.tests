@@ -1,0 +1,43 @@
+// Each character is a tick, and "#" is one at which spray is allowed, or comes out.
+fn flags(picture: Str) -> List<Bool> { picture.bytes.map(mark => mark == '#') }
+
+fn sprayed(picture: Str, lag: Lag) -> Text {
+  commands = suggest(flags(picture), lag)
+  List
+    .filled_by(picture.size, tick => if is_spraying(commands, lag, tick) { "#" } else { "." })
+    .join("")
+}
+
+test "each switch goes early by its own lag" {
+  lag = Lag { opening: 3, closing: 1 }
+  expect suggest(flags(".....####...."), lag) == [Span { from: 2, to: 8 }]
+  expect sprayed(".....####....", lag) == ".....####...."
+}
+
+test "nothing can be sent before the flight starts" {
+  expect sprayed("######..", Lag { opening: 2, closing: 1 }) == "..####.."
+}
+
+test "a valve that's slow to open starts late after a short gap, and doesn't spray across it" {
+  expect sprayed(".....###.######", Lag { opening: 4, closing: 1 }) == ".....###....###"
+}
+
+test "a valve that's slow to close skips a stretch that it would overshoot" {
+  expect sprayed("...##...####..", Lag { opening: 1, closing: 3 }) == "........####.."
+}
+
+test "with no lag, the spray is just what's allowed" (allowed: List<Bool>) {
+  lag = Lag { opening: 0, closing: 0 }
+  commands = suggest(allowed, lag)
+  expect List.filled_by(allowed.size, tick => is_spraying(commands, lag, tick)) == allowed
+}
+
+test "stretches with room around them are sprayed from end to end" (lag: Lag, lengths: List<u8>) {
+  var allowed = List<Bool>()
+  for i, length in lengths[..min(lengths.size, 8)] {
+    allowed.grow_by(longest_delay + 1 + Int(length) % 5, i % 2 == 1)
+  }
+
+  commands = suggest(allowed, lag)
+  expect List.filled_by(allowed.size, tick => is_spraying(commands, lag, tick)) == allowed
+}
