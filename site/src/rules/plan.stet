@@ -1,0 +1,81 @@
+// Everything that a person draws and sets. This is what's saved, and what Undo goes back through.
+import json { Json }
+import ./curve { FlowCurve, Gauge, Key, SpeedCurve }
+import ./geometry { Point }
+import ./land { Strip }
+import ./route { Route, longest_route }
+import ./spans { Span }
+import ./spray { Boom, Side, Wind }
+import ./valve { Lag }
+
+pub const most_corners = 100
+pub const most_strips = 30
+
+pub type Outline = List<Point> where it.size <= most_corners
+pub type Strips = List<Strip> where it.size <= most_strips
+
+// The stretches of the path where a nozzle should spray. Tracks are tied to the path and not to
+// the clock, so that a change of speed doesn't move every later row's spray.
+pub type Bursts = List<Span> where are_in_order(it)
+
+pub type Liters = Int where 1 <= it <= 40
+pub type LitersPerHectare = Int where 10 <= it <= 100
+
+// Which switch times are flown.
+pub table Timing | label: Str {
+  drawn          | "As drawn"
+  suggested      | "Suggested"
+}
+
+pub data Plan {
+  outline: Outline,
+  strips: Strips,
+  route: Route,
+  speed: SpeedCurve,
+  flow: FlowCurve,
+  left: Bursts,
+  right: Bursts,
+  boom: Boom,
+  lag: Lag,
+  wind: Wind,
+  tank: Liters,
+  target: LitersPerHectare,
+}
+
+pub Plan is Json
+
+fn are_in_order(bursts: [Span]) -> Bool {
+  bursts.all(burst => 0 <= burst.from < burst.to <= longest_route)
+    and max(bursts.size - 1, 0).all_below(i => bursts[i].to <= bursts[i + 1].from)
+}
+
+pub fn Plan.blank() -> Plan {
+  Plan {
+    outline: [],
+    strips: [],
+    route: [],
+    speed: [Key { at: 0, value: 600 }],
+    flow: [Key { at: 0, value: 360 }],
+    left: [],
+    right: [],
+    boom: Boom { swath: 500, height: 200 },
+    lag: Lag { opening: 12, closing: 8 },
+    wind: Wind { speed: 0, from: 270 },
+    tank: 8,
+    target: 40,
+  }
+}
+
+pub fn Plan.keys(self, gauge: Gauge) -> [Key] {
+  match gauge {
+    :speed => @speed
+    :flow => @flow
+  }
+}
+
+pub fn Plan.bursts(self, side: Side) -> [Span] {
+  match side {
+    :left => @left
+    :right => @right
+  }
+}

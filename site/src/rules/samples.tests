@@ -1,0 +1,23 @@
+// Plans whose results are easy to work out by hand.
+import ./geometry { Point }
+import ./land { Strip }
+import ./plan { Plan }
+import ./spans { Span }
+
+pub fn meters(x: Int, y: Int) -> Point { Point { x: x * 100, y: y * 100 } }
+
+// An 84 m pass at 6 m/s, which takes 14 s. It sprays the 60 m from x = 18 to x = 78, so for 10 s,
+// and each nozzle gives 3.6 L/min. That's 1.2 L on a 5 m swath, or 40 L/ha. The valves take 0.6 s
+// to open and 0.4 s to close.
+pub fn one_pass() -> Plan {
+  Plan {
+    ..Plan.blank(),
+    outline: [meters(18, 20), meters(78, 20), meters(78, 36), meters(18, 36)],
+    route: [meters(6, 28), meters(90, 28)],
+    left: [Span { from: 1200, to: 7200 }],
+    right: [Span { from: 1200, to: 7200 }],
+  }
+}
+
+// A strip that's 2 m wide, and runs from the top of the map to the bottom.
+pub fn ditch_at(x: Int) -> Strip { Strip { from: meters(x, 0), to: meters(x, 56), width: 200 } }
