@@ -1,0 +1,35 @@
+import ./samples { meters, one_pass }
+import ./spray { Wind }
+
+fn pairs(keys: [Key]) -> List<(Int, Int)> { keys.map(key => (key.at, key.value)) }
+
+test "the drone slows for a sharp turn, and not for a gentle one" {
+  route = [meters(0, 0), meters(20, 0), meters(44, 7), meters(44, 17)]
+  expect pairs(slowed_for_turns(Plan { ..one_pass(), route }))
+    == [(0, 250), (1100, 600), (3400, 600), (4500, 250), (5500, 250)]
+}
+
+test "matched flow is in proportion to the speed" {
+  plan = Plan { ..one_pass(), speed: [Key { at: 0, value: 600 }, Key { at: 900, value: 250 }] }
+  expect pairs(matched_flow(plan)) == [(0, 360), (900, 150)] and not is_pump_too_small(plan)
+}
+
+test "matched flow stops at the pump's limit" {
+  plan = Plan { ..one_pass(), target: 100 }
+  expect pairs(matched_flow(plan)) == [(0, 800)] and is_pump_too_small(plan)
+}
+
+test "nozzles are fitted to the field, and switch sooner with the wind behind them" {
+  expect fitted_bursts(one_pass(), :left) == [Span { from: 1200, to: 7200 }]
+  tailwind = Plan { ..one_pass(), wind: Wind { speed: 400, from: 270 } }
+  expect fitted_bursts(tailwind, :left) == [Span { from: 1100, to: 7100 }]
+}
+
+test "a nozzle that hangs over the field's edge stays off" {
+  plan = with_route(one_pass(), [meters(6, 20), meters(90, 20)])
+  expect plan.left == [] and plan.right == [Span { from: 1200, to: 7200 }]
+}
+
+test "any path can be given tracks" (a: Point, b: Point, c: Point) {
+  expect not with_route(one_pass(), [a, b, c][..each(0, 1, 2, 3)]).speed.is_empty()
+}
