@@ -1,0 +1,14 @@
+.map { grid-area: map; display: flex; flex-direction: column; background: #111815; color: #e4ece7; }
+.map-stage { flex: 1; min-height: 0; container-type: size; }
+
+.map-layers {
+  position: relative;
+  width: min(100cqw, 100cqh * 96 / 56);
+  aspect-ratio: 96 / 56;
+  user-select: none;
+}
+
+.map-layers > :global(canvas), svg#map { position: absolute; inset: 0; width: 100%; height: 100%; }
+.map-layers > :global(canvas) { image-rendering: pixelated; }
+.outline { fill: none; stroke: #f3e3c3; stroke-width: 18; stroke-linejoin: round; }
+.route { fill: none; stroke: #fff; stroke-opacity: .6; stroke-width: 11; stroke-dasharray: 60 45; }
