@@ -27,3 +27,13 @@
 
 .top h1 { display: flex; align-items: center; gap: .5rem; margin-inline-end: auto; font-size: 1.1rem; }
 .top h1 svg { color: var(--primary-text); }
+
+.panel { display: flex; flex-direction: column; gap: 1.1rem; padding: .85rem 1rem; overflow-y: auto; }
+
+.panel h2 {
+  margin-bottom: .45rem;
+  color: var(--muted-foreground);
+  font-size: .72rem;
+  letter-spacing: .06em;
+  text-transform: uppercase;
+}

@@ -1,12 +1,14 @@
 // A timeline of a farm drone's speed and nozzles, and the dose that they leave on the field.
-import icons { Icon }
+import widgets/tooltips
+import ./views/header { Header }
 import ./views/map { FieldMap }
+import ./views/setup { Setup }
 
 view Page() {
   <main class="app">
-    <header class="top">
-      <h1><Icon name={icons.drone}/>"Spray Pass Timeline"</h1>
-    </header>
+    <Header/>
+    <Setup/>
     <FieldMap/>
+    <tooltips.Tooltips/>
   </main>
 }

@@ -1,0 +1,62 @@
+// The numbers in a plan that are set with sliders.
+import ./plan { Plan }
+import ./valve { longest_delay, tick_ms }
+
+pub table Setting | label: Str    | least: Int | most: Int     | step: Int {
+  wind_speed      | "Wind speed"  | 0          | 800           | 10
+  wind_from       | "Wind from"   | 0          | 355           | 5
+  opening         | "Opening lag" | 0          | longest_delay | 1
+  closing         | "Closing lag" | 0          | longest_delay | 1
+  swath           | "Swath"       | 300        | 800           | 10
+  height          | "Height"      | 100        | 500           | 10
+  tank            | "Tank"        | 1          | 40            | 1
+  target          | "Target dose" | 10         | 100           | 1
+}
+
+pub fn Setting.value_in(self, plan: Plan) -> Int {
+  match self {
+    :wind_speed => plan.wind.speed
+    :wind_from => plan.wind.from
+    :opening => plan.lag.opening
+    :closing => plan.lag.closing
+    :swath => plan.boom.swath
+    :height => plan.boom.height
+    :tank => plan.tank
+    :target => plan.target
+  }
+}
+
+pub fn Setting.applied(self, take plan: Plan, wanted: Int) -> Plan {
+  claim if @least <= wanted <= @most { @value_in(result) == wanted }
+  claim every other: Setting {
+    other == self or other.value_in(result) == other.value_in(old plan)
+  }
+
+  value = wanted.clamp(@least, @most)
+  match self {
+    :wind_speed => plan.wind.speed = value
+    :wind_from => plan.wind.from = value
+    :opening => plan.lag.opening = value
+    :closing => plan.lag.closing = value
+    :swath => plan.boom.swath = value
+    :height => plan.boom.height = value
+    :tank => plan.tank = value
+    :target => plan.target = value
+  }
+
+  plan
+}
+
+const compass: List<Text> = ["N", "NE", "E", "SE", "S", "SW", "W", "NW"]
+
+pub fn Setting.text_in(self, plan: Plan) -> Text {
+  value = @value_in(plan)
+  match self {
+    :wind_speed => "{(F64(value) / 100.0).to_fixed(1)} m/s"
+    :wind_from => "{value}° {compass[(value + 22) / 45 % 8]}"
+    :opening | :closing => "{value * tick_ms} ms"
+    :swath | :height => "{(F64(value) / 100.0).to_fixed(1)} m"
+    :tank => "{value} L"
+    :target => "{value} L/ha"
+  }
+}

@@ -1,0 +1,11 @@
+.setup { grid-area: setup; }
+.sliders { display: grid; flex: 1; gap: .55rem; min-width: 0; }
+.slider { grid-template-columns: auto auto; gap: .1rem; font-weight: 400; white-space: nowrap; }
+.slider input { grid-column: 1 / -1; width: 100%; min-width: 0; height: 1.2rem; min-height: 0; margin: 0; }
+.reading { justify-self: end; font-weight: 600; font-variant-numeric: tabular-nums; }
+
+.wind { display: flex; align-items: center; gap: .6rem; }
+.rose { flex: none; width: 3.9rem; }
+.rose circle { fill: var(--muted); stroke: var(--border); }
+.rose text { fill: var(--muted-foreground); font-size: 10px; text-anchor: middle; }
+.rose path { fill: none; stroke: var(--primary-text); stroke-width: 3; stroke-linecap: round; stroke-linejoin: round; }

@@ -1,0 +1,57 @@
+// The sliders for the wind, the valves and the drone.
+import ../rules/settings { Setting }
+import ../rules/spray { Wind }
+import ../state/editor
+
+pub view Setup() {
+  <aside class="panel setup" aria-label="Setup">
+    <section>
+      <h2>"Wind"</h2>
+      <div class="wind">
+        <WindRose wind={editor.plan.wind}/>
+        <div class="sliders"><Slider setting={:wind_speed}/><Slider setting={:wind_from}/></div>
+      </div>
+    </section>
+    <section>
+      <h2>"Valves"</h2>
+      <div class="sliders"><Slider setting={:opening}/><Slider setting={:closing}/></div>
+    </section>
+    <section>
+      <h2>"Drone and job"</h2>
+      <div class="sliders">
+        for setting in [Setting.swath, :height, :tank, :target] { <Slider setting={setting}/> }
+      </div>
+    </section>
+  </aside>
+}
+
+view Slider(setting: Setting) {
+  <label class="slider">
+    <span>{setting.label}</span>
+    <span class="reading">{setting.text_in(editor.plan)}</span>
+    <input
+      type="range"
+      aria-label={setting.label}
+      aria-valuetext={setting.text_in(editor.plan)}
+      min={setting.least}
+      max={setting.most}
+      step={setting.step}
+      value={setting.value_in(editor.plan)}
+      on.input={editor.preview(setting.applied(editor.saved, value))}
+      on.change={editor.commit()}
+    />
+  </label>
+}
+
+// The arrow points the way that the wind blows, with north at the top as on the map.
+view WindRose(wind: Wind) {
+  live reach = 12 + wind.speed / 60
+
+  <svg class="rose" viewBox="-34 -40 68 74" aria-hidden="true">
+    <circle r="29"/>
+    <text y="-32">"N"</text>
+    if wind.speed > 0 {
+      <path transform="rotate({wind.from})" d="M 0 {-@reach} V {@reach} m -7 -8 l 7 8 l 7 -8"/>
+    }
+  </svg>
+}
