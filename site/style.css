@@ -2,7 +2,17 @@
 
 @palette { color: #1f8a5b }
 
-:root { --font-size: 14px; --spacing: 3.5px; }
+:root {
+  --font-size: 14px;
+  --spacing: 3.5px;
+
+  /* These match the map's colors, in src/views/colors.stet. */
+  --on-target: #4db16c;
+  --heavy: #f4a944;
+  --light: #4a90cc;
+  --missed: #6b5540;
+  --wet-buffer: #ff40aa;
+}
 
 /* On a wide screen the page fills the window, and only the side panels scroll. */
 .app {
@@ -25,7 +35,7 @@
   border-bottom: 1px solid var(--border);
 }
 
-.top h1 { display: flex; align-items: center; gap: .5rem; margin-inline-end: auto; font-size: 1.1rem; }
+.top h1 { display: flex; align-items: center; gap: .5rem; margin: 0 auto 0 0; font-size: 1.1rem; }
 .top h1 svg { color: var(--primary-text); }
 
 .panel { display: flex; flex-direction: column; gap: 1.1rem; padding: .85rem 1rem; overflow-y: auto; }

@@ -3,12 +3,14 @@ import widgets/tooltips
 import ./views/header { Header }
 import ./views/map { FieldMap }
 import ./views/setup { Setup }
+import ./views/totals { Totals }
 
 view Page() {
   <main class="app">
     <Header/>
     <Setup/>
     <FieldMap/>
+    <Totals/>
     <tooltips.Tooltips/>
   </main>
 }

@@ -31,10 +31,11 @@ fn creek_field() -> Plan {
     ..Plan.blank(),
     outline: [at(10, 10), at(81, 10), at(73, 28), at(76, 45), at(16, 45)],
     strips: [
-      Strip { from: at(87, 3), to: at(76, 28), width: 400 },
-      Strip { from: at(76, 28), to: at(81, 53), width: 400 },
+      Strip { from: at(88, 3), to: at(77, 28), width: 400 },
+      Strip { from: at(77, 28), to: at(82, 53), width: 400 },
     ],
     wind: Wind { speed: 250, from: 250 },
+    tank: 6,
   }
 }
 

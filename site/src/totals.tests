@@ -1,0 +1,75 @@
+import test_tabs { BrowserTab, TestColor, css }
+import ./pages { open_with, slide }
+import ./rules/curve { Key }
+import ./rules/plan { Plan }
+import ./rules/samples { ditch_at, meters, one_pass }
+import ./rules/spans { Span }
+
+with test_tabs
+
+// The pass is sprayed from end to end, so all of the field's length gets the same dose.
+fn steady_pass() -> Plan {
+  whole = [Span { from: 0, to: 8400 }]
+  Plan { ..one_pass(), left: whole, right: whole }
+}
+
+fn color_at(tab: BrowserTab, x: F64, y: F64) -> TestColor {
+  box = tab.bounding_box(css("#paint"))
+  tab.color_at(css("#paint"), box.width * x / 96.0, box.height * y / 56.0)
+}
+
+test "the liquid adds up to what was loaded" {
+  // It sprays 6 mL a tick for 280 - 12 + 8 ticks, and 200 of those are over the field.
+  tab = open_with(steady_pass())
+  expect tab.texts(css(".liquid dd")) == ["1.200 L", "0.456 L", "none", "6.344 L", "8.000 L"]
+  slide(tab, "Tank", 1)
+  expect tab.texts(css(".liquid dd")) == ["1.200 L", "0.456 L", "none", "0.344 L", "2.000 L"]
+  expect tab.is_visible("Loaded (2 tanks)")
+}
+
+test "the coverage is that of a 5 m swath down a field of 60 m by 16" {
+  // Across the swath are 8 cells on target, and on each side 2 light ones.
+  tab = open_with(steady_pass())
+  expect tab.texts(css(".coverage dd")) == [
+    "240.00 m²", "25.0%", "0.00 m²", "0.0%", "120.00 m²", "12.5%", "600.00 m²", "62.5%",
+    "960.00 m²", "",
+  ]
+  expect tab.texts(css(".score strong")) == ["25.0%", "25.0%"]
+
+  // Against half the target, the inner light cells are heavy too.
+  slide(tab, "Target dose", 20)
+  expect tab.texts(css(".coverage .percent")) == ["0.0%", "31.3%", "6.3%", "62.5%", ""]
+}
+
+test "choosing the suggested times takes the spray out of a ditch" {
+  // The ditch's cells are 3 m across, and the pass lays 20 mL a meter.
+  tab = open_with(Plan { ..one_pass(), strips: [ditch_at(48)] })
+  expect tab.texts(css(".verdict")) == ["60 mL in buffers", "Buffers dry"]
+  expect tab.texts(css(".part dd")) == ["60 mL"] and color_at(tab, 48.0, 28.0).r == 255
+  tab.click("Suggested")
+  expect tab.texts(css(".part dd")) == ["none"] and color_at(tab, 48.0, 28.0).r < 60
+  tab.reload()
+  expect tab.is_checked("Suggested")
+}
+
+test "the map is green on target, and orange where the drone slows" {
+  speed = [Key { at: 4000, value: 600 }, Key { at: 4000, value: 300 }]
+  tab = open_with(Plan { ..one_pass(), speed })
+  (cruising, slow) = (color_at(tab, 30.0, 28.0), color_at(tab, 60.0, 28.0))
+  expect cruising.g > cruising.r + 80 and slow.r > slow.g + 80
+}
+
+test "the wind carries the paint downwind" {
+  tab = open_with(one_pass())
+  soil = color_at(tab, 48.0, 21.0)
+  expect color_at(tab, 48.0, 33.0) == soil
+  slide(tab, "Wind speed", 800)
+  slide(tab, "Wind from", 0)
+  expect color_at(tab, 48.0, 33.0) != soil and color_at(tab, 48.0, 25.0) == soil
+}
+
+test "with nothing drawn, all the liquid is in the tank" {
+  tab = open_with(Plan.blank())
+  expect tab.texts(css(".liquid dd")) == ["0.000 L", "0.000 L", "none", "8.000 L", "8.000 L"]
+  expect tab.texts(css(".verdict")) == ["No buffers", "No buffers"]
+}

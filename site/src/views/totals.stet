@@ -1,0 +1,119 @@
+// The panel of results.
+import icons { Icon }
+import ../rules/coverage { Grade, heavy_above, light_below, measure, missed_below }
+import ../rules/ledger { Ledger }
+import ../rules/run { Run }
+import ../state/results
+import ./words { area, liters, percent, share, trace_amount }
+
+pub view Totals() {
+  <aside class="panel totals" aria-label="Results">
+    <section>
+      <h2>"Switch times"</h2>
+      <div class="timings" role="radiogroup" aria-label="Switch times">
+        <TimingCard end={results.as_drawn.end}/>
+        <TimingCard end={results.as_suggested.end}/>
+      </div>
+    </section>
+    <Liquid/>
+    <FieldCoverage/>
+  </aside>
+}
+
+// Each card gives the result of the whole flight, so that the two can be compared.
+view TimingCard(end: Run) {
+  live timing = end.mission.timing
+  live coverage = measure(end.mission.land, end.ground, end.mission.plan.target)
+  live in_buffers = Ledger(end).in_buffers
+
+  <label class="timing {@timing.name}">
+    <span class="timing-name">
+      <input
+        type="radio"
+        name="timing"
+        aria-label={@timing.label}
+        checked={results.timing == @timing}
+        on.change={results.choose_timing(@timing)}
+      />
+      {@timing.label}
+    </span>
+    <span class="score">
+      <strong>{percent(@coverage.cells(:on_target), @coverage.field_cells())}</strong>
+      " on target"
+    </span>
+    if end.mission.plan.strips.is_empty() {
+      <span class="verdict muted">"No buffers"</span>
+    } else if @in_buffers == 0 {
+      <span class="verdict success"><Icon name={icons.shield_check}/>"Buffers dry"</span>
+    } else {
+      <span class="verdict danger">"{trace_amount(@in_buffers)} in buffers"</span>
+    }
+  </label>
+}
+
+view Liquid() {
+  live figures = results.ledger.figures()
+
+  <section class="liquid">
+    <h2>"Liquid"</h2>
+    <div class="bar" aria-hidden="true">
+      <span class="on_target" style.width="{share(@figures.on_field, @figures.loaded)}%"></span>
+      <span class="outside" style.width="{share(@figures.outside, @figures.loaded)}%"></span>
+      <span class="tank" style.width="{share(@figures.in_tank, @figures.loaded)}%"></span>
+    </div>
+    <dl>
+      <div>
+        <dt><i class="on_target"></i>"On the field"</dt><dd>{liters(@figures.on_field)}</dd>
+      </div>
+      <div><dt><i class="outside"></i>"Outside it"</dt><dd>{liters(@figures.outside)}</dd></div>
+      <div class="part" class.danger={results.ledger.in_buffers > 0}>
+        <dt>"of that, in buffers"</dt>
+        <dd>{trace_amount(results.ledger.in_buffers)}</dd>
+      </div>
+      <div><dt><i class="tank"></i>"Left in the tank"</dt><dd>{liters(@figures.in_tank)}</dd></div>
+      <div class="sum">
+        <dt>"Loaded ({(results.now.refills.size + 1).with_noun("tank")})"</dt>
+        <dd>{liters(@figures.loaded)}</dd>
+      </div>
+    </dl>
+  </section>
+}
+
+view FieldCoverage() {
+  live grades = Grade.all.filter(grade => grade.zone == :field)
+  live field = results.coverage.field_cells()
+
+  <section class="coverage">
+    <h2>"Coverage"</h2>
+    <div class="bar" aria-hidden="true">
+      for grade in @grades {
+        <span
+          class={grade.name}
+          style.width="{share(results.coverage.cells(grade), @field)}%"
+        ></span>
+      }
+    </div>
+    <dl>
+      for grade in @grades {
+        cells = results.coverage.cells(grade)
+        <div>
+          <dt data-tip={meaning(grade)}><i class={grade.name}></i>{grade.label}</dt>
+          <dd>{area(cells)}</dd>
+          <dd class="percent">{percent(cells, @field)}</dd>
+        </div>
+      }
+      <div class="sum">
+        <dt>"Field, less buffers"</dt><dd>{area(@field)}</dd><dd class="percent"></dd>
+      </div>
+    </dl>
+  </section>
+}
+
+fn meaning(grade: Grade) -> Text {
+  match grade {
+    :on_target => "{light_below} to {heavy_above}% of the target dose"
+    :heavy => "Over {heavy_above}% of the target dose"
+    :light => "{missed_below} to {light_below}% of the target dose"
+    else => "Under {missed_below}% of the target dose"
+  }
+}

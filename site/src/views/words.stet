@@ -1,0 +1,26 @@
+// How amounts are written.
+import ../rules/coverage { cells_per_square_meter }
+
+pub fn liters(milliliters: Int) -> Text {
+  "{milliliters / 1000}.{(milliliters % 1000).zero_pad(3)} L"
+}
+
+// A trace in a buffer strip mustn't be rounded down to nothing.
+pub fn trace_amount(microliters: Int) -> Text {
+  if microliters == 0 { return "none" }
+  if microliters < 1000 { "under 1 mL" } else { "{((microliters + 500) / 1000).with_commas()} mL" }
+}
+
+pub fn area(cells: Int) -> Text {
+  "{(F64(cells) / F64(cells_per_square_meter)).to_fixed(2)} m²"
+}
+
+pub fn share(part: Int, whole: Int) -> F64 {
+  if whole == 0 { 0.0 } else { 100.0 * F64(part) / F64(whole) }
+}
+
+pub fn percent(part: Int, whole: Int) -> Text { "{share(part, whole).to_fixed(1)}%" }
+
+expect liters(8005) == "8.005 L" and area(7) == "1.75 m²"
+expect [0, 1, 1499, 2_000_000].map(trace_amount) == ["none", "under 1 mL", "1 mL", "2,000 mL"]
+expect percent(1, 3) == "33.3%" and percent(0, 0) == "0.0%"
