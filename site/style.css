@@ -20,7 +20,7 @@
   grid-template:
     "top top top" auto
     "setup map results" minmax(20rem, 1fr)
-    "timeline timeline timeline" auto
+    "timeline timeline results" auto
     / 15.5rem minmax(0, 1fr) 19.5rem;
   height: 100dvh;
 }

@@ -3,6 +3,7 @@ import widgets/tooltips
 import ./views/header { Header }
 import ./views/map { FieldMap }
 import ./views/setup { Setup }
+import ./views/timeline { Timeline }
 import ./views/totals { Totals }
 
 view Page() {
@@ -10,6 +11,7 @@ view Page() {
     <Header/>
     <Setup/>
     <FieldMap/>
+    <Timeline/>
     <Totals/>
     <tooltips.Tooltips/>
   </main>

@@ -1,7 +1,5 @@
 // What flying the plan does, with either set of switch times.
 import storage
-import ../rules/coverage { measure }
-import ../rules/ledger { Ledger }
 import ../rules/mission { Mission }
 import ../rules/plan { Timing }
 import ../rules/replay { Replay }
@@ -13,9 +11,6 @@ pub live timing: Timing = if @uses_suggested.value { :suggested } else { :drawn 
 pub live as_drawn = Replay(Mission(editor.plan, :drawn))
 pub live as_suggested = Replay(Mission(editor.plan, :suggested))
 pub live replay = if @timing == :suggested { @as_suggested } else { @as_drawn }
-
-pub live now = @replay.end
-pub live ledger = Ledger(@now)
-pub live coverage = measure(@now.mission.land, @now.ground, @now.mission.plan.target)
+pub live mission = @replay.end.mission
 
 pub fn choose_timing(chosen: Timing) { @uses_suggested.set(chosen == :suggested) }

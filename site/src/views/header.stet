@@ -1,27 +1,22 @@
 // The bar along the top.
 import icons { Icon }
 import ../state/editor
+import ./buttons { IconButton }
 
 pub view Header() {
   <header class="top">
     <h1><Icon name={icons.drone}/>"Spray Pass Timeline"</h1>
-    <button
-      class="ghost icon"
-      aria-label="Undo"
-      data-tip="Undo"
+    <IconButton
+      icon={icons.undo_2}
+      label="Undo"
       disabled={not editor.can_undo}
       on.click={editor.undo()}
-    >
-      <Icon name={icons.undo_2}/>
-    </button>
-    <button
-      class="ghost icon"
-      aria-label="Redo"
-      data-tip="Redo"
+    />
+    <IconButton
+      icon={icons.redo_2}
+      label="Redo"
       disabled={not editor.can_redo}
       on.click={editor.redo()}
-    >
-      <Icon name={icons.redo_2}/>
-    </button>
+    />
   </header>
 }

@@ -2,7 +2,7 @@
 import extra/zoomable { Zoomable }
 import ../rules/geometry { map_height, map_width }
 import ../state/editor
-import ../state/results
+import ../state/playback
 import ./paint { Paint }
 import ./scenery { Drone, Grid, StripShape, points_text }
 
@@ -17,7 +17,7 @@ pub view FieldMap() {
             <polygon class="outline" points={points_text(editor.plan.outline)}/>
             for i, strip in editor.plan.strips key i { <StripShape strip={strip}/> }
             <polyline class="route" points={points_text(editor.plan.route)}/>
-            <Drone run={results.now}/>
+            <Drone run={playback.now}/>
           </svg>
         </div>
       </Zoomable>

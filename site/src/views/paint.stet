@@ -1,17 +1,17 @@
 // The dose on the ground, with one pixel for each cell.
 import browser
 import ../rules/land { columns, rows }
-import ../state/results
+import ../state/playback
 import ./colors { pixels_of }
 
 pub view Paint() {
   task repaint {
-    restart on results.now
+    restart on playback.now
 
     await next_draw()
     canvas = document.element("canvas#paint")
     pen = canvas.get_context("2d") else return
-    pen.put_image_data(ImageData(pixels_of(results.now), columns, rows), 0, 0)
+    pen.put_image_data(ImageData(pixels_of(playback.now), columns, rows), 0, 0)
   }
 
   <canvas

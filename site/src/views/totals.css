@@ -1,4 +1,5 @@
-.totals { grid-area: results; gap: .9rem; }
+.totals { grid-area: results; border-inline-start: 1px solid var(--border); }
+.when { float: inline-end; font-weight: 400; letter-spacing: 0; text-transform: none; }
 
 .timings { display: grid; grid-template-columns: 1fr 1fr; gap: .45rem; }
 

@@ -3,8 +3,9 @@ import icons { Icon }
 import ../rules/coverage { Grade, heavy_above, light_below, measure, missed_below }
 import ../rules/ledger { Ledger }
 import ../rules/run { Run }
+import ../state/playback
 import ../state/results
-import ./words { area, liters, percent, share, trace_amount }
+import ./words { area, clock, liters, percent, share, trace_amount }
 
 pub view Totals() {
   <aside class="panel totals" aria-label="Results">
@@ -51,11 +52,17 @@ view TimingCard(end: Run) {
   </label>
 }
 
+view When() {
+  <span class="when">
+    if playback.now.is_over() { "at the end" } else { "at {clock(playback.tick)}" }
+  </span>
+}
+
 view Liquid() {
-  live figures = results.ledger.figures()
+  live figures = playback.ledger.figures()
 
   <section class="liquid">
-    <h2>"Liquid"</h2>
+    <h2>"Liquid"<When/></h2>
     <div class="bar" aria-hidden="true">
       <span class="on_target" style.width="{share(@figures.on_field, @figures.loaded)}%"></span>
       <span class="outside" style.width="{share(@figures.outside, @figures.loaded)}%"></span>
@@ -66,13 +73,13 @@ view Liquid() {
         <dt><i class="on_target"></i>"On the field"</dt><dd>{liters(@figures.on_field)}</dd>
       </div>
       <div><dt><i class="outside"></i>"Outside it"</dt><dd>{liters(@figures.outside)}</dd></div>
-      <div class="part" class.danger={results.ledger.in_buffers > 0}>
+      <div class="part" class.danger={playback.ledger.in_buffers > 0}>
         <dt>"of that, in buffers"</dt>
-        <dd>{trace_amount(results.ledger.in_buffers)}</dd>
+        <dd>{trace_amount(playback.ledger.in_buffers)}</dd>
       </div>
       <div><dt><i class="tank"></i>"Left in the tank"</dt><dd>{liters(@figures.in_tank)}</dd></div>
       <div class="sum">
-        <dt>"Loaded ({(results.now.refills.size + 1).with_noun("tank")})"</dt>
+        <dt>"Loaded ({(playback.now.refills.size + 1).with_noun("tank")})"</dt>
         <dd>{liters(@figures.loaded)}</dd>
       </div>
     </dl>
@@ -81,21 +88,21 @@ view Liquid() {
 
 view FieldCoverage() {
   live grades = Grade.all.filter(grade => grade.zone == :field)
-  live field = results.coverage.field_cells()
+  live field = playback.coverage.field_cells()
 
   <section class="coverage">
-    <h2>"Coverage"</h2>
+    <h2>"Coverage"<When/></h2>
     <div class="bar" aria-hidden="true">
       for grade in @grades {
         <span
           class={grade.name}
-          style.width="{share(results.coverage.cells(grade), @field)}%"
+          style.width="{share(playback.coverage.cells(grade), @field)}%"
         ></span>
       }
     </div>
     <dl>
       for grade in @grades {
-        cells = results.coverage.cells(grade)
+        cells = playback.coverage.cells(grade)
         <div>
           <dt data-tip={meaning(grade)}><i class={grade.name}></i>{grade.label}</dt>
           <dd>{area(cells)}</dd>

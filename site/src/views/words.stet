@@ -1,5 +1,15 @@
 // How amounts are written.
 import ../rules/coverage { cells_per_square_meter }
+import ../rules/valve { tick_ms, ticks_per_second }
+
+pub fn whole_seconds(tick: Int) -> Text {
+  seconds = tick / ticks_per_second
+  "{seconds / 60}:{(seconds % 60).zero_pad(2)}"
+}
+
+pub fn clock(tick: Int) -> Text {
+  "{whole_seconds(tick)}.{(tick * tick_ms % 1000 / 10).zero_pad(2)}"
+}
 
 pub fn liters(milliliters: Int) -> Text {
   "{milliliters / 1000}.{(milliliters % 1000).zero_pad(3)} L"
@@ -24,3 +34,4 @@ pub fn percent(part: Int, whole: Int) -> Text { "{share(part, whole).to_fixed(1)
 expect liters(8005) == "8.005 L" and area(7) == "1.75 m²"
 expect [0, 1, 1499, 2_000_000].map(trace_amount) == ["none", "under 1 mL", "1 mL", "2,000 mL"]
 expect percent(1, 3) == "33.3%" and percent(0, 0) == "0.0%"
+expect clock(0) == "0:00.00" and clock(1241) == "1:02.05"

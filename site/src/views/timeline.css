@@ -1,0 +1,46 @@
+.timeline { grid-area: timeline; min-width: 0; padding: 0 1rem .7rem; border-top: 1px solid var(--border); }
+.toolbar { display: flex; flex-wrap: wrap; align-items: center; gap: .3rem; padding: .45rem 0; }
+.toolbar select { width: auto; }
+.play { width: 5.6rem; }
+.clock { margin-inline: .5rem; color: var(--muted-foreground); font-variant-numeric: tabular-nums; white-space: nowrap; }
+.clock strong { color: var(--foreground); }
+.zoom { display: flex; align-items: center; margin-inline-start: auto; }
+.zoom input { width: 7rem; }
+.no-flight { display: grid; place-items: center; height: 12rem; text-align: center; }
+
+.tracks { display: grid; grid-template-columns: auto minmax(0, 1fr); }
+.ruler, .ruler-name { height: 1.6rem; color: var(--muted-foreground); font-size: .75rem; line-height: 1.6rem; }
+
+/* The margin leaves room for a handle that's on the very edge. */
+.lanes { position: relative; overflow: clip; overflow-clip-margin: 7px; user-select: none; }
+.ruler { position: relative; border-radius: 5px 5px 0 0; background: var(--muted); }
+.ruler:has(:focus-visible) { outline: 2px solid var(--ring); }
+.mark { position: absolute; padding-inline-start: .3rem; border-inline-start: 1px solid var(--input); }
+
+.ruler input {
+  position: absolute;
+  inset: 0;
+  width: 100%;
+  height: 100%;
+  min-height: 0;
+  margin: 0;
+  padding: 0;
+  appearance: none;
+  opacity: 0;
+  cursor: ew-resize;
+}
+
+.ruler input::-webkit-slider-thumb { width: 1px; border: 0; appearance: none; }
+.ruler input::-moz-range-thumb { width: 1px; border: 0; }
+
+.playhead { position: absolute; inset-block: 0; width: 2px; margin-left: -1px; background: var(--foreground); pointer-events: none; }
+
+.playhead::before {
+  content: "";
+  position: absolute;
+  left: -5px;
+  width: 12px;
+  height: 13px;
+  background: inherit;
+  clip-path: polygon(0 0, 100% 0, 100% 55%, 50% 100%, 0 55%);
+}

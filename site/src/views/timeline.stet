@@ -1,0 +1,117 @@
+// The timeline: its buttons, its ruler and its tracks.
+import icons { Icon }
+import extra/gestures
+import ../rules/axis { narrowest_window }
+import ../state/playback
+import ./buttons { IconButton }
+import ./words { clock, whole_seconds }
+
+pub view Timeline() {
+  <section class="timeline" aria-label="Timeline">
+    <div class="toolbar"><Transport/><ZoomControls/></div>
+    if playback.ticks == 0 {
+      <p class="no-flight muted">
+        "There's no flight yet. Draw a path on the map, and its tracks appear here."
+      </p>
+    } else {
+      <div class="tracks">
+        <div class="names"><div class="ruler-name">"Time"</div></div>
+        <div class="lanes" on.wheel={follow_wheel(event)}>
+          <Ruler/>
+          <div class="playhead" style.left="{playback.axis.place_of_tick(playback.tick)}%"></div>
+        </div>
+      </div>
+    }
+  </section>
+}
+
+view Transport() {
+  live is_idle = playback.ticks == 0
+
+  <button class="primary play" disabled={@is_idle} on.click={playback.toggle_play()}>
+    if playback.is_playing {
+      <Icon name={icons.pause}/>"Pause"
+    } else {
+      <Icon name={icons.play}/>"Play"
+    }
+  </button>
+  <IconButton
+    icon={icons.skip_back}
+    label="Previous waypoint"
+    disabled={@is_idle}
+    on.click={playback.seek_last_waypoint()}
+  />
+  <IconButton
+    icon={icons.skip_forward}
+    label="Next waypoint"
+    disabled={@is_idle}
+    on.click={playback.seek_next_waypoint()}
+  />
+  <select aria-label="Playback speed" value={playback.rate} on.change={playback.set_rate(value)}>
+    for rate in [1, 4, 16] { <option value="{rate}">"{rate}×"</option> }
+  </select>
+  <span class="clock"><strong>{clock(playback.tick)}</strong>" / {clock(playback.ticks)}"</span>
+}
+
+view ZoomControls() {
+  live width = playback.window.to - playback.window.from
+
+  <div class="zoom">
+    <IconButton
+      icon={icons.zoom_out}
+      label="Show more time"
+      disabled={@width >= playback.ticks}
+      on.click={playback.zoom(0.5, playback.tick)}
+    />
+    <input
+      type="range"
+      aria-label="Scroll the timeline"
+      min="0"
+      max={max(playback.ticks - @width, 0)}
+      disabled={@width >= playback.ticks}
+      value={playback.window.from}
+      on.input={playback.show_ticks(value, @width)}
+    />
+    <IconButton
+      icon={icons.zoom_in}
+      label="Show less time"
+      disabled={@width <= narrowest_window}
+      on.click={playback.zoom(2.0, playback.tick)}
+    />
+  </div>
+}
+
+// A pinch, or the wheel with Ctrl held, zooms. Scrolling sideways pans.
+fn follow_wheel(event: PointerEvent) {
+  motion = gestures.wheel(event)
+  if motion.scale != 1.0 {
+    playback.zoom(motion.scale, playback.axis.tick_under(100.0 * event.x / event.width))
+  } else if motion.dx.abs() > motion.dy.abs() {
+    from = playback.axis.tick_under(-100.0 * motion.dx / event.width)
+    playback.show_ticks(from, playback.window.to - playback.window.from)
+  } else {
+    return
+  }
+
+  event.prevent_default()
+}
+
+// An invisible slider lies over the ruler, which gives the playhead its dragging and its keys.
+view Ruler() {
+  <div class="ruler">
+    for tick in playback.axis.ruler_ticks() {
+      <span class="mark" style.left="{playback.axis.place_of_tick(tick)}%">
+        {whole_seconds(tick)}
+      </span>
+    }
+    <input
+      type="range"
+      aria-label="Playhead"
+      aria-valuetext={clock(playback.tick)}
+      min={playback.window.from}
+      max={playback.window.to}
+      value={playback.tick}
+      on.input={playback.seek(value)}
+    />
+  </div>
+}
