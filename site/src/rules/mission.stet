@@ -78,6 +78,10 @@ pub fn Mission.is_spraying(self, side: Side, tick: Int) -> Bool {
   is_spraying(@commands(side), @plan.lag, tick)
 }
 
+pub fn Mission.reaches_buffer(self, side: Side, tick: Int) -> Bool {
+  not is_clear(@flight.poses[tick], side, @plan, @land)
+}
+
 // The microliters that an open nozzle lets out in one tick. A hundredth of a liter is 10,000.
 pub fn Mission.liquid_per_tick(self, pose: Pose) -> u16 {
   u16((value_at(@plan.flow, pose.along) * 10_000 * tick_ms + 30_000) / 60_000)

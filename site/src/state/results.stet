@@ -8,8 +8,13 @@ import ./editor
 live uses_suggested = storage.slot("uses-suggested-times", false, shows_notice: false)
 
 pub live timing: Timing = if @uses_suggested.value { :suggested } else { :drawn }
-pub live as_drawn = Replay(Mission(editor.plan, :drawn))
-pub live as_suggested = Replay(Mission(editor.plan, :suggested))
+
+// Only the flight that's on the map follows a drag. The other waits for its end, to save time.
+live drawn_plan = if @timing == :drawn { editor.plan } else { editor.saved }
+live suggested_plan = if @timing == :suggested { editor.plan } else { editor.saved }
+
+pub live as_drawn = Replay(Mission(@drawn_plan, :drawn))
+pub live as_suggested = Replay(Mission(@suggested_plan, :suggested))
 pub live replay = if @timing == :suggested { @as_suggested } else { @as_drawn }
 pub live mission = @replay.end.mission
 

@@ -1,4 +1,18 @@
-.timeline { grid-area: timeline; min-width: 0; padding: 0 1rem .7rem; border-top: 1px solid var(--border); }
+.timeline {
+  --curve-height: clamp(2.9rem, 6.4vh, 5.5rem);
+  --nozzle-height: 2.2rem;
+  --dose-height: clamp(2rem, 4.6vh, 4rem);
+  --drawn: light-dark(#e2edf9, #1d2c3d);
+  --drawn-edge: light-dark(#86a9d1, #4f7196);
+  --signal: light-dark(#b4650a, #f0b04f);
+  --spray: light-dark(#2b76c4, #5aa7f0);
+
+  grid-area: timeline;
+  min-width: 0;
+  padding: 0 1rem;
+  border-top: 1px solid var(--border);
+}
+
 .toolbar { display: flex; flex-wrap: wrap; align-items: center; gap: .3rem; padding: .45rem 0; }
 .toolbar select { width: auto; }
 .play { width: 5.6rem; }
@@ -8,7 +22,7 @@
 .zoom input { width: 7rem; }
 .no-flight { display: grid; place-items: center; height: 12rem; text-align: center; }
 
-.tracks { display: grid; grid-template-columns: auto minmax(0, 1fr); }
+.tracks { display: grid; grid-template-columns: 9.5rem minmax(0, 1fr); }
 .ruler, .ruler-name { height: 1.6rem; color: var(--muted-foreground); font-size: .75rem; line-height: 1.6rem; }
 
 /* The margin leaves room for a handle that's on the very edge. */
@@ -44,3 +58,26 @@
   background: inherit;
   clip-path: polygon(0 0, 100% 0, 100% 55%, 50% 100%, 0 55%);
 }
+
+.name {
+  display: flex;
+  align-items: center;
+  justify-content: space-between;
+  padding-inline-end: .8rem;
+  border-bottom: 1px solid var(--border);
+  font-size: .82rem;
+  font-weight: 600;
+}
+
+.name small { color: var(--muted-foreground); font-size: inherit; font-weight: 400; font-variant-numeric: tabular-nums; }
+.name.curve { height: var(--curve-height); }
+.name.nozzle { height: var(--nozzle-height); }
+.name.dose { height: var(--dose-height); }
+
+footer { display: flex; flex-wrap: wrap; align-items: center; gap: 0 1rem; min-height: 2.5rem; font-size: .8rem; }
+.legend { display: flex; flex-wrap: wrap; gap: 0 .9rem; margin: 0 0 0 auto; padding: 0; color: var(--muted-foreground); list-style: none; }
+.legend i { display: inline-block; width: 1rem; height: 7px; margin-inline-end: .3rem; }
+.legend .drawn { height: 10px; border: 1px solid var(--drawn-edge); border-radius: 3px; background: var(--drawn); }
+.legend .signal { border: 2px solid var(--signal); border-bottom: 0; }
+.legend .spray { background: var(--spray); }
+.legend .hit { background: var(--wet-buffer); }

@@ -2,9 +2,15 @@
 import icons { Icon }
 import extra/gestures
 import ../rules/axis { narrowest_window }
+import ../rules/curve { Gauge, value_at }
+import ../rules/spray { Side }
+import ../rules/traces { dose_below }
+import ../state/editor
 import ../state/playback
+import ../state/results
+import ./lanes { CurveLane, DoseLane, NozzleLane }
 import ./buttons { IconButton }
-import ./words { clock, whole_seconds }
+import ./words { clock, hundredths, whole_seconds }
 
 pub view Timeline() {
   <section class="timeline" aria-label="Timeline">
@@ -15,14 +21,57 @@ pub view Timeline() {
       </p>
     } else {
       <div class="tracks">
-        <div class="names"><div class="ruler-name">"Time"</div></div>
+        <Names/>
         <div class="lanes" on.wheel={follow_wheel(event)}>
           <Ruler/>
+          for gauge in Gauge.all { <CurveLane gauge={gauge}/> }
+          for side in Side.all { <NozzleLane side={side}/> }
+          <DoseLane/>
           <div class="playhead" style.left="{playback.axis.place_of_tick(playback.tick)}%"></div>
         </div>
       </div>
+      <footer><Legend/></footer>
     }
   </section>
+}
+
+// Beside each track is its name, and what it reads at the playhead.
+view Names() {
+  pose = results.mission.flight.pose_at(playback.tick) else return
+
+  <div class="names">
+    <div class="ruler-name">"Time"</div>
+    for gauge in Gauge.all {
+      <div class="name curve">
+        {gauge.label}
+        <small>"{hundredths(value_at(editor.plan.keys(gauge), pose.along))} {gauge.unit}"</small>
+      </div>
+    }
+    for side in Side.all {
+      <div class="name nozzle">
+        "{side.label} nozzle"
+        <small>
+          if results.mission.is_spraying(side, playback.tick) { "on" } else { "off" }
+        </small>
+      </div>
+    }
+    <div
+      class="name dose"
+      data-tip="The dose that the whole flight leaves on the ground below the nozzles"
+    >
+      "Final dose"
+      <small>"{dose_below(results.replay.end, pose).to_fixed(0)} L/ha"</small>
+    </div>
+  </div>
+}
+
+view Legend() {
+  <ul class="legend">
+    <li><i class="drawn"></i>"Drawn"</li>
+    <li><i class="signal"></i>"Signal to the valve"</li>
+    <li><i class="spray"></i>"Spray"</li>
+    <li><i class="hit"></i>"Reaches a buffer"</li>
+  </ul>
 }
 
 view Transport() {

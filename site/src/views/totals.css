@@ -22,6 +22,7 @@
   box-shadow: 0 0 0 1px var(--primary);
 }
 
+.stale { opacity: .45; }
 .timing-name, .verdict { display: flex; align-items: center; gap: .35rem; }
 .timing-name { font-size: .875rem; font-weight: 600; }
 .score strong { font-size: 1.1rem; }

@@ -3,6 +3,7 @@ import icons { Icon }
 import ../rules/coverage { Grade, heavy_above, light_below, measure, missed_below }
 import ../rules/ledger { Ledger }
 import ../rules/run { Run }
+import ../state/editor
 import ../state/playback
 import ../state/results
 import ./words { area, clock, liters, percent, share, trace_amount }
@@ -27,7 +28,7 @@ view TimingCard(end: Run) {
   live coverage = measure(end.mission.land, end.ground, end.mission.plan.target)
   live in_buffers = Ledger(end).in_buffers
 
-  <label class="timing {@timing.name}">
+  <label class="timing" class.stale={end.mission.plan != editor.plan}>
     <span class="timing-name">
       <input
         type="radio"

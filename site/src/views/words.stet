@@ -11,6 +11,8 @@ pub fn clock(tick: Int) -> Text {
   "{whole_seconds(tick)}.{(tick * tick_ms % 1000 / 10).zero_pad(2)}"
 }
 
+pub fn hundredths(value: Int) -> Text { (F64(value) / 100.0).to_fixed(2) }
+
 pub fn liters(milliliters: Int) -> Text {
   "{milliliters / 1000}.{(milliliters % 1000).zero_pad(3)} L"
 }
