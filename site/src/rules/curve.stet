@@ -3,9 +3,9 @@ import json { Json }
 import ./route { Along }
 
 // Values are in hundredths of the unit that people see.
-pub table Gauge | label: Str | unit: Str | least: Int | most: Int {
-  speed         | "Speed"    | "m/s"     | 100        | 1200
-  flow          | "Flow"     | "L/min"   | 0          | 800
+pub table Gauge | label: Str | unit: Str | least: Int | most: Int | step: Int {
+  speed         | "Speed"    | "m/s"     | 100        | 1200      | 10
+  flow          | "Flow"     | "L/min"   | 0          | 800       | 5
 }
 
 pub data Key { at: Along, value: Int }

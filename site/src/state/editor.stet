@@ -2,7 +2,9 @@
 import storage
 import extra/undo
 import ../rules/examples { Example }
+import ../rules/parts { Part }
 import ../rules/plan { Plan }
+import ./drag
 
 live store = storage.slot("plan", Example.creek.plan(), on.outside_change: start_afresh())
 
@@ -10,24 +12,43 @@ live store = storage.slot("plan", Example.creek.plan(), on.outside_change: start
 var draft: Plan? = none
 var history = undo.History<Plan>.new(max_steps: 200)
 
+// Whatever might renumber the parts of the plan clears this.
+pub var selected: Part? = none
+
 pub live saved = @store.value
 pub live plan = @draft else @saved
 pub live can_undo = @history.can_undo()
 pub live can_redo = @history.can_redo()
 
+pub fn select(part: Part?) { @selected = part }
+
 pub fn preview(take changed: Plan) { @draft = changed }
 
-pub fn cancel() { @draft = none }
-
-pub fn commit() {
-  if @draft is some(changed) { change(changed) }
+// Ends any drag, and goes back to the saved plan.
+pub fn cancel() {
+  drag.forget()
+  @draft = none
+  @selected = none
 }
 
-pub fn change(take changed: Plan) {
+pub fn commit() {
+  drag.forget()
+  if @draft is some(changed) { adjust(changed, @selected) }
+}
+
+pub fn change(take changed: Plan) { adjust(changed, none) }
+
+// Makes a change, after which `part` is selected.
+pub fn adjust(take changed: Plan, take part: Part?) {
   cancel()
+  @selected = part
   if changed == @saved { return }
   @history.record(@saved)
   @store.set(changed)
+}
+
+pub fn remove_selected() {
+  if @selected is some(part) and part.removed_from(@plan) is some(changed) { change(changed) }
 }
 
 pub fn undo() {

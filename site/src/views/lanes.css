@@ -33,3 +33,13 @@ polyline { fill: none; stroke: var(--ink); stroke-width: 1.75; vector-effect: no
 .signal { top: 9px; height: 6px; border: 2px solid var(--signal); border-bottom: 0; }
 .spray, .hit { bottom: 9px; height: 7px; background: var(--spray); }
 .hit { background: var(--wet-buffer); }
+
+.editable { cursor: copy; touch-action: pan-y; }
+.key, .burst { cursor: grab; touch-action: none; }
+.key::after { content: ""; position: absolute; inset: -7px; }
+.key:hover, .key.selected { background: var(--ink); scale: 1.3; }
+.burst.selected { border-color: var(--foreground); box-shadow: 0 0 0 1px var(--foreground); }
+.first-end, .last-end { position: absolute; inset-block: -1px; width: min(11px, 30% + 4px); border-radius: 3px; cursor: ew-resize; }
+.first-end { left: -4px; }
+.last-end { right: -4px; }
+.first-end:hover, .last-end:hover { background: var(--drawn-edge); }

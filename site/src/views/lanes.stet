@@ -5,6 +5,10 @@ import ../rules/curve { Gauge, Key, value_at }
 import ../rules/spans { Span }
 import ../rules/spray { Side }
 import ../rules/traces { buffer_hits, dose_below, spray_spans }
+import ../rules/parts { Part }
+import ../state/drag
+import ../state/track_actions
+import ./arrows { on_arrow }
 import ../state/editor
 import ../state/playback
 import ../state/results
@@ -37,15 +41,52 @@ pub view CurveLane(gauge: Gauge) {
   live keys: List<Key> = editor.plan.keys(gauge)
   live distances = (sampled_distances(playback.axis) + @keys.map(key => key.at)).sorted()
 
-  <div class="lane curve {gauge.name}" id="lane-{gauge.name}">
+  <Lane
+    class="curve {gauge.name}"
+    id="lane-{gauge.name}"
+    on.press={track_actions.press_curve(value, gauge)}
+  >
     <Graph points={@distances.map(along => (along, height_of(value_at(@keys, along), gauge)))}/>
     for i, key in @keys key i {
-      <div
+      <Handle
         class="key"
+        part={:key(gauge, i)}
         style.left="{playback.axis.place_of(key.at)}%"
         style.bottom="{height_of(key.value, gauge)}%"
-      ></div>
+        on.pointerdown={drag.grab(event, :key(gauge, i))}
+        on.keydown={on_arrow(
+          event,
+          (right, down) => track_actions.nudge_key(gauge, i, right, down),
+        )}
+      />
     }
+  </Lane>
+}
+
+// A lane follows every drag that starts in it. `on.press` hears a press that misses the handles.
+view Lane(children: view(), on.press: PointerEvent, ...div) {
+  <div
+    class="lane editable"
+    on.pointerdown={if event.target_is_self { on.press(event) }}
+    on.pointermove={track_actions.follow(event)}
+    on.pointerup={drag.finish(event)}
+    on.pointercancel={drag.abandon(event)}
+    ...
+  >
+    children()
+  </div>
+}
+
+view Handle(part: Part, children: view() = view() {}, ...div) {
+  <div
+    role="button"
+    tabindex="0"
+    aria-label={part.label()}
+    class.selected={editor.selected == part}
+    on.focus={if not drag.is_active { editor.select(part) }}
+    ...
+  >
+    children()
   </div>
 }
 
@@ -53,15 +94,29 @@ pub view NozzleLane(side: Side) {
   live sprays = spray_spans(results.mission, side)
   live hits = buffer_hits(results.mission, side)
 
-  <div class="lane nozzle" id="lane-{side.name}">
-    for i, burst in editor.plan.bursts(side) key i {
-      (from, to) = (playback.axis.place_of(burst.from), playback.axis.place_of(burst.to))
-      <div class="burst" style.left="{from}%" style.width="{to - from}%"></div>
-    }
+  <Lane class="nozzle" id="lane-{side.name}" on.press={track_actions.press_nozzle(value, side)}>
+    for i, burst in editor.plan.bursts(side) key i { <Burst side={side} i={i} burst={burst}/> }
     for i, span in results.mission.commands(side) key i { <Bar class="signal" ticks={span}/> }
     for i, span in @sprays key i { <Bar class="spray" ticks={span}/> }
     for i, span in @hits key i { <Bar class="hit" ticks={span}/> }
-  </div>
+  </Lane>
+}
+
+view Burst(side: Side, i: Int, burst: Span) {
+  (from, to) = (playback.axis.place_of(burst.from), playback.axis.place_of(burst.to))
+
+  // A press on an end gets there first, and then the burst as a whole can't be grabbed.
+  <Handle
+    class="burst"
+    part={:burst(side, i)}
+    style.left="{from}%"
+    style.width="{to - from}%"
+    on.pointerdown={drag.grab(event, :burst(side, i))}
+    on.keydown={on_arrow(event, (right, _) => track_actions.nudge_burst(side, i, right))}
+  >
+    <span class="first-end" on.pointerdown={drag.grab(event, :burst(side, i), grip: :start)}></span>
+    <span class="last-end" on.pointerdown={drag.grab(event, :burst(side, i), grip: :end)}></span>
+  </Handle>
 }
 
 view Bar(ticks: Span, ...div) {

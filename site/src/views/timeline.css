@@ -22,7 +22,7 @@
 .zoom input { width: 7rem; }
 .no-flight { display: grid; place-items: center; height: 12rem; text-align: center; }
 
-.tracks { display: grid; grid-template-columns: 9.5rem minmax(0, 1fr); }
+.tracks { display: grid; grid-template-columns: 11rem minmax(0, 1fr); }
 .ruler, .ruler-name { height: 1.6rem; color: var(--muted-foreground); font-size: .75rem; line-height: 1.6rem; }
 
 /* The margin leaves room for a handle that's on the very edge. */
@@ -62,19 +62,21 @@
 .name {
   display: flex;
   align-items: center;
-  justify-content: space-between;
-  padding-inline-end: .8rem;
+  gap: .15rem;
+  padding-inline-end: .5rem;
   border-bottom: 1px solid var(--border);
   font-size: .82rem;
   font-weight: 600;
 }
 
-.name small { color: var(--muted-foreground); font-size: inherit; font-weight: 400; font-variant-numeric: tabular-nums; }
+.name :global(button) { width: 1.5rem; height: 1.5rem; min-width: 0; min-height: 0; padding: 0; }
+.name small { margin-inline-start: auto; color: var(--muted-foreground); font-size: inherit; font-weight: 400; font-variant-numeric: tabular-nums; }
 .name.curve { height: var(--curve-height); }
 .name.nozzle { height: var(--nozzle-height); }
-.name.dose { height: var(--dose-height); }
+.name.dose { height: var(--dose-height); padding-inline-end: 2.15rem; }
 
 footer { display: flex; flex-wrap: wrap; align-items: center; gap: 0 1rem; min-height: 2.5rem; font-size: .8rem; }
+footer p { margin: 0; }
 .legend { display: flex; flex-wrap: wrap; gap: 0 .9rem; margin: 0 0 0 auto; padding: 0; color: var(--muted-foreground); list-style: none; }
 .legend i { display: inline-block; width: 1rem; height: 7px; margin-inline-end: .3rem; }
 .legend .drawn { height: 10px; border: 1px solid var(--drawn-edge); border-radius: 3px; background: var(--drawn); }

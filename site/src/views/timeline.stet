@@ -8,6 +8,8 @@ import ../rules/traces { dose_below }
 import ../state/editor
 import ../state/playback
 import ../state/results
+import ../state/track_actions { add_burst_at_playhead, add_key_at_playhead, burst_at_playhead }
+import ./inspector { Inspector }
 import ./lanes { CurveLane, DoseLane, NozzleLane }
 import ./buttons { IconButton }
 import ./words { clock, hundredths, whole_seconds }
@@ -30,7 +32,16 @@ pub view Timeline() {
           <div class="playhead" style.left="{playback.axis.place_of_tick(playback.tick)}%"></div>
         </div>
       </div>
-      <footer><Legend/></footer>
+      <footer>
+        if editor.selected is some(part) {
+          <Inspector part={part}/>
+        } else {
+          <p class="muted">
+            "Drag keys and bursts. Click a graph to add a key, or drag in a gap to add a burst."
+          </p>
+        }
+        <Legend/>
+      </footer>
     }
   </section>
 }
@@ -45,6 +56,11 @@ view Names() {
       <div class="name curve">
         {gauge.label}
         <small>"{hundredths(value_at(editor.plan.keys(gauge), pose.along))} {gauge.unit}"</small>
+        <IconButton
+          icon={icons.plus}
+          label="Add a {gauge.name} key at the playhead"
+          on.click={add_key_at_playhead(gauge)}
+        />
       </div>
     }
     for side in Side.all {
@@ -53,6 +69,12 @@ view Names() {
         <small>
           if results.mission.is_spraying(side, playback.tick) { "on" } else { "off" }
         </small>
+        <IconButton
+          icon={icons.plus}
+          label="Add a {side.name} burst at the playhead"
+          disabled={burst_at_playhead(side) is none}
+          on.click={add_burst_at_playhead(side)}
+        />
       </div>
     }
     <div

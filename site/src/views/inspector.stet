@@ -1,0 +1,76 @@
+// Fields for the exact numbers of whatever is selected.
+import icons
+import ../rules/curve { Gauge }
+import ../rules/parts { Part }
+import ../rules/spray { Side }
+import ../state/editor
+import ../state/track_actions { set_key, shift_burst }
+import ./buttons { IconButton }
+
+pub view Inspector(part: Part) {
+  <div class="inspector" key={part.label()}>
+    <strong>{part.label()}</strong>
+    match part {
+      :key(gauge, i) => <KeyFields gauge={gauge} i={i}/>
+      :burst(side, i) => <BurstFields side={side} i={i}/>
+    }
+    <IconButton
+      icon={icons.trash_2}
+      label="Delete"
+      disabled={part.removed_from(editor.plan) is none}
+      on.click={editor.remove_selected()}
+    />
+  </div>
+}
+
+view KeyFields(gauge: Gauge, i: Int) {
+  key = editor.plan.keys(gauge).get(i) else return
+
+  <Number
+    label={gauge.label}
+    unit={gauge.unit}
+    hundredths={key.value}
+    on.enter={set_key(gauge, i, key.at, value)}
+  />
+  <Number
+    label="At"
+    unit="m along the path"
+    hundredths={key.at}
+    on.enter={set_key(gauge, i, value, key.value)}
+  />
+}
+
+view BurstFields(side: Side, i: Int) {
+  burst = editor.plan.bursts(side).get(i) else return
+
+  <Number
+    label="From"
+    unit="m"
+    hundredths={burst.from}
+    on.enter={shift_burst(side, i, :start, value - burst.from)}
+  />
+  <Number
+    label="To"
+    unit="m along the path"
+    hundredths={burst.to}
+    on.enter={shift_burst(side, i, :end, value - burst.to)}
+  />
+}
+
+type Amount = Decimal(2)
+
+// No number in a plan is anywhere near this large, and nothing that's added to it overflows.
+const largest_entry = 1_000_000_000
+
+view Number(label: Str, unit: Str, hundredths: Int, on.enter: Int) {
+  <label class="number-field">
+    {label}
+    <input
+      inputmode="decimal"
+      aria-label={label}
+      value={Amount.units(hundredths)}
+      on.change={on.enter(value.units.clamp(-largest_entry, largest_entry))}
+    />
+    <span class="muted">{unit}</span>
+  </label>
+}
