@@ -1,4 +1,5 @@
 // A timeline of a farm drone's speed and nozzles, and the dose that they leave on the field.
+import widgets/toasts
 import widgets/tooltips
 import ./views/header { Header }
 import ./views/map { FieldMap }
@@ -13,6 +14,7 @@ view Page() {
     <FieldMap/>
     <Timeline/>
     <Totals/>
+    <toasts.ToastList/>
     <tooltips.Tooltips/>
   </main>
 }

@@ -1,6 +1,6 @@
 // Helpers for the page tests.
 import json
-import test_tabs { BrowserTab, open_blank_tab }
+import test_tabs { BrowserTab, css, open_blank_tab }
 import ./rules/plan { Plan }
 
 pub fn open_with(plan: Plan) -> BrowserTab {
@@ -18,4 +18,17 @@ pub fn saved_plan(tab: BrowserTab) -> Plan {
 pub fn slide(tab: BrowserTab, slider: Str, value: Int) {
   tab.type(slider, "{value}")
   tab.press("tab")
+}
+
+// Moves the pointer to a place on the map, in meters.
+pub fn point_at_map(tab: BrowserTab, x: Int, y: Int) {
+  box = tab.bounding_box(css("#map"))
+  tab.point_at(css("#map"), box.width * F64(x) / 96.0, box.height * F64(y) / 56.0)
+}
+
+pub fn drag_on_map(tab: BrowserTab, from: (Int, Int), to: (Int, Int)) {
+  point_at_map(tab, from.0, from.1)
+  tab.pointer_down()
+  point_at_map(tab, to.0, to.1)
+  tab.pointer_up()
 }

@@ -14,7 +14,10 @@ const cell_reach = 36
 pub type Cell = Int where 0 <= it < cell_count
 pub type Zone = field | buffer | outside
 
-pub type StripWidth = Int where 50 <= it <= 1500
+pub const narrowest_strip = 50
+pub const widest_strip = 1500
+
+pub type StripWidth = Int where narrowest_strip <= it <= widest_strip
 
 // A buffer strip is all the ground within half its width of the line between its ends.
 pub data Strip { from: Point, to: Point, width: StripWidth }

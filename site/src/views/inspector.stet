@@ -4,6 +4,7 @@ import ../rules/curve { Gauge }
 import ../rules/parts { Part }
 import ../rules/spray { Side }
 import ../state/editor
+import ../state/map_actions { set_strip_width, shift }
 import ../state/track_actions { set_key, shift_burst }
 import ./buttons { IconButton }
 
@@ -13,6 +14,8 @@ pub view Inspector(part: Part) {
     match part {
       :key(gauge, i) => <KeyFields gauge={gauge} i={i}/>
       :burst(side, i) => <BurstFields side={side} i={i}/>
+      :corner(_) | :waypoint(_) => <PointFields part={part}/>
+      :strip(i) => <StripFields i={i}/>
     }
     <IconButton
       icon={icons.trash_2}
@@ -55,6 +58,19 @@ view BurstFields(side: Side, i: Int) {
     hundredths={burst.to}
     on.enter={shift_burst(side, i, :end, value - burst.to)}
   />
+}
+
+view PointFields(part: Part) {
+  at = part.point_in(editor.plan) else return
+
+  <Number label="East" unit="m" hundredths={at.x} on.enter={shift(part, :whole, value - at.x, 0)}/>
+  <Number label="South" unit="m" hundredths={at.y} on.enter={shift(part, :whole, 0, value - at.y)}/>
+}
+
+view StripFields(i: Int) {
+  strip = editor.plan.strips.get(i) else return
+
+  <Number label="Width" unit="m" hundredths={strip.width} on.enter={set_strip_width(i, value)}/>
 }
 
 type Amount = Decimal(2)

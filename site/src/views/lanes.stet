@@ -5,10 +5,9 @@ import ../rules/curve { Gauge, Key, value_at }
 import ../rules/spans { Span }
 import ../rules/spray { Side }
 import ../rules/traces { buffer_hits, dose_below, spray_spans }
-import ../rules/parts { Part }
 import ../state/drag
 import ../state/track_actions
-import ./arrows { on_arrow }
+import ./handle { Handle, on_arrow }
 import ../state/editor
 import ../state/playback
 import ../state/results
@@ -71,19 +70,6 @@ view Lane(children: view(), on.press: PointerEvent, ...div) {
     on.pointermove={track_actions.follow(event)}
     on.pointerup={drag.finish(event)}
     on.pointercancel={drag.abandon(event)}
-    ...
-  >
-    children()
-  </div>
-}
-
-view Handle(part: Part, children: view() = view() {}, ...div) {
-  <div
-    role="button"
-    tabindex="0"
-    aria-label={part.label()}
-    class.selected={editor.selected == part}
-    on.focus={if not drag.is_active { editor.select(part) }}
     ...
   >
     children()

@@ -1,6 +1,5 @@
 .grid-line { fill: none; stroke: #fff; stroke-opacity: .07; stroke-width: 16; }
 .hatch-line { stroke: #c9bcff; stroke-opacity: .65; stroke-width: 16; }
-.strip { fill: none; stroke-linecap: round; }
 .scale path { fill: none; stroke: #b9c7bf; stroke-width: 14; }
 .scale text { fill: #b9c7bf; font-size: 135px; text-anchor: middle; }
 

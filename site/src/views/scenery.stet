@@ -1,7 +1,6 @@
 // The parts of the map that only show things. They're drawn in centimeters.
 import ../rules/flight { Pose }
 import ../rules/geometry { Point, map_height, map_width }
-import ../rules/land { Strip }
 import ../rules/run { Run }
 import ../rules/spray { Side }
 
@@ -27,15 +26,6 @@ pub view Grid() {
     <path d="M 0 -60 V 0 H 1000 V -60"/>
     <text x="500" y="-70">"10 m"</text>
   </g>
-}
-
-pub view StripShape(strip: Strip) {
-  <polyline
-    class="strip"
-    points={points_text([strip.from, strip.to])}
-    stroke-width={strip.width}
-    stroke="url(#hatch)"
-  />
 }
 
 pub view Drone(run: Run) {

@@ -33,7 +33,7 @@ pub view Timeline() {
         </div>
       </div>
       <footer>
-        if editor.selected is some(part) {
+        if editor.selected is some(part) and not part.is_on_map() {
           <Inspector part={part}/>
         } else {
           <p class="muted">
