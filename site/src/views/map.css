@@ -1,5 +1,13 @@
-.map { grid-area: map; display: flex; flex-direction: column; background: #111815; color: #e4ece7; }
-.map-stage { flex: 1; min-height: 0; container-type: size; }
+.map {
+  grid-area: map;
+  display: grid;
+  grid-template: minmax(0, 1fr) auto / auto minmax(0, 1fr);
+  container: map / inline-size;
+  background: #111815;
+  color: #e4ece7;
+}
+
+.map-stage { container-type: size; }
 
 .map-layers {
   position: relative;
@@ -17,15 +25,9 @@
 .strip { fill: none; stroke-linecap: round; cursor: grab; }
 .strip.selected { filter: brightness(1.5); }
 
-footer {
-  display: flex;
-  flex-wrap: wrap;
-  align-items: center;
-  gap: 0 .6rem;
-  min-height: 2.4rem;
-  padding: 0 .8rem;
-  border-top: 1px solid var(--border);
-  font-size: .8rem;
-}
-
-footer p { margin: 0; color: var(--muted-foreground); }
+.drawing { cursor: crosshair; }
+.drawing > * { pointer-events: none; }
+.drawing > :global(canvas), .drawing .outline, .drawing .route { opacity: .45; }
+.sketch { fill: none; stroke: #fff; stroke-width: 20; stroke-linejoin: round; }
+.sketch.filled { fill: #f3e3c340; }
+.sketch-point { width: 9px; height: 9px; border-radius: 50%; background: #fff; }

@@ -1,31 +1,29 @@
 // The field from above.
 import extra/zoomable { Zoomable }
-import ../rules/geometry { map_height, map_width }
+import ../rules/geometry { Point, map_height, map_width }
 import ../state/drag
 import ../state/editor
 import ../state/map_actions
 import ../state/playback
-import ./inspector { Inspector }
-import ./map_handles { MapHandles }
+import ../state/sketch
+import ./map_handles { MapHandles, Pin }
+import ./map_tools { MapBar, Tools }
 import ./paint { Paint }
 import ./scenery { Drone, Grid, points_text }
+
+var pointer: Point? = none
 
 pub view FieldMap() {
   var zoom = zoomable.Zoom.new()
 
   <section class="map dark" aria-label="Map">
+    <Tools/>
     <div class="map-stage" style.--zoom={@zoom.scale}>
       <Zoomable label="Field map" zoom={edit @zoom} most={6.0} fills wheel_zooms>
         <Layers/>
       </Zoomable>
     </div>
-    <footer>
-      if editor.selected is some(part) and part.is_on_map() {
-        <Inspector part={part}/>
-      } else {
-        <p>"Drag a corner, a waypoint or a buffer to move it."</p>
-      }
-    </footer>
+    <MapBar pointer={@pointer}/>
   </section>
 }
 
@@ -33,8 +31,13 @@ view Layers() {
   <div
     id="map"
     class="map-layers"
+    class.drawing={sketch.tool != :adjust}
     on.pointerdown={press(event)}
-    on.pointermove={map_actions.follow(event)}
+    on.pointermove={
+      @pointer = sketch.point_under(event)
+      map_actions.follow(event)
+    }
+    on.pointerleave={@pointer = none}
     on.pointerup={drag.finish(event)}
     on.pointercancel={drag.abandon(event)}
   >
@@ -42,24 +45,47 @@ view Layers() {
     <svg viewBox="0 0 {map_width} {map_height}" aria-hidden="true">
       <Grid/>
       <polygon class="outline" points={points_text(editor.plan.outline)}/>
-      for i, strip in editor.plan.strips key i {
-        <polyline
-          class="strip"
-          class.selected={editor.selected == :strip(i)}
-          points={points_text([strip.from, strip.to])}
-          stroke-width={strip.width}
-          stroke="url(#hatch)"
-          on.pointerdown={drag.grab(event, :strip(i))}
-        />
-      }
+      <Strips/>
       <polyline class="route" points={points_text(editor.plan.route)}/>
       <Drone run={playback.now}/>
+      if not sketch.points.is_empty() { <SketchLine/> }
     </svg>
-    <MapHandles/>
+    if sketch.tool == :adjust { <MapHandles/> }
+    for i, at in sketch.points key i { <Pin at={at}><div class="sketch-point"></div></Pin> }
   </div>
 }
 
-// A press that has grabbed nothing goes on to the frame, which pans the map.
+view Strips() {
+  for i, strip in editor.plan.strips key i {
+    <polyline
+      class="strip"
+      class.selected={editor.selected == :strip(i)}
+      points={points_text([strip.from, strip.to])}
+      stroke-width={strip.width}
+      stroke="url(#hatch)"
+      on.pointerdown={drag.grab(event, :strip(i))}
+    />
+  }
+}
+
+// The line runs on to the pointer, to show where the next click would take it.
+view SketchLine() {
+  live points = if @pointer is some(at) {
+    sketch.points + [sketch.snapped(at)]
+  } else {
+    sketch.points
+  }
+
+  <polyline class="sketch" class.filled={sketch.tool == :field} points={points_text(@points)}/>
+}
+
+// A press that neither draws nor grabs anything goes on to the frame, which pans the map.
 fn press(event: PointerEvent) {
-  if drag.is_active { event.stop_propagation() } else { editor.select(none) }
+  if sketch.tool != :adjust {
+    sketch.press(event)
+  } else if not drag.is_active {
+    return editor.select(none)
+  }
+
+  event.stop_propagation()
 }

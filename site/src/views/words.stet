@@ -1,5 +1,6 @@
 // How amounts are written.
 import ../rules/coverage { cells_per_square_meter }
+import ../rules/geometry { Point }
 import ../rules/valve { tick_ms, ticks_per_second }
 
 pub fn whole_seconds(tick: Int) -> Text {
@@ -12,6 +13,10 @@ pub fn clock(tick: Int) -> Text {
 }
 
 pub fn hundredths(value: Int) -> Text { (F64(value) / 100.0).to_fixed(2) }
+
+pub fn meters(centimeters: Int) -> Text { "{(F64(centimeters) / 100.0).to_fixed(1)} m" }
+
+pub fn place(point: Point) -> Text { "{meters(point.x)} east, {meters(point.y)} south" }
 
 pub fn liters(milliliters: Int) -> Text {
   "{milliliters / 1000}.{(milliliters % 1000).zero_pad(3)} L"

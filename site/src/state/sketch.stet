@@ -1,0 +1,102 @@
+// The tools that draw a new field, path or buffer strip.
+import widgets/toasts
+import ../rules/autofill { with_route }
+import ../rules/geometry { Point, map_height, map_width }
+import ../rules/land { Strip, cell_size }
+import ../rules/map_edits { add_strip }
+import ../rules/plan { Outline, Plan }
+import ../rules/route { Route, length_of }
+import ../rules/rows { lay_rows }
+import ./drag
+import ./editor
+import ./map_actions { refuse }
+import ./playback
+
+pub table Tool | label: Str | hint: Str {
+  adjust       | "Adjust"   | "Drag a corner, a waypoint or a buffer. Scroll to zoom."
+  field        | "Field"    | "Click each corner of the new field."
+  path         | "Path"     | "Click each waypoint of the new path."
+  buffer       | "Buffer"   | "Drag along a strip that must stay dry."
+}
+
+const new_strip_width = 300
+
+// A click within this many pixels of a point counts as a click on it.
+const pixels_of_reach = 8.0
+
+pub var tool = Tool.adjust
+
+// The points that have been clicked. They aren't part of the plan until the sketch is finished.
+pub var points = List<Point>()
+
+pub live can_finish = match @tool {
+  :field => @points.size >= 3
+  :path => length_of(@points) > 0
+  else => false
+}
+
+pub fn choose(chosen: Tool) {
+  if chosen == @tool { return }
+  editor.cancel()
+  @tool = chosen
+  @points = []
+}
+
+pub fn point_under(event: PointerEvent) -> Point {
+  Point.near(event.x / event.width * F64(map_width), event.y / event.height * F64(map_height))
+}
+
+pub fn snapped(point: Point) -> Point {
+  half = cell_size / 2
+  Point { x: (point.x + half).round_down(cell_size), y: (point.y + half).round_down(cell_size) }
+}
+
+pub fn press(event: PointerEvent) {
+  if not drag.can_begin(event) { return }
+  at = point_under(event)
+  if @tool == :buffer { return begin_strip(event, snapped(at)) }
+
+  // A field ends at its first corner or its last, and a path at its last, as with a double click.
+  reach = pixels_of_reach / event.width * F64(map_width) + F64(cell_size) / 2.0
+  ends = if @tool == :field { [@points.first(), @points.last()] } else { [@points.last(), none] }
+  if ends.any(end => end is some(point) and point.distance_to(at) <= reach) { return finish() }
+  longer = @points + [snapped(at)]
+  fits = if @tool == :field { Outline.of(longer) is not none } else { Route.of(longer) is not none }
+  if fits { @points = longer } else { refuse() }
+}
+
+fn begin_strip(event: PointerEvent, at: Point) {
+  plan =
+    add_strip(editor.saved, Strip { from: at, to: at, width: new_strip_width }) else return refuse()
+  choose(:adjust)
+  drag.begin(event, :part(:strip(plan.strips.size - 1), :end), plan)
+}
+
+pub fn remove_last_point() { _ = @points.pop() }
+
+pub fn finish() {
+  if not @can_finish { return }
+  if @tool == :field {
+    editor.change(Plan { ..editor.saved, outline: @points })
+  } else {
+    use_route(@points)
+  }
+
+  choose(:adjust)
+}
+
+pub fn fill_field_with_rows() {
+  route = Route.of(lay_rows(editor.saved)) else return refuse()
+  if route.is_empty() {
+    return toasts.show("Draw a field first, and rows can be laid over it.")
+  }
+
+  use_route(route)
+  choose(:adjust)
+}
+
+fn use_route(route: Route) {
+  editor.change(with_route(editor.saved, route))
+  playback.reset()
+  toasts.show("The tracks have been drafted afresh for the new path.")
+}
