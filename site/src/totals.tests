@@ -22,8 +22,10 @@ test "the liquid adds up to what was loaded" {
   // It sprays 6 mL a tick for 280 - 12 + 8 ticks, and 200 of those are over the field.
   tab = open_with(steady_pass())
   expect tab.texts(css(".liquid dd")) == ["1.200 L", "0.456 L", "none", "6.344 L", "8.000 L"]
+
+  // A liter runs out 2 mL short of the end of a tick.
   slide(tab, "Tank", 1)
-  expect tab.texts(css(".liquid dd")) == ["1.200 L", "0.456 L", "none", "0.344 L", "2.000 L"]
+  expect tab.texts(css(".liquid dd")) == ["1.198 L", "0.456 L", "none", "0.346 L", "2.000 L"]
   expect tab.is_visible("Loaded (2 tanks)")
 }
 

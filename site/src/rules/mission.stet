@@ -74,8 +74,13 @@ pub fn Mission.commands(self, side: Side) -> [Span] {
   }
 }
 
-pub fn Mission.is_spraying(self, side: Side, tick: Int) -> Bool {
-  is_spraying(@commands(side), @plan.lag, tick)
+// A flight is resumed one opening lag before its spray restarts, with its valves shut. So it
+// doesn't get the last of a burst whose "off" had been sent by then.
+pub fn Mission.is_open(self, side: Side, tick: Int, restarted_at: Int = 0) -> Bool {
+  claim if result { is_spraying(@commands(side), @plan.lag, tick) }
+
+  resumed_at = restarted_at - @plan.lag.opening
+  @commands(side).any(command => command.to > resumed_at and @plan.lag.sprays(command, tick))
 }
 
 pub fn Mission.reaches_buffer(self, side: Side, tick: Int) -> Bool {
@@ -83,6 +88,6 @@ pub fn Mission.reaches_buffer(self, side: Side, tick: Int) -> Bool {
 }
 
 // The microliters that an open nozzle lets out in one tick. A hundredth of a liter is 10,000.
-pub fn Mission.liquid_per_tick(self, pose: Pose) -> u16 {
-  u16((value_at(@plan.flow, pose.along) * 10_000 * tick_ms + 30_000) / 60_000)
+pub fn Mission.liquid_per_tick(self, tick: Int) -> u16 {
+  u16((value_at(@plan.flow, @flight.along_at(tick)) * 10_000 * tick_ms + 30_000) / 60_000)
 }

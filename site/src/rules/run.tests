@@ -55,10 +55,32 @@ test "a valve that's open at the last waypoint goes on spraying while it closes"
   expect run.loaded - run.tank == (20 - 12 + 8) * 3000
 }
 
-test "the tank is refilled when it has too little for the next tick" {
+test "the tank is refilled once it has run dry" {
   // At 6 mL a tick from tick 40, a liter runs out during tick 206.
   run = flown(Plan { ..one_pass(), tank: 1 }, :suggested)
-  expect run.refills == [206] and run.loaded == 2_000_000 and run.tank == 800_000
+  expect run.refills == [207] and run.loaded == 2_000_000 and run.tank == 1_000_000 - 33 * 6000
+}
+
+test "the last of a burst is left dry if the valve is too slow to spray just that" {
+  // The bursts should end at tick 210, and a valve that's opened stays open for 19 ticks or more.
+  first = Span { from: 1200, to: 6300 }
+  plan = Plan {
+    ..one_pass(),
+    left: [first],
+    right: [first],
+    tank: 1,
+    lag: Lag { opening: 2, closing: 20 },
+  }
+
+  expect flown(plan, :suggested).refills == []
+
+  run = flown(Plan { ..plan, left: [first, Span { from: 7200, to: 8100 }] }, :suggested)
+  expect run.refills == [240]
+  expect run.sprayed(:left) == [Span { from: 40, to: 207 }, Span { from: 240, to: 270 }]
+
+  one_goes_on = flown(Plan { ..plan, left: one_pass().left }, :suggested)
+  expect one_goes_on.refills == [207]
+    and one_goes_on.sprayed(:right) == [Span { from: 40, to: 207 }]
 }
 
 test "a tank that's emptied exactly isn't refilled" {

@@ -21,13 +21,17 @@ pub fn stretches(flags: [Bool]) -> List<Span> {
 
   var found = List<Span>()
   for at, flag in flags {
-    if not flag { continue }
-    if found.last() is some(last) and last.to == at {
-      found[found.size - 1].to = at + 1
-    } else {
-      found.push(Span { from: at, to: at + 1 })
-    }
+    if flag { add_moment(edit found, at) }
   }
 
   found
+}
+
+// Lengthens the last span if it ends at `at`, and otherwise starts another there.
+pub fn add_moment(edit spans: List<Span>, at: Int) {
+  if spans.last() is some(last) and last.to == at {
+    spans[spans.size - 1].to = at + 1
+  } else {
+    spans.push(Span { from: at, to: at + 1 })
+  }
 }

@@ -3,23 +3,20 @@ import ./coverage { microliters_per_dose }
 import ./flight { Pose }
 import ./geometry { Point }
 import ./land { cell_at }
-import ./mission { Mission }
 import ./run { Run }
 import ./spans { Span, stretches }
 import ./spray { Side, main_drift, nozzle_place }
 
-// The ticks at which liquid comes out of a nozzle.
-pub fn spray_spans(mission: Mission, side: Side) -> List<Span> {
-  stretches(List.filled_by(mission.flight.ticks(), tick => mission.is_spraying(side, tick)))
-}
-
-// The ticks at which some of that liquid lands in a buffer strip.
-pub fn buffer_hits(mission: Mission, side: Side) -> List<Span> {
+// The ticks at which some of a nozzle's liquid landed in a buffer strip.
+pub fn buffer_hits(run: Run, side: Side) -> List<Span> {
   // Looking is slow, and the suggested times are proved to have none.
-  if mission.timing == :suggested or mission.plan.strips.is_empty() { return [] }
-  stretches(List.filled_by(mission.flight.ticks(), tick => {
-    mission.is_spraying(side, tick) and mission.reaches_buffer(side, tick)
-  }))
+  if run.mission.timing == :suggested or run.mission.plan.strips.is_empty() { return [] }
+  stretches(
+    List.filled_by(
+      run.tick,
+      tick => run.has_sprayed(side, tick) and run.mission.reaches_buffer(side, tick),
+    )
+  )
 }
 
 // The dose on the ground that the two nozzles are aimed at, in L/ha.

@@ -14,7 +14,11 @@ pub data Lag { opening: Delay, closing: Delay }
 pub Lag is Json
 
 // A command sends "on" at its `from`, and "off" at its `to`.
-pub fn is_spraying(commands: [Span], lag: Lag, tick: Int) -> Bool {
+pub fn Lag.sprays(self, command: Span, tick: Int) -> Bool {
+  command.from + @opening <= tick < command.to + @closing
+}
+
+pub spec fn is_spraying(commands: [Span], lag: Lag, tick: Int) -> Bool {
   commands.any(command => command.from + lag.opening <= tick < command.to + lag.closing)
 }
 

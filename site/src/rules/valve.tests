@@ -1,10 +1,14 @@
 // Each character is a tick, and "#" is one at which spray is allowed, or comes out.
 fn flags(picture: Str) -> List<Bool> { picture.bytes.map(mark => mark == '#') }
 
+fn is_open(commands: [Span], lag: Lag, tick: Int) -> Bool {
+  commands.any(command => lag.sprays(command, tick))
+}
+
 fn sprayed(picture: Str, lag: Lag) -> Text {
   commands = suggest(flags(picture), lag)
   List
-    .filled_by(picture.size, tick => if is_spraying(commands, lag, tick) { "#" } else { "." })
+    .filled_by(picture.size, tick => if is_open(commands, lag, tick) { "#" } else { "." })
     .join("")
 }
 
@@ -29,7 +33,7 @@ test "a valve that's slow to close skips a stretch that it would overshoot" {
 test "with no lag, the spray is just what's allowed" (allowed: List<Bool>) {
   lag = Lag { opening: 0, closing: 0 }
   commands = suggest(allowed, lag)
-  expect List.filled_by(allowed.size, tick => is_spraying(commands, lag, tick)) == allowed
+  expect List.filled_by(allowed.size, tick => is_open(commands, lag, tick)) == allowed
 }
 
 test "stretches with room around them are sprayed from end to end" (lag: Lag, lengths: List<u8>) {
@@ -39,5 +43,5 @@ test "stretches with room around them are sprayed from end to end" (lag: Lag, le
   }
 
   commands = suggest(allowed, lag)
-  expect List.filled_by(allowed.size, tick => is_spraying(commands, lag, tick)) == allowed
+  expect List.filled_by(allowed.size, tick => is_open(commands, lag, tick)) == allowed
 }

@@ -4,7 +4,7 @@ import ../rules/coverage { heavy_above, light_below }
 import ../rules/curve { Gauge, Key, value_at }
 import ../rules/spans { Span }
 import ../rules/spray { Side }
-import ../rules/traces { buffer_hits, dose_below, spray_spans }
+import ../rules/traces { buffer_hits, dose_below }
 import ../state/drag
 import ../state/track_actions
 import ./handle { Handle, on_arrow }
@@ -77,13 +77,12 @@ view Lane(children: view(), on.press: PointerEvent, ...div) {
 }
 
 pub view NozzleLane(side: Side) {
-  live sprays = spray_spans(results.mission, side)
-  live hits = buffer_hits(results.mission, side)
+  live hits = buffer_hits(results.replay.end, side)
 
   <Lane class="nozzle" id="lane-{side.name}" on.press={track_actions.press_nozzle(value, side)}>
     for i, burst in editor.plan.bursts(side) key i { <Burst side={side} i={i} burst={burst}/> }
     for i, span in results.mission.commands(side) key i { <Bar class="signal" ticks={span}/> }
-    for i, span in @sprays key i { <Bar class="spray" ticks={span}/> }
+    for i, span in results.replay.end.sprayed(side) key i { <Bar class="spray" ticks={span}/> }
     for i, span in @hits key i { <Bar class="hit" ticks={span}/> }
   </Lane>
 }

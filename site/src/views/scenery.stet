@@ -35,7 +35,7 @@ pub view Drone(run: Run) {
   // The drone is drawn heading east, so its left is up.
   <g class="drone" transform={placement(pose)}>
     for side in Side.all {
-      if run.mission.is_spraying(side, run.tick) {
+      if run.has_sprayed(side, run.tick - 1) {
         <ellipse
           class="fan {side.name}"
           cx="-30"

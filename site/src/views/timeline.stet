@@ -67,7 +67,7 @@ view Names() {
       <div class="name nozzle">
         "{side.label} nozzle"
         <small>
-          if results.mission.is_spraying(side, playback.tick) { "on" } else { "off" }
+          if results.replay.end.has_sprayed(side, playback.tick) { "on" } else { "off" }
         </small>
         <IconButton
           icon={icons.plus}
