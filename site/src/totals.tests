@@ -75,3 +75,24 @@ test "with nothing drawn, all the liquid is in the tank" {
   expect tab.texts(css(".liquid dd")) == ["0.000 L", "0.000 L", "none", "8.000 L", "8.000 L"]
   expect tab.texts(css(".verdict")) == ["No buffers", "No buffers"]
 }
+
+test "a refill is marked one opening lag before the spray stopped" {
+  // The spray stops after tick 206, so it resumes at tick 195, which is 58.5 m along the path.
+  tab = open_with(one_pass())
+  expect tab.is_visible("One tank is enough for this flight.")
+  slide(tab, "Tank", 1)
+  tab.click("Suggested")
+  expect tab.texts(css(".refills li p"))
+    == ["Switch on both nozzles at 64.5 m east, 28.0 m south. The spray starts 3.6 m further on."]
+
+  (map, flag) = (tab.bounding_box(css("#map")), tab.bounding_box(css(".on-map")))
+  expect ((flag.x + flag.width / 2.0 - map.x) / map.width * 96.0).is_near(64.5, 0.1)
+  tab.click("Resume at 0:09.75")
+  expect tab.attribute(css(".drone"), "transform") == "translate(6450 2800) rotate(0)"
+  expect tab.bounding_box(css(".resume-line")).x.is_near(tab.bounding_box(css(".playhead")).x, 1.5)
+}
+
+test "a refill names the one nozzle that's to be switched on" {
+  tab = open_with(Plan { ..steady_pass(), left: [], tank: 1, flow: [Key { at: 0, value: 720 }] })
+  expect tab.has_text(css(".refills li p"), "Switch on the right nozzle at 56.1 m east")
+}

@@ -2,6 +2,7 @@
 import storage
 import ../rules/mission { Mission }
 import ../rules/plan { Timing }
+import ../rules/refills { refill_at }
 import ../rules/replay { Replay }
 import ./editor
 
@@ -17,5 +18,6 @@ pub live as_drawn = Replay(Mission(@drawn_plan, :drawn))
 pub live as_suggested = Replay(Mission(@suggested_plan, :suggested))
 pub live replay = if @timing == :suggested { @as_suggested } else { @as_drawn }
 pub live mission = @replay.end.mission
+pub live refills = @replay.end.refills.map(tick => refill_at(@mission, tick))
 
 pub fn choose_timing(chosen: Timing) { @uses_suggested.set(chosen == :suggested) }

@@ -9,6 +9,7 @@ import ../state/sketch
 import ./map_handles { MapHandles, Pin }
 import ./map_tools { MapBar, Tools }
 import ./paint { Paint }
+import ./refills { MapFlags }
 import ./scenery { Drone, Grid, points_text }
 
 var pointer: Point? = none
@@ -50,7 +51,7 @@ view Layers() {
       <Drone run={playback.now}/>
       if not sketch.points.is_empty() { <SketchLine/> }
     </svg>
-    if sketch.tool == :adjust { <MapHandles/> }
+    if sketch.tool == :adjust { <MapFlags/><MapHandles/> }
     for i, at in sketch.points key i { <Pin at={at}><div class="sketch-point"></div></Pin> }
   </div>
 }

@@ -12,6 +12,7 @@ import ../state/track_actions { add_burst_at_playhead, add_key_at_playhead, burs
 import ./inspector { Inspector }
 import ./lanes { CurveLane, DoseLane, NozzleLane }
 import ./buttons { IconButton }
+import ./refills { TimelineFlags }
 import ./words { clock, hundredths, whole_seconds }
 
 pub view Timeline() {
@@ -29,6 +30,7 @@ pub view Timeline() {
           for gauge in Gauge.all { <CurveLane gauge={gauge}/> }
           for side in Side.all { <NozzleLane side={side}/> }
           <DoseLane/>
+          <TimelineFlags/>
           <div class="playhead" style.left="{playback.axis.place_of_tick(playback.tick)}%"></div>
         </div>
       </div>

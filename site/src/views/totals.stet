@@ -6,6 +6,7 @@ import ../rules/run { Run }
 import ../state/editor
 import ../state/playback
 import ../state/results
+import ./refills { RefillList }
 import ./words { area, clock, liters, percent, share, trace_amount }
 
 pub view Totals() {
@@ -19,6 +20,7 @@ pub view Totals() {
     </section>
     <Liquid/>
     <FieldCoverage/>
+    <RefillList/>
   </aside>
 }
 

@@ -1,0 +1,50 @@
+// The places to resume after each refill: in a list, on the map and on the timeline.
+import ../rules/refills { Refill }
+import ../state/playback
+import ../state/results
+import ./map_handles { Pin }
+import ./words { clock, meters, place }
+
+pub view RefillList() {
+  <section class="refills">
+    <h2>"Refills"</h2>
+    if results.refills.is_empty() { <p class="muted">"One tank is enough for this flight."</p> }
+    <ol>
+      for i, refill in results.refills key i {
+        <li>
+          <span class="flag">{i + 1}</span>
+          <div>
+            <button class="link" on.click={playback.seek(refill.resume_tick)}>
+              "Resume at {clock(refill.resume_tick)}"
+            </button>
+            <p>{directions(refill)}</p>
+          </div>
+        </li>
+      }
+    </ol>
+  </section>
+}
+
+fn directions(refill: Refill) -> Text {
+  nozzles = match refill.sides {
+    [side] => "the {side.name} nozzle"
+    else => "both nozzles"
+  }
+
+  run_up = meters(refill.restart.along - refill.resume.along)
+  "Switch on {nozzles} at {place(refill.resume.point())}. The spray starts {run_up} further on."
+}
+
+pub view MapFlags() {
+  for i, refill in results.refills key i {
+    <Pin at={refill.resume.point()}><span class="flag on-map">"Resume {i + 1}"</span></Pin>
+  }
+}
+
+pub view TimelineFlags() {
+  for i, refill in results.refills key i {
+    <div class="resume-line" style.left="{playback.axis.place_of_tick(refill.resume_tick)}%">
+      <span class="flag">{i + 1}</span>
+    </div>
+  }
+}
