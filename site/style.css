@@ -40,10 +40,12 @@
 
 .panel { display: flex; flex-direction: column; gap: 1.1rem; padding: .85rem 1rem; overflow-y: auto; }
 
-.panel h2 {
+.panel > section > h2 {
   margin-bottom: .45rem;
   color: var(--muted-foreground);
   font-size: .72rem;
   letter-spacing: .06em;
   text-transform: uppercase;
 }
+
+dialog.switch-list { width: 52rem; max-width: calc(100vw - 1rem); }

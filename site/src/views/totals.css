@@ -22,6 +22,8 @@
   box-shadow: 0 0 0 1px var(--primary);
 }
 
+.explanation { margin: .5rem 0 0; color: var(--muted-foreground); font-size: .8rem; }
+.explanation button { font-size: inherit; }
 .stale { opacity: .45; }
 .timing-name, .verdict { display: flex; align-items: center; gap: .35rem; }
 .timing-name { font-size: .875rem; font-weight: 600; }

@@ -7,9 +7,12 @@ import ../state/editor
 import ../state/playback
 import ../state/results
 import ./refills { RefillList }
+import ./switch_list { SwitchList }
 import ./words { area, clock, liters, percent, share, trace_amount }
 
 pub view Totals() {
+  var shows_switches = false
+
   <aside class="panel totals" aria-label="Results">
     <section>
       <h2>"Switch times"</h2>
@@ -17,6 +20,11 @@ pub view Totals() {
         <TimingCard end={results.as_drawn.end}/>
         <TimingCard end={results.as_suggested.end}/>
       </div>
+      <p class="explanation">
+        "Suggested times switch early to make up for valve lag, and never spray a buffer. "
+        <button class="link" on.click={@shows_switches = true}>"List them"</button>
+      </p>
+      if @shows_switches { <SwitchList on.close={@shows_switches = false}/> }
     </section>
     <Liquid/>
     <FieldCoverage/>

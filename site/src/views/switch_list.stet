@@ -1,0 +1,94 @@
+// The suggested switch times, as a table and as a file.
+import browser
+import csv
+import fields
+import icons { Icon }
+import extra/data_table
+import widgets/dialog
+import ../rules/mission { Mission }
+import ../rules/switches { Switch, bursts_left_out, switches_of }
+import ../rules/valve { tick_ms }
+import ../state/results
+
+type Amount = Decimal(2)
+
+data Row {
+  send: Amount,
+  along: Amount,
+  nozzle: Text,
+  turn: Text,
+  drawn: Amount?,
+  shift: Amount?,
+  why: Text,
+}
+
+pub Row is fields.Fields
+
+fn seconds(ticks: Int) -> Amount { Amount.units(ticks * tick_ms / 10) }
+
+fn row_of(switch: Switch, mission: Mission) -> Row {
+  Row {
+    send: seconds(switch.sent),
+    along: Amount.units(mission.flight.along_at(switch.sent)),
+    nozzle: switch.side.label,
+    turn: if switch.is_on { "On" } else { "Off" },
+    drawn: switch.drawn.map(seconds),
+    shift: switch.drawn.map(drawn => seconds(switch.sent - drawn)),
+    why: switch.reason.label,
+  }
+}
+
+fn csv_of(rows: [Row]) -> Text {
+  var out = csv.Writer.for_programs(',', line_ending: :lf)
+  out.write_row(["send_s", "along_m", "nozzle", "turn"])
+  for row in rows {
+    out.write_row(["{row.send}", "{row.along}", row.nozzle, row.turn])
+  }
+
+  out.take_text()
+}
+
+pub view SwitchList(on.close) {
+  live mission = results.as_suggested.end.mission
+  live rows = switches_of(@mission).map(switch => row_of(switch, @mission))
+  live left_out = bursts_left_out(@mission)
+  live columns = [
+    data_table.column("send", "Send at (s)", numeric: true),
+    data_table.column("along", "Along path (m)", numeric: true),
+    data_table.column("nozzle", "Nozzle"),
+    data_table.column("turn", "Turn"),
+    data_table.column("drawn", "Drawn at (s)", numeric: true),
+    data_table.column("shift", "Shift (s)", numeric: true),
+    data_table.column("why", "Why"),
+  ]
+  live table = data_table.table(@rows, row => "{row.nozzle} {row.send}", @columns, is_paged: false)
+
+  <dialog.Dialog class="switch-list" aria-label="Suggested switch times" on.close={on.close()}>
+    <h2>"Suggested switch times"</h2>
+    <p class="muted">
+      "Each switch is sent early by its valve's lag. A nozzle is kept off whenever any of its spray "
+      "would land in a buffer, so a switch may be moved further, or added."
+    </p>
+    if @left_out > 0 {
+      <p class="alert warning">
+        "Left out: {@left_out.with_noun("burst")} too close to a buffer, or too short for the valve."
+      </p>
+    }
+    <data_table.Table
+      table={@table}
+      label="Switches"
+      empty="There are no switches to send."
+      style.max-height="52vh"
+    />
+    <footer>
+      <button on.click={on.close()}>"Close"</button>
+      <button
+        class="primary"
+        disabled={@rows.is_empty()}
+        on.click={Files.download(File([csv_of(@rows)], "switch-times.csv"))}
+      >
+        <Icon name={icons.download}/>"Download CSV"
+      </button>
+    </footer>
+  </dialog.Dialog>
+}
