@@ -49,3 +49,5 @@
 }
 
 dialog.switch-list { width: 52rem; max-width: calc(100vw - 1rem); }
+dialog.help { width: 48rem; max-width: calc(100vw - 1rem); }
+dialog.help ol { display: grid; gap: .6rem; margin: 0 0 1rem; padding-inline-start: 1.2rem; }

@@ -1,19 +1,11 @@
-import test_tabs { BrowserTab, css }
-import ./pages { drag_on_map, open_with, point_at_map, saved_plan }
+import test_tabs { css }
+import ./pages { click_map, drag_on_map, open_with, point_at_map, saved_plan }
 import ./rules/land { Strip }
 import ./rules/plan { Plan }
 import ./rules/samples { meters, one_pass }
 import ./rules/spans { Span }
 
 with test_tabs
-
-fn click_map(tab: BrowserTab, places: [(Int, Int)]) {
-  for (x, y) in places {
-    point_at_map(tab, x, y)
-    tab.pointer_down()
-    tab.pointer_up()
-  }
-}
 
 test "a field is drawn, closed at its first corner, and covered with rows" {
   tab = open_with(Plan.blank())

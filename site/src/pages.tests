@@ -32,3 +32,11 @@ pub fn drag_on_map(tab: BrowserTab, from: (Int, Int), to: (Int, Int)) {
   point_at_map(tab, to.0, to.1)
   tab.pointer_up()
 }
+
+pub fn click_map(tab: BrowserTab, places: [(Int, Int)]) {
+  for (x, y) in places {
+    point_at_map(tab, x, y)
+    tab.pointer_down()
+    tab.pointer_up()
+  }
+}

@@ -18,6 +18,7 @@
 .play { width: 5.6rem; }
 .clock { margin-inline: .5rem; color: var(--muted-foreground); font-variant-numeric: tabular-nums; white-space: nowrap; }
 .clock strong { color: var(--foreground); }
+.drafts { display: flex; flex-flow: row wrap; gap: .3rem; margin: 0 0 0 auto; padding: 0; border: 0; }
 .zoom { display: flex; align-items: center; margin-inline-start: auto; }
 .zoom input { width: 7rem; }
 .no-flight { display: grid; place-items: center; height: 12rem; text-align: center; }

@@ -5,6 +5,7 @@ import ../rules/axis { narrowest_window }
 import ../rules/curve { Gauge, value_at }
 import ../rules/spray { Side }
 import ../rules/traces { dose_below }
+import ../state/commands
 import ../state/editor
 import ../state/playback
 import ../state/results
@@ -17,7 +18,7 @@ import ./words { clock, hundredths, whole_seconds }
 
 pub view Timeline() {
   <section class="timeline" aria-label="Timeline">
-    <div class="toolbar"><Transport/><ZoomControls/></div>
+    <div class="toolbar"><Transport/><Drafts/><ZoomControls/></div>
     if playback.ticks == 0 {
       <p class="no-flight muted">
         "There's no flight yet. Draw a path on the map, and its tracks appear here."
@@ -124,6 +125,32 @@ view Transport() {
     for rate in [1, 4, 16] { <option value="{rate}">"{rate}×"</option> }
   </select>
   <span class="clock"><strong>{clock(playback.tick)}</strong>" / {clock(playback.ticks)}"</span>
+}
+
+view Drafts() {
+  <fieldset class="drafts" aria-label="Redraw a track" disabled={playback.ticks == 0}>
+    <button
+      class="small"
+      data-tip="Redraw the speed track, to brake for each sharp turn"
+      on.click={commands.slow_for_turns()}
+    >
+      "Slow for turns"
+    </button>
+    <button
+      class="small"
+      data-tip="Redraw the flow track, to lay the target dose at every speed"
+      on.click={commands.match_flow()}
+    >
+      "Match flow to speed"
+    </button>
+    <button
+      class="small"
+      data-tip="Redraw both nozzle tracks, to spray wherever it lands on the field"
+      on.click={commands.fit_nozzles()}
+    >
+      "Fit nozzles to field"
+    </button>
+  </fieldset>
 }
 
 view ZoomControls() {
