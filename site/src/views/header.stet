@@ -1,5 +1,10 @@
 // The bar along the top.
 import icons { Icon }
+import uploads
+import widgets/menus
+import ../rules/examples { Example }
+import ../rules/plan { Plan }
+import ../state/files
 import ../state/commands
 import ../state/editor
 import ./buttons { IconButton }
@@ -10,6 +15,16 @@ pub view Header() {
 
   <header class="top">
     <h1><Icon name={icons.drone}/>"Spray Pass Timeline"</h1>
+    <NewMenu/>
+    <uploads.FileButton
+      class="ghost"
+      accept=".json,application/json"
+      multiple={false}
+      on.files={for file in value { files.open(file) }}
+    >
+      <Icon name={icons.folder_open}/>"Open"
+    </uploads.FileButton>
+    <button class="ghost" on.click={files.save()}><Icon name={icons.download}/>"Save"</button>
     <IconButton
       icon={icons.undo_2}
       label="Undo"
@@ -29,4 +44,14 @@ pub view Header() {
     />
     if @shows_help { <Help on.close={@shows_help = false}/> }
   </header>
+}
+
+view NewMenu() {
+  <menus.Menu class="ghost">
+    view label() { <Icon name={icons.file_plus}/>"New" }
+    <menus.MenuItem on.click={files.start_from(Plan.blank())}>"Empty map"</menus.MenuItem>
+    for example in Example.all {
+      <menus.MenuItem on.click={files.start_from(example.plan())}>{example.label}</menus.MenuItem>
+    }
+  </menus.Menu>
 }
