@@ -21,7 +21,7 @@
     "top top top" auto
     "setup map results" minmax(20rem, 1fr)
     "timeline timeline results" auto
-    / 15.5rem minmax(0, 1fr) 19.5rem;
+    / 16rem minmax(0, 1fr) 19.5rem;
   height: 100dvh;
 }
 
@@ -48,6 +48,22 @@
   text-transform: uppercase;
 }
 
-dialog.switch-list { width: 52rem; max-width: calc(100vw - 1rem); }
+dialog.switch-list { width: 55rem; max-width: calc(100vw - 1rem); }
 dialog.help { width: 48rem; max-width: calc(100vw - 1rem); }
 dialog.help ol { display: grid; gap: .6rem; margin: 0 0 1rem; padding-inline-start: 1.2rem; }
+
+@media (width < 72rem) {
+  .app {
+    grid-template: "top top" auto "map results" auto "timeline results" auto "setup setup" auto / minmax(0, 1fr) 18.5rem;
+    height: auto;
+  }
+}
+
+@media (width < 56rem) {
+  .app { grid-template: "top" "map" "timeline" "results" "setup" / minmax(0, 1fr); }
+}
+
+@media (width < 40rem) {
+  .top { gap: 0; padding-inline: .6rem; }
+  .top h1 { flex-basis: 100%; padding: .3rem .4rem; }
+}

@@ -6,3 +6,11 @@ test "the page opens on the creek field" with test_tabs {
     == "1000,1000 8100,1000 7300,2800 7600,4500 1600,4500"
   expect tab.count(css(".strip")) == 2
 }
+
+test "nothing runs off the side of a phone, a tablet or a small laptop" with test_tabs {
+  tab = open_tab("/")
+  for width in [360, 800, 1000, 1200] {
+    tab.resize(width, 720)
+    expect not tab.overflows_horizontally(css("html"))
+  }
+}

@@ -31,3 +31,8 @@
 .sketch { fill: none; stroke: #fff; stroke-width: 20; stroke-linejoin: round; }
 .sketch.filled { fill: #f3e3c340; }
 .sketch-point { width: 9px; height: 9px; border-radius: 50%; background: #fff; }
+
+@media (width < 72rem) {
+  .map { grid-template: auto auto auto / minmax(0, 1fr); }
+  .map-stage { aspect-ratio: 96 / 56; }
+}

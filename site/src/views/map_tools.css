@@ -6,7 +6,6 @@
 footer {
   display: flex;
   grid-column: 1 / -1;
-  flex-wrap: wrap;
   align-items: center;
   gap: 0 .6rem;
   min-height: 2.4rem;
@@ -15,17 +14,29 @@ footer {
   font-size: .8rem;
 }
 
-footer p { margin: 0; color: var(--muted-foreground); font-variant-numeric: tabular-nums; }
+/* If the bar wrapped as its words changed, the map would shift under the pointer. */
+footer p { margin: 0; overflow: hidden; text-overflow: ellipsis; white-space: nowrap; color: var(--muted-foreground); font-variant-numeric: tabular-nums; }
 footer strong { color: var(--foreground); }
 
-.dose-scale { display: flex; gap: .7rem; margin: 0 0 0 auto; padding: 0; color: var(--muted-foreground); list-style: none; }
+.dose-scale { display: flex; flex: none; gap: .7rem; margin: 0 0 0 auto; padding: 0; color: var(--muted-foreground); list-style: none; }
 .dose-scale i { display: inline-block; width: .9rem; height: .6rem; margin-inline-end: .3rem; border-radius: 2px; }
 .under { background: linear-gradient(90deg, #2c548c, #54a4d8); }
 .on-target { background: var(--on-target); }
 .over { background: linear-gradient(90deg, #fad654, #e24224); }
 .wet-buffer { background: var(--wet-buffer); }
 
-/* If the bar wrapped when something was selected, the map would shift under the pointer. */
-@container map (width < 50rem) {
+@container map (width < 48rem) {
   footer:has(:global(.inspector), button, .probe) .dose-scale { display: none; }
+}
+
+@media (width < 72rem) {
+  .tools { flex-direction: row; border: 0; }
+  .tools button { flex: 1; }
+  .lay-rows { margin: 0; }
+}
+
+@media (width < 56rem) {
+  footer { flex-wrap: wrap; gap: .3rem .6rem; padding-block: .4rem; }
+  footer p { white-space: normal; }
+  .dose-scale { margin: 0; }
 }

@@ -2,6 +2,7 @@ ol { display: grid; gap: .6rem; margin: 0; padding: 0; list-style: none; }
 li { display: flex; align-items: baseline; gap: .5rem; }
 li p { color: var(--muted-foreground); font-size: .8rem; }
 p { margin: 0; }
+.place { white-space: nowrap; }
 
 .flag {
   min-width: 1.1rem;
@@ -17,7 +18,7 @@ p { margin: 0; }
 }
 
 /* The label stands above the point, and its tail touches it. */
-.on-map { position: relative; padding: 0 .45rem; translate: 0 calc(-50% - 6px); box-shadow: 0 1px 4px #0009; pointer-events: none; }
+.on-map { position: relative; width: max-content; min-width: max-content; padding: 0 .45rem; translate: 0 calc(-50% - 6px); box-shadow: 0 1px 4px #0009; pointer-events: none; }
 .on-map::after { content: ""; position: absolute; top: 100%; left: calc(50% - 4px); border: 4px solid transparent; border-top: 6px solid #ffe14d; }
 
 .resume-line { position: absolute; inset-block: 1.6rem 0; border-left: 1.5px dashed light-dark(#b89600, #ffe14d); pointer-events: none; }

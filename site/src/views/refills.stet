@@ -17,7 +17,7 @@ pub view RefillList() {
             <button class="link" on.click={playback.seek(refill.resume_tick)}>
               "Resume at {clock(refill.resume_tick)}"
             </button>
-            <p>{directions(refill)}</p>
+            <Directions refill={refill}/>
           </div>
         </li>
       }
@@ -25,14 +25,19 @@ pub view RefillList() {
   </section>
 }
 
-fn directions(refill: Refill) -> Text {
+view Directions(refill: Refill) {
   nozzles = match refill.sides {
     [side] => "the {side.name} nozzle"
     else => "both nozzles"
   }
 
   run_up = meters(refill.restart.along - refill.resume.along)
-  "Switch on {nozzles} at {place(refill.resume.point())}. The spray starts {run_up} further on."
+
+  <p>
+    "Switch on {nozzles} at "
+    <span class="place">"{place(refill.resume.point())}."</span>
+    " The spray starts {run_up} further on."
+  </p>
 }
 
 pub view MapFlags() {

@@ -9,3 +9,14 @@
 .rose circle { fill: var(--muted); stroke: var(--border); }
 .rose text { fill: var(--muted-foreground); font-size: 10px; text-anchor: middle; }
 .rose path { fill: none; stroke: var(--primary-text); stroke-width: 3; stroke-linecap: round; stroke-linejoin: round; }
+
+/* In a short window, each slider shares a line with its label, so that they all stay in sight. */
+@media (width >= 72rem) and (height < 53.5rem) {
+  section > .sliders { gap: .4rem; }
+  section > .sliders .slider { grid-template-columns: 4.7rem 1fr 3.6rem; align-items: center; font-size: .8rem; }
+  section > .sliders input { grid-area: 1 / 2; }
+}
+
+@media (width < 72rem) {
+  .setup { display: grid; grid-template-columns: repeat(auto-fit, minmax(14rem, 1fr)); gap: 1rem 2rem; border-top: 1px solid var(--border); }
+}

@@ -53,13 +53,13 @@ pub view SwitchList(on.close) {
   live rows = switches_of(@mission).map(switch => row_of(switch, @mission))
   live left_out = bursts_left_out(@mission)
   live columns = [
-    data_table.column("send", "Send at (s)", numeric: true),
-    data_table.column("along", "Along path (m)", numeric: true),
-    data_table.column("nozzle", "Nozzle"),
-    data_table.column("turn", "Turn"),
-    data_table.column("drawn", "Drawn at (s)", numeric: true),
-    data_table.column("shift", "Shift (s)", numeric: true),
-    data_table.column("why", "Why"),
+    data_table.column("send", "Send at (s)", width: 110, numeric: true),
+    data_table.column("along", "Along path (m)", width: 135, numeric: true),
+    data_table.column("nozzle", "Nozzle", width: 130),
+    data_table.column("turn", "Turn", width: 70),
+    data_table.column("drawn", "Drawn at (s)", width: 120, numeric: true),
+    data_table.column("shift", "Shift (s)", width: 95, numeric: true),
+    data_table.column("why", "Why", width: 165),
   ]
   live table = data_table.table(@rows, row => "{row.nozzle} {row.send}", @columns, is_paged: false)
 

@@ -8,6 +8,7 @@
   --spray: light-dark(#2b76c4, #5aa7f0);
 
   grid-area: timeline;
+  container: timeline / inline-size;
   min-width: 0;
   padding: 0 1rem;
   border-top: 1px solid var(--border);
@@ -20,7 +21,7 @@
 .clock strong { color: var(--foreground); }
 .drafts { display: flex; flex-flow: row wrap; gap: .3rem; margin: 0 0 0 auto; padding: 0; border: 0; }
 .zoom { display: flex; align-items: center; margin-inline-start: auto; }
-.zoom input { width: 7rem; }
+.zoom input { width: 5rem; margin-inline: .3rem; }
 .no-flight { display: grid; place-items: center; height: 12rem; text-align: center; }
 
 .tracks { display: grid; grid-template-columns: 11rem minmax(0, 1fr); }
@@ -28,7 +29,7 @@
 
 /* The margin leaves room for a handle that's on the very edge. */
 .lanes { position: relative; overflow: clip; overflow-clip-margin: 7px; user-select: none; }
-.ruler { position: relative; border-radius: 5px 5px 0 0; background: var(--muted); }
+.ruler { position: relative; overflow: clip; border-radius: 5px 5px 0 0; background: var(--muted); }
 .ruler:has(:focus-visible) { outline: 2px solid var(--ring); }
 .mark { position: absolute; padding-inline-start: .3rem; border-inline-start: 1px solid var(--input); }
 
@@ -76,11 +77,30 @@
 .name.nozzle { height: var(--nozzle-height); }
 .name.dose { height: var(--dose-height); padding-inline-end: 2.15rem; }
 
-footer { display: flex; flex-wrap: wrap; align-items: center; gap: 0 1rem; min-height: 2.5rem; font-size: .8rem; }
-footer p { margin: 0; }
-.legend { display: flex; flex-wrap: wrap; gap: 0 .9rem; margin: 0 0 0 auto; padding: 0; color: var(--muted-foreground); list-style: none; }
+footer { display: flex; align-items: center; gap: 0 1rem; min-height: 2.5rem; font-size: .8rem; }
+footer p { margin: 0; line-height: 1.2; }
+.legend { display: flex; flex: none; gap: 0 .9rem; margin: 0 0 0 auto; padding: 0; color: var(--muted-foreground); list-style: none; }
 .legend i { display: inline-block; width: 1rem; height: 7px; margin-inline-end: .3rem; }
 .legend .drawn { height: 10px; border: 1px solid var(--drawn-edge); border-radius: 3px; background: var(--drawn); }
 .legend .signal { border: 2px solid var(--signal); border-bottom: 0; }
 .legend .spray { background: var(--spray); }
 .legend .hit { background: var(--wet-buffer); }
+
+@container timeline (width < 58rem) {
+  footer:has(:global(.inspector)) .legend { display: none; }
+}
+
+@container timeline (width < 50rem) {
+  .drafts { order: 1; flex-basis: 100%; }
+  footer { flex-wrap: wrap; gap: .3rem; padding-block: .5rem; }
+  .legend { flex: 1 0 100%; flex-wrap: wrap; }
+}
+
+@container timeline (width < 34rem) {
+  .tracks { grid-template-columns: 5.6rem minmax(0, 1fr); }
+  .name { justify-content: space-between; font-size: .72rem; line-height: 1.1; }
+  .name small, .mark:nth-of-type(even) { display: none; }
+  .clock { margin-inline: .2rem 0; font-size: .8rem; }
+  .zoom { flex-basis: 100%; }
+  .zoom input { flex: 1; }
+}

@@ -47,3 +47,7 @@ dd { margin: 0; }
 .part { padding-inline-start: 1.05rem; font-size: .8rem; }
 .part:not(.danger) { color: var(--muted-foreground); }
 .sum { margin-top: .1rem; padding-top: .2rem; border-top: 1px solid var(--border); font-weight: 600; }
+
+@media (width < 56rem) {
+  .totals { border-top: 1px solid var(--border); border-inline-start: 0; }
+}
