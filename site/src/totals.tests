@@ -1,4 +1,4 @@
-import test_tabs { BrowserTab, TestColor, css }
+import test_tabs { BrowserTab, TestColor, css, open_tab }
 import ./pages { open_with, slide }
 import ./rules/curve { Key }
 import ./rules/plan { Plan }
@@ -95,4 +95,15 @@ test "a refill is marked one opening lag before the spray stopped" {
 test "a refill names the one nozzle that's to be switched on" {
   tab = open_with(Plan { ..steady_pass(), left: [], tank: 1, flow: [Key { at: 0, value: 720 }] })
   expect tab.has_text(css(".refills li p"), "Switch on the right nozzle at 56.1 m east")
+}
+
+test "the advice leads from spray in a buffer to an even dose" {
+  tab = open_tab("/")
+  expect tab.is_visible("Spray is landing in a buffer.")
+  tab.click("Use the suggested times")
+  heavy = tab.texts(css(".coverage .percent"))[1]
+  expect tab.is_checked("Suggested") and tab.is_visible("{heavy} of the field gets too much.")
+  tab.click("Let the flow follow the speed")
+  shares = tab.texts(css(".coverage .percent"))
+  expect shares[1] == "0.0%" and tab.is_visible("{shares[0]} of the field ends up on target.")
 }

@@ -90,3 +90,13 @@ test "the tracks can be edited without a pointer" {
   tab.press_in("Left burst 1", "left")
   expect saved_plan(tab).left[0] == Span { from: 275, to: 775 }
 }
+
+test "what's selected on the timeline is shown on the map" {
+  tab = open_with(one_pass())
+  expect tab.attribute(css(".arrow"), "transform") == "translate(2700 2800) rotate(0)"
+  tab.click("Left burst 1")
+  line = tab.attribute(css(".burst-line"), "points") else ""
+  expect line.starts_with("1800,2675 ") and line.ends_with(" 7770,2675")
+  tab.focus("Speed key 1")
+  expect tab.attribute(css(".key-ring"), "cx") == "600" and tab.count(css(".burst-line")) == 0
+}

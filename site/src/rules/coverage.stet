@@ -2,6 +2,7 @@
 import ./ground { Ground }
 import ./land { Cell, Land, Zone, cell_count }
 import ./plan { LitersPerHectare }
+import ./run { Run }
 
 // A cell is a quarter of a square meter, so this many microliters on it are 1 L/ha.
 pub const microliters_per_dose = 25
@@ -60,7 +61,11 @@ spec fn cells_graded(
   range_list(0, end).count(cell => grade_of(land.zone(cell), ground.amounts[cell], target) == grade)
 }
 
-pub fn measure(land: Land, ground: Ground, target: LitersPerHectare) -> Coverage {
+pub fn coverage_of(run: Run) -> Coverage {
+  measure(run.mission.land, run.ground, run.mission.plan.target)
+}
+
+fn measure(land: Land, ground: Ground, target: LitersPerHectare) -> Coverage {
   // Each cell is counted once, under its own grade, however many passes have sprayed it.
   claim every grade: Grade {
     result.cells(grade) == cells_graded(grade, land, ground, target, cell_count)

@@ -1,13 +1,12 @@
 import ./mission { Mission }
 import ./plan { Plan }
-import ./run { Run }
 import ./samples { ditch_at, meters, one_pass }
 import ./spans { Span }
 
-fn coverage_of(plan: Plan) -> Coverage {
+fn flown_coverage(plan: Plan) -> Coverage {
   var run = Run(Mission(plan, :drawn))
   run.advance_to(Int.max_value())
-  measure(run.mission.land, run.ground, plan.target)
+  coverage_of(run)
 }
 
 test "the grades change at a quarter, four fifths and six fifths of the target" {
@@ -21,7 +20,7 @@ test "a single microliter in a buffer counts" {
 
 test "ground that's sprayed on two passes, or lies under two strips, is counted once" {
   there_and_back = [Span { from: 0, to: 16_800 }]
-  coverage = coverage_of(Plan {
+  coverage = flown_coverage(Plan {
     ..one_pass(),
     strips: [ditch_at(48), ditch_at(49)],
     route: [meters(6, 28), meters(90, 28), meters(6, 28)],

@@ -1,6 +1,6 @@
 // The playhead, and the part of the flight that the timeline shows.
 import ../rules/axis { Axis, fitted_window, narrowest_window }
-import ../rules/coverage { measure }
+import ../rules/coverage { coverage_of }
 import ../rules/flight { fly }
 import ../rules/ledger { Ledger }
 import ../rules/route { marks_of }
@@ -28,7 +28,7 @@ pub live ticks = @flight.ticks()
 pub live tick = min(@playhead else @ticks, @ticks)
 pub live now = results.replay.at(@tick)
 pub live ledger = Ledger(@now)
-pub live coverage = measure(@now.mission.land, @now.ground, @now.mission.plan.target)
+pub live coverage = coverage_of(@now)
 
 live axis_ticks = @held_flight?.ticks() else @ticks
 

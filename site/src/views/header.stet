@@ -7,6 +7,7 @@ import ../rules/plan { Plan }
 import ../state/files
 import ../state/commands
 import ../state/editor
+import ./advice { Advice }
 import ./buttons { IconButton }
 import ./help { Help }
 
@@ -15,6 +16,7 @@ pub view Header() {
 
   <header class="top">
     <h1><Icon name={icons.drone}/>"Spray Pass Timeline"</h1>
+    <Advice/>
     <NewMenu/>
     <uploads.FileButton
       class="ghost"

@@ -19,15 +19,13 @@
 
 .map-layers > :global(canvas), .map-layers > svg { position: absolute; inset: 0; width: 100%; height: 100%; }
 .map-layers > :global(canvas) { image-rendering: pixelated; }
-.outline { fill: none; stroke: #f3e3c3; stroke-width: 18; stroke-linejoin: round; }
-.route { fill: none; stroke: #fff; stroke-opacity: .6; stroke-width: 11; stroke-dasharray: 60 45; }
-.outline, .route { pointer-events: none; }
+.outline { fill: none; stroke: #f3e3c3; stroke-width: 18; stroke-linejoin: round; pointer-events: none; }
 .strip { fill: none; stroke-linecap: round; cursor: grab; }
 .strip.selected { filter: brightness(1.5); }
 
 .drawing { cursor: crosshair; }
 .drawing > * { pointer-events: none; }
-.drawing > :global(canvas), .drawing .outline, .drawing .route { opacity: .45; }
+.drawing > :global(canvas), .drawing .outline { opacity: .45; }
 .sketch { fill: none; stroke: #fff; stroke-width: 20; stroke-linejoin: round; }
 .sketch.filled { fill: #f3e3c340; }
 .sketch-point { width: 9px; height: 9px; border-radius: 50%; background: #fff; }

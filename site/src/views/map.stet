@@ -9,6 +9,7 @@ import ../state/sketch
 import ./map_handles { MapHandles, Pin }
 import ./map_tools { MapBar, Tools }
 import ./paint { Paint }
+import ./path_marks { FlightPath }
 import ./refills { MapFlags }
 import ./scenery { Drone, Grid, points_text }
 
@@ -47,7 +48,7 @@ view Layers() {
       <Grid/>
       <polygon class="outline" points={points_text(editor.plan.outline)}/>
       <Strips/>
-      <polyline class="route" points={points_text(editor.plan.route)}/>
+      <FlightPath/>
       <Drone run={playback.now}/>
       if not sketch.points.is_empty() { <SketchLine/> }
     </svg>

@@ -1,6 +1,6 @@
 // The panel of results.
 import icons { Icon }
-import ../rules/coverage { Grade, heavy_above, light_below, measure, missed_below }
+import ../rules/coverage { Grade, coverage_of, heavy_above, light_below, missed_below }
 import ../rules/ledger { Ledger }
 import ../rules/run { Run }
 import ../state/editor
@@ -35,7 +35,7 @@ pub view Totals() {
 // Each card gives the result of the whole flight, so that the two can be compared.
 view TimingCard(end: Run) {
   live timing = end.mission.timing
-  live coverage = measure(end.mission.land, end.ground, end.mission.plan.target)
+  live coverage = coverage_of(end)
   live in_buffers = Ledger(end).in_buffers
 
   <label class="timing" class.stale={end.mission.plan != editor.plan}>
