@@ -1,4 +1,7 @@
 import test_tabs { css, open_tab }
+import ./pages { open_with }
+import ./rules/plan { Plan }
+import ./rules/samples { ditch_at, one_pass }
 
 test "the page opens on the creek field" with test_tabs {
   tab = open_tab("/")
@@ -13,4 +16,11 @@ test "nothing runs off the side of a phone, a tablet or a small laptop" with tes
     tab.resize(width, 720)
     expect not tab.overflows_horizontally(css("html"))
   }
+}
+
+test "clicking and typing at random breaks nothing" with test_tabs {
+  set_time_limit(120s)
+  tab = open_with(Plan { ..one_pass(), strips: [ditch_at(48)], tank: 1 })
+  tab.set_frame_rate(4)
+  tab.run_random_steps(80)
 }

@@ -47,3 +47,16 @@ test "the plan can still be changed when the browser has no room to save it" {
   slide(tab, "Tank", 12)
   expect tab.is_visible("12 L")
 }
+
+test "dragging a slider shows each value, and is undone in one step" {
+  tab = open_with(one_pass())
+  box = tab.bounding_box("Tank")
+  tab.point_at("Tank", box.width / 2.0, box.height / 2.0)
+  tab.pointer_down()
+  tab.point_at("Tank", box.width, box.height / 2.0)
+  expect tab.is_visible("40.000 L") and saved_plan(tab).tank == 8
+  tab.pointer_up()
+  expect saved_plan(tab).tank == 40
+  tab.click("Undo")
+  expect saved_plan(tab) == one_pass()
+}

@@ -1,5 +1,5 @@
 import test_tabs { BrowserTab, css }
-import ./pages { open_with, saved_plan }
+import ./pages { open_with, saved_plan, slide }
 import ./rules/curve { Key }
 import ./rules/plan { Plan }
 import ./rules/samples { one_pass }
@@ -99,4 +99,36 @@ test "what's selected on the timeline is shown on the map" {
   expect line.starts_with("1800,2675 ") and line.ends_with(" 7770,2675")
   tab.focus("Speed key 1")
   expect tab.attribute(css(".key-ring"), "cx") == "600" and tab.count(css(".burst-line")) == 0
+}
+
+test "a slider that's moved while a new key is held drops the key" {
+  tab = open_with(one_pass())
+  point_at(tab, "speed", 100, 0.25)
+  tab.pointer_down()
+  slide(tab, "Tank", 12)
+  point_at(tab, "speed", 150, 0.25)
+  tab.pointer_up()
+  expect saved_plan(tab) == Plan { ..one_pass(), tank: 12 }
+  expect not tab.is_visible("Speed key 2")
+}
+
+test "a second finger doesn't take over a drag" {
+  tab = open_with(one_pass())
+  (left, right) = (css("#lane-left"), css("#lane-right"))
+  width = tab.bounding_box(left).width
+  tab.finger_down(left, width * 140.0 / 288.0, 17.0)
+  tab.finger_down(right, width * 140.0 / 288.0, 17.0, finger: 2)
+  tab.finger_move(right, width * 120.0 / 288.0, 17.0, finger: 2)
+  tab.finger_up(finger: 2)
+  tab.finger_move(left, width * 160.0 / 288.0, 17.0)
+  tab.finger_up()
+  expect saved_plan(tab) == Plan { ..one_pass(), left: [Span { from: 1800, to: 7800 }] }
+}
+
+test "a key that gets the focus is scrolled into view" {
+  tab = open_with(one_pass())
+  tab.click("Show less time")
+  expect not tab.texts(css(".mark")).has("0:00")
+  tab.focus("Speed key 1")
+  expect tab.texts(css(".mark")).has("0:00")
 }

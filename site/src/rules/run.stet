@@ -53,6 +53,8 @@ pub fn Run.has_sprayed(self, side: Side, tick: Int) -> Bool {
 
 // Flies on until `tick`, or until the flight ends.
 pub fn Run.advance_to(edit self, tick: Int) {
+  claim @tick == max(old @tick, min(tick, @mission.flight.poses.size))
+
   while @tick < tick and not @is_over() {
     if @needs_refill() { @refill() }
     @spray(:left)

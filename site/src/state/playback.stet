@@ -60,8 +60,12 @@ pub fn reset() {
 
 fn move_playhead(wanted: Int) {
   @playhead = if wanted >= @ticks { none } else { max(wanted, 0) }
-  if not (@window.from <= @tick <= @window.to) {
-    show_ticks(@tick - @window_width / 5, @window_width)
+  bring_into_view(@tick)
+}
+
+pub fn bring_into_view(wanted: Int) {
+  if not (@window.from <= wanted <= @window.to) {
+    show_ticks(wanted - @window_width / 5, @window_width)
   }
 }
 

@@ -91,3 +91,10 @@ pub fn burst_at_playhead(side: Side) -> (Plan, Int)? {
 pub fn add_burst_at_playhead(side: Side) {
   if burst_at_playhead(side) is some((plan, i)) { editor.adjust(plan, :burst(side, i)) }
 }
+
+// Tab can give the focus to a handle that's off the side of the timeline.
+pub fn show_focused(along: Int) {
+  if not drag.is_active {
+    playback.bring_into_view(results.mission.flight.tick_at(along))
+  }
+}

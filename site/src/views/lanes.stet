@@ -52,6 +52,7 @@ pub view CurveLane(gauge: Gauge) {
         part={:key(gauge, i)}
         style.left="{playback.axis.place_of(key.at)}%"
         style.bottom="{height_of(key.value, gauge)}%"
+        on.focus={track_actions.show_focused(key.at)}
         on.pointerdown={drag.grab(event, :key(gauge, i))}
         on.keydown={on_arrow(
           event,
@@ -96,6 +97,7 @@ view Burst(side: Side, i: Int, burst: Span) {
     part={:burst(side, i)}
     style.left="{from}%"
     style.width="{to - from}%"
+    on.focus={track_actions.show_focused(burst.from)}
     on.pointerdown={drag.grab(event, :burst(side, i))}
     on.keydown={on_arrow(event, (right, _) => track_actions.nudge_burst(side, i, right))}
   >

@@ -13,6 +13,7 @@
   position: relative;
   width: min(100cqw, 100cqh * 96 / 56);
   aspect-ratio: 96 / 56;
+  outline: 1px solid #ffffff1f;
   user-select: none;
   touch-action: none;
 }

@@ -1,6 +1,7 @@
 // The sliders for the wind, the valves and the drone.
 import ../rules/settings { Setting }
 import ../rules/spray { Wind }
+import ../state/drag
 import ../state/editor
 
 pub view Setup() {
@@ -37,10 +38,16 @@ view Slider(setting: Setting) {
       max={setting.most}
       step={setting.step}
       value={setting.value_in(editor.plan)}
-      on.input={editor.preview(setting.applied(editor.saved, value))}
+      on.input={preview(setting, value)}
       on.change={editor.commit()}
     />
   </label>
+}
+
+fn preview(setting: Setting, value: Int) {
+  // Another finger may be holding something that isn't in the saved plan yet.
+  if drag.is_active { editor.cancel() }
+  editor.preview(setting.applied(editor.saved, value))
 }
 
 // The arrow points the way that the wind blows, with north at the top as on the map.

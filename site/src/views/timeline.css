@@ -22,7 +22,7 @@
 .drafts { display: flex; flex-flow: row wrap; gap: .3rem; margin: 0 0 0 auto; padding: 0; border: 0; }
 .zoom { display: flex; align-items: center; margin-inline-start: auto; }
 .zoom input { width: 5rem; margin-inline: .3rem; }
-.no-flight { display: grid; place-items: center; height: 12rem; text-align: center; }
+.no-flight { display: grid; place-items: center; height: calc(2 * var(--curve-height) + 2 * var(--nozzle-height) + var(--dose-height) + 4.1rem); margin: 0; text-align: center; }
 
 .tracks { display: grid; grid-template-columns: 11rem minmax(0, 1fr); }
 .ruler, .ruler-name { height: 1.6rem; color: var(--muted-foreground); font-size: .75rem; line-height: 1.6rem; }
