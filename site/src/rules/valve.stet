@@ -52,12 +52,15 @@ pub fn suggest(allowed: [Bool], lag: Lag) -> List<Span> {
 
   var commands = List<Span>()
   for at, stretch in stretches(allowed) {
+    // The commands so far spray only where that's allowed.
     invariant every command in commands {
       every tick in command.from + lag.opening..command.to + lag.closing {
         0 <= tick < allowed.size and allowed[tick]
       }
     }
 
+    // The last "off" is no later than the last stretch's end, so each stretch with room gets its
+    // exact times.
     invariant if commands.last() is some(last) { at > 0 and last.to <= wanted[at - 1].to }
     invariant every i in 0..at {
       if has_room(wanted, i, lag) { commands.any(command => is_shifted(command, wanted[i], lag)) }
