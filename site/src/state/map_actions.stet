@@ -2,9 +2,9 @@
 import widgets/toasts
 import ../rules/geometry { map_height, map_width }
 import ../rules/land { narrowest_strip, widest_strip }
+import ../rules/parts { Midpoint, Part }
 import ../rules/plan { most_corners, most_strips }
 import ../rules/route { longest_route, most_waypoints }
-import ../rules/parts { Midpoint, Part }
 import ../rules/track_edits { Grip }
 import ./drag
 import ./editor

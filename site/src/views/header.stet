@@ -4,9 +4,9 @@ import uploads
 import widgets/menus
 import ../rules/examples { Example }
 import ../rules/plan { Plan }
-import ../state/files
 import ../state/commands
 import ../state/editor
+import ../state/files
 import ./advice { Advice }
 import ./buttons { IconButton }
 import ./help { Help }

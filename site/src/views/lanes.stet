@@ -6,11 +6,11 @@ import ../rules/spans { Span }
 import ../rules/spray { Side }
 import ../rules/traces { buffer_hits, dose_below }
 import ../state/drag
-import ../state/track_actions
-import ./handle { Handle, on_arrow }
 import ../state/editor
 import ../state/playback
 import ../state/results
+import ../state/track_actions
+import ./handle { Handle, on_arrow }
 
 // A line is drawn through this many places across the timeline.
 const samples = 400

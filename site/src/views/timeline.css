@@ -14,14 +14,6 @@
   border-top: 1px solid var(--border);
 }
 
-.toolbar { display: flex; flex-wrap: wrap; align-items: center; gap: .3rem; padding: .45rem 0; }
-.toolbar select { width: auto; }
-.play { width: 5.6rem; }
-.clock { margin-inline: .5rem; color: var(--muted-foreground); font-variant-numeric: tabular-nums; white-space: nowrap; }
-.clock strong { color: var(--foreground); }
-.drafts { display: flex; flex-flow: row wrap; gap: .3rem; margin: 0 0 0 auto; padding: 0; border: 0; }
-.zoom { display: flex; align-items: center; margin-inline-start: auto; }
-.zoom input { width: 5rem; margin-inline: .3rem; }
 .no-flight { display: grid; place-items: center; height: calc(2 * var(--curve-height) + 2 * var(--nozzle-height) + var(--dose-height) + 4.1rem); margin: 0; text-align: center; }
 
 .tracks { display: grid; grid-template-columns: 11rem minmax(0, 1fr); }
@@ -91,7 +83,6 @@ footer p { margin: 0; line-height: 1.2; }
 }
 
 @container timeline (width < 50rem) {
-  .drafts { order: 1; flex-basis: 100%; }
   footer { flex-wrap: wrap; gap: .3rem; padding-block: .5rem; }
   .legend { flex: 1 0 100%; flex-wrap: wrap; }
 }
@@ -100,7 +91,4 @@ footer p { margin: 0; line-height: 1.2; }
   .tracks { grid-template-columns: 5.6rem minmax(0, 1fr); }
   .name { justify-content: space-between; font-size: .72rem; line-height: 1.1; }
   .name small, .mark:nth-of-type(even) { display: none; }
-  .clock { margin-inline: .2rem 0; font-size: .8rem; }
-  .zoom { flex-basis: 100%; }
-  .zoom input { flex: 1; }
 }
