@@ -63,3 +63,22 @@ test "there's nothing to play until there's a path" {
   tab = open_with(Plan.blank())
   expect tab.is_disabled("Play") and tab.has_text(css(".timeline"), "There's no flight yet.")
 }
+
+test "a drone that's heading south sprays east from its left nozzle" {
+  tab = open_with(Plan { ..one_pass(), route: [meters(40, 2), meters(40, 54)], right: [] })
+  tab.type("Playhead", "100")
+  expect tab.attribute(css(".drone"), "transform") == "translate(4000 3200) rotate(90)"
+  expect tab.bounding_box(css(".fan")).x > tab.bounding_box(css(".drone .body")).x
+  expect tab.texts(css(".name.nozzle small")) == ["on", "off"]
+}
+
+// A test tab doesn't pass a held Ctrl on to the wheel, so zooming by the wheel can't be tried here.
+test "the wheel pans the timeline when it's turned sideways, and only then" {
+  tab = open_with(one_pass())
+  tab.click("Show less time")
+  marks = tab.texts(css(".mark"))
+  tab.scroll_by(css("#lane-flow"), 0.0, -100.0)
+  expect tab.texts(css(".mark")) == marks and marks[0] == "0:08"
+  tab.scroll_by(css("#lane-flow"), -5000.0, 0.0)
+  expect tab.texts(css(".mark"))[0] == "0:00"
+}

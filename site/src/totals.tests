@@ -107,3 +107,27 @@ test "the advice leads from spray in a buffer to an even dose" {
   shares = tab.texts(css(".coverage .percent"))
   expect shares[1] == "0.0%" and tab.is_visible("{shares[0]} of the field ends up on target.")
 }
+
+// Each piece's width, as a whole percentage of its bar.
+fn pieces(tab: BrowserTab, bar: Str) -> List<F64> {
+  whole = tab.bounding_box(css(bar)).width
+  tab.bounding_boxes(css("{bar} span"))
+    .map(piece => (100.0 * piece.width / whole).round())
+    .filter(it => it > 0.0)
+}
+
+test "the bars and the map's key agree with the figures" {
+  tab = open_with(steady_pass())
+  expect pieces(tab, ".liquid .bar") == [15.0, 6.0, 79.0]
+  expect tab.texts(css(".dose-scale li")) == ["< 32", "40 L/ha", "> 48", "In a buffer"]
+  slide(tab, "Target dose", 20)
+  expect pieces(tab, ".coverage .bar")[..2] == [31.0, 6.0]
+}
+
+test "moving the playhead back takes the paint off again" {
+  tab = open_with(one_pass())
+  (soil, painted) = (color_at(tab, 60.0, 21.0), color_at(tab, 30.0, 28.0))
+  expect color_at(tab, 60.0, 28.0) != soil
+  tab.type("Playhead", "140")
+  expect color_at(tab, 60.0, 28.0) == soil and color_at(tab, 30.0, 28.0) == painted
+}
