@@ -76,6 +76,8 @@ fn measure(land: Land, ground: Ground, target: LitersPerHectare) -> Coverage {
 
   var counts = List.filled(Grade.all.size, 0)
   for cell in 0..cell_count {
+    // Each cell so far has been counted once.
+    invariant counts.sum() == cell
     invariant every grade: Grade {
       counts[Int(grade)] == cells_graded(grade, land, ground, target, cell)
     }
