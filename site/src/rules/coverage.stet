@@ -1,6 +1,5 @@
 // How much of the ground got the right dose.
-import ./ground { Ground }
-import ./land { Cell, Land, Zone, cell_count }
+import ./land { Zone, cell_count }
 import ./plan { LitersPerHectare }
 import ./run { Run }
 
@@ -25,7 +24,14 @@ pub table Grade   | zone: Zone | label: Str {
 }
 
 pub fn grade_of(zone: Zone, amount: Int, target: LitersPerHectare) -> Grade {
+  // A hectare is 40,000 cells, so this is the cell's dose in microliters to the hectare.
+  spec dose = amount * 40_000
   claim result.zone == zone
+  claim (result == :missed) == (zone == :field and dose < target * 250_000)
+  claim (result == :on_target)
+    == (zone == :field and target * 800_000 <= dose <= target * 1_200_000)
+  claim (result == :heavy) == (zone == :field and dose > target * 1_200_000)
+  claim (result is :buffer_sprayed | :outside_sprayed) == (zone != :field and amount > 0)
 
   match zone {
     :buffer => if amount > 0 { :buffer_sprayed } else { :buffer_dry }
@@ -49,40 +55,31 @@ pub fn Coverage.field_cells(self) -> Int {
   @cells(:on_target) + @cells(:heavy) + @cells(:light) + @cells(:missed)
 }
 
-spec fn cells_graded(
-  grade: Grade,
-  land: Land,
-  ground: Ground,
-  target: LitersPerHectare,
-  end: Int,
-) -> Int {
+spec fn cells_graded(grade: Grade, run: Run, end: Int) -> Int {
   require 0 <= end <= cell_count
 
-  range_list(0, end).count(cell => grade_of(land.zone(cell), ground.amounts[cell], target) == grade)
+  range_list(0, end).count(cell => {
+    grade_of(run.mission.land.zone(cell), run.ground.amounts[cell], run.mission.plan.target)
+      == grade
+  })
 }
 
 pub fn coverage_of(run: Run) -> Coverage {
-  measure(run.mission.land, run.ground, run.mission.plan.target)
-}
-
-fn measure(land: Land, ground: Ground, target: LitersPerHectare) -> Coverage {
   // Each cell is counted once, under its own grade, however many passes have sprayed it.
-  claim every grade: Grade {
-    result.cells(grade) == cells_graded(grade, land, ground, target, cell_count)
-  }
-
+  claim every grade: Grade { result.cells(grade) == cells_graded(grade, run, cell_count) }
   claim result.counts.sum() == cell_count
-  claim result.field_cells() == range_list(0, cell_count).count(cell => land.zone(cell) == :field)
+  claim result.field_cells()
+    == range_list(0, cell_count).count(cell => run.mission.land.zone(cell) == :field)
 
+  land = run.mission.land
+  target = run.mission.plan.target
   var counts = List.filled(Grade.all.size, 0)
   for cell in 0..cell_count {
     // Each cell so far has been counted once.
     invariant counts.sum() == cell
-    invariant every grade: Grade {
-      counts[Int(grade)] == cells_graded(grade, land, ground, target, cell)
-    }
+    invariant every grade: Grade { counts[Int(grade)] == cells_graded(grade, run, cell) }
 
-    counts[Int(grade_of(land.zone(cell), ground.amounts[cell], target))] += 1
+    counts[Int(grade_of(land.zone(cell), run.ground.amounts[cell], target))] += 1
   }
 
   Coverage { counts }

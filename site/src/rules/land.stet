@@ -34,6 +34,13 @@ pub fn middle_of(cell: Cell) -> Point {
   }
 }
 
+// The cells cover the map, and no two of them are the same piece of ground.
+pub proof fn cells_tile_the_map(point: Point, cell: Cell) {
+  spec middle = middle_of(cell_at(point))
+  claim (point.x - middle.x).abs() <= cell_size / 2 and (point.y - middle.y).abs() <= cell_size / 2
+  claim cell_at(middle_of(cell)) == cell
+}
+
 // This errs toward the buffer, so that a cell with only a corner in the strip is protected too.
 pub fn Strip.touches(self, cell: Cell) -> Bool {
   middle_of(cell).distance_to_segment(@from, @to) <= F64(@width) / 2.0 + F64(cell_reach)
@@ -48,6 +55,11 @@ pub fn Land.zone(self, cell: Cell) -> Zone { @zones[cell] }
 pub fn survey(outline: [Point], strips: [Strip]) -> Land {
   claim every cell: Cell {
     (result.zone(cell) == :buffer) == strips.any(strip => strip.touches(cell))
+  }
+
+  claim every cell: Cell {
+    (result.zone(cell) == :field)
+      == (result.zone(cell) != :buffer and middle_of(cell).is_inside(outline))
   }
 
   Land { zones: List.filled_by(cell_count, cell => zone_of(cell, outline, strips)) }

@@ -23,6 +23,10 @@ pub type Mission {
   claim every cell: land.Cell {
     (@land.zone(cell) == :buffer) == @plan.strips.any(strip => strip.touches(cell))
   }
+  claim every cell: land.Cell {
+    (@land.zone(cell) == :field)
+      == (@land.zone(cell) != :buffer and land.middle_of(cell).is_inside(@plan.outline))
+  }
 
 spec fn keeps_clear(commands: [Span], side: Side, plan: Plan, land: Land, flight: Flight) -> Bool {
   every tick, pose in flight.poses {
