@@ -52,15 +52,15 @@ pub type Land { zones: List<Zone> }
 pub fn Land.zone(self, cell: Cell) -> Zone { @zones[cell] }
 
 // A buffer strip takes the cells that it touches, even those inside the field's outline.
-pub fn survey(outline: [Point], strips: [Strip]) -> Land {
-  claim every cell: Cell {
-    (result.zone(cell) == :buffer) == strips.any(strip => strip.touches(cell))
+pub spec fn Land.is_survey_of(self, outline: [Point], strips: [Strip]) -> Bool {
+  every cell: Cell {
+    (@zone(cell) == :buffer) == strips.any(strip => strip.touches(cell))
+      and (@zone(cell) == :field) == (@zone(cell) != :buffer and middle_of(cell).is_inside(outline))
   }
+}
 
-  claim every cell: Cell {
-    (result.zone(cell) == :field)
-      == (result.zone(cell) != :buffer and middle_of(cell).is_inside(outline))
-  }
+pub fn survey(outline: [Point], strips: [Strip]) -> Land {
+  claim result.is_survey_of(outline, strips)
 
   Land { zones: List.filled_by(cell_count, cell => zone_of(cell, outline, strips)) }
 }

@@ -5,7 +5,7 @@ import ./land { Land, survey }
 import ./plan { Plan, Timing }
 import ./spans { Span, stretches }
 import ./spray { Side, footprint }
-import ./valve { is_spraying, suggest, tick_ms }
+import ./valve { is_roomy, is_shifted, is_spraying, suggest, take_turns, tick_ms }
 
 pub type Mission {
   pub readonly plan: Plan,
@@ -17,25 +17,58 @@ pub type Mission {
 }
   // With the suggested times, a nozzle only ever sprays when none of it can reach a buffer strip.
   claim if @timing == :suggested {
-    keeps_clear(@left, :left, @plan, @land, @flight)
-      and keeps_clear(@right, :right, @plan, @land, @flight)
+    keeps_clear(@left, :left, @plan, @flight) and keeps_clear(@right, :right, @plan, @flight)
   }
-  claim every cell: land.Cell {
-    (@land.zone(cell) == :buffer) == @plan.strips.any(strip => strip.touches(cell))
+  // Those times don't get there by never spraying.
+  claim if @timing == :suggested {
+    are_on_time(@left, :left, @plan, @flight) and are_on_time(@right, :right, @plan, @flight)
   }
-  claim every cell: land.Cell {
-    (@land.zone(cell) == :field)
-      == (@land.zone(cell) != :buffer and land.middle_of(cell).is_inside(@plan.outline))
+  claim if @timing == :drawn {
+    are_as_drawn(@left, :left, @plan, @flight) and are_as_drawn(@right, :right, @plan, @flight)
   }
+  claim take_turns(@left) and take_turns(@right)
+  claim @land.is_survey_of(@plan.outline, @plan.strips)
 
-spec fn keeps_clear(commands: [Span], side: Side, plan: Plan, land: Land, flight: Flight) -> Bool {
-  every tick, pose in flight.poses {
-    if is_spraying(commands, plan.lag, tick) { is_clear(pose, side, plan, land) }
+// The next two say again what is_wanted and is_clear work out, so that a slip in those is caught.
+spec fn is_drawn(tick: Int, side: Side, plan: Plan, flight: Flight) -> Bool {
+  pose = flight.poses.get(tick) else return false
+  track = if side == :left { plan.left } else { plan.right }
+  pose.along < flight.length and any burst in track { burst.from <= pose.along < burst.to }
+}
+
+// A burst is drawn at this tick of the flight, and no drop would land in a cell that a strip
+// touches.
+pub spec fn may_spray(tick: Int, side: Side, plan: Plan, flight: Flight) -> Bool {
+  is_drawn(tick, side, plan, flight)
+    and every drop in footprint(flight.poses[tick], side, plan.boom, plan.wind) {
+      not plan.strips.any(strip => strip.touches(drop.cell))
+    }
+}
+
+spec fn keeps_clear(commands: [Span], side: Side, plan: Plan, flight: Flight) -> Bool {
+  every tick: Int {
+    if is_spraying(commands, plan.lag, tick) { may_spray(tick, side, plan, flight) }
+  }
+}
+
+// Wherever there's room, both switches of a stretch go early by exactly their lags.
+spec fn are_on_time(commands: [Span], side: Side, plan: Plan, flight: Flight) -> Bool {
+  every stretch: Span {
+    if is_roomy(stretch, plan.lag, tick => may_spray(tick, side, plan, flight)) {
+      commands.any(command => is_shifted(command, stretch, plan.lag))
+    }
+  }
+}
+
+spec fn are_as_drawn(commands: [Span], side: Side, plan: Plan, flight: Flight) -> Bool {
+  every tick: Int {
+    commands.any(command => command.has(tick)) == is_drawn(tick, side, plan, flight)
   }
 }
 
 pub fn Mission.new(plan: Plan, timing: Timing) -> Mission {
   claim result.plan == plan and result.timing == timing
+  claim identical(result.flight, fly(plan.route, plan.speed, plan.lag.closing))
 
   land = survey(plan.outline, plan.strips)
   flight = fly(plan.route, plan.speed, plan.lag.closing)
@@ -50,11 +83,16 @@ pub fn Mission.new(plan: Plan, timing: Timing) -> Mission {
 
 // These send each switch at the moment that it's drawn, so the spray comes late.
 pub fn drawn_commands(side: Side, plan: Plan, flight: Flight) -> List<Span> {
+  claim are_as_drawn(result, side, plan, flight) and take_turns(result)
+
   stretches(flight.poses.map(pose => is_wanted(pose, side, plan, flight)))
 }
 
 fn safe_commands(side: Side, plan: Plan, land: Land, flight: Flight) -> List<Span> {
-  claim keeps_clear(result, side, plan, land, flight)
+  proved require land.is_survey_of(plan.outline, plan.strips)
+  claim keeps_clear(result, side, plan, flight)
+  claim are_on_time(result, side, plan, flight)
+  claim take_turns(result)
 
   allowed = flight.poses.map(
     pose => is_wanted(pose, side, plan, flight) and is_clear(pose, side, plan, land)

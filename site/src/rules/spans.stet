@@ -7,17 +7,23 @@ pub Span is Json
 
 pub fn Span.has(self, at: Int) -> Bool { @from <= at < @to }
 
+// The spans are in order with gaps between them, and hold just the places whose flags are true.
+pub spec fn are_stretches(spans: [Span], flags: [Bool]) -> Bool {
+  (every span in spans { 0 <= span.from < span.to <= flags.size })
+    and (every later in 0..spans.size {
+      every i in 0..later { spans[i].to < spans[later].from }
+    })
+    and (every span in spans {
+      every at in span.from..span.to { flags[at] }
+    })
+    and every at in 0..flags.size {
+      if flags[at] { spans.any(span => span.has(at)) }
+    }
+}
+
 // The unbroken stretches where the flags are true.
 pub fn stretches(flags: [Bool]) -> List<Span> {
-  claim every span in result { 0 <= span.from < span.to <= flags.size }
-  claim every i in 1..result.size { result[i - 1].to < result[i].from }
-  claim every span in result {
-    every at in span.from..span.to { flags[at] }
-  }
-
-  claim every at in 0..flags.size {
-    if flags[at] { result.any(span => span.has(at)) }
-  }
+  claim are_stretches(result, flags)
 
   var found = List<Span>()
   for at, flag in flags {

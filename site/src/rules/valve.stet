@@ -1,6 +1,6 @@
 // A valve answers late, so the switches that are sent to it have to go early. Times are in ticks.
 import json { Json }
-import ./spans { Span, stretches }
+import ./spans { Span, are_stretches, stretches }
 
 // The model moves in steps of one tick, as a flight controller that runs at 20 Hz does.
 pub const tick_ms = 50
@@ -30,7 +30,23 @@ spec fn has_room(spans: [Span], i: Int, lag: Lag) -> Bool {
   spans[i].to - spans[i].from > lag.closing and spans[i].from - pause_start >= lag.opening
 }
 
-spec fn is_shifted(command: Span, stretch: Span, lag: Lag) -> Bool {
+// The same, said of the ticks themselves and not of the stretches that the code finds in them.
+pub spec fn is_roomy(stretch: Span, lag: Lag, is_allowed: fn(Int) -> Bool) -> Bool {
+  lag.opening <= stretch.from
+    and stretch.to - stretch.from > lag.closing
+    and (every tick in stretch.from - lag.opening - 1..stretch.from { not is_allowed(tick) })
+    and (every tick in stretch.from..stretch.to { is_allowed(tick) })
+    and not is_allowed(stretch.to)
+}
+
+// Nothing is sent before the start, and each "off" comes after its "on" and before the next one.
+pub spec fn take_turns(commands: [Span]) -> Bool {
+  every i, command in commands {
+    0 <= command.from < command.to and every earlier in 0..i { commands[earlier].to < command.from }
+  }
+}
+
+pub spec fn is_shifted(command: Span, stretch: Span, lag: Lag) -> Bool {
   command.from == stretch.from - lag.opening and command.to == stretch.to - lag.closing
 }
 
@@ -46,9 +62,16 @@ pub fn suggest(allowed: [Bool], lag: Lag) -> List<Span> {
     if has_room(wanted, i, lag) { result.any(command => is_shifted(command, wanted[i], lag)) }
   }
 
+  claim every stretch: Span {
+    if is_roomy(stretch, lag, tick => allowed.get(tick) == true) {
+      result.any(command => is_shifted(command, stretch, lag))
+    }
+  }
+
   // The commands can really be sent: none comes before the start, and "on" and "off" take turns.
   claim every command in result { 0 <= command.from < command.to }
   claim every i in 1..result.size { result[i - 1].to < result[i].from }
+  claim take_turns(result)
 
   var commands = List<Span>()
   for at, stretch in stretches(allowed) {
@@ -75,5 +98,30 @@ pub fn suggest(allowed: [Bool], lag: Lag) -> List<Span> {
     if on < off and on + lag.opening < stretch.to { commands.push(Span { from: on, to: off }) }
   }
 
+  prove every stretch: Span {
+    if is_roomy(stretch, lag, tick => allowed.get(tick) == true) {
+      any i in 0..wanted.size { wanted[i] == stretch and has_room(wanted, i, lag) }
+    }
+  } by {
+    roomy_is_found(stretch, allowed, wanted, lag)
+  }
+
   commands
+}
+
+// A stretch with room is the span that holds its first tick.
+proof fn roomy_is_found(stretch: Span, allowed: [Bool], spans: [Span], lag: Lag) {
+  require are_stretches(spans, allowed)
+  require is_roomy(stretch, lag, tick => allowed.get(tick) == true)
+  claim any i in 0..spans.size { spans[i] == stretch and has_room(spans, i, lag) }
+
+  prove allowed.get(stretch.from) == true and allowed.get(stretch.from - 1) != true
+
+  if spans.find_where(span => span.has(stretch.from)) is some(i) {
+    prove spans[i].from == stretch.from
+    prove allowed.get(spans[i].to) != true and allowed.get(spans[i].to - 1) == true
+    prove spans[i].to == stretch.to
+    prove if i > 0 { allowed.get(spans[i - 1].to - 1) == true }
+    prove has_room(spans, i, lag)
+  }
 }
