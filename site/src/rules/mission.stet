@@ -5,7 +5,7 @@ import ./land { Land, survey }
 import ./plan { Plan, Timing }
 import ./spans { Span, stretches }
 import ./spray { Side, footprint }
-import ./valve { is_roomy, is_shifted, is_spraying, suggest, take_turns, tick_ms }
+import ./valve { all_spray, is_roomy, is_shifted, is_spraying, suggest, take_turns, tick_ms }
 
 pub type Mission {
   pub readonly plan: Plan,
@@ -23,6 +23,7 @@ pub type Mission {
   claim if @timing == :suggested {
     are_on_time(@left, :left, @plan, @flight) and are_on_time(@right, :right, @plan, @flight)
   }
+  claim if @timing == :suggested { all_spray(@left, @plan.lag) and all_spray(@right, @plan.lag) }
   claim if @timing == :drawn {
     are_as_drawn(@left, :left, @plan, @flight) and are_as_drawn(@right, :right, @plan, @flight)
   }
@@ -92,7 +93,7 @@ fn safe_commands(side: Side, plan: Plan, land: Land, flight: Flight) -> List<Spa
   proved require land.is_survey_of(plan.outline, plan.strips)
   claim keeps_clear(result, side, plan, flight)
   claim are_on_time(result, side, plan, flight)
-  claim take_turns(result)
+  claim take_turns(result) and all_spray(result, plan.lag)
 
   allowed = flight.poses.map(
     pose => is_wanted(pose, side, plan, flight) and is_clear(pose, side, plan, land)

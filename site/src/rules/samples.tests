@@ -1,8 +1,12 @@
-// Plans whose results are easy to work out by hand.
+// Plans for the tests. All but the last have results that are easy to work out by hand.
+import random
+import ./curve { Key }
 import ./geometry { Point }
 import ./land { Strip }
 import ./plan { Plan }
 import ./spans { Span }
+import ./spray { Wind }
+import ./valve { Lag }
 
 pub fn meters(x: Int, y: Int) -> Point { Point { x: x * 100, y: y * 100 } }
 
@@ -21,3 +25,31 @@ pub fn one_pass() -> Plan {
 
 // A strip that's 2 m wide, and runs from the top of the map to the bottom.
 pub fn ditch_at(x: Int) -> Strip { Strip { from: meters(x, 0), to: meters(x, 56), width: 200 } }
+
+// A slow pass over two ditches in a breeze. Each nozzle has its own long and short bursts, and the
+// tank runs dry several times.
+pub fn busy_pass(seed: u32, lag: Lag) -> Plan {
+  var rng = random.new(seed)
+  Plan {
+    ..one_pass(),
+    strips: [ditch_at(10 + rng.below(40)), ditch_at(50 + rng.below(40))],
+    speed: [Key { at: 0, value: 200 }, Key { at: 8400, value: 200 + rng.below(200) }],
+    flow: [Key { at: 0, value: 800 }, Key { at: 8400, value: 500 + rng.below(300) }],
+    left: random_bursts(edit rng),
+    right: random_bursts(edit rng),
+    wind: Wind { speed: rng.below(200), from: rng.below(360) },
+    lag,
+    tank: 1,
+  }
+}
+
+fn random_bursts(edit rng: random.Rng) -> List<Span> {
+  var bursts = List<Span>(), from = rng.below(300)
+  while from < 8400 {
+    to = from + 20 + rng.below(900)
+    bursts.push(Span { from, to })
+    from = to + rng.below(300)
+  }
+
+  bursts
+}

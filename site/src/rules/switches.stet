@@ -1,7 +1,8 @@
 // The suggested switches, one by one, each with the reason for its time.
-import ./mission { Mission, drawn_commands }
+import ./mission { Mission, drawn_commands, may_spray }
 import ./spans { Span }
 import ./spray { Side }
+import ./valve { Lag, is_spraying, take_turns }
 
 pub table Reason | label: Str {
   lag            | "Valve lag"
@@ -12,34 +13,155 @@ pub table Reason | label: Str {
 // `drawn` is the tick at which this switch was drawn. One that's added to cross a buffer has none.
 pub data Switch { side: Side, is_on: Bool, sent: Int, drawn: Int?, reason: Reason }
 
+// A nozzle that's switched on at `since` sprays from one opening lag later, until one closing lag
+// after the next "off" on the list.
+pub spec fn is_still_on(switches: [Switch], side: Side, since: Int, lag: Lag, tick: Int) -> Bool {
+  since + lag.opening <= tick and every off in switches {
+    if off.side == side and not off.is_on and off.sent > since { tick < off.sent + lag.closing }
+  }
+}
+
+// Whether a nozzle sprays at a tick, if its valve is sent just what the list says.
+pub spec fn list_sprays(switches: [Switch], side: Side, lag: Lag, tick: Int) -> Bool {
+  any on in switches {
+    on.side == side and on.is_on and is_still_on(switches, side, on.sent, lag, tick)
+  }
+}
+
+// The list has an "on" and an "off" for each of a nozzle's commands, and nothing else for it.
+pub spec fn lists(switches: [Switch], side: Side, commands: [Span]) -> Bool {
+  (every command in commands {
+    has_switch(switches, side, true, command.from) and has_switch(switches, side, false, command.to)
+  })
+    and every switch in switches {
+      if switch.side == side { is_end_of(switch, commands) }
+    }
+}
+
+spec fn has_switch(switches: [Switch], side: Side, is_on: Bool, sent: Int) -> Bool {
+  any switch in switches {
+    switch.side == side and switch.is_on == is_on and switch.sent == sent
+  }
+}
+
+spec fn is_end_of(switch: Switch, commands: [Span]) -> Bool {
+  any command in commands {
+    switch.sent == if switch.is_on { command.from } else { command.to }
+  }
+}
+
 // Both nozzles' switches, in the order that they're sent.
 pub fn switches_of(mission: Mission) -> List<Switch> {
-  Side.all.flat_map(side => switches_for(mission, side)).sorted_by(it => it.sent)
+  require mission.timing == :suggested
+
+  claim every side: Side { lists(result, side, mission.commands(side)) }
+  claim every later in 0..result.size {
+    every i in 0..later {
+      result[i].sent <= result[later].sent
+        and (result[i].sent < result[later].sent or result[i].side != result[later].side)
+    }
+  }
+
+  // Flying the list sprays just what the page paints, and none of that reaches a buffer.
+  claim every side: Side {
+    every tick: Int {
+      list_sprays(result, side, mission.plan.lag, tick)
+        == is_spraying(mission.commands(side), mission.plan.lag, tick)
+    }
+  }
+
+  claim every side: Side {
+    every tick: Int {
+      if list_sprays(result, side, mission.plan.lag, tick) {
+        may_spray(tick, side, mission.plan, mission.flight)
+      }
+    }
+  }
+
+  switches = (switches_for(mission, :left) + switches_for(mission, :right)).sorted_by(it => it.sent)
+  prove every side: Side { lists(switches, side, mission.commands(side)) } by { cases side }
+  prove every side: Side {
+    every tick: Int {
+      list_sprays(switches, side, mission.plan.lag, tick)
+        == is_spraying(mission.commands(side), mission.plan.lag, tick)
+    }
+  } by {
+    list_is_flown(switches, side, mission.commands(side), mission.plan.lag)
+  }
+
+  switches
+}
+
+// If a nozzle is switched on during one of its commands, it's that command's "off" that stops it.
+pub proof fn own_off_stops_it(switches: [Switch], side: Side, commands: [Span], lag: Lag) {
+  require lists(switches, side, commands), take_turns(commands)
+  claim every command in commands {
+    every since in command.from..command.to {
+      every tick: Int {
+        is_still_on(switches, side, since, lag, tick)
+          == (since + lag.opening <= tick < command.to + lag.closing)
+      }
+    }
+  }
+}
+
+proof fn list_is_flown(switches: [Switch], side: Side, commands: [Span], lag: Lag) {
+  require lists(switches, side, commands), take_turns(commands)
+  claim every tick: Int {
+    list_sprays(switches, side, lag, tick) == is_spraying(commands, lag, tick)
+  }
+
+  own_off_stops_it(switches, side, commands, lag)
 }
 
 fn switches_for(mission: Mission, side: Side) -> List<Switch> {
-  var switches = List<Switch>()
-  for burst in drawn_commands(side, mission.plan, mission.flight) {
-    commands = commands_within(burst, mission, side)
-    for i, command in commands {
-      (starts, stops) =
-        (command.from + mission.plan.lag.opening, command.to + mission.plan.lag.closing)
-      switches.push(Switch {
-        side,
-        is_on: true,
-        sent: command.from,
-        drawn: if i == 0 { burst.from } else { none },
-        reason: reason_for_start(starts, burst, mission, side),
-      })
+  proved require mission.timing == :suggested
+  claim lists(result, side, mission.commands(side))
+  claim every switch in result { switch.side == side }
+  claim every later in 0..result.size {
+    every i in 0..later { result[i].sent < result[later].sent }
+  }
 
-      switches.push(Switch {
-        side,
-        is_on: false,
-        sent: command.to,
-        drawn: if i == commands.size - 1 { burst.to } else { none },
-        reason: if stops == burst.to { :lag } else { :buffer },
-      })
+  bursts = drawn_commands(side, mission.plan, mission.flight)
+  commands = mission.commands(side)
+  var switches = List<Switch>()
+  for at, command in commands {
+    invariant switches.size == 2 * at
+    invariant every i, switch in switches {
+      switch.side == side
+        and switch.is_on == (i % 2 == 0)
+        and switch.sent == if i % 2 == 0 { commands[i / 2].from } else { commands[i / 2].to }
     }
+
+    (starts, stops) =
+      (command.from + mission.plan.lag.opening, command.to + mission.plan.lag.closing)
+
+    // So the search can't fail.
+    prove is_spraying(commands, mission.plan.lag, starts) and bursts.any(it => it.has(starts))
+    burst = bursts.first_where(it => it.has(starts)) else panic("spray starts within a burst")
+    pieces = commands_within(burst, mission, side)
+    switches.push(Switch {
+      side,
+      is_on: true,
+      sent: command.from,
+      drawn: if pieces.first() == command { burst.from } else { none },
+      reason: reason_for_start(starts, burst, mission, side),
+    })
+
+    switches.push(Switch {
+      side,
+      is_on: false,
+      sent: command.to,
+      drawn: if pieces.last() == command { burst.to } else { none },
+      reason: if stops == burst.to { :lag } else { :buffer },
+    })
+  }
+
+  prove every i, command in commands {
+    switches[2 * i].sent == command.from
+      and switches[2 * i].is_on
+      and switches[2 * i + 1].sent == command.to
+      and not switches[2 * i + 1].is_on
   }
 
   switches

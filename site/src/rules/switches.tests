@@ -1,6 +1,6 @@
 import ./land { Strip }
 import ./plan { Plan }
-import ./samples { ditch_at, one_pass }
+import ./samples { busy_pass, ditch_at, one_pass }
 import ./spray { Wind }
 import ./valve { Lag }
 
@@ -21,4 +21,37 @@ test "the list has just the commands that are flown" (strip: Strip, wind: Wind, 
     listed = switches_of(mission).filter(it => it.side == side).map(it => (it.is_on, it.sent))
     expect listed == mission.commands(side).flat_map(it => [(true, it.from), (false, it.to)])
   }
+}
+
+test "the two nozzles' switches are merged in order, each with its drawn time and its reason" {
+  // The ditch holds the spray off from tick 131 to 150. The right nozzle's first burst ends inside
+  // that and its second starts there, and its third follows too soon for a valve to reopen.
+  right = [
+    Span { from: 3000, to: 4050 },
+    Span { from: 4350, to: 6000 },
+    Span { from: 6060, to: 6900 },
+  ]
+  mission = Mission(Plan { ..one_pass(), right, strips: [ditch_at(48)] }, :suggested)
+  expect switches_of(mission).map(it => (it.side, it.is_on, it.sent, it.drawn, it.reason)) == [
+    (:left, true, 28, some(40), :lag),
+    (:right, true, 88, some(100), :lag),
+    (:left, false, 123, none, :buffer),
+    (:right, false, 123, some(135), :buffer),
+    (:left, true, 138, none, :buffer),
+    (:right, true, 138, some(145), :buffer),
+    (:right, false, 192, some(200), :lag),
+    (:right, true, 193, some(202), :too_soon),
+    (:right, false, 222, some(230), :lag),
+    (:left, false, 232, some(240), :lag),
+  ]
+  expect bursts_left_out(mission) == 0
+}
+
+test "each drawn burst is either on the list or counted as left out" (seed: u32, lag: Lag) {
+  set_time_limit(120s)
+  mission = Mission(busy_pass(seed, lag), :suggested)
+  drawn = Side.all.sum(side => drawn_commands(side, mission.plan, mission.flight).size)
+  listed = switches_of(mission).filter(it => it.drawn is not none)
+  expect listed.count(it => it.is_on) + bursts_left_out(mission) == drawn
+  expect listed.count(it => not it.is_on) + bursts_left_out(mission) == drawn
 }

@@ -46,6 +46,11 @@ pub spec fn take_turns(commands: [Span]) -> Bool {
   }
 }
 
+// No valve is due to shut before it has opened.
+pub spec fn all_spray(commands: [Span], lag: Lag) -> Bool {
+  every command in commands { command.from + lag.opening < command.to + lag.closing }
+}
+
 pub spec fn is_shifted(command: Span, stretch: Span, lag: Lag) -> Bool {
   command.from == stretch.from - lag.opening and command.to == stretch.to - lag.closing
 }
@@ -71,7 +76,7 @@ pub fn suggest(allowed: [Bool], lag: Lag) -> List<Span> {
   // The commands can really be sent: none comes before the start, and "on" and "off" take turns.
   claim every command in result { 0 <= command.from < command.to }
   claim every i in 1..result.size { result[i - 1].to < result[i].from }
-  claim take_turns(result)
+  claim take_turns(result) and all_spray(result, lag)
 
   var commands = List<Span>()
   for at, stretch in stretches(allowed) {
