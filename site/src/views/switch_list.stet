@@ -1,56 +1,15 @@
 // The suggested switch times, as a table and as a file.
 import browser
-import csv
-import fields
 import icons { Icon }
 import extra/data_table
 import widgets/dialog
-import ../rules/mission { Mission }
-import ../rules/switches { Switch, bursts_left_out, switches_of }
-import ../rules/valve { tick_ms }
+import ../rules/switch_table { csv_of, rows_of }
+import ../rules/switches { bursts_left_out }
 import ../state/results
-
-type Amount = Decimal(2)
-
-data Row {
-  send: Amount,
-  along: Amount,
-  nozzle: Text,
-  turn: Text,
-  drawn: Amount?,
-  shift: Amount?,
-  why: Text,
-}
-
-pub Row is fields.Fields
-
-fn seconds(ticks: Int) -> Amount { Amount.units(ticks * tick_ms / 10) }
-
-fn row_of(switch: Switch, mission: Mission) -> Row {
-  Row {
-    send: seconds(switch.sent),
-    along: Amount.units(mission.flight.along_at(switch.sent)),
-    nozzle: switch.side.label,
-    turn: if switch.is_on { "On" } else { "Off" },
-    drawn: switch.drawn.map(seconds),
-    shift: switch.drawn.map(drawn => seconds(switch.sent - drawn)),
-    why: switch.reason.label,
-  }
-}
-
-fn csv_of(rows: [Row]) -> Text {
-  var out = csv.Writer.for_programs(',', line_ending: :lf)
-  out.write_row(["send_s", "along_m", "nozzle", "turn"])
-  for row in rows {
-    out.write_row(["{row.send}", "{row.along}", row.nozzle, row.turn])
-  }
-
-  out.take_text()
-}
 
 pub view SwitchList(on.close) {
   live mission = results.as_suggested.end.mission
-  live rows = switches_of(@mission).map(switch => row_of(switch, @mission))
+  live rows = rows_of(@mission)
   live left_out = bursts_left_out(@mission)
   live columns = [
     data_table.column("send", "Send at (s)", width: 110, numeric: true),
