@@ -5,7 +5,9 @@ import ./land { Land, survey }
 import ./plan { Plan, Timing }
 import ./spans { Span, stretches }
 import ./spray { Side, footprint }
-import ./valve { all_spray, is_roomy, is_shifted, is_spraying, suggest, take_turns, tick_ms }
+import ./valve {
+  all_spray, is_roomy, is_shifted, is_spraying, is_spraying_after, suggest, take_turns, tick_ms,
+}
 
 pub type Mission {
   pub readonly plan: Plan,
@@ -121,6 +123,7 @@ pub fn Mission.commands(self, side: Side) -> [Span] {
 // doesn't get the last of a burst whose "off" had been sent by then.
 pub fn Mission.is_open(self, side: Side, tick: Int, restarted_at: Int = 0) -> Bool {
   claim if result { is_spraying(@commands(side), @plan.lag, tick) }
+  claim result == is_spraying_after(restarted_at, @commands(side), @plan.lag, tick)
 
   resumed_at = restarted_at - @plan.lag.opening
   @commands(side).any(command => command.to > resumed_at and @plan.lag.sprays(command, tick))

@@ -4,6 +4,7 @@ import ./land { Cell }
 import ./mission { Mission }
 import ./spans { Span, add_moment }
 import ./spray { Side, footprint }
+import ./valve { is_spraying, is_spraying_after }
 
 pub const microliters_per_liter = 1_000_000
 
@@ -28,8 +29,39 @@ pub type Run {
       if @mission.plan.strips.any(strip => strip.touches(cell)) { @ground.amounts[cell] == 0 }
     }
   }
+  // The refills are in order, and at each of them there's a nozzle to switch on again.
+  claim every later, restart in @refills {
+    @mission.plan.lag.opening <= restart <= @tick
+      and restart < @mission.flight.poses.size
+      and can_resume(@mission, restart)
+      and every i in 0..later { @refills[i] <= restart }
+  }
+  // No spray is painted that a valve couldn't give, having started shut at every refill before it.
+  claim @sprays.size == Side.all.size and every side: Side {
+    every span in @sprays[Int(side)] {
+      span.from < span.to <= @tick
+        and every tick in span.from..span.to { is_due(@mission, @refills, side, tick) }
+    }
+  }
+
+pub spec fn can_resume(mission: Mission, restart: Int) -> Bool {
+  is_spraying_after(restart, mission.commands(:left), mission.plan.lag, restart)
+    or is_spraying_after(restart, mission.commands(:right), mission.plan.lag, restart)
+}
+
+spec fn is_due(mission: Mission, refills: [Int], side: Side, tick: Int) -> Bool {
+  is_spraying(mission.commands(side), mission.plan.lag, tick) and every restart in refills {
+    if restart <= tick {
+      is_spraying_after(restart, mission.commands(side), mission.plan.lag, tick)
+    }
+  }
+}
 
 pub fn Run.new(take mission: Mission) -> Run {
+  claim identical(result.mission.value, old mission)
+    and result.tick == 0
+    and result.refills.is_empty()
+
   load = mission.plan.tank * microliters_per_liter
   Run {
     mission: Frozen.of(mission),
@@ -54,17 +86,21 @@ pub fn Run.has_sprayed(self, side: Side, tick: Int) -> Bool {
 // Flies on until `tick`, or until the flight ends.
 pub fn Run.advance_to(edit self, tick: Int) {
   claim @tick == max(old @tick, min(tick, @mission.flight.poses.size))
+  claim identical(@mission, old @mission)
 
   while @tick < tick and not @is_over() {
     if @needs_refill() { @refill() }
-    @spray(:left)
-    @spray(:right)
     @tick += 1
+    @spray(:left, @tick - 1)
+    @spray(:right, @tick - 1)
   }
 }
 
 // An empty tank waits until there's spray that a resumed flight could really lay.
 fn Run.needs_refill(self) -> Bool {
+  claim result
+    == (@tank == 0 and @mission.liquid_per_tick(@tick) > 0 and can_resume(@mission, @tick))
+
   @tank == 0
     and @mission.liquid_per_tick(@tick) > 0
     and Side.all.any(side => @mission.is_open(side, @tick, restarted_at: @tick))
@@ -73,20 +109,43 @@ fn Run.needs_refill(self) -> Bool {
 // The trip home isn't on the timeline.
 fn Run.refill(edit self) {
   require @tank == 0
+  proved require @tick < @mission.flight.poses.size and can_resume(@mission, @tick)
 
   @tank = @mission.plan.tank * microliters_per_liter
   @loaded += @tank
   @refills.push(@tick)
 }
 
-fn Run.spray(edit self, side: Side) {
-  require @tick < @mission.flight.poses.size
+// Lays a nozzle's spray for the tick that has just been flown.
+fn Run.spray(edit self, side: Side, tick: Int) {
+  proved require 0 <= tick == @tick - 1 and every restart in @refills { restart <= tick }
 
-  if not @mission.is_open(side, @tick, restarted_at: @refills.last() else 0) { return }
-  liquid = u16(min(Int(@mission.liquid_per_tick(@tick)), @tank))
+  // A nozzle that's due to spray lets out its flow, or else all that's left, and no other does.
+  claim old @tank - @tank
+    == if is_due(@mission, @refills, side, tick) {
+      min(Int(@mission.liquid_per_tick(tick)), old @tank)
+    } else {
+      0
+    }
+
+  claim if @tank < old @tank { @has_sprayed(side, tick) }
+
+  proof last_refill_decides(@mission, @refills, side, tick)
+  if not @mission.is_open(side, tick, restarted_at: @refills.last() else 0) { return }
+  liquid = u16(min(Int(@mission.liquid_per_tick(tick)), @tank))
   if liquid == 0 { return }
-  pose = @mission.flight.poses[@tick]
+  pose = @mission.flight.poses[tick]
   @tank -= liquid
   @ground.receive(liquid, footprint(pose, side, @mission.plan.boom, @mission.plan.wind))
-  add_moment(edit @sprays[Int(side)], @tick)
+  add_moment(edit @sprays[Int(side)], tick)
+}
+
+// A later restart cuts off all that an earlier one did.
+proof fn last_refill_decides(mission: Mission, refills: [Int], side: Side, tick: Int) {
+  require every later, restart in refills {
+    0 <= restart <= tick and every i in 0..later { refills[i] <= restart }
+  }
+
+  claim is_due(mission, refills, side, tick)
+    == is_spraying_after(refills.last() else 0, mission.commands(side), mission.plan.lag, tick)
 }

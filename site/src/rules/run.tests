@@ -1,7 +1,7 @@
 import ./curve { Key }
 import ./land { Strip, cell_at, cell_count }
 import ./plan { Plan, Timing }
-import ./samples { ditch_at, meters, one_pass }
+import ./samples { ditch_at, meters, one_pass, thirsty_pass }
 import ./spans { Span }
 import ./spray { Boom, Wind }
 import ./valve { Lag }
@@ -81,6 +81,30 @@ test "the last of a burst is left dry if the valve is too slow to spray just tha
   one_goes_on = flown(Plan { ..plan, left: one_pass().left }, :suggested)
   expect one_goes_on.refills == [207]
     and one_goes_on.sprayed(:right) == [Span { from: 40, to: 207 }]
+}
+
+test "a later refill cuts off the last of a burst too" {
+  // The right nozzle should spray until tick 195, so its "off" has gone by the second resume mark.
+  plan = Plan {
+    ..thirsty_pass(),
+    right: [Span { from: 1200, to: 5850 }],
+    lag: Lag { opening: 2, closing: 20 },
+  }
+
+  run = flown(plan, :suggested)
+  expect run.refills == [115, 190]
+  expect run.sprayed(:left) == [Span { from: 40, to: 240 }]
+  expect run.sprayed(:right) == [Span { from: 40, to: 190 }]
+  expect run.loaded == 3_000_000 and run.tank == 1_000_000 - 50 * 6667
+}
+
+test "an empty tank isn't refilled until the flow is turned up again" {
+  // The tank runs dry in tick 114, and there's no flow from then until tick 150.
+  steps = [(3450, 800), (3450, 0), (4500, 0), (4500, 300)]
+  flow = steps.map(((at, value)) => Key { at, value })
+  run = flown(Plan { ..thirsty_pass(), flow }, :suggested)
+  expect run.refills == [150] and run.tank == 1_000_000 - 2 * 90 * 2500
+  expect run.sprayed(:left) == [Span { from: 40, to: 115 }, Span { from: 150, to: 240 }]
 }
 
 test "a tank that's emptied exactly isn't refilled" {

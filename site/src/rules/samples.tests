@@ -23,6 +23,11 @@ pub fn one_pass() -> Plan {
   }
 }
 
+// The same pass at 8 L/min from a 1 L tank, which lasts one nozzle for 150 ticks, or two for 75.
+pub fn thirsty_pass() -> Plan {
+  Plan { ..one_pass(), tank: 1, flow: [Key { at: 0, value: 800 }] }
+}
+
 // A strip that's 2 m wide, and runs from the top of the map to the bottom.
 pub fn ditch_at(x: Int) -> Strip { Strip { from: meters(x, 0), to: meters(x, 56), width: 200 } }
 

@@ -22,6 +22,14 @@ pub spec fn is_spraying(commands: [Span], lag: Lag, tick: Int) -> Bool {
   commands.any(command => command.from + lag.opening <= tick < command.to + lag.closing)
 }
 
+// The same, for a valve that was shut until one opening lag before `restart`.
+pub spec fn is_spraying_after(restart: Int, commands: [Span], lag: Lag, tick: Int) -> Bool {
+  any command in commands {
+    restart - lag.opening < command.to
+      and command.from + lag.opening <= tick < command.to + lag.closing
+  }
+}
+
 // A stretch has room if it outlasts the closing lag, and the pause before it the opening lag.
 spec fn has_room(spans: [Span], i: Int, lag: Lag) -> Bool {
   require 0 <= i < spans.size
