@@ -1,7 +1,10 @@
 // Where to take up the flight again after a refill.
 import ./flight { Pose }
-import ./mission { Mission }
+import ./mission { Mission, may_spray }
+import ./run { Run }
 import ./spray { Side }
+import ./switches { Switch, is_still_on, lists, own_off_stops_it, switches_of }
+import ./valve { Lag, is_spraying_after }
 
 // The drone rejoins its path at `resume`, switches on the nozzles in `sides`, and goes on with the
 // rest of its switches. That's early by the opening lag, so the spray starts again at `restart`.
@@ -13,10 +16,40 @@ pub data Refill {
   sides: List<Side>,
 }
 
+// A mark is on the flight, and names just the nozzles that will be spraying one opening lag later.
+spec fn Refill.is_mark_for(self, mission: Mission) -> Bool {
+  0 <= @resume_tick
+    and @resume_tick + mission.plan.lag.opening == @restart_tick
+    and @restart_tick < mission.flight.poses.size
+    and identical(@resume, mission.flight.poses[@resume_tick])
+    and identical(@restart, mission.flight.poses[@restart_tick])
+    and every side: Side {
+      @sides.has(side)
+        == is_spraying_after(@restart_tick, mission.commands(side), mission.plan.lag, @restart_tick)
+    }
+}
+
+pub fn refills_of(run: Run) -> List<Refill> {
+  claim result.size == run.refills.size
+  claim every i, refill in result {
+    refill.restart_tick == run.refills[i]
+      and refill.is_mark_for(run.mission)
+      and not refill.sides.is_empty()
+  }
+
+  run.refills.map(tick => refill_at(run.mission, tick))
+}
+
 pub fn refill_at(mission: Mission, restart_tick: Int) -> Refill {
   // No valve has opened before its lag is up, so no spray restarts any sooner.
   require mission.plan.lag.opening <= restart_tick < mission.flight.poses.size
   claim result.resume_tick + mission.plan.lag.opening == restart_tick
+  claim result.is_mark_for(mission)
+
+  // With the suggested times, she's never told to switch on a nozzle that would open over a buffer.
+  claim if mission.timing == :suggested {
+    every side in result.sides { may_spray(restart_tick, side, mission.plan, mission.flight) }
+  }
 
   resume_tick = restart_tick - mission.plan.lag.opening
   Refill {
@@ -24,6 +57,57 @@ pub fn refill_at(mission: Mission, restart_tick: Int) -> Refill {
     restart: mission.flight.poses[restart_tick],
     resume_tick,
     resume: mission.flight.poses[resume_tick],
-    sides: Side.all.filter(side => mission.commands(side).any(command => command.has(resume_tick))),
+    sides: Side.all.filter(side => mission.is_open(side, restart_tick, restarted_at: restart_tick)),
   }
+}
+
+// Whether a nozzle sprays at a tick, if she does what the mark says and then the rest of the list.
+spec fn Refill.sprays(self, switches: [Switch], side: Side, lag: Lag, tick: Int) -> Bool {
+  (@sides.has(side) and is_still_on(switches, side, @resume_tick, lag, tick))
+    or any on in switches {
+      on.side == side
+        and on.is_on
+        and on.sent > @resume_tick
+        and is_still_on(switches, side, on.sent, lag, tick)
+    }
+}
+
+// This is about what she flies: any of a suggested flight's marks, together with its list.
+pub proof fn resuming_is_safe(
+  run: Run,
+  refill: Refill,
+  switches: List<Switch>,
+  side: Side,
+  tick: Int,
+) {
+  require run.mission.timing == :suggested
+  require refills_of(run) returns _, refills_of(run).any(mark => identical(mark, refill))
+  require switches_of(run.mission) returns _, switches_of(run.mission) == switches
+
+  spec is_sprayed = refill.sprays(switches, side, run.mission.plan.lag, tick)
+
+  // None of its spray reaches a buffer, or comes before the place where it's said to start.
+  claim if is_sprayed {
+    may_spray(tick, side, run.mission.plan, run.mission.flight) and tick >= refill.restart_tick
+  }
+
+  // It gives all the spray that the page paints from there on.
+  claim if tick >= refill.restart_tick and run.has_sprayed(side, tick) { is_sprayed }
+
+  mark_resumes_commands(refill, run.mission, switches, side, tick)
+}
+
+proof fn mark_resumes_commands(
+  refill: Refill,
+  mission: Mission,
+  switches: [Switch],
+  side: Side,
+  tick: Int,
+) {
+  require refill.is_mark_for(mission), lists(switches, side, mission.commands(side))
+  claim refill.sprays(switches, side, mission.plan.lag, tick)
+    == (tick >= refill.restart_tick
+      and is_spraying_after(refill.restart_tick, mission.commands(side), mission.plan.lag, tick))
+
+  own_off_stops_it(switches, side, mission.commands(side), mission.plan.lag)
 }

@@ -1,7 +1,10 @@
+import ./land { Strip }
+import ./pilot { Order, open_ticks, read_orders, wets_a_strip }
 import ./plan { Plan }
 import ./replay { Replay }
-import ./samples { one_pass }
+import ./samples { busy_pass, meters, one_pass, thirsty_pass }
 import ./spans { Span }
+import ./switch_table { csv_of, rows_of }
 import ./valve { Lag }
 
 test "the flight resumes 3.6 m before the tank ran dry, with the nozzles that were on" {
@@ -20,5 +23,71 @@ test "resuming at the mark sprays just what the page paints after the refill" (l
   for tick in 0..end.tick {
     is_painted = tick >= refill.restart_tick and end.has_sprayed(:left, tick)
     expect resumed.any(command => lag.sprays(command, tick)) == is_painted
+  }
+}
+
+// Each mark's tick, and the nozzles that it names.
+fn marks_for(plan: Plan) -> List<(Int, List<Side>)> {
+  refills_of(Replay(Mission(plan, :suggested)).end).map(it => (it.resume_tick, it.sides))
+}
+
+test "a nozzle whose own time comes after the mark isn't named" {
+  // The left nozzle runs dry at tick 190. The right one's "on" is at 183, five after the mark.
+  expect marks_for(Plan { ..thirsty_pass(), right: [Span { from: 5850, to: 7200 }] })
+    == [(178, [:left])]
+}
+
+test "a nozzle is named if its own time is right at the mark" {
+  expect marks_for(Plan { ..thirsty_pass(), right: [Span { from: 5700, to: 7200 }] })
+    == [(178, [:left, :right])]
+}
+
+test "a nozzle that would open over a buffer isn't named, though its \"off\" is still to come" {
+  // The right nozzle sprays for 9 ticks up to a pond, so the tank runs dry at tick 190 again.
+  plan = Plan {
+    ..thirsty_pass(),
+    left: [Span { from: 1470, to: 7200 }],
+    right: [Span { from: 5400, to: 7200 }],
+    strips: [Strip { from: meters(65, 31), to: meters(65, 31), width: 100 }],
+  }
+
+  mission = Mission(plan, :suggested)
+  expect mission.commands(:right)[0] == Span { from: 168, to: 181 }
+  expect wets_a_strip(mission, :right, 190)
+  expect marks_for(plan) == [(178, [:left])]
+}
+
+test "following each mark and the file sprays just what's painted, and no strip" (
+  seed: u32,
+  lag: Lag,
+) {
+  set_time_limit(120s)
+  end = Replay(Mission(busy_pass(seed, lag), :suggested)).end
+  listed = read_orders(csv_of(rows_of(end.mission)))
+  var starts: List<List<Order>> = [listed]
+  for refill in refills_of(end) {
+    named = refill.sides.map(side => Order { tick: refill.resume_tick, side, is_on: true })
+    starts.push(named + listed.filter(order => order.tick > refill.resume_tick))
+  }
+
+  // Each load is flown from its own start, and the left nozzle has first call on what's in the
+  // tank.
+  var flown: List<List<Int>> = [[], []]
+  for orders in starts {
+    open = Side.all.map(side => open_ticks(orders, side, lag, end.tick))
+    var tank = 1_000_000
+    for tick in 0..end.tick {
+      for side in Side.all {
+        if tank <= 0 or not open[Int(side)].has(tick) { continue }
+        tank -= Int(end.mission.liquid_per_tick(tick))
+        flown[Int(side)].push(tick)
+      }
+    }
+  }
+
+  for side in Side.all {
+    expect flown[Int(side)]
+      == List.filled_by(end.tick, tick => tick).filter(tick => end.has_sprayed(side, tick))
+    expect not flown[Int(side)].any(tick => wets_a_strip(end.mission, side, tick))
   }
 }

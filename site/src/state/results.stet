@@ -2,7 +2,7 @@
 import storage
 import ../rules/mission { Mission }
 import ../rules/plan { Timing }
-import ../rules/refills { refill_at }
+import ../rules/refills { refills_of }
 import ../rules/replay { Replay }
 import ./editor
 
@@ -18,6 +18,6 @@ pub live as_drawn = Replay(Mission(@drawn_plan, :drawn))
 pub live as_suggested = Replay(Mission(@suggested_plan, :suggested))
 pub live replay = if @timing == :suggested { @as_suggested } else { @as_drawn }
 pub live mission = @replay.end.mission
-pub live refills = @replay.end.refills.map(tick => refill_at(@mission, tick))
+pub live refills = refills_of(@replay.end)
 
 pub fn choose_timing(chosen: Timing) { @uses_suggested.set(chosen == :suggested) }
