@@ -61,6 +61,16 @@ pub fn refill_at(mission: Mission, restart_tick: Int) -> Refill {
   }
 }
 
+// How the directions name the nozzles to switch on.
+pub fn Refill.nozzles(self) -> Str {
+  require not @sides.is_empty()
+  claim (result is "both nozzles" | "the left nozzle") == @sides.has(:left)
+  claim (result is "both nozzles" | "the right nozzle") == @sides.has(:right)
+
+  if not @sides.has(:right) { return "the left nozzle" }
+  if @sides.has(:left) { "both nozzles" } else { "the right nozzle" }
+}
+
 // Whether a nozzle sprays at a tick, if she does what the mark says and then the rest of the list.
 spec fn Refill.sprays(self, switches: [Switch], side: Side, lag: Lag, tick: Int) -> Bool {
   (@sides.has(side) and is_still_on(switches, side, @resume_tick, lag, tick))

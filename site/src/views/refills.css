@@ -2,6 +2,7 @@ ol { display: grid; gap: .6rem; margin: 0; padding: 0; list-style: none; }
 li { display: flex; align-items: baseline; gap: .5rem; }
 li p { color: var(--muted-foreground); font-size: .8rem; }
 p { margin: 0; }
+.caution { margin-top: .6rem; font-size: .8rem; }
 .place { white-space: nowrap; }
 
 .flag {

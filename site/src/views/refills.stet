@@ -22,19 +22,19 @@ pub view RefillList() {
         </li>
       }
     </ol>
+    if results.timing == :drawn and not results.refills.is_empty() {
+      <p class="muted caution">
+        "These are for the times as drawn. To fly the list of switches, use the marks under Suggested."
+      </p>
+    }
   </section>
 }
 
 view Directions(refill: Refill) {
-  nozzles = match refill.sides {
-    [side] => "the {side.name} nozzle"
-    else => "both nozzles"
-  }
-
   run_up = meters(refill.restart.along - refill.resume.along)
 
   <p>
-    "Switch on {nozzles} at "
+    "Switch on {refill.nozzles()} at "
     <span class="place">"{place(refill.resume.point())}."</span>
     " The spray starts {run_up} further on."
   </p>

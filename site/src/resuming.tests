@@ -1,0 +1,47 @@
+import test_tabs { css }
+import ./pages { open_with }
+import ./rules/plan { Plan }
+import ./rules/samples { ditch_at, thirsty_pass }
+import ./rules/spans { Span }
+
+with test_tabs
+
+test "a nozzle whose own time comes after the mark isn't in the directions" {
+  tab = open_with(Plan { ..thirsty_pass(), right: [Span { from: 5850, to: 7200 }] })
+  tab.click("Suggested")
+  expect tab.texts(css(".refills li p")) == [
+    "Switch on the left nozzle at 59.4 m east, 28.0 m south. The spray starts 3.6 m further on.",
+  ]
+}
+
+test "every refill has its own directions and flags, wherever the playhead is" {
+  // Both nozzles empty the first tank by tick 115, and with 50 more ticks of the left one, the
+  // right one empties the second by tick 215.
+  tab = open_with(Plan { ..thirsty_pass(), left: [Span { from: 1200, to: 4950 }] })
+  tab.click("Suggested")
+  tab.type("Playhead", "0")
+  expect tab.texts(css(".refills li button")) == ["Resume at 0:05.15", "Resume at 0:10.15"]
+  expect tab.texts(css(".refills li p")) == [
+    "Switch on both nozzles at 36.9 m east, 28.0 m south. The spray starts 3.6 m further on.",
+    "Switch on the right nozzle at 66.9 m east, 28.0 m south. The spray starts 3.6 m further on.",
+  ]
+
+  (map, lane) = (tab.bounding_box(css("#map")), tab.bounding_box(css("#lane-left")))
+  flags = tab.bounding_boxes(css(".on-map"))
+  expect flags.map(it => ((it.x + it.width / 2.0 - map.x) / map.width * 960.0).round())
+    == [369.0, 669.0]
+  lines = tab.bounding_boxes(css(".resume-line"))
+  expect lines.map(it => ((it.x - lane.x) / lane.width * 288.0).round()) == [103.0, 203.0]
+}
+
+test "the marks for the drawn times say that they don't go with the list" {
+  // As drawn, the spray starts again at 44.1 m, which is over the ditch.
+  tab = open_with(Plan { ..thirsty_pass(), strips: [ditch_at(44)] })
+  expect tab.texts(css(".refills li button"))[0] == "Resume at 0:05.75"
+  expect tab.has_text(css(".refills .caution"), "These are for the times as drawn.")
+
+  // The suggested spray starts again at tick 115, and has only to tick 118 before the ditch.
+  tab.click("Suggested")
+  expect tab.texts(css(".refills li button"))[0] == "Resume at 0:05.15"
+  expect tab.count(css(".refills .caution")) == 0
+}
