@@ -34,3 +34,13 @@ test "a waypoint that's repeated changes nothing" {
   repeated = [corner[0], corner[0], corner[1], corner[1], corner[2], corner[2]]
   expect fly(repeated, steady(730), 2) == fly(corner, steady(730), 2)
 }
+
+test "a slanting leg is flown in a straight line, facing along it" {
+  // The leg goes 30 m west and 40 m north, so it's 50 m long.
+  flight = fly([Point { x: 4000, y: 5000 }, Point { x: 1000, y: 1000 }], steady(500), 0)
+  expect flight.ticks() == 200
+  for tick, pose in flight.poses {
+    expect pose.point() == Point { x: 4000 - 15 * tick, y: 5000 - 20 * tick }
+    expect pose.east.is_near(-0.6, 1e-9) and pose.south.is_near(-0.8, 1e-9)
+  }
+}

@@ -1,5 +1,9 @@
-import ./plan { Plan }
+import ./coverage { Grade, coverage_of }
+import ./ledger { Ledger }
+import ./plan { Plan, Timing }
+import ./refills { refills_of }
 import ./samples { one_pass }
+import ./switch_table { rows_of }
 
 test "jumping to a tick gives what flying there from the start does" {
   mission = Mission(Plan { ..one_pass(), tank: 1 }, :suggested)
@@ -10,3 +14,14 @@ test "jumping to a tick gives what flying there from the start does" {
 }
 
 expect Replay(Mission(Plan.blank(), :drawn)).at(5).tick == 0
+
+// The proofs say nothing of a call that panics, and a file can hold any plan.
+test "any plan can be flown, added up and listed" (plan: Plan, timing: Timing) {
+  set_time_limit(120s)
+  end = Replay(Mission(plan, timing)).end
+  figures = Ledger(end).figures()
+  expect figures.on_field + figures.outside + figures.in_tank == figures.loaded
+  expect Grade.all.sum(grade => coverage_of(end).cells(grade)) == 192 * 112
+  expect refills_of(end).all(refill => refill.nozzles() != "")
+  if timing == :suggested { expect rows_of(end.mission).size % 2 == 0 }
+}
