@@ -79,3 +79,6 @@ pub fn Plan.bursts(self, side: Side) -> [Span] {
     :right => @right
   }
 }
+
+expect are_in_order([Span { from: 0, to: 5 }, Span { from: 5, to: 9 }])
+expect not are_in_order([Span { from: 0, to: 6 }, Span { from: 5, to: 9 }])

@@ -43,3 +43,52 @@ test "spray always comes down somewhere" (at: Point, heading: Bearing, any_boom:
   pose = Pose { ..eastward, x: F64(at.x), y: F64(at.y), east: angle.cos(), south: angle.sin() }
   expect footprint(pose, :right, any_boom, wind).size > 30
 }
+
+test "at any heading, a fan lies across the path and is as wide as its half of the swath" (
+  heading: Bearing,
+  swath: Swath,
+) {
+  angle = F64(heading).to_radians()
+  pose = Pose { ..eastward, east: angle.cos(), south: angle.sin() }
+  drops = footprint(pose, :left, Boom { ..boom, swath }, calm)
+  half_width = F64(swath) / 4.0
+  var whole = 0.0, ahead_squared = 0.0, aside_squared = 0.0
+  for drop in drops {
+    (x, y) = (F64(middle_of(drop.cell).x) - pose.x, F64(middle_of(drop.cell).y) - pose.y)
+    ahead = x * pose.east + y * pose.south
+    aside = x * pose.south - y * pose.east - half_width
+    whole += F64(drop.weight)
+    ahead_squared += F64(drop.weight) * ahead * ahead
+    aside_squared += F64(drop.weight) * aside * aside
+  }
+
+  // The blurs' mean square is 9,960 cm². The hill's variance is a seventh of that, and an even
+  // spread's is a third of the square of its half width. The cells' size costs a few centimeters.
+  expect (ahead_squared / whole).sqrt().is_near((9960.0 / 7.0).sqrt(), 3.0)
+  expect (aside_squared / whole).sqrt()
+    .is_near(((9960.0 + half_width * half_width) / 3.0).sqrt(), 3.0)
+}
+
+test "at each edge of the map, the spray is as it is in the middle, and what's over the edge is marked" {
+  (right, down) = each((-80, 0), (112, 0), (0, -57), (0, 55), (-80, -57), (112, 55))
+  at_edge = Pose { ..eastward, x: 4000.0 + 50.0 * F64(right), y: 3000.0 + 50.0 * F64(down) }
+  moved = footprint(eastward, :left, boom, calm).map(drop => {
+    (column, row) = (drop.cell % 192 + right, drop.cell / 192 + down)
+    (nearest_column, nearest_row) = (min(max(column, 0), 191), min(max(row, 0), 111))
+    Drop {
+      cell: nearest_row * 192 + nearest_column,
+      weight: drop.weight,
+      is_off_map: (column, row) != (nearest_column, nearest_row),
+    }
+  })
+
+  expect moved.any(drop => drop.is_off_map) and moved.any(drop => not drop.is_off_map)
+  expect footprint(at_edge, :left, boom, calm) == moved
+}
+
+test "the faintest spray reaches as far whichever way the drone is flying" {
+  // Fine droplets reach 1.7 m past the fan, which takes in 3 cells ahead and 6 to each side.
+  (east, south) = each((1.0, 0.0), (0.0, 1.0), (-1.0, 0.0), (0.0, -1.0))
+  drops = footprint(Pose { ..eastward, east, south }, :right, boom, calm)
+  expect Set.of(drops.map(drop => drop.cell)).size == 6 * 12
+}
