@@ -1,7 +1,8 @@
 import test_tabs { css }
 import ./pages { open_with }
+import ./rules/curve { Key }
 import ./rules/plan { Plan }
-import ./rules/samples { ditch_at, thirsty_pass }
+import ./rules/samples { ditch_at, meters, thirsty_pass }
 import ./rules/spans { Span }
 
 with test_tabs
@@ -32,6 +33,19 @@ test "every refill has its own directions and flags, wherever the playhead is" {
     == [369.0, 669.0]
   lines = tab.bounding_boxes(css(".resume-line"))
   expect lines.map(it => ((it.x - lane.x) / lane.width * 288.0).round()) == [103.0, 203.0]
+}
+
+test "the run-up is measured along the path, round a corner and through a change of speed" {
+  // From the mark at tick 103, the drone flies 7 ticks of 30 cm to the corner, and then 5 of 10 cm.
+  tab = open_with(Plan {
+    ..thirsty_pass(),
+    route: [meters(6, 28), meters(39, 28), meters(39, 32)],
+    speed: [Key { at: 3300, value: 600 }, Key { at: 3300, value: 200 }],
+  })
+
+  tab.click("Suggested")
+  expect tab.texts(css(".refills li p"))
+    == ["Switch on both nozzles at 36.9 m east, 28.0 m south. The spray starts 2.6 m further on."]
 }
 
 test "the marks for the drawn times say that they don't go with the list" {

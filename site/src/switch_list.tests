@@ -1,8 +1,9 @@
 import test_tabs { css }
-import ./pages { open_with }
+import ./pages { open_with, slide }
 import ./rules/land { Strip }
 import ./rules/plan { Plan }
 import ./rules/samples { ditch_at, one_pass }
+import ./rules/spans { Span }
 
 with test_tabs
 
@@ -37,4 +38,16 @@ test "a pass that lies in a buffer is left out, and the list says so" {
   tab.click("List them")
   expect tab.has_text(css("dialog .alert"), "Left out: 2 bursts")
     and tab.is_disabled("Download CSV")
+}
+
+test "the file follows a change to the plan, and has both nozzles in order however the table is sorted" {
+  tab = open_with(Plan { ..one_pass(), right: [Span { from: 3000, to: 4500 }] })
+  slide(tab, "Opening lag", 20)
+  tab.click("List them")
+  tab.click("Nozzle")
+  expect tab.texts(css("tbody td")).chunks(7).map(row => row[2])
+    == ["Left", "Left", "Right", "Right"]
+  tab.click("Download CSV")
+  expect tab.downloads()[0].text().lines()[1..]
+    == ["1.00,6.00,Left,On", "4.00,24.00,Right,On", "7.10,42.60,Right,Off", "11.60,69.60,Left,Off"]
 }

@@ -1,6 +1,8 @@
 import test_tabs { BrowserTab, TestColor, css, open_tab }
-import ./pages { open_with, slide }
+import ./pages { open_with, point_at_map, slide }
 import ./rules/curve { Key }
+import ./rules/geometry { Point }
+import ./rules/land { Strip }
 import ./rules/plan { Plan }
 import ./rules/samples { ditch_at, meters, one_pass }
 import ./rules/spans { Span }
@@ -52,6 +54,36 @@ test "choosing the suggested times takes the spray out of a ditch" {
   expect tab.texts(css(".part dd")) == ["none"] and color_at(tab, 48.0, 28.0).r < 60
   tab.reload()
   expect tab.is_checked("Suggested")
+}
+
+test "even a trace in a buffer is reported and painted" {
+  // As drawn, the last spray leaves at 80.1 m. Only the rim of it reaches the cells at 81.25 m.
+  ditch = Strip { from: Point { x: 8250, y: 0 }, to: Point { x: 8250, y: 5600 }, width: 200 }
+  tab = open_with(Plan { ..one_pass(), strips: [ditch] })
+  expect tab.texts(css(".verdict")) == ["under 1 mL in buffers", "Buffers dry"]
+  expect tab.texts(css(".part.danger dd")) == ["under 1 mL"]
+  expect tab.is_visible("Spray is landing in a buffer.") and color_at(tab, 81.25, 28.25).r > 150
+}
+
+test "the suggested spray keeps out of a buffer while that's being dragged" {
+  tab = open_with(Plan { ..one_pass(), strips: [ditch_at(48)] })
+  tab.click("Suggested")
+  point_at_map(tab, 48, 10)
+  tab.pointer_down()
+  point_at_map(tab, 60, 10)
+  (was_ditch, is_ditch) = (color_at(tab, 48.0, 28.0), color_at(tab, 60.0, 28.0))
+  expect was_ditch.g > was_ditch.r + 80 and is_ditch == color_at(tab, 60.0, 22.0)
+}
+
+test "the tanks and the coverage are those at the playhead" {
+  tab = open_with(Plan { ..steady_pass(), tank: 1 })
+  scores = tab.texts(css(".score strong"))
+  tab.type("Playhead", "0")
+  expect tab.is_visible("Loaded (1 tank)")
+  expect tab.texts(css(".coverage .percent")) == ["0.0%", "0.0%", "0.0%", "100.0%", ""]
+
+  // The two cards still give the whole flight's result.
+  expect tab.texts(css(".score strong")) == scores and scores[0] != "0.0%"
 }
 
 test "the map is green on target, and orange where the drone slows" {
