@@ -66,7 +66,6 @@ pub fn csv_of(rows: [Row]) -> Text {
   out.write_row(["send_s", "along_m", "nozzle", "turn"])
   spec heading = out.pending_text()
   for at, row in rows {
-    invariant not out.escapes_formulas() and out.separator_byte() == ',' and out.row_ending() == :lf
     invariant out.pending_text() == heading + lines_of(rows[..at])
 
     out.write_row(["{row.send}", "{row.along}", row.nozzle, row.turn])

@@ -62,7 +62,7 @@ pub fn switches_of(mission: Mission) -> List<Switch> {
     }
   }
 
-  // Flying the list sprays just what the page paints, and none of that reaches a buffer.
+  // Flying the list opens the valves just when the commands do, and no spray reaches a buffer.
   claim every side: Side {
     every tick: Int {
       list_sprays(result, side, mission.plan.lag, tick)
@@ -79,7 +79,7 @@ pub fn switches_of(mission: Mission) -> List<Switch> {
   }
 
   switches = (switches_for(mission, :left) + switches_for(mission, :right)).sorted_by(it => it.sent)
-  prove every side: Side { lists(switches, side, mission.commands(side)) } by { cases side }
+  prove every side: Side { lists(switches, side, mission.commands(side)) }
   prove every side: Side {
     every tick: Int {
       list_sprays(switches, side, mission.plan.lag, tick)
@@ -111,6 +111,7 @@ proof fn list_is_flown(switches: [Switch], side: Side, commands: [Span], lag: La
     list_sprays(switches, side, lag, tick) == is_spraying(commands, lag, tick)
   }
 
+  // Each "on" in the list starts a command, and so sprays for just as long as that does.
   own_off_stops_it(switches, side, commands, lag)
 }
 

@@ -95,9 +95,10 @@ pub fn suggest(allowed: [Bool], lag: Lag) -> List<Span> {
       }
     }
 
-    // The last "off" is no later than the last stretch's end, so each stretch with room gets its
-    // exact times.
+    // The last "off" is no later than the last stretch's end.
     invariant if commands.last() is some(last) { at > 0 and last.to <= wanted[at - 1].to }
+
+    // So each stretch with room gets its exact times.
     invariant every i in 0..at {
       if has_room(wanted, i, lag) { commands.any(command => is_shifted(command, wanted[i], lag)) }
     }
@@ -128,13 +129,7 @@ proof fn roomy_is_found(stretch: Span, allowed: [Bool], spans: [Span], lag: Lag)
   require is_roomy(stretch, lag, tick => allowed.get(tick) == true)
   claim any i in 0..spans.size { spans[i] == stretch and has_room(spans, i, lag) }
 
-  prove allowed.get(stretch.from) == true and allowed.get(stretch.from - 1) != true
-
   if spans.find_where(span => span.has(stretch.from)) is some(i) {
-    prove spans[i].from == stretch.from
     prove allowed.get(spans[i].to) != true and allowed.get(spans[i].to - 1) == true
-    prove spans[i].to == stretch.to
-    prove if i > 0 { allowed.get(spans[i - 1].to - 1) == true }
-    prove has_room(spans, i, lag)
   }
 }
