@@ -28,25 +28,48 @@ The plan is kept in the browser, and *Save* writes it to a file. The question ma
 **The liquid on the field, outside it and in the tank adds up to what was loaded.** This is proved,
 to the microliter, at every step of every flight, across refills. The field's share and the outside's
 are each added up from the ground. It's also proved that the figures still add up once they're
-rounded to milliliters. That the right amount leaves a nozzle, and where it lands, are only tested.
+rounded to milliliters, and that in its turn a nozzle takes its flow from the tank, or all that's
+left, if it's due to spray, and nothing otherwise. That both nozzles get their turn at every step,
+how much a flow comes to in one step, and where it lands, are only tested.
 
-**Suggested switch times never put modeled spray in a buffer strip.** It's proved that with those
-times, every cell that a strip touches holds no liquid, for any plan, wind and lag. That "touches"
-takes in every point of the strip is only tested. So that never spraying wouldn't pass, it's also
-proved that a stretch where spray is allowed gets both its switches exactly one lag early, if it's
-longer than the closing lag and the pause before it is longer than the opening lag. Finding those
-stretches in the drawn tracks is only tested. *As drawn* makes no such promise, and shows its spray
-in a buffer in pink.
+**Suggested switch times never put modeled spray in a buffer strip.** For any plan, wind and lag, it's
+proved of each thing that you see or fly:
 
-**Each ground cell is counted once in the coverage totals.** It's proved that each total is the
-number of cells that have its grade, that all the totals add up to the number of cells, and that the
-four on the page add up to the field's cells. Which cells are inside the outline, and the limits
-between the grades, are only tested.
+- **The ground.** Every cell that a strip touches holds no liquid.
+- **The list.** It has each of the flight's switches once, in order, and no others. A valve that's sent
+  just those sprays only where a burst is drawn, and only when no drop would land in such a cell.
+- **The table and its CSV.** Each row has its switch's exact time and distance, its nozzle, and on or
+  off. The file has a line for each row, in order. The columns for the drawn time, the shift and the
+  reason, and the count of bursts left out, are only tested.
+- **The resume marks.** Every refill has one, which names just the nozzles that will be spraying one
+  opening lag later, and at least one. Doing what it says and then the rest of the list wets no such
+  cell, and gives all the spray that the timeline shows from there on. That's for the mark's exact
+  time, which the page gives. The place beside it is rounded to 10 cm, and the proof doesn't cover
+  switching by that. That it gives no more spray than is shown is only tested.
 
-The proofs are about the code in site/src/rules, and say nothing of a call that panics. The flight,
-the drift, the resume marks, the list of switches, the editing and all that the page draws are
-tested, mostly against answers worked out by hand. Zooming the timeline with Ctrl and the wheel isn't
-tested, since a test tab can't send that.
+So that never spraying wouldn't pass, it's also proved of the plan's own tracks that a stretch where
+spray is drawn and clear of the strips gets both its switches exactly one lag early, if it's longer
+than the closing lag and the pause before it is longer than the opening lag. The times of a stretch
+with less room are proved safe, and only tested to be as close as they can be.
+
+These proofs stop at the model: where the drone is at each step, where its drops fall, and that
+"touches" takes in every cell that a strip overlaps, are only tested. *As drawn* makes no promise about
+buffers, and nor do its resume marks. It shows its spray in a buffer in pink.
+
+**Each ground cell is counted once in the coverage totals.** It's proved, of the function that the page
+calls, that each total is the number of cells that have its grade, that all the totals add up to the
+number of cells, and that the four on the page add up to the field's cells. So are the limits between
+the grades, and that the cells cover the map. Which cells are inside the outline is only tested.
+
+**Only tested,** besides, are the editing, and all that the page draws, including which flight each view
+is given. The answers are mostly worked out by hand. Generated plans are also flown from the CSV and
+the resume marks by a plain model of a pilot, in site/src/rules/pilot.tests, and generated strips and
+fields are compared with exact geometry. Zooming the timeline with Ctrl and the wheel isn't tested,
+since a test tab can't send that, and nor are the round ends that a strip is drawn with.
+
+**Checked as it runs** are the limits on a plan, whenever one is changed or opened, that spray comes
+down somewhere, and that the list is only made from the suggested times. The proofs are about the code
+in site/src/rules, and say nothing of a call that panics or never ends.
 
 ## The model, and what the brief left open
 
@@ -66,14 +89,18 @@ drift further than it shows.
   the map, counts as outside the field.
 - A cell is on target from 80 to 120% of the target dose, and missed below 25%.
 - An empty tank is refilled in full, and the trip home isn't on the timeline. The resume mark is one
-  opening lag before the spray has to start again. If all that's left of a burst is too short for
-  the valve, that's left dry.
+  opening lag before the spray has to start again, and the drone passes it at the drawn speed. If all
+  that's left of a burst is too short for the valve, that's left dry, and the mark doesn't name its
+  nozzle.
+- The resume marks are for the times that are on the map, but the list always has the suggested ones.
+  So under *As drawn*, the marks say that they don't go with it.
 - Everything but clicking out a new field, path or buffer, and adding a point to one, can be done from
   the keyboard.
 
 ## The code
 
 - site/src/rules has the model, with no vars or views. Start at run.stet, mission.stet and valve.stet.
+  What gets flown is in switches.stet, switch_table.stet and refills.stet.
 - site/src/state has the plan, the playhead and what the pointer is holding.
 - site/src/views draws them, and the page's tests are in site/src.
 

@@ -10,7 +10,7 @@ test "the page opens on the creek field" with test_tabs {
   expect tab.count(css(".strip")) == 2
 }
 
-test "a strip is drawn over just the ground that's kept dry" with test_tabs {
+test "a strip is drawn at its own place and width" with test_tabs {
   tab = open_with(Plan { ..one_pass(), strips: [ditch_at(48)] })
   expect tab.attribute(css(".strip"), "points") == "4800,0 4800,5600"
   expect tab.attribute(css(".strip"), "stroke-width") == "200"
