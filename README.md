@@ -58,8 +58,9 @@ buffers, and nor do its resume marks. It shows its spray in a buffer in pink.
 
 **Each ground cell is counted once in the coverage totals.** It's proved, of the function that the page
 calls, that each total is the number of cells that have its grade, that all the totals add up to the
-number of cells, and that the four on the page add up to the field's cells. So are the limits between
-the grades, and that the cells cover the map. Which cells are inside the outline is only tested.
+number of cells, and that the four on the page add up to the field's cells. The limits between the
+grades are proved too, and so is that the cells cover the map. Which cells are inside the outline is
+only tested.
 
 **Only tested,** besides, are the editing, and all that the page draws, including which flight each view
 is given. The answers are mostly worked out by hand. Generated plans are also flown from the CSV and
