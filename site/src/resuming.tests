@@ -1,6 +1,9 @@
 import test_tabs { css }
 import ./pages { open_with }
 import ./rules/curve { Key }
+import ./rules/geometry { Point }
+import ./rules/mission { Mission }
+import ./rules/pilot { wets_a_strip }
 import ./rules/plan { Plan }
 import ./rules/samples { ditch_at, meters, thirsty_pass }
 import ./rules/spans { Span }
@@ -58,4 +61,27 @@ test "the marks for the drawn times say that they don't go with the list" {
   tab.click("Suggested")
   expect tab.texts(css(".refills li button"))[0] == "Resume at 0:05.15"
   expect tab.count(css(".refills .caution")) == 0
+}
+
+test "switching on at the place that the directions give keeps a ditch dry" {
+  // The first bursts use up the tank, and the second ones start over the ditch. At 5 cm a tick, the
+  // mark is 50.34 m east, and the tick before it is too soon.
+  bursts = [Span { from: 1200, to: 2200 }, Span { from: 4100, to: 5000 }]
+  plan = Plan {
+    ..thirsty_pass(),
+    strips: [ditch_at(48)],
+    route: [Point { x: 604, y: 2800 }, meters(60, 28)],
+    speed: [Key { at: 0, value: 100 }],
+    flow: [Key { at: 0, value: 300 }],
+    left: bursts,
+    right: bursts,
+  }
+
+  tab = open_with(plan)
+  tab.click("Suggested")
+  east = tab.texts(css(".refills .place"))[0].cut(' ').0.to_float() else panic("it's a number")
+  sent = ((east - 6.04) / 0.05).round().to_int_clamped()
+  mission = Mission(plan, :suggested)
+  expect not wets_a_strip(mission, :left, sent + plan.lag.opening)
+  expect wets_a_strip(mission, :left, sent + plan.lag.opening - 1)
 }
