@@ -1,6 +1,7 @@
 // How amounts are written.
 import ../rules/coverage { cells_per_square_meter }
 import ../rules/geometry { Point }
+import ../rules/switch_table { Amount }
 import ../rules/valve { tick_ms, ticks_per_second }
 
 pub fn whole_seconds(tick: Int) -> Text {
@@ -14,7 +15,13 @@ pub fn clock(tick: Int) -> Text {
 
 pub fn hundredths(value: Int) -> Text { (F64(value) / 100.0).to_fixed(2) }
 
-pub fn meters(centimeters: Int) -> Text { "{(F64(centimeters) / 100.0).to_fixed(1)} m" }
+pub fn meters(centimeters: Int) -> Text {
+  // She switches by these figures, and rounding one could move the spray into a buffer.
+  claim result.strip_suffix(" m") is some(figure)
+    and Amount.read(figure) == Amount.units(centimeters)
+
+  "{(F64(centimeters) / 100.0).to_fixed(1)} m"
+}
 
 pub fn place(point: Point) -> Text { "{meters(point.x)} east, {meters(point.y)} south" }
 
@@ -42,3 +49,8 @@ expect liters(8005) == "8.005 L" and area(7) == "1.75 m²"
 expect [0, 1, 1499, 2_000_000].map(trace_amount) == ["none", "under 1 mL", "1 mL", "2,000 mL"]
 expect percent(1, 3) == "33.3%" and percent(0, 0) == "0.0%"
 expect clock(0) == "0:00.00" and clock(1241) == "1:02.05"
+
+test "a place reads back to the centimeter" (point: Point) {
+  expect place(point).words().list().filter_map(word => Amount.read(word)?.units)
+    == [point.x, point.y]
+}
