@@ -44,8 +44,8 @@ proved of each thing that you see or fly:
 - **The resume marks.** Every refill has one, which names just the nozzles that will be spraying one
   opening lag later, and at least one. Doing what it says and then the rest of the list wets no such
   cell, and gives all the spray that the timeline shows from there on. That's for the mark's exact
-  time, which the page gives. The place beside it is rounded to 10 cm, and the proof doesn't cover
-  switching by that. That it gives no more spray than is shown is only tested.
+  time. Its distance along the path is proved to be printed exactly, and its place is given to the
+  nearest centimeter. That it gives no more spray than is shown is only tested.
 
 So that never spraying wouldn't pass, it's also proved of the plan's own tracks that a stretch where
 spray is drawn and clear of the strips gets both its switches exactly one lag early, if it's longer

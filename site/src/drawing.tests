@@ -63,7 +63,7 @@ test "a buffer too many is refused, with the reason" {
 test "pointing at the ground reads its dose" {
   tab = open_with(one_pass())
   point_at_map(tab, 5, 50)
-  expect tab.texts(css(".probe")) == ["0.0 L/ha outside the field, at 5.0 m east, 50.0 m south"]
+  expect tab.texts(css(".probe")) == ["0.0 L/ha outside the field, at 5.00 m east, 50.00 m south"]
   point_at_map(tab, 48, 27)
   dose = tab.texts(css(".probe"))[0].cut(' ').0.to_float() else 0.0
   expect 39.0 <= dose <= 41.0 and tab.has_text(css(".probe"), "on the field")

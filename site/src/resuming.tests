@@ -14,7 +14,8 @@ test "a nozzle whose own time comes after the mark isn't in the directions" {
   tab = open_with(Plan { ..thirsty_pass(), right: [Span { from: 5850, to: 7200 }] })
   tab.click("Suggested")
   expect tab.texts(css(".refills li p")) == [
-    "Switch on the left nozzle at 59.4 m east, 28.0 m south. The spray starts 3.6 m further on.",
+    "Switch on the left nozzle 53.40 m along the path, at 59.40 m east, 28.00 m south. "
+      + "The spray starts 3.60 m further on.",
   ]
 }
 
@@ -26,8 +27,10 @@ test "every refill has its own directions and flags, wherever the playhead is" {
   tab.type("Playhead", "0")
   expect tab.texts(css(".refills li button")) == ["Resume at 0:05.15", "Resume at 0:10.15"]
   expect tab.texts(css(".refills li p")) == [
-    "Switch on both nozzles at 36.9 m east, 28.0 m south. The spray starts 3.6 m further on.",
-    "Switch on the right nozzle at 66.9 m east, 28.0 m south. The spray starts 3.6 m further on.",
+    "Switch on both nozzles 30.90 m along the path, at 36.90 m east, 28.00 m south. "
+      + "The spray starts 3.60 m further on.",
+    "Switch on the right nozzle 60.90 m along the path, at 66.90 m east, 28.00 m south. "
+      + "The spray starts 3.60 m further on.",
   ]
 
   (map, lane) = (tab.bounding_box(css("#map")), tab.bounding_box(css("#lane-left")))
@@ -47,8 +50,10 @@ test "the run-up is measured along the path, round a corner and through a change
   })
 
   tab.click("Suggested")
-  expect tab.texts(css(".refills li p"))
-    == ["Switch on both nozzles at 36.9 m east, 28.0 m south. The spray starts 2.6 m further on."]
+  expect tab.texts(css(".refills li p")) == [
+    "Switch on both nozzles 30.90 m along the path, at 36.90 m east, 28.00 m south. "
+      + "The spray starts 2.60 m further on.",
+  ]
 }
 
 test "the marks for the drawn times say that they don't go with the list" {

@@ -114,8 +114,10 @@ test "a refill is marked one opening lag before the spray stopped" {
   expect tab.is_visible("One tank is enough for this flight.")
   slide(tab, "Tank", 1)
   tab.click("Suggested")
-  expect tab.texts(css(".refills li p"))
-    == ["Switch on both nozzles at 64.5 m east, 28.0 m south. The spray starts 3.6 m further on."]
+  expect tab.texts(css(".refills li p")) == [
+    "Switch on both nozzles 58.50 m along the path, at 64.50 m east, 28.00 m south. "
+      + "The spray starts 3.60 m further on.",
+  ]
 
   (map, flag) = (tab.bounding_box(css("#map")), tab.bounding_box(css(".on-map")))
   expect ((flag.x + flag.width / 2.0 - map.x) / map.width * 96.0).is_near(64.5, 0.1)
@@ -126,7 +128,10 @@ test "a refill is marked one opening lag before the spray stopped" {
 
 test "a refill names the one nozzle that's to be switched on" {
   tab = open_with(Plan { ..steady_pass(), left: [], tank: 1, flow: [Key { at: 0, value: 720 }] })
-  expect tab.has_text(css(".refills li p"), "Switch on the right nozzle at 56.1 m east")
+  expect tab.has_text(
+    css(".refills li p"),
+    "Switch on the right nozzle 50.10 m along the path, at 56.10 m east",
+  )
 }
 
 test "the advice leads from spray in a buffer to an even dose" {

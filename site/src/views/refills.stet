@@ -34,7 +34,7 @@ view Directions(refill: Refill) {
   run_up = meters(refill.restart.along - refill.resume.along)
 
   <p>
-    "Switch on {refill.nozzles()} at "
+    "Switch on {refill.nozzles()} {meters(refill.resume.along)} along the path, at "
     <span class="place">"{place(refill.resume.point())}."</span>
     " The spray starts {run_up} further on."
   </p>

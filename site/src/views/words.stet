@@ -20,7 +20,7 @@ pub fn meters(centimeters: Int) -> Text {
   claim result.strip_suffix(" m") is some(figure)
     and Amount.read(figure) == Amount.units(centimeters)
 
-  "{(F64(centimeters) / 100.0).to_fixed(1)} m"
+  "{Amount.units(centimeters)} m"
 }
 
 pub fn place(point: Point) -> Text { "{meters(point.x)} east, {meters(point.y)} south" }
