@@ -6,6 +6,7 @@ import ./rules/land { Strip }
 import ./rules/plan { Plan }
 import ./rules/samples { ditch_at, meters, one_pass }
 import ./rules/spans { Span }
+import ./rules/spray { Boom, Wind }
 
 with test_tabs
 
@@ -63,6 +64,33 @@ test "even a trace in a buffer is reported and painted" {
   expect tab.texts(css(".verdict")) == ["under 1 mL in buffers", "Buffers dry"]
   expect tab.texts(css(".part.danger dd")) == ["under 1 mL"]
   expect tab.is_visible("Spray is landing in a buffer.") and color_at(tab, 81.25, 28.25).r > 150
+}
+
+// A gale takes all of the left nozzle's 588 mL off the top of the map, where a strip runs.
+fn gale_at_edge(width: Int, height: Int) -> Plan {
+  edge = [meters(6, 0), meters(90, 0)]
+  Plan {
+    ..one_pass(),
+    route: edge,
+    right: [],
+    strips: [Strip { from: edge[0], to: edge[1], width }],
+    boom: Boom { swath: 500, height },
+    wind: Wind { speed: 800, from: 180 },
+  }
+}
+
+test "spray in the part of a strip that hangs over the map's edge is reported" {
+  // From 1 m up, the furthest drop lands in the cell 7.75 m out, which the strip touches.
+  tab = open_with(gale_at_edge(1500, 100))
+  expect tab.texts(css(".verdict")) == ["588 mL in buffers", "Buffers dry"]
+  expect tab.is_visible("Spray is landing in a buffer.") and tab.count(css(".lane .hit")) == 1
+}
+
+test "spray that blows right past a strip at the map's edge isn't" {
+  // From 5 m up, the nearest drop lands 4.2 m out.
+  tab = open_with(gale_at_edge(100, 500))
+  expect tab.texts(css(".verdict")) == ["Buffers dry", "Buffers dry"]
+  expect tab.count(css(".lane .hit")) == 0
 }
 
 test "the suggested spray keeps out of a buffer while that's being dragged" {
