@@ -1,9 +1,11 @@
 import ./land { Strip }
+import ./ledger { Ledger }
 import ./mission { Mission }
 import ./plan { Plan }
 import ./replay { Replay }
 import ./samples { ditch_at, meters, one_pass }
-import ./spray { Wind }
+import ./spray { Boom, Wind }
+import ./valve { Lag }
 
 fn drawn(plan: Plan) -> Run { Replay(Mission(plan, :drawn)).end }
 
@@ -24,4 +26,34 @@ test "in a crosswind, the dose is read where the spray is carried to" {
   // The coarse droplets, which are 70% of 40 L/ha, land 2 m to the side. Most of the rest go past.
   run = drawn(Plan { ..one_pass(), wind: Wind { speed: 800, from: 0 } })
   expect 28.0 <= dose_below(run, run.mission.flight.poses[140]) <= 37.0
+}
+
+// A pass and a strip within a square of 12 m, whose corner is this many meters east and south.
+fn scene_at(corner: (Int, Int), strip: Strip, wind: Wind, boom: Boom) -> Run {
+  origin = meters(corner.0, corner.1)
+  ends = [strip.from, strip.to].map(end => origin.moved(end.x / 8, end.y / 5))
+  drawn(Plan {
+    ..one_pass(),
+    route: [origin, origin.moved(1200, 0), origin.moved(1200, 1200), origin.moved(0, 1200), origin],
+    strips: [Strip { ..strip, from: ends[0], to: ends[1] }],
+    left: [Span { from: 0, to: 4800 }],
+    right: [],
+    lag: Lag { opening: 0, closing: 0 },
+    wind,
+    boom,
+  })
+}
+
+test "a strip is reported to get the same spray in a corner of the map as in its middle" (
+  strip: Strip,
+  wind: Wind,
+  boom: Boom,
+) {
+  set_time_limit(120s)
+  inland = scene_at((40, 20), strip, wind, boom)
+  for corner in [(0, 0), (84, 44)] {
+    at_edge = scene_at(corner, strip, wind, boom)
+    expect Ledger(at_edge).in_buffers == Ledger(inland).in_buffers
+    expect buffer_hits(at_edge, :left) == buffer_hits(inland, :left)
+  }
 }
