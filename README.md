@@ -88,6 +88,8 @@ drift further than it shows.
   There are no gusts, and nothing evaporates.
 - A cell that a buffer touches isn't part of the field, even inside the outline. Liquid there, or off
   the map, counts as outside the field.
+- A strip can hang over the map's edge, and what lands in that part counts as in a buffer. The
+  suggested times go further, and allow no spray off the map where the nearest cell is a buffer's.
 - A cell is on target from 80 to 120% of the target dose, and missed below 25%.
 - An empty tank is refilled in full, and the trip home isn't on the timeline. The resume mark is one
   opening lag before the spray has to start again, and the drone passes it at the drawn speed. If all

@@ -25,9 +25,10 @@ pub fn Point.halfway_to(self, other: Point) -> Point {
 
 pub fn Point.distance_to(self, other: Point) -> F64 { length(F64(other.x - @x), F64(other.y - @y)) }
 
-pub fn Point.distance_to_segment(self, from: Point, to: Point) -> F64 {
+// The place may be off the map.
+pub fn distance_to_segment(east: Int, south: Int, from: Point, to: Point) -> F64 {
   (run_x, run_y) = (F64(to.x - from.x), F64(to.y - from.y))
-  (x, y) = (F64(@x - from.x), F64(@y - from.y))
+  (x, y) = (F64(east - from.x), F64(south - from.y))
   if from == to { return length(x, y) }
   share = ((x * run_x + y * run_y) / (run_x * run_x + run_y * run_y)).clamp(0.0, 1.0)
   length(x - share * run_x, y - share * run_y)

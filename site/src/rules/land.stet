@@ -1,6 +1,6 @@
 // The map is cut into square cells, and each cell belongs to exactly one zone.
 import json { Json }
-import ./geometry { Point, map_height, map_width }
+import ./geometry { Point, distance_to_segment, map_height, map_width }
 
 pub const cell_size = 50
 pub const columns = map_width / cell_size
@@ -12,6 +12,10 @@ const cell_reach = 36
 
 // Cells are numbered along each row, from the top left.
 pub type Cell = Int where 0 <= it < cell_count
+
+// A column or a row of the grid, which goes on past the map's edges.
+pub type GridLine = Int where -1000 <= it <= 1000
+
 pub type Zone = field | buffer | outside
 
 pub const narrowest_strip = 50
@@ -41,9 +45,12 @@ pub proof fn cells_tile_the_map(point: Point, cell: Cell) {
   claim cell_at(middle_of(cell)) == cell
 }
 
-// This errs toward the buffer, so that a cell with only a corner in the strip is protected too.
-pub fn Strip.touches(self, cell: Cell) -> Bool {
-  middle_of(cell).distance_to_segment(@from, @to) <= F64(@width) / 2.0 + F64(cell_reach)
+pub fn Strip.touches(self, cell: Cell) -> Bool { @touches_square(cell % columns, cell / columns) }
+
+// This errs toward the buffer, so that a square with only a corner in the strip is protected too.
+pub fn Strip.touches_square(self, column: GridLine, row: GridLine) -> Bool {
+  (east, south) = (column * cell_size + cell_size / 2, row * cell_size + cell_size / 2)
+  distance_to_segment(east, south, @from, @to) <= F64(@width) / 2.0 + F64(cell_reach)
 }
 
 pub type Land { zones: List<Zone> }

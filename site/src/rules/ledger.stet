@@ -23,7 +23,7 @@ spec fn landed_in(zone: Zone, run: Run, end: Int) -> Int {
 // The amounts are in microliters. Each is added up from the ground, and none is what's left over.
 pub fn Ledger.new(run: Run) -> Ledger {
   claim result.on_field == landed_in(:field, run, cell_count)
-  claim result.in_buffers == landed_in(:buffer, run, cell_count)
+  claim result.in_buffers == landed_in(:buffer, run, cell_count) + run.ground.off_map_in_buffers
   claim result.in_tank == run.tank and result.loaded == run.loaded
   claim if run.mission.timing == :suggested { result.in_buffers == 0 }
 
@@ -46,7 +46,7 @@ pub fn Ledger.new(run: Run) -> Ledger {
     outside: in_buffers + elsewhere,
     in_tank: run.tank,
     loaded: run.loaded,
-    in_buffers,
+    in_buffers: in_buffers + run.ground.off_map_in_buffers,
   }
 }
 

@@ -4,7 +4,7 @@ import ./flight { Flight, Pose, fly }
 import ./land { Land, survey }
 import ./plan { Plan, Timing }
 import ./spans { Span, stretches }
-import ./spray { Side, footprint }
+import ./spray { Drop, Footprint, Side, footprint }
 import ./valve {
   all_spray, is_roomy, is_shifted, is_spraying, is_spraying_after, suggest, take_turns, tick_ms,
 }
@@ -129,8 +129,20 @@ pub fn Mission.is_open(self, side: Side, tick: Int, restarted_at: Int = 0) -> Bo
   @commands(side).any(command => command.to > resumed_at and @plan.lag.sprays(command, tick))
 }
 
-pub fn Mission.reaches_buffer(self, side: Side, tick: Int) -> Bool {
+// Whether the suggested times would hold a nozzle off at a tick, for the sake of a buffer.
+pub fn Mission.is_held_off(self, side: Side, tick: Int) -> Bool {
   not is_clear(@flight.poses[tick], side, @plan, @land)
+}
+
+pub fn Mission.drops_at(self, side: Side, tick: Int) -> Footprint {
+  footprint(@flight.poses[tick], side, @plan.boom, @plan.wind)
+}
+
+// A strip's ends are on the map, so one that touches a square off it touches the nearest cell too.
+pub fn Mission.is_in_buffer(self, drop: Drop) -> Bool {
+  if @land.zone(drop.cell) != :buffer { return false }
+  (column, row) = drop.off_map else return true
+  @plan.strips.any(strip => strip.touches_square(column, row))
 }
 
 // The microliters that an open nozzle lets out in one tick. A hundredth of a liter is 10,000.

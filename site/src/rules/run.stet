@@ -3,7 +3,7 @@ import ./ground { Ground }
 import ./land { Cell }
 import ./mission { Mission }
 import ./spans { Span, add_moment }
-import ./spray { Side, footprint }
+import ./spray { Side }
 import ./valve { is_spraying, is_spraying_after }
 
 pub const microliters_per_liter = 1_000_000
@@ -29,6 +29,7 @@ pub type Run {
       if @mission.plan.strips.any(strip => strip.touches(cell)) { @ground.amounts[cell] == 0 }
     }
   }
+  claim if @mission.timing == :suggested { @ground.off_map_in_buffers == 0 }
   // The refills are in order, and at each of them there's a nozzle to switch on again.
   claim every later, restart in @refills {
     @mission.plan.lag.opening <= restart <= @tick
@@ -134,9 +135,8 @@ fn Run.spray(edit self, side: Side, tick: Int) {
   if not @mission.is_open(side, tick, restarted_at: @refills.last() else 0) { return }
   liquid = u16(min(Int(@mission.liquid_per_tick(tick)), @tank))
   if liquid == 0 { return }
-  pose = @mission.flight.poses[tick]
   @tank -= liquid
-  @ground.receive(liquid, footprint(pose, side, @mission.plan.boom, @mission.plan.wind))
+  @ground.receive(liquid, @mission.drops_at(side, tick), drop => @mission.is_in_buffer(drop))
   add_moment(edit @sprays[Int(side)], tick)
 }
 

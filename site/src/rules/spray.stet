@@ -1,7 +1,7 @@
 // Where the spray from one nozzle comes down. Lengths are in centimeters.
 import json { Json }
 import ./flight { Pose }
-import ./land { Cell, cell_size, columns, rows }
+import ./land { Cell, GridLine, cell_size, columns, rows }
 
 pub table Side | label: Str | leftward: F64 {
   left         | "Left"     | 1.0
@@ -30,8 +30,9 @@ pub Boom is Json
 
 pub type Weight = Int where 1 <= it <= 1_000_000
 
-// A share of the spray. For one that lands off the map, `cell` is the nearest cell on it.
-pub data Drop { cell: Cell, weight: Weight, is_off_map: Bool }
+// A share of the spray. For one that lands off the map, `cell` is the nearest cell on it, and
+// `off_map` has the column and the row where it does land.
+pub data Drop { cell: Cell, weight: Weight, off_map: (GridLine, GridLine)? = none }
 pub type Footprint = List<Drop> where not it.is_empty()
 
 // How far east and south the wind carries the bulk of the spray.
@@ -80,8 +81,6 @@ fn add_fan(edit drops: List<Drop>, middle: Pose, half_width: F64, droplets: Drop
   }
 }
 
-type GridLine = Int where -1000 <= it <= 1000
-
 fn grid_line(place: F64) -> GridLine {
   (place / F64(cell_size)).round().to_int_clamped(-1000, 1000)
 }
@@ -101,6 +100,6 @@ fn drop_at(column: GridLine, row: GridLine, weight: Weight) -> Drop {
   Drop {
     cell: row.clamp(0, rows - 1) * columns + column.clamp(0, columns - 1),
     weight,
-    is_off_map: not (0 <= column < columns and 0 <= row < rows),
+    off_map: if 0 <= column < columns and 0 <= row < rows { none } else { (column, row) },
   }
 }

@@ -32,10 +32,11 @@ test "spray drifts downwind, and twice as far from twice the height" {
 }
 
 test "spray that blows over the map's edge is marked as off the map" {
-  expect footprint(eastward, :left, boom, calm).all(drop => not drop.is_off_map)
+  expect footprint(eastward, :left, boom, calm).all(drop => drop.off_map is none)
   at_edge = Pose { ..eastward, y: 0.0 }
   gale = Wind { speed: 800, from: 180 }
-  expect footprint(at_edge, :left, boom, gale).all(drop => drop.is_off_map and drop.cell < columns)
+  expect footprint(at_edge, :left, boom, gale)
+    .all(drop => drop.off_map is not none and drop.cell < columns)
 }
 
 test "spray always comes down somewhere" (at: Point, heading: Bearing, any_boom: Boom, wind: Wind) {
@@ -78,11 +79,11 @@ test "at each edge of the map, the spray is as it is in the middle, and what's o
     Drop {
       cell: nearest_row * 192 + nearest_column,
       weight: drop.weight,
-      is_off_map: (column, row) != (nearest_column, nearest_row),
+      off_map: if (column, row) == (nearest_column, nearest_row) { none } else { (column, row) },
     }
   })
 
-  expect moved.any(drop => drop.is_off_map) and moved.any(drop => not drop.is_off_map)
+  expect moved.any(drop => drop.off_map is not none) and moved.any(drop => drop.off_map is none)
   expect footprint(at_edge, :left, boom, calm) == moved
 }
 

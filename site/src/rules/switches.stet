@@ -174,7 +174,7 @@ fn commands_within(burst: Span, mission: Mission, side: Side) -> List<Span> {
 
 fn reason_for_start(starts: Int, burst: Span, mission: Mission, side: Side) -> Reason {
   if starts == burst.from { return :lag }
-  if mission.reaches_buffer(side, starts - 1) { :buffer } else { :too_soon }
+  if mission.is_held_off(side, starts - 1) { :buffer } else { :too_soon }
 }
 
 // How many of the drawn bursts get no spray at all.

@@ -14,7 +14,8 @@ pub fn buffer_hits(run: Run, side: Side) -> List<Span> {
   stretches(
     List.filled_by(
       run.tick,
-      tick => run.has_sprayed(side, tick) and run.mission.reaches_buffer(side, tick),
+      tick => run.has_sprayed(side, tick)
+        and run.mission.drops_at(side, tick).any(drop => run.mission.is_in_buffer(drop)),
     )
   )
 }
