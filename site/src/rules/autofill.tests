@@ -33,3 +33,9 @@ test "a nozzle that hangs over the field's edge stays off" {
 test "any path can be given tracks" (a: Point, b: Point, c: Point) {
   expect not with_route(one_pass(), [a, b, c][..each(0, 1, 2, 3)]).speed.is_empty()
 }
+
+test "a nozzle that hangs over the map's edge stays off, though the field comes up to it" {
+  outline = [meters(18, 0), meters(78, 0), meters(78, 16), meters(18, 16)]
+  plan = with_route(Plan { ..one_pass(), outline }, [meters(6, 0), meters(90, 0)])
+  expect plan.left == [] and plan.right == [Span { from: 1200, to: 7200 }]
+}
