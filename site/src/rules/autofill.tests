@@ -39,3 +39,17 @@ test "a nozzle that hangs over the map's edge stays off, though the field comes 
   plan = with_route(Plan { ..one_pass(), outline }, [meters(6, 0), meters(90, 0)])
   expect plan.left == [] and plan.right == [Span { from: 1200, to: 7200 }]
 }
+
+// A field of 20 m by 16, whose corner is this many meters east and south, flown round its edge.
+fn circuit_at(x: Int, y: Int, wind: Wind) -> Plan {
+  outline = [meters(x, y), meters(x + 20, y), meters(x + 20, y + 16), meters(x, y + 16)]
+  Plan { ..one_pass(), outline, route: outline + [outline[0]], wind }
+}
+
+test "nozzles are fitted the same in a corner of the map as in its middle" (wind: Wind) {
+  (x, y) = each((0, 0), (76, 40))
+  for side in Side.all {
+    expect fitted_bursts(circuit_at(x, y, wind), side)
+      == fitted_bursts(circuit_at(40, 20, wind), side)
+  }
+}
