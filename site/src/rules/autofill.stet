@@ -81,5 +81,5 @@ pub fn fitted_bursts(plan: Plan, side: Side) -> Bursts {
 
 fn lands_on_field(pose: Pose, side: Side, drift: (F64, F64), plan: Plan) -> Bool {
   (x, y) = nozzle_place(pose, side, plan.boom)
-  Point.near(x + drift.0, y + drift.1).is_inside(plan.outline)
+  Point.at(x + drift.0, y + drift.1) is some(point) and point.is_inside(plan.outline)
 }

@@ -15,6 +15,11 @@ pub fn Point.near(x: F64, y: F64) -> Point {
   Point { x: x.round().to_int_clamped(0, map_width), y: y.round().to_int_clamped(0, map_height) }
 }
 
+// The point at a place, or none if that's off the map.
+pub fn Point.at(x: F64, y: F64) -> Point? {
+  Point { x: try East.of(x.round().to_int_clamped()), y: try South.of(y.round().to_int_clamped()) }
+}
+
 pub fn Point.moved(self, east: Int, south: Int) -> Point {
   Point { x: (@x + east).clamp(0, map_width), y: (@y + south).clamp(0, map_height) }
 }

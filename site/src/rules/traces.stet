@@ -20,14 +20,19 @@ pub fn buffer_hits(run: Run, side: Side) -> List<Span> {
   )
 }
 
-// The dose on the ground that the two nozzles are aimed at, in L/ha.
+// The dose on the ground that the two nozzles are aimed at, in L/ha. One that's aimed off
+// the map is left out, since no dose is kept for there.
 pub fn dose_below(run: Run, pose: Pose) -> F64 {
   plan = run.mission.plan
   (east, south) = main_drift(plan.boom, plan.wind)
-  amount = Side.all.sum(side => {
+  amounts = Side.all.filter_map(side => {
     (x, y) = nozzle_place(pose, side, plan.boom)
-    run.ground.amounts[cell_at(Point.near(x + east, y + south))]
+    run.ground.amounts[cell_at(try Point.at(x + east, y + south))]
   })
 
-  F64(amount) / F64(2 * microliters_per_dose)
+  if amounts.is_empty() {
+    0.0
+  } else {
+    F64(amounts.sum()) / F64(amounts.size * microliters_per_dose)
+  }
 }

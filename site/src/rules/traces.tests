@@ -28,6 +28,13 @@ test "in a crosswind, the dose is read where the spray is carried to" {
   expect 28.0 <= dose_below(run, run.mission.flight.poses[140]) <= 37.0
 }
 
+test "the dose at the map's edge isn't read for a nozzle that's aimed beyond it" {
+  run = drawn(Plan { ..one_pass(), route: [meters(6, 0), meters(90, 0)], left: [] })
+  pose = run.mission.flight.poses[140]
+  expect dose_below(run, pose) == F64(run.ground.amounts[cell_at(Point { x: 4800, y: 125 })]) / 25.0
+  expect dose_below(run, Pose { ..pose, y: -200.0 }) == 0.0
+}
+
 // A pass and a strip within a square of 12 m, whose corner is this many meters east and south.
 fn scene_at(corner: (Int, Int), strip: Strip, wind: Wind, boom: Boom) -> Run {
   origin = meters(corner.0, corner.1)
