@@ -7,6 +7,7 @@ import ./rules/pilot { wets_a_strip }
 import ./rules/plan { Plan }
 import ./rules/samples { ditch_at, meters, thirsty_pass }
 import ./rules/spans { Span }
+import ./rules/valve { Lag }
 
 with test_tabs
 
@@ -89,4 +90,14 @@ test "switching on at the place that the directions give keeps a ditch dry" {
   mission = Mission(plan, :suggested)
   expect not wets_a_strip(mission, :left, sent + plan.lag.opening)
   expect wets_a_strip(mission, :left, sent + plan.lag.opening - 1)
+}
+
+test "one tank isn't said to be enough when it runs dry too late to resume" {
+  // The tank is empty after tick 114, and the "off" for the last 7.5 m has already been sent.
+  bursts = [Span { from: 1200, to: 4200 }]
+  lag = Lag { opening: 2, closing: 30 }
+  tab = open_with(Plan { ..thirsty_pass(), left: bursts, right: bursts, lag })
+  tab.click("Suggested")
+  expect tab.texts(css(".refills p"))
+    == ["The tank runs dry with too little of a burst left to resume, so that part gets no spray."]
 }
