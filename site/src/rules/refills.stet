@@ -40,6 +40,8 @@ pub fn refills_of(run: Run) -> List<Refill> {
   run.refills.map(tick => refill_at(run.mission, tick))
 }
 
+pub fn is_one_tank_enough(run: Run) -> Bool { run.refills.is_empty() }
+
 pub fn refill_at(mission: Mission, restart_tick: Int) -> Refill {
   // No valve has opened before its lag is up, so no spray restarts any sooner.
   require mission.plan.lag.opening <= restart_tick < mission.flight.poses.size

@@ -1,6 +1,6 @@
 import ./land { Strip }
 import ./pilot { Order, open_ticks, read_orders, wets_a_strip }
-import ./plan { Plan }
+import ./plan { Plan, Timing }
 import ./replay { Replay }
 import ./samples { busy_pass, meters, one_pass, thirsty_pass }
 import ./spans { Span }
@@ -90,4 +90,20 @@ test "following each mark and the file sprays just what's painted, and no strip"
       == List.filled_by(end.tick, tick => tick).filter(tick => end.has_sprayed(side, tick))
     expect not flown[Int(side)].any(tick => wets_a_strip(end.mission, side, tick))
   }
+}
+
+// Both nozzles use a liter in 75 ticks, and these bursts last about that long.
+type BurstTicks = Int where 60 <= it <= 110
+
+test "one tank is said to be enough just when a far larger one would spray no more" (
+  ticks: BurstTicks,
+  lag: Lag,
+  timing: Timing,
+) {
+  set_time_limit(120s)
+  bursts = [Span { from: 1200, to: 1200 + 30 * ticks }]
+  plan = Plan { ..thirsty_pass(), left: bursts, right: bursts, lag }
+  unlimited = Replay(Mission(Plan { ..plan, tank: 40 }, timing)).end
+  expect is_one_tank_enough(Replay(Mission(plan, timing)).end)
+    == (unlimited.ground.amounts.sum() <= 1_000_000)
 }

@@ -1,5 +1,5 @@
 // The places to resume after each refill: in a list, on the map and on the timeline.
-import ../rules/refills { Refill }
+import ../rules/refills { Refill, is_one_tank_enough }
 import ../state/playback
 import ../state/results
 import ./map_handles { Pin }
@@ -8,7 +8,7 @@ import ./words { clock, meters, place }
 pub view RefillList() {
   <section class="refills">
     <h2>"Refills"</h2>
-    if results.refills.is_empty() { <p class="muted">"One tank is enough for this flight."</p> }
+    if is_one_tank_enough(results.replay.end) { <p class="muted">"One tank is enough for this flight."</p> }
     <ol>
       for i, refill in results.refills key i {
         <li>
