@@ -1,7 +1,7 @@
 // Where to take up the flight again after a refill.
 import ./flight { Pose }
 import ./mission { Mission, may_spray }
-import ./run { Run }
+import ./run { Run, microliters_per_liter }
 import ./spray { Side }
 import ./switches { Switch, is_still_on, lists, own_off_stops_it, switches_of }
 import ./valve { Lag, is_spraying_after }
@@ -40,7 +40,15 @@ pub fn refills_of(run: Run) -> List<Refill> {
   run.refills.map(tick => refill_at(run.mission, tick))
 }
 
-pub fn is_one_tank_enough(run: Run) -> Bool { run.refills.is_empty() }
+// A flight with no refills may still have run dry, too near the end of a burst to resume.
+pub fn is_one_tank_enough(mission: Mission) -> Bool {
+  var needed = 0
+  for tick in 0..mission.flight.ticks() {
+    needed += Side.all.count(side => mission.is_open(side, tick)) * mission.liquid_per_tick(tick)
+  }
+
+  needed <= mission.plan.tank * microliters_per_liter
+}
 
 pub fn refill_at(mission: Mission, restart_tick: Int) -> Refill {
   // No valve has opened before its lag is up, so no spray restarts any sooner.

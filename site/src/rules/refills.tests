@@ -104,6 +104,5 @@ test "one tank is said to be enough just when a far larger one would spray no mo
   bursts = [Span { from: 1200, to: 1200 + 30 * ticks }]
   plan = Plan { ..thirsty_pass(), left: bursts, right: bursts, lag }
   unlimited = Replay(Mission(Plan { ..plan, tank: 40 }, timing)).end
-  expect is_one_tank_enough(Replay(Mission(plan, timing)).end)
-    == (unlimited.ground.amounts.sum() <= 1_000_000)
+  expect is_one_tank_enough(Mission(plan, timing)) == (unlimited.ground.amounts.sum() <= 1_000_000)
 }
