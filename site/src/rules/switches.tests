@@ -55,3 +55,14 @@ test "each drawn burst is either on the list or counted as left out" (seed: u32,
   expect listed.count(it => it.is_on) + bursts_left_out(mission) == drawn
   expect listed.count(it => not it.is_on) + bursts_left_out(mission) == drawn
 }
+
+test "a burst is counted as left out however short it is, and whatever it adjoins" {
+  // A tick is 30 cm, so the first burst falls between two. The third is all over the ditch.
+  left = [
+    Span { from: 1205, to: 1228 },
+    Span { from: 3000, to: 4000 },
+    Span { from: 4000, to: 4400 },
+  ]
+  plan = Plan { ..one_pass(), left, right: [], strips: [ditch_at(48)] }
+  expect bursts_left_out(Mission(plan, :suggested)) == 2
+}
