@@ -1,9 +1,11 @@
+import ./curve { Key }
 import ./pilot { open_ticks, read_orders, wets_a_strip }
 import ./plan { Plan }
 import ./replay { Replay }
 import ./samples { busy_pass, one_pass }
 import ./spans { Span }
 import ./spray { Side }
+import ./switches { bursts_left_out }
 import ./valve { Lag }
 
 test "the file has both nozzles, and an odd tick keeps its last 50 ms" {
@@ -40,4 +42,21 @@ test "flying the file sprays just what the page paints, and no strip" (seed: u32
       == List.filled_by(end.tick, tick => tick).filter(tick => end.has_sprayed(side, tick))
     expect not flown.any(tick => wets_a_strip(end.mission, side, tick))
   }
+}
+
+test "the bursts that are said to be left out are those that flying the file leaves dry" (
+  seed: u32,
+  lag: Lag,
+) {
+  set_time_limit(120s)
+  plan = Plan { ..busy_pass(seed, lag), speed: [Key { at: 0, value: 1200 }] }
+  mission = Mission(plan, :suggested)
+  orders = read_orders(csv_of(rows_of(mission)))
+  dry = Side.all.sum(side => {
+    sprayed_at = open_ticks(orders, side, lag, mission.flight.ticks())
+      .map(tick => mission.flight.poses[tick].along)
+    plan.bursts(side).count(burst => not sprayed_at.any(along => burst.from <= along < burst.to))
+  })
+
+  expect bursts_left_out(mission) == dry
 }
