@@ -179,8 +179,13 @@ fn reason_for_start(starts: Int, burst: Span, mission: Mission, side: Side) -> R
 
 // How many of the drawn bursts get no spray at all.
 pub fn bursts_left_out(mission: Mission) -> Int {
-  Side.all.sum(side => {
-    drawn_commands(side, mission.plan, mission.flight)
-      .count(burst => commands_within(burst, mission, side).is_empty())
-  })
+  Side.all.sum(side => mission.plan.bursts(side).count(it => not gets_spray(it, mission, side)))
+}
+
+fn gets_spray(burst: Span, mission: Mission, side: Side) -> Bool {
+  for tick in mission.flight.tick_at(burst.from)..mission.flight.tick_at(burst.to) {
+    if mission.is_open(side, tick) { return true }
+  }
+
+  false
 }

@@ -47,13 +47,20 @@ test "the two nozzles' switches are merged in order, each with its drawn time an
   expect bursts_left_out(mission) == 0
 }
 
-test "each drawn burst is either on the list or counted as left out" (seed: u32, lag: Lag) {
+test "each drawn stretch that gets any spray has both its drawn times on the list" (
+  seed: u32,
+  lag: Lag,
+) {
   set_time_limit(120s)
   mission = Mission(busy_pass(seed, lag), :suggested)
-  drawn = Side.all.sum(side => drawn_commands(side, mission.plan, mission.flight).size)
+  sprayed = Side.all.sum(side => {
+    drawn_commands(side, mission.plan, mission.flight)
+      .count(stretch => mission.commands(side).any(it => stretch.has(it.from + lag.opening)))
+  })
+
   listed = switches_of(mission).filter(it => it.drawn is not none)
-  expect listed.count(it => it.is_on) + bursts_left_out(mission) == drawn
-  expect listed.count(it => not it.is_on) + bursts_left_out(mission) == drawn
+  expect listed.count(it => it.is_on) == sprayed
+  expect listed.count(it => not it.is_on) == sprayed
 }
 
 test "a burst is counted as left out however short it is, and whatever it adjoins" {
