@@ -91,6 +91,13 @@ test "the tracks can be edited without a pointer" {
   expect saved_plan(tab).left[0] == Span { from: 275, to: 775 }
 }
 
+test "adding a key where the track has a step leaves the track as it was" {
+  speed = [Key { at: 0, value: 600 }, Key { at: 8400, value: 600 }, Key { at: 8400, value: 100 }]
+  tab = open_with(Plan { ..one_pass(), speed })
+  tab.click("Add a speed key at the playhead")
+  expect saved_plan(tab).speed == speed
+}
+
 test "what's selected on the timeline is shown on the map" {
   tab = open_with(one_pass())
   expect tab.attribute(css(".arrow"), "transform") == "translate(2700 2800) rotate(0)"

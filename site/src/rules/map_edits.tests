@@ -29,6 +29,19 @@ test "removing the first or the last waypoint takes that leg's bursts with it" {
   expect remove_waypoint(one_pass(), 0)?.route == []
 }
 
+test "removing the first or the last waypoint leaves the other leg's speeds alone" {
+  plan = Plan {
+    ..one_pass(),
+    route: [meters(10, 10), meters(50, 10), meters(90, 10)],
+    speed: [Key { at: 0, value: 100 }, Key { at: 8000, value: 900 }],
+  }
+
+  expect remove_waypoint(plan, 0)?.speed
+    == [Key { at: 0, value: 500 }, Key { at: 4000, value: 900 }]
+  expect remove_waypoint(plan, 2)?.speed
+    == [Key { at: 0, value: 100 }, Key { at: 4000, value: 500 }]
+}
+
 test "a path can't be made longer than the limit" {
   route = List.filled_by(34, i => meters(i % 2 * 90, 0))
   expect move_waypoint(Plan { ..two_rows(), route }, 5, meters(96, 56)) is none
