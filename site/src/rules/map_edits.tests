@@ -1,4 +1,5 @@
-import ./samples { ditch_at, meters, one_pass }
+import ./curve { Gauge, value_at }
+import ./samples { ditch_at, meters, one_pass, random_curve }
 
 // Two rows of 40 m, with a 10 m turn between them.
 fn two_rows() -> Plan {
@@ -40,6 +41,22 @@ test "removing the first or the last waypoint leaves the other leg's speeds alon
     == [Key { at: 0, value: 500 }, Key { at: 4000, value: 900 }]
   expect remove_waypoint(plan, 2)?.speed
     == [Key { at: 0, value: 100 }, Key { at: 4000, value: 500 }]
+}
+
+test "removing any waypoint of a straight path leaves the speed and flow on the rest of it" (
+  seed: u32,
+) {
+  route = [meters(10, 10), meters(30, 10), meters(65, 10), meters(90, 10)]
+  plan = Plan { ..one_pass(), route, speed: random_curve(seed), flow: random_curve(seed +% 1) }
+  shorter = remove_waypoint(plan, each(0..4)) else panic("it's short enough")
+  cut = shorter.route[0].x - route[0].x
+  for gauge in Gauge.all {
+    for along in 0..shorter.route[2].x - shorter.route[0].x by 50 {
+      // A value between two keys is rounded, and so is a key that's put there.
+      expect (value_at(shorter.keys(gauge), along) - value_at(plan.keys(gauge), cut + along)).abs()
+        <= 1
+    }
+  }
 }
 
 test "a path can't be made longer than the limit" {

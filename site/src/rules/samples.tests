@@ -1,4 +1,4 @@
-// Plans for the tests. All but the last have results that are easy to work out by hand.
+// Plans for the tests. All but the random ones have results that are easy to work out by hand.
 import random
 import ./curve { Key }
 import ./geometry { Point }
@@ -46,6 +46,16 @@ pub fn busy_pass(seed: u32, lag: Lag) -> Plan {
     lag,
     tank: 1,
   }
+}
+
+// Up to six keys on the 80 m from the start of a path, at so few places that there are often steps.
+pub fn random_curve(seed: u32) -> List<Key> {
+  var rng = random.new(seed), keys = List<Key>()
+  for _ in 0..=rng.below(6) {
+    keys.push(Key { at: 1000 * rng.below(9), value: 100 + rng.below(700) })
+  }
+
+  keys.sorted_by(key => key.at)
 }
 
 fn random_bursts(edit rng: random.Rng) -> List<Span> {

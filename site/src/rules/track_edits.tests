@@ -1,4 +1,5 @@
-import ./samples { one_pass }
+import ./curve { value_at }
+import ./samples { one_pass, random_curve }
 
 fn two_bursts() -> Plan {
   Plan { ..one_pass(), left: [Span { from: 1000, to: 2000 }, Span { from: 3000, to: 4000 }] }
@@ -14,6 +15,17 @@ test "a key is added in its place, and stops at its neighbors and the gauge's li
 
 test "a key that's added on top of another replaces it" {
   expect add_key(one_pass(), :flow, 0, 100).0.flow == [Key { at: 0, value: 100 }]
+}
+
+test "a key that's added on a track's own line leaves the track as it was" (seed: u32) {
+  plan = Plan { ..one_pass(), speed: random_curve(seed) }
+  at = 500 * each(0..=16)
+  (added, i) = add_key(plan, :speed, at, value_at(plan.speed, at))
+  expect added.speed[i] == Key { at, value: value_at(plan.speed, at) }
+  for along in 0..8400 by 50 {
+    // The new key's value is rounded.
+    expect (value_at(added.speed, along) - value_at(plan.speed, along)).abs() <= 1
+  }
 }
 
 expect remove_key(one_pass(), :flow, 0) is none
