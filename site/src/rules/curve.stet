@@ -31,6 +31,20 @@ pub fn value_at(keys: [Key], along: Int) -> Int {
   before.value + (after.value - before.value) * (along - before.at) / (after.at - before.at)
 }
 
+// The part of a curve from one place to another. It gets a key at each end where it's cut.
+pub fn part_of(keys: [Key], from: Along, to: Along) -> List<Key> {
+  var part = keys.filter(key => from <= key.at <= to)
+  if keys.any(key => key.at < from) and part.first()?.at != from {
+    part.insert(0, Key { at: from, value: value_at(keys, from) })
+  }
+
+  if keys.any(key => key.at > to) and part.last()?.at != to {
+    part.push(Key { at: to, value: value_at(keys, to) })
+  }
+
+  part
+}
+
 const ramp = [Key { at: 100, value: 600 }, Key { at: 300, value: 200 }]
 
 expect [0, 100, 150, 300, 900].map(along => value_at(ramp, along)) == [600, 600, 500, 200, 200]

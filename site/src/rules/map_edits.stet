@@ -1,6 +1,6 @@
 // Changes to the field, the path and the buffer strips. One that would pass a limit gives none.
 import ./autofill { with_route }
-import ./curve { Key }
+import ./curve { Key, part_of }
 import ./geometry { Point, map_height, map_width }
 import ./land { Strip }
 import ./plan { Outline, Plan, Strips }
@@ -47,11 +47,16 @@ fn with_tracks_stretched(plan: Plan, route: Route, before: [Int], after: [Int]) 
   Plan {
     ..plan,
     route,
-    speed: plan.speed.map(key => Key { ..key, at: stretched(key.at, before, after) }),
-    flow: plan.flow.map(key => Key { ..key, at: stretched(key.at, before, after) }),
+    speed: stretched_curve(plan.speed, before, after),
+    flow: stretched_curve(plan.flow, before, after),
     left: stretched_bursts(plan.left, before, after),
     right: stretched_bursts(plan.right, before, after),
   }
+}
+
+fn stretched_curve(keys: [Key], before: [Int], after: [Int]) -> List<Key> {
+  part_of(keys, before[0], before[before.size - 1])
+    .map(key => Key { ..key, at: stretched(key.at, before, after) })
 }
 
 fn stretched_bursts(bursts: [Span], before: [Int], after: [Int]) -> List<Span> {

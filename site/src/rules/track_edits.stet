@@ -32,12 +32,14 @@ pub fn move_key(plan: Plan, gauge: Gauge, i: Int, at: Int, value: Int) -> Plan {
   with_keys(plan, gauge, keys)
 }
 
-// Returns the new key's number too. It takes the place of a key that's already there.
+// Returns the new key's number too. It takes the place of a key that's already there, and at a
+// step that's the last one, whose value the track has there.
 pub fn add_key(plan: Plan, gauge: Gauge, at: Int, value: Int) -> (Plan, Int) {
   var keys: List<Key> = plan.keys(gauge)
   key = Key { at: at.clamp(0, length_of(plan.route)), value: value.clamp(gauge.least, gauge.most) }
-  i = keys.partition_point(other => other.at < key.at)
-  if keys.get(i)?.at == key.at { keys[i] = key } else { keys.insert(i, key) }
+  next = keys.partition_point(other => other.at <= key.at)
+  i = if keys.get(next - 1)?.at == key.at { next - 1 } else { next }
+  if i < next { keys[i] = key } else { keys.insert(i, key) }
   (with_keys(plan, gauge, keys), i)
 }
 
