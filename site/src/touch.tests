@@ -3,6 +3,7 @@ import test_tabs { BrowserTab, css, open_blank_tab }
 import ./pages { saved_plan }
 import ./rules/plan { Plan }
 import ./rules/samples { ditch_at, one_pass }
+import ./rules/spans { Span }
 
 with test_tabs
 
@@ -22,4 +23,27 @@ test "a buffer's width is kept when she taps the map to finish typing it" {
   tab.finger_down(css("#map"), 30.0, 300.0)
   tab.finger_up()
   expect saved_plan(tab).strips[0].width == 800
+}
+
+test "a typed number is kept wherever a finger goes down next, and goes to its own part" {
+  tab = open_tablet()
+  tab.focus("Left burst 1")
+  tab.type("From", "20")
+  target = each(
+    "Corner 1",
+    "Buffer 1, end",
+    "Speed key 1",
+    "Right burst 1",
+    css("#lane-right .last-end"),
+    css("#lane-flow"),
+    css("#lane-left"),
+    css("#map"),
+  )
+  tab.finger_down(target, 4.0, 4.0)
+  tab.finger_up()
+  expect saved_plan(tab).left == [Span { from: 2000, to: 7200 }]
+
+  // The next touch is heard as usual.
+  tab.finger_down("Corner 2", 4.0, 4.0)
+  expect tab.texts(css(".inspector strong")) == ["Corner 2"]
 }
