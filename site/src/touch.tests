@@ -26,22 +26,17 @@ test "a buffer's width is kept when she taps the map to finish typing it" {
 }
 
 test "a typed number is kept wherever a finger goes down next, and goes to its own part" {
+  set_time_limit(120s)
   tab = open_tablet()
-  tab.focus("Left burst 1")
-  tab.type("From", "20")
-  target = each(
-    "Corner 1",
-    "Buffer 1, end",
-    "Speed key 1",
-    "Right burst 1",
-    css("#lane-right .last-end"),
-    css("#lane-flow"),
-    css("#lane-left"),
-    css("#map"),
-  )
-  tab.finger_down(target, 4.0, 4.0)
-  tab.finger_up()
-  expect saved_plan(tab).left == [Span { from: 2000, to: 7200 }]
+  handles: List<Text> = ["Corner 1", "Buffer 1, end", "Speed key 1", "Right burst 1"]
+  places = ["#lane-right .last-end", "#lane-flow", "#lane-left", "#map"].map(it => css(it))
+  for i, target in handles + places {
+    tab.focus("Left burst 1")
+    tab.type("From", "{20 + i}")
+    tab.finger_down(target, 4.0, 4.0)
+    tab.finger_up()
+    expect saved_plan(tab).left == [Span { from: 2000 + 100 * i, to: 7200 }]
+  }
 
   // The next touch is heard as usual.
   tab.finger_down("Corner 2", 4.0, 4.0)

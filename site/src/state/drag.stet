@@ -1,4 +1,5 @@
 // What the pointer is holding. Only one thing is dragged at a time.
+import browser
 import ../rules/parts { Part }
 import ../rules/plan { Plan }
 import ../rules/spray { Side }
@@ -17,7 +18,19 @@ var current: Drag? = none
 
 pub live is_active = @current is not none
 
-pub fn can_begin(event: PointerEvent) -> Bool { event.button == 0 and @current is none }
+pub fn can_begin(event: PointerEvent) -> Bool {
+  event.button == 0 and @current is none and not ends_typing(event)
+}
+
+// A mouse's press comes after a field's change, but a finger's comes before it. If that selected
+// something else, the field would go and take its number with it. So it only ends the typing.
+pub fn ends_typing(event: PointerEvent) -> Bool {
+  (event.touch or event.pen) and document.active_element?.matches(".inspector input") == true
+}
+
+pub fn end_typing() {
+  if document.active_element is some(field) { field.blur() }
+}
 
 // `base` differs from the saved plan if the press has just added the thing that it holds.
 pub fn begin(event: PointerEvent, held: Held, take base: Plan) {

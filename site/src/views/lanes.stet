@@ -67,7 +67,10 @@ pub view CurveLane(gauge: Gauge) {
 view Lane(children: view(), on.press: PointerEvent, ...div) {
   <div
     class="lane editable"
-    on.pointerdown={if event.target_is_self { on.press(event) }}
+    on.pointerdown={
+      if drag.ends_typing(event) { return drag.end_typing() }
+      if event.target_is_self { on.press(event) }
+    }
     on.pointermove={track_actions.follow(event)}
     on.pointerup={drag.finish(event)}
     on.pointercancel={drag.abandon(event)}

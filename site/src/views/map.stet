@@ -83,6 +83,7 @@ view SketchLine() {
 
 // A press that neither draws nor grabs anything goes on to the frame, which pans the map.
 fn press(event: PointerEvent) {
+  if drag.ends_typing(event) { return drag.end_typing() }
   if sketch.tool != :adjust {
     sketch.press(event)
   } else if not drag.is_active {
