@@ -1,0 +1,32 @@
+// These use nothing but keys, and move the focus only as a person could.
+import test_tabs { BrowserTab, css }
+import ./pages { open_with, saved_plan }
+import ./rules/plan { Plan }
+import ./rules/samples { ditch_at, one_pass }
+import ./rules/spans { Span }
+
+with test_tabs
+
+fn tab_to(tab: BrowserTab, target: Str) {
+  for _ in 0..80 {
+    if tab.is_focused(target) { return }
+    tab.press("tab")
+  }
+
+  panic("Tab never gets there")
+}
+
+fn press_all(tab: BrowserTab, keys: Str) {
+  for key in keys.words() { tab.press(key) }
+}
+
+test "a buffer's width and a burst's end can be typed" {
+  set_time_limit(120s)
+  tab = open_with(Plan { ..one_pass(), strips: [ditch_at(48)] })
+  tab_to(tab, "Buffer 1, end")
+  press_all(tab, "enter ctrl+a 8 enter")
+  expect saved_plan(tab).strips[0].width == 800
+  tab_to(tab, "Left burst 1")
+  press_all(tab, "enter tab ctrl+a 5 0 enter")
+  expect saved_plan(tab).left == [Span { from: 1200, to: 5000 }]
+}
