@@ -7,9 +7,9 @@ import ./rules/spans { Span }
 
 with test_tabs
 
-fn tab_to(tab: BrowserTab, target: Str) {
+fn tab_to(tab: BrowserTab, label: Str) {
   for _ in 0..80 {
-    if tab.is_focused(target) { return }
+    if tab.is_focused(label) { return }
     tab.press("tab")
   }
 
@@ -29,4 +29,27 @@ test "a buffer's width and a burst's end can be typed" {
   tab_to(tab, "Left burst 1")
   press_all(tab, "enter tab ctrl+a 5 0 enter")
   expect saved_plan(tab).left == [Span { from: 1200, to: 5000 }]
+}
+
+test "Enter goes from every handle to its own fields, and Escape goes back to its part" {
+  set_time_limit(120s)
+  tab = open_with(Plan { ..one_pass(), strips: [ditch_at(48)] })
+  tab_to(tab, "Corner 1")
+  var visited = 0
+  while visited < tab.count(css("div[role=button]")) {
+    if tab.count(css("div[role=button]:focus")) == 1 {
+      handle = tab.name_of(css(":focus"))
+      tab.press("enter")
+      expect tab.count(css(".inspector input:focus")) == 1
+      expect tab.texts(css(".inspector strong")) == [handle.cut(',').0]
+      tab.press("escape")
+      expect tab.name_of(css(":focus")).cut(',').0 == handle.cut(',').0
+      tab_to(tab, handle)
+      visited += 1
+    }
+
+    tab.press("tab")
+  }
+
+  expect visited == 12 and tab.is_disabled("Undo")
 }
