@@ -53,3 +53,10 @@ test "Enter goes from every handle to its own fields, and Escape goes back to it
 
   expect visited == 12 and tab.is_disabled("Undo")
 }
+
+test "Escape drops a number that's half typed" {
+  tab = open_with(one_pass())
+  tab_to(tab, "Corner 1")
+  press_all(tab, "enter ctrl+a 9 escape")
+  expect tab.is_focused("Corner 1") and tab.value("East") == "18.00" and tab.is_disabled("Undo")
+}

@@ -1,20 +1,35 @@
 // What the things that can be dragged have in common, on the map and on the timeline.
 import ../rules/parts { Part }
+import ../rules/track_edits { Grip }
 import ../state/drag
 import ../state/editor
 
-// `detail` tells apart two handles of the same part.
-pub view Handle(part: Part, detail: Str = "", children: view() = view() {}, ...div) {
+// A strip has two handles, which `grip` tells apart.
+pub view Handle(part: Part, grip: Grip = :whole, children: view() = view() {}, ...div) {
+  detail = if grip == :whole { "" } else { ", {grip.name}" }
+
+  // Tab selects each handle that it passes, so it takes Enter to get to this one's fields.
   <div
+    id={handle_id(part, grip)}
     role="button"
     tabindex="0"
     aria-label="{part.label()}{detail}"
     class.selected={editor.selected == part}
     on.focus={if not drag.is_active { editor.select(part) }}
+    on.keydown.enter={Window.focus_match(".inspector input", 0)}
     ...
   >
     children()
   </div>
+}
+
+fn handle_id(part: Part, grip: Grip) -> HtmlName {
+  name = part.label().replace(" ", "-")
+  if grip == :end { "end-of-{name}" } else { "handle-{name}" }
+}
+
+pub fn focus_handle(part: Part, grip: Grip = :whole) {
+  Window.focus(handle_id(part, grip))
 }
 
 // Calls `move` with the steps right and down that an arrow key asks for, and keeps that key from

@@ -26,6 +26,10 @@ pub view Help(on.close) {
             " to send each switch early by its valve's lag, and keep the buffers dry."
           </li>
         </ol>
+        <p>
+          "Tab goes from handle to handle, and the arrows move one. Enter goes to its numbers, and "
+          "Escape comes back."
+        </p>
         <p class="muted">
           "The model has half-meter cells, 50 ms steps, a steady wind and three sizes of droplet. "
           "It has no gusts or evaporation, and real spray can drift further. Test before you fly."

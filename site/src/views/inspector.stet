@@ -7,9 +7,10 @@ import ../state/editor
 import ../state/map_actions { set_strip_width, shift }
 import ../state/track_actions { set_key, shift_burst }
 import ./buttons { IconButton }
+import ./handle { focus_handle }
 
 pub view Inspector(part: Part) {
-  <div class="inspector" key={part.label()}>
+  <div class="inspector" key={part.label()} on.keydown.escape={focus_handle(part)}>
     <strong>{part.label()}</strong>
     match part {
       :key(gauge, i) => <KeyFields gauge={gauge} i={i}/>

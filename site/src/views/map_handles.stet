@@ -36,7 +36,7 @@ view Dot(part: Part, at: Point, grip: Grip = :whole, ...div) {
     <Handle
       class="dot"
       part={part}
-      detail={if grip == :whole { "" } else { ", {grip.name}" }}
+      grip={grip}
       on.pointerdown={drag.grab(event, part, grip: grip)}
       on.keydown={on_arrow(event, (right, down) => nudge(part, grip, right, down))}
       ...
