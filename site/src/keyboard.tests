@@ -1,8 +1,9 @@
 // These use nothing but keys, and move the focus only as a person could.
 import test_tabs { BrowserTab, css }
 import ./pages { open_with, saved_plan }
+import ./rules/land { Strip }
 import ./rules/plan { Plan }
-import ./rules/samples { ditch_at, one_pass }
+import ./rules/samples { ditch_at, meters, one_pass }
 import ./rules/spans { Span }
 
 with test_tabs
@@ -59,4 +60,19 @@ test "Escape drops a number that's half typed" {
   tab_to(tab, "Corner 1")
   press_all(tab, "enter ctrl+a 9 escape")
   expect tab.is_focused("Corner 1") and tab.value("East") == "18.00" and tab.is_disabled("Undo")
+}
+
+test "a buffer can be marked" {
+  tab = open_with(one_pass())
+  tab.press("b")
+  tab_to(tab, "Map cursor")
+  press_all(tab, "shift+left enter shift+down shift+down")
+  expect saved_plan(tab).strips == [Strip { from: meters(43, 28), to: meters(43, 33), width: 300 }]
+}
+
+test "the dose at a place can be read" {
+  tab = open_with(one_pass())
+  tab_to(tab, "Map cursor")
+  press_all(tab, "shift+down shift+down left")
+  expect tab.texts(css(".probe")) == ["0.0 L/ha outside the field, at 47.50 m east, 38.00 m south"]
 }
