@@ -1,6 +1,6 @@
 // These use nothing but keys, and move the focus only as a person could.
 import test_tabs { BrowserTab, css }
-import ./pages { open_with, saved_plan }
+import ./pages { click_map, open_with, saved_plan }
 import ./rules/land { Strip }
 import ./rules/plan { Plan }
 import ./rules/samples { ditch_at, meters, one_pass }
@@ -75,4 +75,45 @@ test "the dose at a place can be read" {
   tab_to(tab, "Map cursor")
   press_all(tab, "shift+down shift+down left")
   expect tab.texts(css(".probe")) == ["0.0 L/ha outside the field, at 47.50 m east, 38.00 m south"]
+}
+
+test "every tool draws by keys just what it draws by clicks" {
+  set_time_limit(120s)
+  tool = each("Field", "Path", "Buffer")
+  is_one_press = tool == "Buffer"
+  tab = open_with(one_pass())
+  tab.click(tool)
+  click_map(tab, [(48, 28), (53, 28), (53, 23), (53, 23)][..if is_one_press { 1 } else { 4 }])
+  clicked = saved_plan(tab)
+  expect clicked != one_pass()
+  tab.click("Undo")
+
+  tab_to(tab, tool)
+  tab.press("enter")
+  tab_to(tab, "Map cursor")
+  press_all(
+    tab,
+    if is_one_press { "enter" } else { "enter shift+right space shift+up enter enter" },
+  )
+  expect saved_plan(tab) == clicked
+}
+
+test "a point can be added to the field and to the path" {
+  set_time_limit(120s)
+  tab = open_with(one_pass())
+  for handle in ["Corner 4", "Waypoint 2"] {
+    tab_to(tab, handle)
+    tab.press("enter")
+    tab_to(tab, "Add a point")
+    press_all(tab, "enter shift+left shift+left")
+  }
+
+  expect saved_plan(tab).outline == one_pass().outline + [meters(13, 28)]
+  expect saved_plan(tab).route == [meters(6, 28), meters(43, 28), meters(90, 28)]
+}
+
+test "everything that has a tip can be given the focus" {
+  tab = open_with(one_pass())
+  expect tab.count(css("[data-tip]")) > 0
+  expect tab.count(css("[data-tip]:not(button, [tabindex='0'])")) == 0
 }
