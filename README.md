@@ -22,6 +22,8 @@ It's written in Stet, whose pages are experimental. This one has only been tried
    a buffer. *List them* shows those times, and offers them as CSV.
 
 The plan is kept in the browser, and *Save* writes it to a file. The question mark lists the keys.
+With no pointer, Tab to the map's cursor to draw or to read a dose, and press Enter on a handle to type
+its numbers.
 
 ## The rules that it keeps
 
@@ -97,8 +99,6 @@ drift further than it shows.
   nozzle.
 - The resume marks are for the times that are on the map, but the list always has the suggested ones.
   So under *As drawn*, the marks say that they don't go with it.
-- Everything but clicking out a new field, path or buffer, and adding a point to one, can be done from
-  the keyboard.
 
 ## The code
 

@@ -1,5 +1,5 @@
 // These use nothing but keys, and move the focus only as a person could.
-import test_tabs { BrowserTab, css }
+import test_tabs { BrowserTab, css, role }
 import ./pages { click_map, open_with, saved_plan }
 import ./rules/land { Strip }
 import ./rules/plan { Plan }
@@ -8,9 +8,9 @@ import ./rules/spans { Span }
 
 with test_tabs
 
-fn tab_to(tab: BrowserTab, label: Str) {
+fn tab_to(tab: BrowserTab, target: Str) {
   for _ in 0..80 {
-    if tab.is_focused(label) { return }
+    if tab.is_focused(target) { return }
     tab.press("tab")
   }
 
@@ -66,7 +66,9 @@ test "a buffer can be marked" {
   tab = open_with(one_pass())
   tab.press("b")
   tab_to(tab, "Map cursor")
-  press_all(tab, "shift+left enter shift+down shift+down")
+  tab.press("shift+left")
+  expect tab.texts(css(".next-point")) == ["43.00 m east, 28.00 m south"]
+  press_all(tab, "enter shift+down shift+down")
   expect saved_plan(tab).strips == [Strip { from: meters(43, 28), to: meters(43, 33), width: 300 }]
 }
 
@@ -104,7 +106,7 @@ test "a point can be added to the field and to the path" {
   for handle in ["Corner 4", "Waypoint 2"] {
     tab_to(tab, handle)
     tab.press("enter")
-    tab_to(tab, "Add a point")
+    tab_to(tab, role(:button, "Add a point"))
     press_all(tab, "enter shift+left shift+left")
   }
 

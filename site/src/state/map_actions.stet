@@ -40,6 +40,11 @@ pub fn grab_midpoint(event: PointerEvent, midpoint: Midpoint) {
   drag.begin(event, :part(midpoint.part, :whole), added)
 }
 
+pub fn add_midpoint(midpoint: Midpoint) {
+  added = midpoint.added_to(editor.saved) else return refuse()
+  editor.adjust(added, midpoint.part)
+}
+
 pub fn set_strip_width(i: Int, width: Int) {
   var plan = copy editor.plan
   plan.strips[i].width = width.clamp(narrowest_strip, widest_strip)

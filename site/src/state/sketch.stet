@@ -4,6 +4,7 @@ import ../rules/autofill { with_route }
 import ../rules/geometry { Point, map_height, map_width }
 import ../rules/land { Strip, cell_size }
 import ../rules/map_edits { add_strip }
+import ../rules/parts { Part }
 import ../rules/plan { Outline, Plan }
 import ../rules/route { Route, length_of }
 import ../rules/rows { lay_rows }
@@ -54,10 +55,24 @@ pub fn snapped(point: Point) -> Point {
 pub fn press(event: PointerEvent) {
   if not drag.can_begin(event) { return }
   at = point_under(event)
-  if @tool == :buffer { return begin_strip(event, snapped(at)) }
+  if @tool != :buffer {
+    add_point(at, pixels_of_reach / event.width * F64(map_width) + F64(cell_size) / 2.0)
+  } else if start_strip(snapped(at)) is some((plan, strip)) {
+    drag.begin(event, :part(strip, :end), plan)
+  }
+}
 
-  // A field ends at its first corner or its last, and a path at its last, as with a double click.
-  reach = pixels_of_reach / event.width * F64(map_width) + F64(cell_size) / 2.0
+// This does for the keyboard what a click does.
+pub fn press_at(at: Point) {
+  match @tool {
+    :adjust => {}
+    :field | :path => add_point(at, 0.0)
+    :buffer => if start_strip(at) is some((plan, strip)) { editor.adjust(plan, strip) }
+  }
+}
+
+// A field ends at its first corner or its last, and a path at its last, as with a double click.
+fn add_point(at: Point, reach: F64) {
   ends = if @tool == :field { [@points.first(), @points.last()] } else { [@points.last(), none] }
   if ends.any(end => end is some(point) and point.distance_to(at) <= reach) { return finish() }
   longer = @points + [snapped(at)]
@@ -65,11 +80,15 @@ pub fn press(event: PointerEvent) {
   if fits { @points = longer } else { refuse() }
 }
 
-fn begin_strip(event: PointerEvent, at: Point) {
-  plan =
-    add_strip(editor.saved, Strip { from: at, to: at, width: new_strip_width }) else return refuse()
+// Puts the tool down, and gives the plan with a round strip added, and that strip.
+fn start_strip(at: Point) -> (Plan, Part)? {
+  plan = add_strip(editor.saved, Strip { from: at, to: at, width: new_strip_width }) else {
+    refuse()
+    return none
+  }
+
   choose(:adjust)
-  drag.begin(event, :part(:strip(plan.strips.size - 1), :end), plan)
+  (plan, :strip(editor.saved.strips.size))
 }
 
 pub fn remove_last_point() { _ = @points.pop() }

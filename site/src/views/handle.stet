@@ -28,12 +28,10 @@ fn handle_id(part: Part, grip: Grip) -> HtmlName {
   if grip == :end { "end-of-{name}" } else { "handle-{name}" }
 }
 
-pub fn focus_handle(part: Part, grip: Grip = :whole) {
-  Window.focus(handle_id(part, grip))
-}
+pub fn focus_handle(part: Part, grip: Grip = :whole) { Window.focus(handle_id(part, grip)) }
 
-// Calls `move` with the steps right and down that an arrow key asks for, and keeps that key from
-// also scrolling the page or the map.
+// Calls `move` with the steps right and down that an arrow key asks for, which are ten with Shift.
+// It keeps that key from also scrolling the page or the map.
 pub fn on_arrow(event: KeyEvent, move: fn(Int, Int)) {
   (right, down) = match event.key {
     "ArrowLeft" => (-1, 0)
@@ -45,5 +43,6 @@ pub fn on_arrow(event: KeyEvent, move: fn(Int, Int)) {
 
   event.prevent_default()
   event.stop_propagation()
-  move(right, down)
+  steps = if event.shift { 10 } else { 1 }
+  move(right * steps, down * steps)
 }

@@ -27,8 +27,9 @@ pub view Help(on.close) {
           </li>
         </ol>
         <p>
-          "Tab goes from handle to handle, and the arrows move one. Enter goes to its numbers, and "
-          "Escape comes back."
+          "Tab goes from handle to handle, and the arrows move one, further with Shift. Enter goes "
+          "to its numbers, and Escape comes back. Before the handles comes the map's cursor, which "
+          "reads the dose, and draws when you press Enter."
         </p>
         <p class="muted">
           "The model has half-meter cells, 50 ms steps, a steady wind and three sizes of droplet. "

@@ -4,7 +4,7 @@ import ../rules/curve { Gauge }
 import ../rules/parts { Part }
 import ../rules/spray { Side }
 import ../state/editor
-import ../state/map_actions { set_strip_width, shift }
+import ../state/map_actions { add_midpoint, set_strip_width, shift }
 import ../state/track_actions { set_key, shift_burst }
 import ./buttons { IconButton }
 import ./handle { focus_handle }
@@ -66,6 +66,16 @@ view PointFields(part: Part) {
 
   <Number label="East" unit="m" hundredths={at.x} on.enter={shift(part, :whole, value - at.x, 0)}/>
   <Number label="South" unit="m" hundredths={at.y} on.enter={shift(part, :whole, 0, value - at.y)}/>
+  if part.midpoints_beside(editor.plan).last() is some(midpoint) {
+    <IconButton
+      icon={icons.plus}
+      label="Add a point"
+      on.click={
+        add_midpoint(midpoint)
+        if editor.selected is some(added) { focus_handle(added) }
+      }
+    />
+  }
 }
 
 view StripFields(i: Int) {

@@ -24,6 +24,9 @@
 .strip { fill: none; stroke-linecap: round; cursor: grab; }
 .strip.selected { filter: brightness(1.5); }
 
+.cursor { width: 17px; height: 17px; min-height: 0; padding: 0; border: 2px solid #fff; border-radius: 50%; background: radial-gradient(#fff 1.5px, #0000 2px); opacity: 0; pointer-events: none; }
+.cursor:focus { opacity: 1; }
+
 .drawing { cursor: crosshair; }
 .drawing > * { pointer-events: none; }
 .drawing > :global(canvas), .drawing .outline { opacity: .45; }

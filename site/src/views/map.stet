@@ -1,11 +1,13 @@
 // The field from above.
 import extra/zoomable { Zoomable }
 import ../rules/geometry { Point, map_height, map_width }
+import ../rules/land { cell_size }
 import ../state/drag
 import ../state/editor
 import ../state/map_actions
 import ../state/playback
 import ../state/sketch
+import ./handle { focus_handle, on_arrow }
 import ./map_handles { MapHandles, Pin }
 import ./map_tools { MapBar, Tools }
 import ./paint { Paint }
@@ -52,9 +54,38 @@ view Layers() {
       <Drone run={playback.now}/>
       if not sketch.points.is_empty() { <SketchLine/> }
     </svg>
+    <Cursor/>
     if sketch.tool == :adjust { <MapFlags/><MapHandles/> }
     for i, at in sketch.points key i { <Pin at={at}><div class="sketch-point"></div></Pin> }
   </div>
+}
+
+// This is the keyboard's pointer, and only shows while it has the focus.
+view Cursor() {
+  var at = Point { x: map_width / 2, y: map_height / 2 }
+
+  fn move(right: Int, down: Int) {
+    @at = @at.moved(right * cell_size, down * cell_size)
+    @pointer = @at
+  }
+
+  <Pin at={@at}>
+    <button
+      type="button"
+      class="cursor"
+      aria-label="Map cursor"
+      on.focus={
+        editor.select(none)
+        @pointer = @at
+      }
+      on.blur={@pointer = none}
+      on.keydown={on_arrow(event, (right, down) => move(right, down))}
+      on.click={
+        sketch.press_at(@at)
+        if editor.selected is some(strip) { focus_handle(strip, grip: :end) }
+      }
+    ></button>
+  </Pin>
 }
 
 view Strips() {

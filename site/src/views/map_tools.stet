@@ -38,7 +38,7 @@ pub view Tools() {
 pub view MapBar(pointer: Point?) {
   <footer>
     if sketch.tool != :adjust {
-      <SketchControls/>
+      <SketchControls pointer={pointer}/>
     } else if editor.selected is some(part) and part.is_on_map() {
       <Inspector part={part}/>
     } else if pointer is some(at) {
@@ -56,7 +56,7 @@ fn next_step() -> Text {
   Tool.adjust.hint
 }
 
-view SketchControls() {
+view SketchControls(pointer: Point?) {
   <p class="hint">{sketch.tool.hint}</p>
   if sketch.tool != :buffer {
     <button class="primary small" disabled={not sketch.can_finish} on.click={sketch.finish()}>
@@ -64,6 +64,7 @@ view SketchControls() {
     </button>
   }
   <button class="ghost small" on.click={sketch.choose(:adjust)}>"Cancel"</button>
+  if pointer is some(at) { <p class="next-point">{place(sketch.snapped(at))}</p> }
 }
 
 view Probe(at: Point) {

@@ -81,6 +81,7 @@ view Names() {
     }
     <div
       class="name dose"
+      tabindex="0"
       data-tip="The dose that the whole flight leaves on the ground below the nozzles"
     >
       "Final dose"

@@ -115,7 +115,7 @@ view FieldCoverage() {
       for grade in @grades {
         cells = playback.coverage.cells(grade)
         <div>
-          <dt data-tip={meaning(grade)}><i class={grade.name}></i>{grade.label}</dt>
+          <dt tabindex="0" data-tip={meaning(grade)}><i class={grade.name}></i>{grade.label}</dt>
           <dd>{area(cells)}</dd>
           <dd class="percent">{percent(cells, @field)}</dd>
         </div>
