@@ -73,7 +73,10 @@ pub fn is_pump_too_small(plan: Plan) -> Bool {
 pub fn fitted_bursts(plan: Plan, side: Side) -> Bursts {
   // At 2 m/s there's a pose every 10 cm.
   flight = fly(plan.route, [Key { at: 0, value: 200 }], 0)
-  drift = main_drift(plan.boom, plan.wind)
+  (east, south) = main_drift(plan.boom, plan.wind)
+
+  // Half a centimeter would round one way at the map's edge, and the other way inland.
+  drift = (east.round(), south.round())
   stretches(flight.poses.map(pose => lands_on_field(pose, side, drift, plan)))
     .map(span => Span { from: flight.along_at(span.from), to: flight.along_at(span.to) })
     .filter(burst => burst.to - burst.from >= shortest_burst)

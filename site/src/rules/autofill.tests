@@ -53,3 +53,9 @@ test "nozzles are fitted the same in a corner of the map as in its middle" (wind
       == fitted_bursts(circuit_at(40, 20, wind), side)
   }
 }
+
+test "a drift of just half a centimeter is no exception" {
+  wind = Wind { speed: 2, from: 90 }
+  expect fitted_bursts(circuit_at(0, 0, wind), :right)
+    == fitted_bursts(circuit_at(40, 20, wind), :right)
+}
