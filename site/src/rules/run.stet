@@ -89,12 +89,36 @@ pub fn Run.advance_to(edit self, tick: Int) {
   claim @tick == max(old @tick, min(tick, @mission.flight.poses.size))
   claim identical(@mission, old @mission)
 
-  while @tick < tick and not @is_over() {
-    if @needs_refill() { @refill() }
-    @tick += 1
-    @spray(:left, @tick - 1)
-    @spray(:right, @tick - 1)
-  }
+  while @tick < tick and not @is_over() { @step() }
+}
+
+fn Run.step(edit self) {
+  proved require @tick < @mission.flight.poses.size
+
+  spec tick = old @tick
+  spec flow = Int((old @mission).liquid_per_tick(tick))
+  claim @tick == tick + 1 and identical(@mission, old @mission)
+
+  // The tank is refilled just when it's empty and there's spray to lay.
+  claim @refills
+    == if old @tank == 0 and flow > 0 and can_resume(@mission, tick) {
+      old @refills + [tick]
+    } else {
+      old @refills
+    }
+
+  // The ground gets the flow of each nozzle that's due, unless the tank runs dry first.
+  claim @ground.total() == min(
+    old @ground.total()
+      + (if is_due(@mission, @refills, :left, tick) { flow } else { 0 })
+      + (if is_due(@mission, @refills, :right, tick) { flow } else { 0 }),
+    @loaded,
+  )
+
+  if @needs_refill() { @refill() }
+  @tick += 1
+  @spray(:left, @tick - 1)
+  @spray(:right, @tick - 1)
 }
 
 // An empty tank waits until there's spray that a resumed flight could really lay.
