@@ -1,5 +1,6 @@
 import test_tabs { css, wait }
-import ./pages { drag_on_map, open_with, saved_plan }
+import ./pages { click_map, drag_on_map, open_with, saved_plan }
+import ./rules/land { Strip }
 import ./rules/plan { Plan }
 import ./rules/samples { ditch_at, meters, one_pass }
 import ./rules/spans { Span }
@@ -41,6 +42,15 @@ test "a buffer is moved by its middle, and its width is typed" {
   tab.type("Width", "0")
   tab.press("enter")
   expect saved_plan(tab).strips[0].width == 50
+}
+
+test "a buffer is drawn with round ends" {
+  strip = Strip { from: meters(30, 10), to: meters(50, 10), width: 1000 }
+  tab = open_with(Plan { ..one_pass(), strips: [strip] })
+  click_map(tab, [(54, 10)])
+  expect tab.count(css(".strip.selected")) == 1
+  click_map(tab, [(54, 14)])
+  expect tab.count(css(".strip.selected")) == 0
 }
 
 test "a point moves with the arrow keys, or to where it's typed" {
