@@ -30,14 +30,15 @@ its numbers.
 **The liquid on the field, outside it and in the tank adds up to what was loaded.** This is proved,
 to the microliter, at every step of every flight, across refills. The field's share and the outside's
 are each added up from the ground. It's also proved that the figures still add up once they're
-rounded to milliliters, and that in its turn a nozzle takes its flow from the tank, or all that's
-left, if it's due to spray, and nothing otherwise. That both nozzles get their turn at every step,
-how much a flow comes to in one step, and where it lands, are only tested.
+rounded to milliliters. So that a drone that never sprays wouldn't pass, it's proved that at each step
+the ground gets the flow of each nozzle that's due to spray, or all that's left, and that the tank is
+refilled just when it's empty and there's spray to resume. How much a flow comes to in one step, where
+it lands, and whether one tank is enough, are only tested.
 
 **Suggested switch times never put modeled spray in a buffer strip.** For any plan, wind and lag, it's
 proved of each thing that you see or fly:
 
-- **The ground.** Every cell that a strip touches holds no liquid.
+- **The ground.** Every cell that a strip touches holds no liquid, and the totals count none in a buffer.
 - **The list.** It has each of the flight's switches once, in order, and no others. A valve that's sent
   just those sprays only where a burst is drawn, and only when no drop would land in such a cell.
 - **The table and its CSV.** Each row has its switch's exact time and distance, its nozzle, and on or
@@ -46,17 +47,18 @@ proved of each thing that you see or fly:
 - **The resume marks.** Every refill has one, which names just the nozzles that will be spraying one
   opening lag later, and at least one. Doing what it says and then the rest of the list wets no such
   cell, and gives all the spray that the timeline shows from there on. That's for the mark's exact
-  time. Its distance along the path is proved to be printed exactly, and its place is given to the
-  nearest centimeter. That it gives no more spray than is shown is only tested.
+  time. It's proved too that a distance is printed without rounding. That the directions give the
+  mark's own distance and place, and that it gives no more spray than is shown, are only tested.
 
 So that never spraying wouldn't pass, it's also proved of the plan's own tracks that a stretch where
 spray is drawn and clear of the strips gets both its switches exactly one lag early, if it's longer
 than the closing lag and the pause before it is longer than the opening lag. The times of a stretch
 with less room are proved safe, and only tested to be as close as they can be.
 
-These proofs stop at the model: where the drone is at each step, where its drops fall, and that
-"touches" takes in every cell that a strip overlaps, are only tested. *As drawn* makes no promise about
-buffers, and nor do its resume marks. It shows its spray in a buffer in pink.
+These proofs stop at the model: where the drone is at each step, where its drops fall, that
+"touches" takes in every cell that a strip overlaps, and which drops past the map's edge are in a
+strip, are only tested. *As drawn* makes no promise about buffers,
+and nor do its resume marks. It shows its spray in a buffer in pink.
 
 **Each ground cell is counted once in the coverage totals.** It's proved, of the function that the page
 calls, that each total is the number of cells that have its grade, that all the totals add up to the
@@ -68,7 +70,7 @@ only tested.
 is given. The answers are mostly worked out by hand. Generated plans are also flown from the CSV and
 the resume marks by a plain model of a pilot, in site/src/rules/pilot.tests, and generated strips and
 fields are compared with exact geometry. Zooming the timeline with Ctrl and the wheel isn't tested,
-since a test tab can't send that, and nor are the round ends that a strip is drawn with.
+since a test tab can't send that.
 
 **Checked as it runs** are the limits on a plan, whenever one is changed or opened, that spray comes
 down somewhere, and that the list is only made from the suggested times. The proofs are about the code
@@ -80,7 +82,7 @@ This is a tool for tuning. Its model hasn't been checked against a real drone, a
 drift further than it shows.
 
 - The map is 96 m by 56, in cells of half a meter, and time moves in steps of 50 ms. A path can be
-  3 km long. The slowest flight of that length takes a second or two to work out after each change.
+  3 km long. The slowest flight of that length takes up to three seconds to work out after each change.
 - Tracks are tied to the path, so a change of speed doesn't move the spray. Moving a waypoint
   stretches them with its legs, and a new path gets new tracks. Flow is for each nozzle.
 - The drone flies just the speeds that are drawn, and turns on the spot. It hovers at the last
@@ -99,6 +101,23 @@ drift further than it shows.
   nozzle.
 - The resume marks are for the times that are on the map, but the list always has the suggested ones.
   So under *As drawn*, the marks say that they don't go with it.
+
+## Open questions for the owner
+
+- **Should spray be allowed to pass over a buffer?** The three sizes of droplet land in three bands,
+  and a strong wind pulls those apart. From 5 m up at 8 m/s they're 5, 10 and 20 m downwind, so a
+  creek at 15 m counts as dry, and the suggested times spray. Real spray would land in it. They could
+  hold off whenever a buffer lies between the bands, which would leave more of the field dry.
+- **Should the drone refill before a burst that it can't finish?** With a valve that's slower to close
+  than to open, up to 1.5 s of a burst can be left dry when the tank runs out. Unless there's no refill
+  at all, only the paint and the coverage show that.
+- **What should *Lay rows* do at the map's edge?** A waypoint that would be off the map is moved onto
+  it, which can turn a row or crowd it toward the next. It could shorten such a row, or leave it out.
+- **Should the cruising speed be a setting?** It's the speed track's top speed. So after a path whose
+  legs are too short to get up to speed, later paths are drafted at 2.5 m/s.
+- **Should more be kept for Undo?** It goes back 200 steps, each repeat of a held arrow key is one, and
+  a reload forgets them. A half-drawn field or path goes when another tool is chosen. A saved plan
+  that can't be read gives way to the first example without a word.
 
 ## The code
 
