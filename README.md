@@ -57,8 +57,8 @@ with less room are proved safe, and only tested to be as close as they can be.
 
 These proofs stop at the model: where the drone is at each step, where its drops fall, that
 "touches" takes in every cell that a strip overlaps, and which drops past the map's edge are in a
-strip, are only tested. *As drawn* makes no promise about buffers,
-and nor do its resume marks. It shows its spray in a buffer in pink.
+strip, are only tested. *As drawn* makes no promise about buffers, and nor do its resume marks. It
+shows its spray in a buffer in pink.
 
 **Each ground cell is counted once in the coverage totals.** It's proved, of the function that the page
 calls, that each total is the number of cells that have its grade, that all the totals add up to the
@@ -82,7 +82,7 @@ This is a tool for tuning. Its model hasn't been checked against a real drone, a
 drift further than it shows.
 
 - The map is 96 m by 56, in cells of half a meter, and time moves in steps of 50 ms. A path can be
-  3 km long. The slowest flight of that length takes up to three seconds to work out after each change.
+  3 km long. The slowest flight of that length takes a few seconds to work out after each change.
 - Tracks are tied to the path, so a change of speed doesn't move the spray. Moving a waypoint
   stretches them with its legs, and a new path gets new tracks. Flow is for each nozzle.
 - The drone flies just the speeds that are drawn, and turns on the spot. It hovers at the last

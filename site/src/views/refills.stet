@@ -8,11 +8,13 @@ import ./words { clock, meters, place }
 pub view RefillList() {
   <section class="refills">
     <h2>"Refills"</h2>
-    if is_one_tank_enough(results.mission) {
-      <p class="muted">"One tank is enough for this flight."</p>
-    } else if results.refills.is_empty() {
+    if results.refills.is_empty() {
       <p class="muted">
-        "The tank runs dry with too little of a burst left to resume, so that part gets no spray."
+        if is_one_tank_enough(results.mission) {
+          "One tank is enough for this flight."
+        } else {
+          "The tank runs dry with too little of a burst left to resume, so that part gets no spray."
+        }
       </p>
     }
     <ol>
