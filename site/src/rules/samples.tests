@@ -5,7 +5,7 @@ import ./geometry { Point }
 import ./land { Strip }
 import ./plan { Plan }
 import ./spans { Span }
-import ./spray { Wind }
+import ./spray { Boom, Wind }
 import ./valve { Lag }
 
 pub fn meters(x: Int, y: Int) -> Point { Point { x: x * 100, y: y * 100 } }
@@ -30,6 +30,22 @@ pub fn thirsty_pass() -> Plan {
 
 // A strip that's 2 m wide, and runs from the top of the map to the bottom.
 pub fn ditch_at(x: Int) -> Strip { Strip { from: meters(x, 0), to: meters(x, 56), width: 200 } }
+
+// An 80 m pass near the top of a field of 60 m by 20. It sprays from x = 18 to x = 78 too.
+pub fn top_row() -> Plan {
+  Plan {
+    ..Plan.blank(),
+    outline: [meters(18, 10), meters(78, 10), meters(78, 30), meters(18, 30)],
+    route: [meters(8, 12), meters(88, 12)],
+    left: [Span { from: 1000, to: 7000 }],
+    right: [Span { from: 1000, to: 7000 }],
+  }
+}
+
+// That pass from 5 m up in 8 m/s, so that its spray lands in bands 5, 10 and 20 m downwind.
+pub fn top_row_in_gale(from: Int) -> Plan {
+  Plan { ..top_row(), boom: Boom { swath: 500, height: 500 }, wind: Wind { speed: 800, from } }
+}
 
 // A slow pass over two ditches in a breeze. Each nozzle has its own long and short bursts, and the
 // tank runs dry several times.
