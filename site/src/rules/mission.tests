@@ -1,6 +1,7 @@
 import ./land { Strip }
-import ./samples { ditch_at, meters, one_pass }
-import ./spray { Wind }
+import ./pilot { reaches_a_strip, wets_a_strip }
+import ./samples { ditch_at, meters, one_pass, one_puff }
+import ./spray { Boom, Wind }
 
 // In these plans a tick is 30 cm, and the lags are 12 ticks to open and 8 to close.
 test "each nozzle follows its own track" {
@@ -45,4 +46,26 @@ test "a burst that runs past the end of the path stops there" {
   plan = Plan { ..one_pass(), left: [Span { from: 7800, to: 9000 }] }
   expect Mission(plan, :drawn).commands(:left) == [Span { from: 260, to: 280 }]
   expect Mission(plan, :suggested).commands(:left) == [Span { from: 248, to: 272 }]
+}
+
+test "in a wind, a nozzle is held off just when a strip is within its reach" (
+  seed: u32,
+  boom: Boom,
+  wind: Wind,
+) {
+  set_time_limit(120s)
+  blowing = Wind { ..wind, speed: each(max(wind.speed, 1), 800) }
+  mission = Mission(one_puff(seed, boom, blowing), :suggested)
+  if mission.flight.ticks() == 0 { return }
+  expect mission.is_open(:left, 0) == not reaches_a_strip(mission, :left, 0)
+}
+
+test "in still air, a nozzle is held off just when its drops would wet a strip" (
+  seed: u32,
+  boom: Boom,
+) {
+  set_time_limit(120s)
+  mission = Mission(one_puff(seed, boom, Wind { speed: 0, from: 0 }), :suggested)
+  if mission.flight.ticks() == 0 { return }
+  expect mission.is_open(:left, 0) == not wets_a_strip(mission, :left, 0)
 }

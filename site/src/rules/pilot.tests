@@ -1,6 +1,7 @@
 // A plain model of a person who flies what the page tells her. It shares no code with the valves
 // or the list of switches.
 import csv
+import ./land { GridLine }
 import ./mission { Mission }
 import ./spray { Side, footprint }
 import ./valve { Lag }
@@ -34,4 +35,41 @@ pub fn wets_a_strip(mission: Mission, side: Side, tick: Int) -> Bool {
   plan = mission.plan
   footprint(mission.flight.poses[tick], side, plan.boom, plan.wind)
     .any(drop => plan.strips.any(strip => strip.touches(drop.cell)))
+}
+
+// Whether a square that a strip touches is wetted, or lies on a straight line between two that are.
+pub fn reaches_a_strip(mission: Mission, side: Side, tick: Int) -> Bool {
+  plan = mission.plan
+  var wet = List<(GridLine, GridLine)>()
+  for drop in footprint(mission.flight.poses[tick], side, plan.boom, plan.wind) {
+    square: (GridLine, GridLine) = drop.off_map else (drop.cell % 192, drop.cell / 192)
+    if not wet.has(square) { wet.push(square) }
+  }
+
+  (columns, rows) = (wet.map(it => it.0).sorted(), wet.map(it => it.1).sorted())
+  for column in columns[0]..=columns[wet.size - 1] {
+    for row in rows[0]..=rows[wet.size - 1] {
+      if not plan.strips.any(strip => strip.touches_square(column, row)) { continue }
+      for i, from in wet {
+        if wet[i..].any(to => slides_over(from, to, (column, row))) { return true }
+      }
+    }
+  }
+
+  false
+}
+
+// A square slides from one place to another. It's over a third if it's level with it both ways at
+// the same time.
+fn slides_over(from: (Int, Int), to: (Int, Int), square: (Int, Int)) -> Bool {
+  (east_from, east_to) = time_level(from.0, to.0, square.0)
+  (south_from, south_to) = time_level(from.1, to.1, square.1)
+  max(east_from, south_from) < min(east_to, south_to)
+}
+
+// The part of the slide, which lasts from 0 to 1, for which it's less than a square from `line`.
+fn time_level(from: Int, to: Int, line: Int) -> (F64, F64) {
+  if from == to { return (0.0, if from == line { 1.0 } else { 0.0 }) }
+  (one, other) = (F64(line - 1 - from) / F64(to - from), F64(line + 1 - from) / F64(to - from))
+  (max(min(one, other), 0.0), min(max(one, other), 1.0))
 }

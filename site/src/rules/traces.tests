@@ -1,10 +1,11 @@
 import ./land { Strip }
 import ./ledger { Ledger }
 import ./mission { Mission }
+import ./pilot { reaches_a_strip }
 import ./plan { Plan }
 import ./replay { Replay }
-import ./samples { ditch_at, meters, one_pass }
-import ./spray { Boom, Wind }
+import ./samples { ditch_at, meters, one_pass, one_puff }
+import ./spray { Bearing, Boom, Wind }
 import ./valve { Lag }
 
 fn drawn(plan: Plan) -> Run { Replay(Mission(plan, :drawn)).end }
@@ -20,6 +21,17 @@ test "a strip to the left of the path is hit by the left nozzle alone" {
   strip = Strip { from: meters(0, 24), to: meters(96, 24), width: 200 }
   run = drawn(Plan { ..one_pass(), strips: [strip] })
   expect buffer_hits(run, :left) == [Span { from: 52, to: 248 }] and buffer_hits(run, :right) == []
+}
+
+test "in a wind, spray is marked just when a strip is within its reach" (
+  seed: u32,
+  boom: Boom,
+  bearing: Bearing,
+) {
+  set_time_limit(120s)
+  run = drawn(one_puff(seed, boom, Wind { speed: 800, from: bearing }))
+  if run.tick == 0 { return }
+  expect buffer_hits(run, :left).is_empty() == not reaches_a_strip(run.mission, :left, 0)
 }
 
 test "in a crosswind, the dose is read where the spray is carried to" {
