@@ -35,30 +35,34 @@ the ground gets the flow of each nozzle that's due to spray, or all that's left,
 refilled just when it's empty and there's spray to resume. How much a flow comes to in one step, where
 it lands, and whether one tank is enough, are only tested.
 
-**Suggested switch times never put modeled spray in a buffer strip.** For any plan, wind and lag, it's
-proved of each thing that you see or fly:
+**Suggested switch times never put modeled spray in a buffer strip, or across one.** A nozzle's
+*reach* is the cells that its drops wet, and all the ground on a straight line between any two of them.
+In still air the drops land on one patch, and the reach is just those cells. For any plan, wind and lag,
+it's proved of each thing that you see or fly:
 
 - **The ground.** Every cell that a strip touches holds no liquid, and the totals count none in a buffer.
 - **The list.** It has each of the flight's switches once, in order, and no others. A valve that's sent
-  just those sprays only where a burst is drawn, and only when no drop would land in such a cell.
+  just those sprays only where a burst is drawn, and only when no such cell is within its reach.
 - **The table and its CSV.** Each row has its switch's exact time and distance, its nozzle, and on or
   off. The file has a line for each row, in order. The columns for the drawn time, the shift and the
   reason, and the count of bursts left out, are only tested.
 - **The resume marks.** Every refill has one, which names just the nozzles that will be spraying one
-  opening lag later, and at least one. Doing what it says and then the rest of the list wets no such
-  cell, and gives all the spray that the timeline shows from there on. That's for the mark's exact
-  time. It's proved too that a distance is printed without rounding. That the directions give the
-  mark's own distance and place, and that it gives no more spray than is shown, are only tested.
+  opening lag later, and at least one. Doing what it says and then the rest of the list never
+  sprays with such a cell in reach, and gives all the spray that the timeline shows from there on.
+  That's for the mark's exact time. It's proved too that a distance is printed without rounding. That
+  the directions give the mark's own distance and place, and that it gives no more spray than is
+  shown, are only tested.
 
 So that never spraying wouldn't pass, it's also proved of the plan's own tracks that a stretch where
-spray is drawn and clear of the strips gets both its switches exactly one lag early, if it's longer
+spray is drawn and no strip is in reach gets both its switches exactly one lag early, if it's longer
 than the closing lag and the pause before it is longer than the opening lag. The times of a stretch
 with less room are proved safe, and only tested to be as close as they can be.
 
 These proofs stop at the model: where the drone is at each step, where its drops fall, that
-"touches" takes in every cell that a strip overlaps, and which drops past the map's edge are in a
+"touches" takes in every cell that a strip overlaps, and which ground past the map's edge is in a
 strip, are only tested. *As drawn* makes no promise about buffers, and nor do its resume marks. It
-shows its spray in a buffer in pink.
+shows its spray in a buffer in pink, and the timeline marks each step that sprays with a buffer in
+reach. If there are such steps but nothing lands in a buffer, its card says "Spray crosses a buffer".
 
 **Each ground cell is counted once in the coverage totals.** It's proved, of the function that the page
 calls, that each total is the number of cells that have its grade, that all the totals add up to the
@@ -90,9 +94,12 @@ drift further than it shows.
 - A valve is fully open or shut, one lag after it's told. A stretch that it would overshoot is left dry.
 - The wind is steady. Spray has three sizes of droplet, which drift for as long as they take to fall.
   There are no gusts, and nothing evaporates.
+- **A strip that's upwind of all three bands of droplets holds nothing off, even right under the
+  drone.** The reach starts where the largest droplets land, which is 5 m downwind from 5 m up in
+  8 m/s. Drips, or a lull in the wind, could still wet such a strip.
 - A cell that a buffer touches isn't part of the field, even inside the outline. Liquid there, or off
   the map, counts as outside the field.
-- A strip can hang over the map's edge, and what lands in that part counts as in a buffer. The
+- A strip can hang over the map's edge, and that part is a buffer like the rest. In still air the
   suggested times go further, and allow no spray off the map where the nearest cell is a buffer's.
 - A cell is on target from 80 to 120% of the target dose, and missed below 25%.
 - An empty tank is refilled in full, and the trip home isn't on the timeline. The resume mark is one
@@ -104,10 +111,6 @@ drift further than it shows.
 
 ## Open questions for the owner
 
-- **Should spray be allowed to pass over a buffer?** The three sizes of droplet land in three bands,
-  and a strong wind pulls those apart. From 5 m up at 8 m/s they're 5, 10 and 20 m downwind, so a
-  creek at 15 m counts as dry, and the suggested times spray. Real spray would land in it. They could
-  hold off whenever a buffer lies between the bands, which would leave more of the field dry.
 - **Should the drone refill before a burst that it can't finish?** With a valve that's slower to close
   than to open, up to 1.5 s of a burst can be left dry when the tank runs out. Unless there's no refill
   at all, only the paint and the coverage show that.
@@ -122,7 +125,8 @@ drift further than it shows.
 ## The code
 
 - site/src/rules has the model, with no vars or views. Start at run.stet, mission.stet and valve.stet.
-  What gets flown is in switches.stet, switch_table.stet and refills.stet.
+  A nozzle's reach is in reach.stet. What gets flown is in switches.stet, switch_table.stet and
+  refills.stet.
 - site/src/state has the plan, the playhead and what the pointer is holding.
 - site/src/views draws them, and the page's tests are in site/src.
 

@@ -24,7 +24,8 @@ pub spec fn Ground.total(self) -> Int { @amounts.sum() + @off_map }
 pub fn Ground.receive(edit self, liquid: u16, drops: Footprint, is_in_buffer: fn(Drop) -> Bool) {
   claim @total() == old @total() + liquid
   claim every cell: Cell {
-    @amounts[cell] == (old @amounts)[cell] or drops.any(drop => drop.cell == cell)
+    @amounts[cell] == (old @amounts)[cell]
+      or drops.any(drop => drop.cell == cell and drop.off_map is none)
   }
 
   claim @off_map_in_buffers == old @off_map_in_buffers or drops.any(is_in_buffer)

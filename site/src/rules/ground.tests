@@ -1,3 +1,4 @@
+import ./land { Square }
 import ./spray { Drop }
 
 test "liquid is shared by weight, and what doesn't divide evenly still lands" {
@@ -5,7 +6,7 @@ test "liquid is shared by weight, and what doesn't divide evenly still lands" {
   drops = [
     Drop { cell: 0, weight: 1 },
     Drop { cell: 1, weight: 1 },
-    Drop { cell: 0, weight: 3, off_map: (0, -1) },
+    Drop { cell: 0, weight: 3, off_map: Square { column: 0, row: -1 } },
     Drop { cell: 1, weight: 1 },
   ]
   ground.receive(100, drops, _ => false)

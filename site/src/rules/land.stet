@@ -16,6 +16,31 @@ pub type Cell = Int where 0 <= it < cell_count
 // A column or a row of the grid, which goes on past the map's edges.
 pub type GridLine = Int where -1000 <= it <= 1000
 
+// A square of that grid. Those on the map are its cells.
+pub data Square { column: GridLine, row: GridLine }
+
+pub fn Square.is_on_map(self) -> Bool { 0 <= @column < columns and 0 <= @row < rows }
+
+pub fn Square.nearest_cell(self) -> Cell {
+  @row.clamp(0, rows - 1) * columns + @column.clamp(0, columns - 1)
+}
+
+// All the squares from one corner to the opposite one, with both of those.
+pub data Block { west: GridLine, east: GridLine, north: GridLine, south: GridLine }
+
+pub spec fn Block.has(self, square: Square) -> Bool {
+  @west <= square.column <= @east and @north <= square.row <= @south
+}
+
+pub fn Block.joined(self, other: Block) -> Block {
+  Block {
+    west: min(@west, other.west),
+    east: max(@east, other.east),
+    north: min(@north, other.north),
+    south: max(@south, other.south),
+  }
+}
+
 pub type Zone = field | buffer | outside
 
 pub const narrowest_strip = 50
@@ -57,6 +82,45 @@ pub type Land { zones: List<Zone> }
   claim @zones.size == cell_count
 
 pub fn Land.zone(self, cell: Cell) -> Zone { @zones[cell] }
+
+spec fn Land.is_buffer_in(self, block: Block, square: Square) -> Bool {
+  block.has(square) and @zone(square.nearest_cell()) == :buffer
+}
+
+// The squares of a block whose nearest cells are a buffer's.
+pub fn Land.buffers_in(self, block: Block) -> List<Square> {
+  claim every square: Square { result.has(square) == @is_buffer_in(block, square) }
+
+  var found = List<Square>()
+  if block.west > block.east { return found }
+  for row in block.north..=block.south {
+    invariant every square: Square {
+      found.has(square) == (square.row < row and @is_buffer_in(block, square))
+    }
+
+    // Most rows have none, and this is quick.
+    first = Square { column: block.west, row }.nearest_cell()
+    last = Square { column: block.east, row }.nearest_cell()
+    prove every square: Square {
+      if square.row == row and block.has(square) { first <= square.nearest_cell() <= last }
+    }
+
+    if not @zones[first..=last].has(:buffer) { continue }
+
+    for column in block.west..=block.east {
+      invariant every square: Square {
+        found.has(square)
+          == ((square.row < row or (square.row == row and square.column < column))
+            and @is_buffer_in(block, square))
+      }
+
+      here = Square { column, row }
+      if @zone(here.nearest_cell()) == :buffer { found.push(here) }
+    }
+  }
+
+  found
+}
 
 // A buffer strip takes the cells that it touches, even those inside the field's outline.
 pub spec fn Land.is_survey_of(self, outline: [Point], strips: [Strip]) -> Bool {

@@ -1,10 +1,11 @@
 // A plan that's ready to fly: the land is surveyed, and every switch has its time.
 import ./curve { FlowCurve, value_at }
 import ./flight { Flight, Pose, fly }
-import ./land { Land, survey }
+import ./land { Block, Land, Square, survey }
 import ./plan { Plan, Timing }
+import ./reach { is_in_reach, reach_is_within, reaches }
 import ./spans { Span, stretches }
-import ./spray { Drop, Footprint, Side, footprint }
+import ./spray { Drop, Footprint, Side, footprint, footprint_block }
 import ./valve {
   all_spray, is_roomy, is_shifted, is_spraying, is_spraying_after, suggest, take_turns, tick_ms,
 }
@@ -17,7 +18,7 @@ pub type Mission {
   left: List<Span>,
   right: List<Span>,
 }
-  // With the suggested times, a nozzle only ever sprays when none of it can reach a buffer strip.
+  // With the suggested times, a nozzle only ever sprays when no buffer strip is within its reach.
   claim if @timing == :suggested {
     keeps_clear(@left, :left, @plan, @flight) and keeps_clear(@right, :right, @plan, @flight)
   }
@@ -39,13 +40,34 @@ spec fn is_drawn(tick: Int, side: Side, plan: Plan, flight: Flight) -> Bool {
   pose.along < flight.length and any burst in track { burst.from <= pose.along < burst.to }
 }
 
-// A burst is drawn at this tick of the flight, and no drop would land in a cell that a strip
-// touches.
+// Nothing that a strip touches is within the reach of these drops.
+spec fn spares_buffers(drops: [Drop], plan: Plan) -> Bool {
+  opaque
+  if plan.wind.speed == 0 {
+    every drop in drops { not plan.strips.any(strip => strip.touches(drop.cell)) }
+  } else {
+    (every drop in drops { not is_touched(drop.square(), plan) })
+      and not crosses_buffer(drops, plan)
+  }
+}
+
+spec fn crosses_buffer(drops: [Drop], plan: Plan) -> Bool {
+  opaque
+  any square: Square {
+    is_touched(square, plan) and is_in_reach(square, drops.map(drop => drop.square()))
+  }
+}
+
+spec fn is_touched(square: Square, plan: Plan) -> Bool {
+  plan.strips.any(strip => strip.touches(square.nearest_cell()))
+    and (square.is_on_map()
+      or plan.strips.any(strip => strip.touches_square(square.column, square.row)))
+}
+
+// A burst is drawn at this tick of the flight, and no buffer is within the nozzle's reach.
 pub spec fn may_spray(tick: Int, side: Side, plan: Plan, flight: Flight) -> Bool {
   is_drawn(tick, side, plan, flight)
-    and every drop in footprint(flight.poses[tick], side, plan.boom, plan.wind) {
-      not plan.strips.any(strip => strip.touches(drop.cell))
-    }
+    and spares_buffers(footprint(flight.poses[tick], side, plan.boom, plan.wind), plan)
 }
 
 spec fn keeps_clear(commands: [Span], side: Side, plan: Plan, flight: Flight) -> Bool {
@@ -107,9 +129,58 @@ fn is_wanted(pose: Pose, side: Side, plan: Plan, flight: Flight) -> Bool {
   pose.along < flight.length and plan.bursts(side).any(burst => burst.has(pose.along))
 }
 
-// A drop that's off the map is judged by the nearest cell, since a strip can hang over the edge.
 fn is_clear(pose: Pose, side: Side, plan: Plan, land: Land) -> Bool {
+  proved require land.is_survey_of(plan.outline, plan.strips)
+  claim result == spares_buffers(footprint(pose, side, plan.boom, plan.wind), plan)
+
+  if plan.wind.speed > 0 { return not reaches_buffer(pose, side, plan, land) }
+
+  // In still air, a drop that's off the map is judged by the nearest cell, which errs toward a
+  // strip.
   footprint(pose, side, plan.boom, plan.wind).all(drop => land.zone(drop.cell) != :buffer)
+}
+
+fn reaches_buffer(pose: Pose, side: Side, plan: Plan, land: Land) -> Bool {
+  proved require land.is_survey_of(plan.outline, plan.strips)
+
+  spec drops = footprint(pose, side, plan.boom, plan.wind)
+  claim result
+    == ((any drop in drops { is_touched(drop.square(), plan) })
+      or (plan.wind.speed > 0 and crosses_buffer(drops, plan)))
+
+  block = footprint_block(pose, side, plan.boom, plan.wind)
+  near = land.buffers_in(block)
+  proof reach_is_in_block(drops, block)
+  if near.is_empty() { return false }
+  wet = footprint(pose, side, plan.boom, plan.wind).map(drop => drop.square())
+  if wet.any(square => is_buffer(square, plan, land)) { return true }
+
+  // In still air all the droplets land on one patch, which has no gaps.
+  if plan.wind.speed == 0 { return false }
+  touched = near.filter(square => is_buffer(square, plan, land))
+  prove every square: Square { is_buffer(square, plan, land) == is_touched(square, plan) }
+  prove every square: Square {
+    touched.has(square) == (block.has(square) and is_touched(square, plan))
+  }
+
+  prove wet == drops.map(drop => drop.square())
+  reaches(wet, touched)
+}
+
+proof fn reach_is_in_block(drops: [Drop], block: Block) {
+  require every drop in drops { block.has(drop.square()) }
+  claim every square: Square {
+    if is_in_reach(square, drops.map(drop => drop.square())) { block.has(square) }
+  }
+
+  reach_is_within(block, drops.map(drop => drop.square()))
+}
+
+// A strip's ends are on the map, so one that touches a square off it touches the nearest cell too.
+fn is_buffer(square: Square, plan: Plan, land: Land) -> Bool {
+  land.zone(square.nearest_cell()) == :buffer
+    and (square.is_on_map()
+      or plan.strips.any(strip => strip.touches_square(square.column, square.row)))
 }
 
 pub fn Mission.commands(self, side: Side) -> [Span] {
@@ -135,14 +206,20 @@ pub fn Mission.is_held_off(self, side: Side, tick: Int) -> Bool {
 }
 
 pub fn Mission.drops_at(self, side: Side, tick: Int) -> Footprint {
+  claim if @timing == :suggested and is_spraying(@commands(side), @plan.lag, tick) {
+    every drop in result {
+      not @is_in_buffer(drop)
+        and (drop.off_map is not none or not @plan.strips.any(strip => strip.touches(drop.cell)))
+    }
+  }
+
   footprint(@flight.poses[tick], side, @plan.boom, @plan.wind)
 }
 
-// A strip's ends are on the map, so one that touches a square off it touches the nearest cell too.
-pub fn Mission.is_in_buffer(self, drop: Drop) -> Bool {
-  if @land.zone(drop.cell) != :buffer { return false }
-  (column, row) = drop.off_map else return true
-  @plan.strips.any(strip => strip.touches_square(column, row))
+pub fn Mission.is_in_buffer(self, drop: Drop) -> Bool { is_buffer(drop.square(), @plan, @land) }
+
+pub fn Mission.has_buffer_in_reach(self, side: Side, tick: Int) -> Bool {
+  reaches_buffer(@flight.poses[tick], side, @plan, @land)
 }
 
 // The microliters that an open nozzle lets out in one tick. A hundredth of a liter is 10,000.

@@ -42,6 +42,23 @@ test "the part of a strip that hangs over the map's edge is kept clear too" {
   expect Mission(Plan { ..plan, strips: [strip] }, :suggested).commands(:left) == []
 }
 
+test "a strip at the map's edge holds nothing off if it's upwind of all the spray" {
+  // The left nozzle's nearest drop lands 3.2 m off the map. In half the wind, the right one's
+  // lands in the strip.
+  edge = [meters(6, 0), meters(90, 0)]
+  plan = Plan {
+    ..one_pass(),
+    route: edge,
+    strips: [Strip { from: edge[0], to: edge[1], width: 100 }],
+    boom: Boom { swath: 500, height: 400 },
+    wind: Wind { speed: 800, from: 180 },
+  }
+
+  expect Mission(plan, :suggested).commands(:left) == [Span { from: 28, to: 232 }]
+  halved = Mission(Plan { ..plan, wind: Wind { speed: 400, from: 180 } }, :suggested)
+  expect halved.commands(:right) == []
+}
+
 test "a burst that runs past the end of the path stops there" {
   plan = Plan { ..one_pass(), left: [Span { from: 7800, to: 9000 }] }
   expect Mission(plan, :drawn).commands(:left) == [Span { from: 260, to: 280 }]

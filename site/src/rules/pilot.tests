@@ -42,7 +42,8 @@ pub fn reaches_a_strip(mission: Mission, side: Side, tick: Int) -> Bool {
   plan = mission.plan
   var wet = List<(GridLine, GridLine)>()
   for drop in footprint(mission.flight.poses[tick], side, plan.boom, plan.wind) {
-    square: (GridLine, GridLine) = drop.off_map else (drop.cell % 192, drop.cell / 192)
+    square: (GridLine, GridLine) =
+      drop.off_map.map(it => (it.column, it.row)) else (drop.cell % 192, drop.cell / 192)
     if not wet.has(square) { wet.push(square) }
   }
 
@@ -69,7 +70,10 @@ fn slides_over(from: (Int, Int), to: (Int, Int), square: (Int, Int)) -> Bool {
 
 // The part of the slide, which lasts from 0 to 1, for which it's less than a square from `line`.
 fn time_level(from: Int, to: Int, line: Int) -> (F64, F64) {
-  if from == to { return (0.0, if from == line { 1.0 } else { 0.0 }) }
+  if from == to {
+    return (0.0, if from == line { 1.0 } else { 0.0 })
+  }
+
   (one, other) = (F64(line - 1 - from) / F64(to - from), F64(line + 1 - from) / F64(to - from))
   (max(min(one, other), 0.0), min(max(one, other), 1.0))
 }

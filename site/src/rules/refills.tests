@@ -2,7 +2,7 @@ import ./land { Strip }
 import ./pilot { Order, open_ticks, read_orders, wets_a_strip }
 import ./plan { Plan, Timing }
 import ./replay { Replay }
-import ./samples { busy_pass, meters, one_pass, thirsty_pass }
+import ./samples { busy_pass, meters, one_pass, thirsty_pass, top_row_in_gale }
 import ./spans { Span }
 import ./switch_table { csv_of, rows_of }
 import ./valve { Lag }
@@ -55,6 +55,15 @@ test "a nozzle that would open over a buffer isn't named, though its \"off\" is 
   expect mission.commands(:right)[0] == Span { from: 168, to: 181 }
   expect wets_a_strip(mission, :right, 190)
   expect marks_for(plan) == [(178, [:left])]
+}
+
+test "a mark waits until a creek is out of reach, and not just between the bands" {
+  // The tank is empty after tick 108, and the creek is within reach from tick 109 to 171.
+  creek = Strip { from: meters(63, 0), to: meters(63, 56), width: 100 }
+  flow = thirsty_pass().flow
+  lag = Lag { opening: 2, closing: 2 }
+  plan = Plan { ..top_row_in_gale(270), strips: [creek], flow, lag, tank: 1 }
+  expect marks_for(plan) == [(170, [:left, :right])]
 }
 
 test "following each mark and the file sprays just what's painted, and no strip" (

@@ -69,15 +69,19 @@ pub fn busy_pass(seed: u32, lag: Lag) -> Plan {
 pub fn one_puff(seed: u32, boom: Boom, wind: Wind) -> Plan {
   var rng = random.new(seed)
   start = Point.near(F64(rng.below(11_600) - 1000), F64(rng.below(7600) - 1000))
-  (drift, angle) = (rng.float() * F64(wind.speed * boom.height) / 200.0, F64(wind.from).to_radians())
-  near = Point
-    .near(F64(start.x) - drift * angle.sin(), F64(start.y) + drift * angle.cos())
+  (drift, angle) =
+    (rng.float() * F64(wind.speed * boom.height) / 200.0, F64(wind.from).to_radians())
+  near = Point.near(F64(start.x) - drift * angle.sin(), F64(start.y) + drift * angle.cos())
     .moved(rng.below(1000) - 500, rng.below(1000) - 500)
   Plan {
     ..Plan.blank(),
     route: [start, start.moved(rng.below(41) - 20, rng.below(41) - 20)],
     strips: [
-      Strip { from: near, to: near.moved(rng.below(200), rng.below(200)), width: 50 + rng.below(200) },
+      Strip {
+        from: near,
+        to: near.moved(rng.below(200), rng.below(200)),
+        width: 50 + rng.below(200),
+      },
     ],
     left: [Span { from: 0, to: 30 }],
     lag: Lag { opening: 0, closing: 0 },

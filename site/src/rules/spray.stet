@@ -1,7 +1,7 @@
 // Where the spray from one nozzle comes down. Lengths are in centimeters.
 import json { Json }
 import ./flight { Pose }
-import ./land { Cell, GridLine, cell_size, columns, rows }
+import ./land { Block, Cell, GridLine, Square, cell_size, columns }
 
 pub table Side | label: Str | leftward: F64 {
   left         | "Left"     | 1.0
@@ -31,9 +31,17 @@ pub Boom is Json
 pub type Weight = Int where 1 <= it <= 1_000_000
 
 // A share of the spray. For one that lands off the map, `cell` is the nearest cell on it, and
-// `off_map` has the column and the row where it does land.
-pub data Drop { cell: Cell, weight: Weight, off_map: (GridLine, GridLine)? = none }
+// `off_map` has the square where it does land.
+pub data Drop { cell: Cell, weight: Weight, off_map: Square? = none }
 pub type Footprint = List<Drop> where not it.is_empty()
+
+pub fn Drop.square(self) -> Square {
+  @off_map else Square { column: @cell % columns, row: @cell / columns }
+}
+
+spec fn Drop.lands_in(self, block: Block) -> Bool {
+  block.has(@square()) and @square().nearest_cell() == @cell
+}
 
 // How far east and south the wind carries the bulk of the spray.
 pub fn main_drift(boom: Boom, wind: Wind) -> (F64, F64) { drift(:coarse, boom, wind) }
@@ -50,27 +58,57 @@ pub fn nozzle_place(pose: Pose, side: Side, boom: Boom) -> (F64, F64) {
   (pose.x + offset * pose.south, pose.y - offset * pose.east)
 }
 
-pub fn footprint(pose: Pose, side: Side, boom: Boom, wind: Wind) -> Footprint {
-  (x, y) = nozzle_place(pose, side, boom)
+pub fn footprint(pose: Pose, side: Side, boom: Boom, wind: Wind) -> List<Drop> {
+  claim never panics
+  claim every drop in result { drop.lands_in(footprint_block(pose, side, boom, wind)) }
+
   var drops = List<Drop>()
   for droplets in Droplets.all {
-    (east, south) = drift(droplets, boom, wind)
-    add_fan(edit drops, Pose { ..pose, x: x + east, y: y + south }, F64(boom.swath) / 4.0, droplets)
+    invariant every drop in drops { drop.lands_in(footprint_block(pose, side, boom, wind)) }
+
+    add_fan(edit drops, fan_of(droplets, pose, side, boom, wind))
   }
 
   drops
 }
 
+// A block that holds the whole footprint, and is far quicker to work out.
+pub fn footprint_block(pose: Pose, side: Side, boom: Boom, wind: Wind) -> Block {
+  fan_of(:coarse, pose, side, boom, wind).block
+    .joined(fan_of(:medium, pose, side, boom, wind).block)
+    .joined(fan_of(:fine, pose, side, boom, wind).block)
+}
+
 // A fan is a line across the drone's heading, with blurred edges. Two fans side by side add up to
 // an even dose.
-fn add_fan(edit drops: List<Drop>, middle: Pose, half_width: F64, droplets: Droplets) {
+data Fan { droplets: Droplets, middle: Pose, half_width: F64, block: Block }
+
+fn fan_of(droplets: Droplets, pose: Pose, side: Side, boom: Boom, wind: Wind) -> Fan {
+  (x, y) = nozzle_place(pose, side, boom)
+  (east, south) = drift(droplets, boom, wind)
+  middle = Pose { ..pose, x: x + east, y: y + south }
+  (blur, half_width) = (droplets.blur, F64(boom.swath) / 4.0)
+  extent_x = blur * pose.east.abs() + (half_width + blur) * pose.south.abs()
+  extent_y = blur * pose.south.abs() + (half_width + blur) * pose.east.abs()
+  block = Block {
+    west: grid_line(middle.x - extent_x),
+    east: grid_line(middle.x + extent_x),
+    north: grid_line(middle.y - extent_y),
+    south: grid_line(middle.y + extent_y),
+  }
+
+  Fan { droplets, middle, half_width, block }
+}
+
+fn add_fan(edit drops: List<Drop>, fan: Fan) {
+  claim every drop in drops { (old drops).has(drop) or drop.lands_in(fan.block) }
+
+  Fan { droplets, middle, half_width, block } = fan
   (blur, east, south) = (droplets.blur, middle.east, middle.south)
-  reach_x = blur * east.abs() + (half_width + blur) * south.abs()
-  reach_y = blur * south.abs() + (half_width + blur) * east.abs()
   scale = droplets.share * 1e7 / (blur * blur)
-  for row in grid_line(middle.y - reach_y)..grid_line(middle.y + reach_y) {
+  for row in block.north..block.south {
     y = (F64(row) + 0.5) * F64(cell_size) - middle.y
-    for column in grid_line(middle.x - reach_x)..grid_line(middle.x + reach_x) {
+    for column in block.west..block.east {
       x = (F64(column) + 0.5) * F64(cell_size) - middle.x
       density =
         bump((x * east + y * south) / blur) * overlap(x * south - y * east, blur, half_width)
@@ -97,9 +135,12 @@ fn overlap(across: F64, blur: F64, half_width: F64) -> F64 {
 }
 
 fn drop_at(column: GridLine, row: GridLine, weight: Weight) -> Drop {
+  claim result.square() == Square { column, row } and result.cell == result.square().nearest_cell()
+
+  square = Square { column, row }
   Drop {
-    cell: row.clamp(0, rows - 1) * columns + column.clamp(0, columns - 1),
+    cell: square.nearest_cell(),
     weight,
-    off_map: if 0 <= column < columns and 0 <= row < rows { none } else { (column, row) },
+    off_map: if square.is_on_map() { none } else { square },
   }
 }

@@ -79,7 +79,11 @@ test "at each edge of the map, the spray is as it is in the middle, and what's o
     Drop {
       cell: nearest_row * 192 + nearest_column,
       weight: drop.weight,
-      off_map: if (column, row) == (nearest_column, nearest_row) { none } else { (column, row) },
+      off_map: if (column, row) == (nearest_column, nearest_row) {
+        none
+      } else {
+        Square { column, row }
+      },
     }
   })
 

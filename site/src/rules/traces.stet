@@ -7,15 +7,14 @@ import ./run { Run }
 import ./spans { Span, stretches }
 import ./spray { Side, main_drift, nozzle_place }
 
-// The ticks at which some of a nozzle's liquid landed in a buffer strip.
+// The ticks at which a nozzle sprayed with a buffer strip within its reach.
 pub fn buffer_hits(run: Run, side: Side) -> List<Span> {
   // Looking is slow, and the suggested times are proved to have none.
   if run.mission.timing == :suggested or run.mission.plan.strips.is_empty() { return [] }
   stretches(
     List.filled_by(
       run.tick,
-      tick => run.has_sprayed(side, tick)
-        and run.mission.drops_at(side, tick).any(drop => run.mission.is_in_buffer(drop)),
+      tick => run.has_sprayed(side, tick) and run.mission.has_buffer_in_reach(side, tick),
     )
   )
 }

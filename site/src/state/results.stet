@@ -4,6 +4,8 @@ import ../rules/mission { Mission }
 import ../rules/plan { Timing }
 import ../rules/refills { refills_of }
 import ../rules/replay { Replay }
+import ../rules/spray { Side }
+import ../rules/traces { buffer_hits }
 import ./editor
 
 live uses_suggested = storage.slot("uses-suggested-times", false, shows_notice: false)
@@ -19,5 +21,8 @@ pub live as_suggested = Replay(Mission(@suggested_plan, :suggested))
 pub live replay = if @timing == :suggested { @as_suggested } else { @as_drawn }
 pub live mission = @replay.end.mission
 pub live refills = refills_of(@replay.end)
+
+// For each side, the ticks at which spray as drawn reaches a buffer. The suggested times have none.
+pub live drawn_hits = Side.all.map(side => buffer_hits(@as_drawn.end, side))
 
 pub fn choose_timing(chosen: Timing) { @uses_suggested.set(chosen == :suggested) }

@@ -4,7 +4,7 @@ import ../rules/coverage { heavy_above, light_below }
 import ../rules/curve { Gauge, Key, value_at }
 import ../rules/spans { Span }
 import ../rules/spray { Side }
-import ../rules/traces { buffer_hits, dose_below }
+import ../rules/traces { dose_below }
 import ../state/drag
 import ../state/editor
 import ../state/playback
@@ -81,7 +81,7 @@ view Lane(children: view(), on.press: PointerEvent, ...div) {
 }
 
 pub view NozzleLane(side: Side) {
-  live hits = buffer_hits(results.replay.end, side)
+  live hits = if results.timing == :drawn { results.drawn_hits[Int(side)] } else { [] }
 
   <Lane class="nozzle" id="lane-{side.name}" on.press={track_actions.press_nozzle(value, side)}>
     for i, burst in editor.plan.bursts(side) key i { <Burst side={side} i={i} burst={burst}/> }

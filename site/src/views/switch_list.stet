@@ -26,7 +26,7 @@ pub view SwitchList(on.close) {
     <h2>"Suggested switch times"</h2>
     <p class="muted">
       "Each switch is sent early by its valve's lag. A nozzle is kept off whenever any of its spray "
-      "would land in a buffer, so a switch may be moved further, or added."
+      "would land in a buffer or cross one, so a switch may be moved further, or added."
     </p>
     if @left_out > 0 {
       <p class="alert warning">

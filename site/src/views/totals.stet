@@ -55,10 +55,12 @@ view TimingCard(end: Run) {
     </span>
     if end.mission.plan.strips.is_empty() {
       <span class="verdict muted">"No buffers"</span>
-    } else if @in_buffers == 0 {
-      <span class="verdict success"><Icon name={icons.shield_check}/>"Buffers dry"</span>
-    } else {
+    } else if @in_buffers > 0 {
       <span class="verdict danger">"{trace_amount(@in_buffers)} in buffers"</span>
+    } else if @timing == :drawn and results.drawn_hits.any(hits => not hits.is_empty()) {
+      <span class="verdict danger">"Spray crosses a buffer"</span>
+    } else {
+      <span class="verdict success"><Icon name={icons.shield_check}/>"Buffers dry"</span>
     }
   </label>
 }
