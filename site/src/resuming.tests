@@ -5,7 +5,7 @@ import ./rules/geometry { Point }
 import ./rules/mission { Mission }
 import ./rules/pilot { wets_a_strip }
 import ./rules/plan { Plan }
-import ./rules/samples { ditch_at, meters, thirsty_pass }
+import ./rules/samples { ditch_at, meters, thirsty_pass, top_row }
 import ./rules/spans { Span }
 import ./rules/valve { Lag }
 
@@ -100,4 +100,33 @@ test "one tank isn't said to be enough when it runs dry too late to resume" {
   tab.click("Suggested")
   expect tab.texts(css(".refills p"))
     == ["The tank runs dry with too little of a burst left to resume, so that part gets no spray."]
+}
+
+// A liter lasts both nozzles from 12 to 42 m, and by then the first bursts' "off" has been sent.
+fn slow_to_close() -> Plan {
+  bursts = [Span { from: 1200, to: 4800 }, Span { from: 6000, to: 7500 }]
+  Plan {
+    ..top_row(),
+    tank: 1,
+    flow: [Key { at: 0, value: 600 }],
+    lag: Lag { opening: 0, closing: 30 },
+    left: bursts,
+    right: bursts,
+  }
+}
+
+test "the ground that's left dry before a refill is listed for each nozzle" {
+  tab = open_with(slow_to_close())
+  tab.click("Suggested")
+  expect tab.texts(css(".refills li button")) == ["Resume at 0:10.00"]
+  expect tab.texts(css(".refills .dry li"))
+    == ["Left nozzle: dry from 42.00 to 48.00 m", "Right nozzle: dry from 42.00 to 48.00 m"]
+}
+
+test "a nozzle that a mark leaves out is listed as dry, and the one that resumes isn't" {
+  tab = open_with(Plan { ..slow_to_close(), right: [Span { from: 1200, to: 7500 }] })
+  tab.click("Suggested")
+  expect tab.texts(css(".refills li button")) == ["Resume at 0:07.00"]
+  expect tab.has_text(css(".refills li p"), "Switch on the right nozzle")
+  expect tab.texts(css(".refills .dry li")) == ["Left nozzle: dry from 42.00 to 48.00 m"]
 }
