@@ -3,11 +3,13 @@ import ./pages { open_with }
 import ./rules/curve { Key }
 import ./rules/geometry { Point }
 import ./rules/mission { Mission }
-import ./rules/pilot { wets_a_strip }
-import ./rules/plan { Plan }
-import ./rules/samples { ditch_at, meters, thirsty_pass, top_row }
+import ./rules/pilot { missed_stretches, wets_a_strip }
+import ./rules/plan { Plan, Timing }
+import ./rules/replay { Replay }
+import ./rules/samples { busy_pass, ditch_at, meters, thirsty_pass, top_row }
 import ./rules/spans { Span }
 import ./rules/valve { Lag }
+import ./views/words { hundredths }
 
 with test_tabs
 
@@ -129,4 +131,19 @@ test "a nozzle that a mark leaves out is listed as dry, and the one that resumes
   expect tab.texts(css(".refills li button")) == ["Resume at 0:07.00"]
   expect tab.has_text(css(".refills li p"), "Switch on the right nozzle")
   expect tab.texts(css(".refills .dry li")) == ["Left nozzle: dry from 42.00 to 48.00 m"]
+}
+
+test "with either timing, the page lists just what a far larger tank would have sprayed too" {
+  set_time_limit(120s)
+  timing = each(Timing.drawn, Timing.suggested)
+  plan = busy_pass(each(1, 2), Lag { opening: 2, closing: 25 })
+  end = Replay(Mission(plan, timing)).end
+  lines = missed_stretches(end).map(((side, from, to)) => {
+    (start, stop) = (end.mission.flight.along_at(from), end.mission.flight.along_at(to))
+    "{side.label} nozzle: dry from {hundredths(start)} to {hundredths(stop)} m"
+  })
+
+  tab = open_with(plan)
+  tab.click(timing.label)
+  expect not lines.is_empty() and tab.texts(css(".refills .dry li")) == lines
 }

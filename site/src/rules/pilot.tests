@@ -3,6 +3,9 @@
 import csv
 import ./land { GridLine }
 import ./mission { Mission }
+import ./plan { Plan }
+import ./replay { Replay }
+import ./run { Run }
 import ./spray { Side, footprint }
 import ./valve { Lag }
 
@@ -76,4 +79,24 @@ fn time_level(from: Int, to: Int, line: Int) -> (F64, F64) {
 
   (one, other) = (F64(line - 1 - from) / F64(to - from), F64(line + 1 - from) / F64(to - from))
   (max(min(one, other), 0.0), min(max(one, other), 1.0))
+}
+
+// The nozzle, first tick and end of each stretch that only a far larger tank would have sprayed.
+pub fn missed_stretches(end: Run) -> List<(Side, Int, Int)> {
+  ample = Replay(Mission(Plan { ..end.mission.plan, tank: 40 }, end.mission.timing)).end
+  var run = Run(end.mission.value), missed = List<(Side, Int, Int)>()
+  for tick in 0..end.tick {
+    had_liquid = run.tank > 0
+    run.advance_to(tick + 1)
+    if had_liquid and run.tank == 0 { continue }
+    for side in Side.all {
+      if run.has_sprayed(side, tick) or not ample.has_sprayed(side, tick) { continue }
+      match missed.find_where(it => it.0 == side and it.2 == tick) {
+        some(i) => missed[i].2 = tick + 1
+        none => missed.push((side, tick, tick + 1))
+      }
+    }
+  }
+
+  missed
 }
