@@ -35,6 +35,11 @@ the ground gets the flow of each nozzle that's due to spray, or all that's left,
 refilled just when it's empty and there's spray to resume. How much a flow comes to in one step, where
 it lands, and whether one tank is enough, are only tested.
 
+**No ground is left dry by an empty tank without being listed.** It's proved that the dry stretches are
+in order, and hold just the steps at which a valve is due to be open, with some flow, and the flight
+records no spray, apart from the step in which the tank empties. That a stretch isn't split or listed
+twice, and its distances along the path, are only tested.
+
 **Suggested switch times never put modeled spray in a buffer strip, or across one.** A nozzle's
 *reach* is the cells that its drops wet, and all the ground on a straight line between any two of them.
 In still air the drops land on one patch, and the reach is just those cells. For any plan, wind and lag,
@@ -105,15 +110,15 @@ drift further than it shows.
 - An empty tank is refilled in full, and the trip home isn't on the timeline. The resume mark is one
   opening lag before the spray has to start again, and the drone passes it at the drawn speed. If all
   that's left of a burst is too short for the valve, that's left dry, and the mark doesn't name its
-  nozzle.
+  nozzle. The drone never refills early to avoid that.
+- *Refills* lists each stretch that a nozzle misses because the tank ran dry, in order, for the times
+  that are on the map. That's a run of steps at which it would have let out liquid from a bottomless
+  tank, and lets out none. The step in which the tank empties doesn't count.
 - The resume marks are for the times that are on the map, but the list always has the suggested ones.
   So under *As drawn*, the marks say that they don't go with it.
 
 ## Open questions for the owner
 
-- **Should the drone refill before a burst that it can't finish?** With a valve that's slower to close
-  than to open, up to 1.5 s of a burst can be left dry when the tank runs out. Unless there's no refill
-  at all, only the paint and the coverage show that.
 - **What should *Lay rows* do at the map's edge?** A waypoint that would be off the map is moved onto
   it, which can turn a row or crowd it toward the next. It could shorten such a row, or leave it out.
 - **Should the cruising speed be a setting?** It's the speed track's top speed. So after a path whose

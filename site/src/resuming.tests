@@ -102,6 +102,8 @@ test "one tank isn't said to be enough when it runs dry too late to resume" {
   tab.click("Suggested")
   expect tab.texts(css(".refills p"))
     == ["The tank runs dry with too little of a burst left to resume, so that part gets no spray."]
+  expect tab.texts(css(".refills .dry li"))
+    == ["Left nozzle: dry from 34.50 to 42.00 m", "Right nozzle: dry from 34.50 to 42.00 m"]
 }
 
 // A liter lasts both nozzles from 12 to 42 m, and by then the first bursts' "off" has been sent.

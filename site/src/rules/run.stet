@@ -16,6 +16,8 @@ pub type Run {
   pub readonly loaded: Int,
   // The ticks at which the spray started again with a new load.
   pub readonly refills: List<Int>,
+  // The ticks during which the tank ran dry.
+  pub readonly emptied: List<Int>,
   sprays: List<List<Span>>,
 }
   claim 0 <= @tick <= @mission.flight.poses.size
@@ -71,6 +73,7 @@ pub fn Run.new(take mission: Mission) -> Run {
     tank: load,
     loaded: load,
     refills: [],
+    emptied: [],
     sprays: [[], []],
   }
 }
@@ -107,6 +110,8 @@ fn Run.step(edit self) {
       old @refills
     }
 
+  claim @emptied == if old @tank > 0 and @tank == 0 { old @emptied + [tick] } else { old @emptied }
+
   // The ground gets the flow of each nozzle that's due, unless the tank runs dry first.
   claim @ground.total() == min(
     old @ground.total()
@@ -115,10 +120,12 @@ fn Run.step(edit self) {
     @loaded,
   )
 
+  had_liquid = @tank > 0
   if @needs_refill() { @refill() }
   @tick += 1
   @spray(:left, @tick - 1)
   @spray(:right, @tick - 1)
+  if had_liquid and @tank == 0 { @emptied.push(@tick - 1) }
 }
 
 // An empty tank waits until there's spray that a resumed flight could really lay.

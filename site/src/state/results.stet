@@ -1,5 +1,6 @@
 // What flying the plan does, with either set of switch times.
 import storage
+import ../rules/dry_stretches { dry_stretches_of }
 import ../rules/mission { Mission }
 import ../rules/plan { Timing }
 import ../rules/refills { refills_of }
@@ -21,6 +22,7 @@ pub live as_suggested = Replay(Mission(@suggested_plan, :suggested))
 pub live replay = if @timing == :suggested { @as_suggested } else { @as_drawn }
 pub live mission = @replay.end.mission
 pub live refills = refills_of(@replay.end)
+pub live dry_stretches = dry_stretches_of(@replay.end)
 
 // For each side, the ticks at which spray as drawn reaches a buffer. The suggested times have none.
 pub live drawn_hits = Side.all.map(side => buffer_hits(@as_drawn.end, side))

@@ -5,6 +5,10 @@ p { margin: 0; }
 .caution { margin-top: .6rem; font-size: .8rem; }
 .place { white-space: nowrap; }
 
+.dry { margin-top: .7rem; font-size: .8rem; }
+.dry h3 { margin: 0 0 .2rem; font-size: inherit; }
+.dry ul { margin: 0; padding: 0; font-variant-numeric: tabular-nums; }
+
 .flag {
   min-width: 1.1rem;
   padding: 0 .3rem;

@@ -1,5 +1,6 @@
 // The places to resume after each refill: in a list, on the map and on the timeline.
 import ../rules/refills { Refill, is_one_tank_enough }
+import ../rules/switch_table { Amount }
 import ../state/playback
 import ../state/results
 import ./map_handles { Pin }
@@ -35,7 +36,22 @@ pub view RefillList() {
         "These are for the times as drawn. To fly the list of switches, use the marks under Suggested."
       </p>
     }
+    if not results.dry_stretches.is_empty() { <DryStretches/> }
   </section>
+}
+
+view DryStretches() {
+  live flight = results.mission.flight
+
+  <div class="dry">
+    <h3 class="warning">"Missed along the path, as the tank ran dry"</h3>
+    <ul>
+      for i, dry in results.dry_stretches key i {
+        (from, to) = (@flight.along_at(dry.ticks.from), @flight.along_at(dry.ticks.to))
+        <li>"{dry.side.label} nozzle: dry from {Amount.units(from)} to {meters(to)}"</li>
+      }
+    </ul>
+  </div>
 }
 
 view Directions(refill: Refill) {
