@@ -1,8 +1,9 @@
 import test_tabs { css }
 import ./pages { click_map, drag_on_map, open_with, point_at_map, saved_plan }
+import ./rules/geometry { Point }
 import ./rules/land { Strip }
 import ./rules/plan { Plan }
-import ./rules/samples { meters, one_pass }
+import ./rules/samples { meters, one_pass, top_row_in_gale }
 import ./rules/spans { Span }
 
 with test_tabs
@@ -18,6 +19,30 @@ test "a field is drawn, closed at its first corner, and covered with rows" {
   tab.click("Lay rows")
   expect tab.count(css(".waypoint")) == 8 and tab.count(css(".burst")) == 8
   expect tab.is_enabled("Play")
+}
+
+// The gale has the rows laid 5 m north of the ground that they're for.
+fn top_field_in_gale(depth: Int) -> Plan {
+  outline = [meters(18, 0), meters(78, 0), meters(78, depth), meters(18, depth)]
+  Plan { ..top_row_in_gale(0), outline }
+}
+
+test "a row that's off the map is left out, and the rest still go back and forth" {
+  tab = open_with(top_field_in_gale(20))
+  tab.click("Lay rows")
+  expect saved_plan(tab).route
+    == [(1500, 250), (8100, 250), (8100, 750), (1500, 750), (1500, 1250), (8100, 1250)].map(
+      ((x, y)) => Point { x, y }
+    )
+  expect tab.is_visible("1 row was left out, for being off the map.")
+}
+
+test "if every row is off the map, the page says so and the plan stays as it was" {
+  tab = open_with(top_field_in_gale(5))
+  tab.click("Lay rows")
+  expect saved_plan(tab) == top_field_in_gale(5) and tab.is_disabled("Undo")
+  expect tab.texts(css(".toast")).size == 1
+  expect tab.is_visible("Every row would be off the map, so nothing has changed.")
 }
 
 test "a path ends at a double click, and its nozzles are fitted to the field" {

@@ -22,3 +22,12 @@ test "a field with no area gets no rows" {
     each([], [meters(1, 1), meters(9, 9)], [meters(1, 1), meters(1, 1), meters(1, 1)])
   expect lay_rows(Plan { ..one_pass(), outline }) == []
 }
+
+test "rows that meet the map's edge at a slant keep their direction" {
+  rows = lay_rows(Plan { ..one_pass(), outline: [meters(0, 0), meters(96, 56), meters(0, 56)] })
+  expect rows.size == 20
+  for row in rows.chunks(2) {
+    slope = F64(row[1].y - row[0].y) / F64(row[1].x - row[0].x)
+    expect slope.atan().to_degrees().is_near(30.26, 0.1)
+  }
+}
