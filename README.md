@@ -75,7 +75,7 @@ number of cells, and that the four on the page add up to the field's cells. The 
 grades are proved too, and so is that the cells cover the map. Which cells are inside the outline is
 only tested.
 
-**Only tested,** besides, are the editing, and all that the page draws, including which flight each view
+**Only tested,** besides, are the editing, the laying of rows, and all that the page draws, including which flight each view
 is given. The answers are mostly worked out by hand. Generated plans are also flown from the CSV and
 the resume marks by a plain model of a pilot, in site/src/rules/pilot.tests, and generated strips and
 fields are compared with exact geometry. Zooming the timeline with Ctrl and the wheel isn't tested,
@@ -94,6 +94,9 @@ drift further than it shows.
   3 km long. The slowest flight of that length takes a few seconds to work out after each change.
 - Tracks are tied to the path, so a change of speed doesn't move the spray. Moving a waypoint
   stretches them with its legs, and a new path gets new tracks. Flow is for each nozzle.
+- *Lay rows* gives parallel rows, a whole number of swaths apart. One that would cross the map's edge is
+  shortened along its own line. One that's wholly off the map is left out, and the page says how many
+  were. If none is left, the plan stays as it was.
 - The drone flies just the speeds that are drawn, and turns on the spot. It hovers at the last
   waypoint while its valves close.
 - A valve is fully open or shut, one lag after it's told. A stretch that it would overshoot is left dry.
@@ -119,8 +122,6 @@ drift further than it shows.
 
 ## Open questions for the owner
 
-- **What should *Lay rows* do at the map's edge?** A waypoint that would be off the map is moved onto
-  it, which can turn a row or crowd it toward the next. It could shorten such a row, or leave it out.
 - **Should the cruising speed be a setting?** It's the speed track's top speed. So after a path whose
   legs are too short to get up to speed, later paths are drafted at 2.5 m/s.
 - **Should more be kept for Undo?** It goes back 200 steps, each repeat of a held arrow key is one, and

@@ -20,7 +20,7 @@ pub fn Example.plan(self) -> Plan {
     :row_end => two_rows()
   }
 
-  with_route(bare, Route.of(lay_rows(bare)) else panic("the examples are small"))
+  with_route(bare, Route.of(lay_rows(bare).waypoints) else panic("the examples are small"))
 }
 
 fn at(x: Int, y: Int) -> Point { Point { x: x * 100, y: y * 100 } }

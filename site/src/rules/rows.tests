@@ -2,35 +2,51 @@ import ./geometry { distance_to_segment }
 import ./samples { meters, one_pass }
 import ./spray { Boom, Wind }
 
+fn waypoints_for(plan: Plan) -> List<Point> { lay_rows(plan).waypoints }
+
 test "a 16 m field gets three rows of 5 m, which run 3 m past each end" {
-  expect lay_rows(one_pass()) == [
+  expect waypoints_for(one_pass()) == [
     meters(15, 23), meters(81, 23), meters(81, 28), meters(15, 28), meters(15, 33), meters(81, 33),
   ]
 }
 
 test "the rows sit upwind" {
-  expect lay_rows(Plan { ..one_pass(), wind: Wind { speed: 400, from: 0 } })[0] == meters(15, 22)
+  expect waypoints_for(Plan { ..one_pass(), wind: Wind { speed: 400, from: 0 } })[0]
+    == meters(15, 22)
 }
 
 test "the rows follow the longest edge" {
   outline = [meters(10, 10), meters(20, 10), meters(20, 40), meters(10, 40)]
-  expect lay_rows(Plan { ..one_pass(), outline })[..2]
+  expect waypoints_for(Plan { ..one_pass(), outline })[..2]
     == [Point { x: 1750, y: 700 }, Point { x: 1750, y: 4300 }]
 }
 
 test "a field with no area gets no rows" {
   outline: List<Point> =
     each([], [meters(1, 1), meters(9, 9)], [meters(1, 1), meters(1, 1), meters(1, 1)])
-  expect lay_rows(Plan { ..one_pass(), outline }) == []
+  expect lay_rows(Plan { ..one_pass(), outline }) == Rows { waypoints: [], left_out: 0 }
 }
 
 test "rows that meet the map's edge at a slant keep their direction" {
-  rows = lay_rows(Plan { ..one_pass(), outline: [meters(0, 0), meters(96, 56), meters(0, 56)] })
+  rows =
+    waypoints_for(Plan { ..one_pass(), outline: [meters(0, 0), meters(96, 56), meters(0, 56)] })
   expect rows.size == 20
   for row in rows.chunks(2) {
     slope = F64(row[1].y - row[0].y) / F64(row[1].x - row[0].x)
     expect slope.atan().to_degrees().is_near(30.26, 0.1)
   }
+}
+
+test "a row that runs past both sides of the map is shortened, and one right on its edge is kept" {
+  outline = [meters(0, 46), meters(96, 46), meters(96, 56), meters(0, 56)]
+  plan = Plan { ..one_pass(), outline, boom: Boom { swath: 500, height: 500 } }
+  expect lay_rows(Plan { ..plan, wind: Wind { speed: 400, from: 180 } })
+    == Rows { waypoints: [meters(0, 51), meters(96, 51), meters(96, 56), meters(0, 56)] }
+}
+
+test "a slanting field with no width gets no rows in the middle of the map either" {
+  outline = [meters(36, 21), meters(36, 21).moved(1, 1), meters(36, 21)]
+  expect lay_rows(Plan { ..one_pass(), outline }) == Rows {}
 }
 
 fn is_at_edge(point: Point) -> Bool { point.x is 0 | 9600 or point.y is 0 | 5600 }
@@ -42,7 +58,7 @@ test "on any field, the rows are parallel, whole swaths apart, and go back and f
   boom: Boom,
   wind: Wind,
 ) {
-  waypoints = lay_rows(Plan { ..one_pass(), outline: [a, b, c], boom, wind })
+  waypoints = waypoints_for(Plan { ..one_pass(), outline: [a, b, c], boom, wind })
   edges = [(a, b), (b, c), (c, a)]
   (from, to) = edges.min_by(edge => -edge.0.distance_to(edge.1)) else panic("there are three")
 
@@ -76,8 +92,9 @@ test "a field's rows in a corner of the map are the parts of its inland rows tha
   inland = [a, b, c].map(corner => meters(36, 21).moved(corner.x / 4, corner.y / 4))
   (east, south) = each((-3600, -2100), (3600, 2100))
   outline = inland.map(corner => corner.moved(east, south))
-  whole = lay_rows(Plan { ..one_pass(), outline: inland, boom, wind })
-  cut = lay_rows(Plan { ..one_pass(), outline, boom, wind })
+  whole = waypoints_for(Plan { ..one_pass(), outline: inland, boom, wind })
+  Rows { waypoints: cut, left_out } = lay_rows(Plan { ..one_pass(), outline, boom, wind })
+  expect cut.size + 2 * left_out == whole.size
 
   // Each waypoint is on a whole row, and it's at that row's end or else at the map's edge.
   for point in cut {

@@ -105,13 +105,22 @@ pub fn finish() {
 }
 
 pub fn fill_field_with_rows() {
-  route = Route.of(lay_rows(editor.saved)) else return refuse()
+  rows = lay_rows(editor.saved)
+  route = Route.of(rows.waypoints) else return refuse()
+  if route.is_empty() and rows.left_out > 0 {
+    return toasts.show("Every row would be off the map, so nothing has changed.", kind: :warning)
+  }
+
   if route.is_empty() {
     return toasts.show("Draw a field first, and rows can be laid over it.")
   }
 
   use_route(route)
   choose(:adjust)
+  if rows.left_out > 0 {
+    count = rows.left_out.with_noun("row was", "rows were")
+    toasts.show("{count} left out, for being off the map.", kind: :warning)
+  }
 }
 
 fn use_route(route: Route) {
