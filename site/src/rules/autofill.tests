@@ -1,4 +1,4 @@
-import ./samples { meters, one_pass }
+import ./samples { meters, one_pass, random_curve }
 import ./spray { Wind }
 
 fn pairs(keys: [Key]) -> List<(Int, Int)> { keys.map(key => (key.at, key.value)) }
@@ -32,6 +32,16 @@ test "a nozzle that hangs over the field's edge stays off" {
 
 test "any path can be given tracks" (a: Point, b: Point, c: Point) {
   expect not with_route(one_pass(), [a, b, c][..each(0, 1, 2, 3)]).speed.is_empty()
+}
+
+test "a new path's tracks, and slowing for turns, owe nothing to the old tracks" (
+  seed: u32,
+  a: Point,
+  b: Point,
+) {
+  edited = Plan { ..one_pass(), speed: random_curve(seed), flow: random_curve(seed +% 1), left: [] }
+  expect with_route(edited, [a, b]) == with_route(one_pass(), [a, b])
+  expect slowed_for_turns(edited) == slowed_for_turns(one_pass())
 }
 
 test "a nozzle that hangs over the map's edge stays off, though the field comes up to it" {
