@@ -94,6 +94,9 @@ drift further than it shows.
   3 km long. The slowest flight of that length takes a few seconds to work out after each change.
 - Tracks are tied to the path, so a change of speed doesn't move the spray. Moving a waypoint
   stretches them with its legs, and a new path gets new tracks. Flow is for each nozzle.
+- A new path's speed and flow, and *Slow for turns*, go by *Cruising speed*. Moving that changes no
+  track, and the warning that full flow is too little goes by the speed track. A plan that was saved
+  without one takes its track's top speed, even if that's between two steps of the slider.
 - *Lay rows* gives parallel rows, a whole number of swaths apart. One that would cross the map's edge is
   shortened along its own line. One that's wholly off the map is left out, and the page says how many
   were. If none is left, the plan stays as it was.
@@ -122,8 +125,6 @@ drift further than it shows.
 
 ## Open questions for the owner
 
-- **Should the cruising speed be a setting?** It's the speed track's top speed. So after a path whose
-  legs are too short to get up to speed, later paths are drafted at 2.5 m/s.
 - **Should more be kept for Undo?** It goes back 200 steps, each repeat of a held arrow key is one, and
   a reload forgets them. A half-drawn field or path goes when another tool is chosen. A saved plan
   that can't be read gives way to the first example without a word.

@@ -1,16 +1,10 @@
 import json
-import test_tabs { BrowserTab, css, open_blank_tab, wait }
-import ./pages { open_with, saved_plan }
+import test_tabs { css, open_blank_tab }
+import ./pages { open_file, open_with, saved_plan }
 import ./rules/examples { Example }
 import ./rules/samples { one_pass }
 
 with test_tabs
-
-fn open_file(tab: BrowserTab, text: Str) {
-  tab.add_file("plan.json", "application/json", text.bytes)
-  tab.type(css("input[type=file]"), "plan.json")
-  wait(1s)
-}
 
 test "a saved plan opens again as it was" {
   tab = open_with(one_pass())

@@ -1,14 +1,22 @@
 // Helpers for the page tests.
 import json
-import test_tabs { BrowserTab, css, open_blank_tab }
+import test_tabs { BrowserTab, css, open_blank_tab, wait }
 import ./rules/plan { Plan }
 
-pub fn open_with(plan: Plan) -> BrowserTab {
+pub fn open_with(plan: Plan) -> BrowserTab { open_with_text(json.encode(plan)) }
+
+pub fn open_with_text(saved: Str) -> BrowserTab {
   tab = open_blank_tab()
   tab.resize(1440, 900)
-  tab.store(:local, "plan", json.encode(plan))
+  tab.store(:local, "plan", saved)
   tab.visit("/")
   tab
+}
+
+pub fn open_file(tab: BrowserTab, text: Str) {
+  tab.add_file("plan.json", "application/json", text.bytes)
+  tab.type(css("input[type=file]"), "plan.json")
+  wait(1s)
 }
 
 pub fn saved_plan(tab: BrowserTab) -> Plan {

@@ -12,11 +12,12 @@ test "each slider shows its value in its own unit, and keeps it after a reload" 
   slide(tab, "Closing lag", 30)
   slide(tab, "Swath", 650)
   slide(tab, "Height", 300)
+  slide(tab, "Cruising speed", 730)
   slide(tab, "Tank", 12)
   slide(tab, "Target dose", 55)
   tab.reload()
   expect tab.texts(css(".reading"))
-    == ["3.4 m/s", "135° SE", "250 ms", "1500 ms", "6.5 m", "3.0 m", "12 L", "55 L/ha"]
+    == ["3.4 m/s", "135° SE", "250 ms", "1500 ms", "6.5 m", "3.0 m", "7.3 m/s", "12 L", "55 L/ha"]
   expect tab.attribute(css(".rose path"), "transform") == "rotate(135)"
 }
 

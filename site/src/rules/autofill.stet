@@ -2,7 +2,7 @@
 import ./curve { FlowCurve, Gauge, Key, SpeedCurve }
 import ./flight { Pose, fly }
 import ./geometry { Point }
-import ./plan { Bursts, Plan }
+import ./plan { Bursts, Plan, top_speed }
 import ./route { Route, marks_of }
 import ./spans { Span, stretches }
 import ./spray { Side, main_drift, nozzle_place }
@@ -13,9 +13,7 @@ const shortest_burst = 150
 
 // Gives the plan a new path, with tracks to suit it. The flow is steady, and right for cruising.
 pub fn with_route(plan: Plan, route: Route) -> Plan {
-  flow: FlowCurve = [
-    Key { at: 0, value: min(flow_for(cruising_speed(plan), plan), Gauge.flow.most) },
-  ]
+  flow: FlowCurve = [Key { at: 0, value: min(flow_for(plan.cruise, plan), Gauge.flow.most) }]
   routed = Plan { ..plan, route, flow }
   Plan {
     ..routed,
@@ -25,13 +23,9 @@ pub fn with_route(plan: Plan, route: Route) -> Plan {
   }
 }
 
-fn cruising_speed(plan: Plan) -> Int {
-  plan.speed.map(key => key.value).max() else panic("a curve has a key")
-}
-
-// The drone cruises at the track's top speed, and slows for each end and each sharp turn.
+// The drone flies at the plan's cruising speed, and slows for each end and each sharp turn.
 pub fn slowed_for_turns(plan: Plan) -> SpeedCurve {
-  cruise = cruising_speed(plan)
+  cruise = plan.cruise
   var keys = List<Key>()
   for i, mark in marks_of(plan.route) {
     if not is_sharp_turn(plan.route, i) { continue }
@@ -66,7 +60,7 @@ pub fn matched_flow(plan: Plan) -> FlowCurve {
 }
 
 pub fn is_pump_too_small(plan: Plan) -> Bool {
-  flow_for(cruising_speed(plan), plan) > Gauge.flow.most
+  flow_for(top_speed(plan.speed), plan) > Gauge.flow.most
 }
 
 // A nozzle is on wherever the bulk of its spray would land inside the field's outline.

@@ -19,6 +19,12 @@ test "matched flow stops at the pump's limit" {
   expect pairs(matched_flow(plan)) == [(0, 800)] and is_pump_too_small(plan)
 }
 
+test "whether the pump is too small goes by the speed track, and not the cruising speed" {
+  plan = Plan { ..one_pass(), target: 80 }
+  expect not is_pump_too_small(Plan { ..plan, cruise: 1200 })
+  expect is_pump_too_small(Plan { ..plan, speed: plan.speed + [Key { at: 900, value: 700 }] })
+}
+
 test "nozzles are fitted to the field, and switch sooner with the wind behind them" {
   expect fitted_bursts(one_pass(), :left) == [Span { from: 1200, to: 7200 }]
   tailwind = Plan { ..one_pass(), wind: Wind { speed: 400, from: 270 } }

@@ -18,6 +18,7 @@ pub type Strips = List<Strip> where it.size <= most_strips
 // the clock, so that a change of speed doesn't move every later row's spray.
 pub type Bursts = List<Span> where are_in_order(it)
 
+pub type Speed = Int where Gauge.speed.least <= it <= Gauge.speed.most
 pub type Liters = Int where 1 <= it <= 40
 pub type LitersPerHectare = Int where 10 <= it <= 100
 
@@ -40,9 +41,59 @@ pub data Plan {
   wind: Wind,
   tank: Liters,
   target: LitersPerHectare,
+  // New tracks are drafted for this speed. The flight itself goes by the speed track.
+  cruise: Speed,
 }
 
-pub Plan is Json
+pub Plan is Json {
+  is_saved = true
+  version = 2
+
+  fn upgrade(take old: PlanV1) -> Plan {
+    Plan {
+      outline: old.outline,
+      strips: old.strips,
+      route: old.route,
+      speed: old.speed,
+      flow: old.flow,
+      left: old.left,
+      right: old.right,
+      boom: old.boom,
+      lag: old.lag,
+      wind: old.wind,
+      tank: old.tank,
+      target: old.target,
+      cruise: top_speed(old.speed),
+    }
+  }
+}
+
+// A plan that was saved before the cruising speed was a setting.
+data PlanV1 {
+  outline: Outline,
+  strips: Strips,
+  route: Route,
+  speed: SpeedCurve,
+  flow: FlowCurve,
+  left: Bursts,
+  right: Bursts,
+  boom: Boom,
+  lag: Lag,
+  wind: Wind,
+  tank: Liters,
+  target: LitersPerHectare,
+}
+
+pub PlanV1 is Json
+
+pub fn top_speed(keys: SpeedCurve) -> Speed {
+  claim keys.any(key => key.value == result) and keys.all(key => key.value <= result)
+
+  var top: Speed = keys[0].value
+  for key in keys { top = max(top, key.value) }
+
+  top
+}
 
 fn are_in_order(bursts: [Span]) -> Bool {
   bursts.all(burst => 0 <= burst.from < burst.to <= longest_route)
@@ -63,6 +114,7 @@ pub fn Plan.blank() -> Plan {
     wind: Wind { speed: 0, from: 270 },
     tank: 8,
     target: 40,
+    cruise: 600,
   }
 }
 

@@ -9,6 +9,7 @@ pub table Setting | label: Str    | least: Int | most: Int     | step: Int {
   closing         | "Closing lag" | 0          | longest_delay | 1
   swath           | "Swath"       | 300        | 800           | 10
   height          | "Height"      | 100        | 500           | 10
+  cruise | "Cruising speed" | 100 | 1200 | 10
   tank            | "Tank"        | 1          | 40            | 1
   target          | "Target dose" | 10         | 100           | 1
 }
@@ -21,6 +22,7 @@ pub fn Setting.value_in(self, plan: Plan) -> Int {
     :closing => plan.lag.closing
     :swath => plan.boom.swath
     :height => plan.boom.height
+    :cruise => plan.cruise
     :tank => plan.tank
     :target => plan.target
   }
@@ -32,6 +34,10 @@ pub fn Setting.applied(self, take plan: Plan, wanted: Int) -> Plan {
     other == self or other.value_in(result) == other.value_in(old plan)
   }
 
+  // No setting changes a track by itself.
+  claim result.speed == old plan.speed and result.flow == old plan.flow
+  claim result.left == old plan.left and result.right == old plan.right
+
   value = wanted.clamp(@least, @most)
   match self {
     :wind_speed => plan.wind.speed = value
@@ -40,6 +46,7 @@ pub fn Setting.applied(self, take plan: Plan, wanted: Int) -> Plan {
     :closing => plan.lag.closing = value
     :swath => plan.boom.swath = value
     :height => plan.boom.height = value
+    :cruise => plan.cruise = value
     :tank => plan.tank = value
     :target => plan.target = value
   }
@@ -53,6 +60,8 @@ pub fn Setting.text_in(self, plan: Plan) -> Text {
   value = @value_in(plan)
   match self {
     :wind_speed => "{(F64(value) / 100.0).to_fixed(1)} m/s"
+    // An older plan's top speed may fall between two steps of the slider.
+    :cruise => "{(F64(value) / 100.0).to_fixed(if value % 10 == 0 { 1 } else { 2 })} m/s"
     :wind_from => "{value}° {compass[(value + 22) / 45 % 8]}"
     :opening | :closing => "{value * tick_ms} ms"
     :swath | :height => "{(F64(value) / 100.0).to_fixed(1)} m"

@@ -42,7 +42,7 @@ view Drafts() {
   <fieldset class="drafts" aria-label="Redraw a track" disabled={playback.ticks == 0}>
     <button
       class="small"
-      data-tip="Redraw the speed track, to brake for each sharp turn"
+      data-tip="Redraw the speed track, to fly at the cruising speed and brake for each sharp turn"
       on.click={commands.slow_for_turns()}
     >
       "Slow for turns"
