@@ -25,6 +25,9 @@ The plan is kept in the browser, and *Save* writes it to a file. The question ma
 With no pointer, Tab to the map's cursor to draw or to read a dose, and press Enter on a handle to type
 its numbers.
 
+*Undo* goes back 200 steps, and a reload forgets them. Holding an arrow key, on a handle or a slider,
+is one step. A half-drawn field or path goes when another tool is chosen.
+
 ## The rules that it keeps
 
 **The liquid on the field, outside it and in the tank adds up to what was loaded.** This is proved,
@@ -125,9 +128,7 @@ drift further than it shows.
 
 ## Open questions for the owner
 
-- **Should more be kept for Undo?** It goes back 200 steps, each repeat of a held arrow key is one, and
-  a reload forgets them. A half-drawn field or path goes when another tool is chosen. A saved plan
-  that can't be read gives way to the first example without a word.
+- **Should more be kept?** A saved plan that can't be read gives way to the first example without a word.
 
 ## The code
 

@@ -12,6 +12,10 @@ live store = storage.slot("plan", Example.creek.plan(), on.outside_change: start
 var draft: Plan? = none
 var history = undo.History<Plan>.new(max_steps: 200)
 
+// A held key's changes share one step of Undo, for as long as nothing else comes between them.
+var is_key_acting = false
+var is_last_step_held = false
+
 // Whatever might renumber the parts of the plan clears this.
 pub var selected: Part? = none
 
@@ -43,8 +47,17 @@ pub fn adjust(take changed: Plan, take part: Part?) {
   cancel()
   @selected = part
   if changed == @saved { return }
-  @history.record(@saved)
+  if not (@is_key_acting and @is_last_step_held) { @history.record(@saved) }
+  @is_last_step_held = @is_key_acting
   @store.set(changed)
+}
+
+// Does what a key asks for. A repeat adds to the step that its press began.
+pub fn by_key(is_repeat: Bool, act: fn()) {
+  if not is_repeat { @is_last_step_held = false }
+  @is_key_acting = true
+  act()
+  @is_key_acting = false
 }
 
 pub fn remove_selected() {
@@ -53,6 +66,7 @@ pub fn remove_selected() {
 
 pub fn undo() {
   cancel()
+  @is_last_step_held = false
   var earlier = copy @saved
   if @history.undo(edit earlier) { @store.set(earlier) }
 }
@@ -66,5 +80,6 @@ pub fn redo() {
 // Another tab has changed the plan, and Undo here mustn't erase its work.
 fn start_afresh() {
   cancel()
+  @is_last_step_held = false
   @history.clear()
 }

@@ -44,5 +44,5 @@ pub fn on_arrow(event: KeyEvent, move: fn(Int, Int)) {
   event.prevent_default()
   event.stop_propagation()
   steps = if event.shift { 10 } else { 1 }
-  move(right * steps, down * steps)
+  editor.by_key(event.repeat, () => move(right * steps, down * steps))
 }

@@ -27,6 +27,14 @@ pub view Setup() {
 }
 
 view Slider(setting: Setting) {
+  // The browser moves the slider, and its change doesn't say whether a key did that.
+  var held_key: KeyEvent? = none
+
+  fn commit() {
+    key = @held_key else return editor.commit()
+    editor.by_key(key.repeat, () => editor.commit())
+  }
+
   <label class="slider">
     <span>{setting.label}</span>
     <span class="reading">{setting.text_in(editor.plan)}</span>
@@ -39,7 +47,10 @@ view Slider(setting: Setting) {
       step={setting.step}
       value={setting.value_in(editor.plan)}
       on.input={preview(setting, value)}
-      on.change={editor.commit()}
+      on.change={commit()}
+      on.keydown={@held_key = event}
+      on.keyup={@held_key = none}
+      on.pointerdown={@held_key = none}
     />
   </label>
 }
