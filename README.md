@@ -28,6 +28,9 @@ its numbers.
 *Undo* goes back 200 steps, and a reload forgets them. Holding an arrow key, on a handle or a slider,
 is one step. A half-drawn field or path goes when another tool is chosen.
 
+If the plan in the browser can't be read, the page opens on the first example and says so. It offers the
+old text as a file, unchanged, through any edits and reloads, until you dismiss that.
+
 ## The rules that it keeps
 
 **The liquid on the field, outside it and in the tank adds up to what was loaded.** This is proved,
@@ -125,10 +128,6 @@ drift further than it shows.
   tank, and lets out none. The step in which the tank empties doesn't count.
 - The resume marks are for the times that are on the map, but the list always has the suggested ones.
   So under *As drawn*, the marks say that they don't go with it.
-
-## Open questions for the owner
-
-- **Should more be kept?** A saved plan that can't be read gives way to the first example without a word.
 
 ## The code
 

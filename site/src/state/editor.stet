@@ -6,7 +6,9 @@ import ../rules/parts { Part }
 import ../rules/plan { Plan }
 import ./drag
 
-live store = storage.slot("plan", Example.creek.plan(), on.outside_change: start_afresh())
+pub const plan_key = "plan"
+
+live store = storage.slot(plan_key, Example.creek.plan(), on.outside_change: start_afresh())
 
 // While something is being dragged, the page shows this. It's saved, as one step, at the end.
 var draft: Plan? = none

@@ -10,6 +10,7 @@ import ../state/files
 import ./advice { Advice }
 import ./buttons { IconButton }
 import ./help { Help }
+import ./unread_plans { UnreadPlans }
 
 pub view Header() {
   var shows_help = false
@@ -44,6 +45,7 @@ pub view Header() {
       label="How it works"
       on.click={@shows_help = true}
     />
+    <UnreadPlans/>
     if @shows_help { <Help on.close={@shows_help = false}/> }
   </header>
 }

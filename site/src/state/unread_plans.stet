@@ -1,0 +1,30 @@
+// Saved plans that couldn't be read. Their texts are kept aside until she dismisses them, since her
+// next change replaces the saved plan.
+import browser
+import json
+import storage
+import ../rules/plan { Plan }
+import ./editor { plan_key }
+
+live store = storage.slot("unread-plans", List<Text>())
+live other_tabs = storage.watch(plan_key, on.outside_change: keep_if_unreadable())
+
+pub live texts = @store.value
+
+task check_saved_plan { keep_if_unreadable() }
+
+fn keep_if_unreadable() {
+  text = Storage.get(:local, plan_key) else return
+  if json.try_decode<Plan>(text) is none {
+    @store.change(kept => if not kept.has(text) { kept.push(text) })
+  }
+}
+
+pub fn download(text: Text) { Files.download(File([text], "unread-spray-plan.json")) }
+
+pub fn dismiss(text: Text) {
+  // If it stayed in the plan's place, it would be found again at the next visit. The plan's slot
+  // can't replace it, since that doesn't save a value that it already has.
+  _ = Storage.set_if_unchanged(:local, plan_key, text, json.encode(editor.saved))
+  @store.change(kept => kept.retain(other => other != text))
+}
