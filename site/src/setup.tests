@@ -61,3 +61,13 @@ test "dragging a slider shows each value, and is undone in one step" {
   tab.click("Undo")
   expect saved_plan(tab) == one_pass()
 }
+
+test "on a laptop, every slider is in sight and clear of its label" {
+  tab = open_with(one_pass())
+  for (width, height) in [(1280, 720), (1440, 900), (1440, 940)] {
+    tab.resize(width, height)
+    (panel, last) = (tab.bounding_box(css(".setup")), tab.bounding_box("Target dose"))
+    expect last.y + last.height <= panel.y + panel.height
+    expect not tab.overflows_horizontally(css(".slider span", text: "Cruising speed"))
+  }
+}
