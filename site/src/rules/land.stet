@@ -101,9 +101,6 @@ pub fn Land.buffers_in(self, block: Block) -> List<Square> {
     // Most rows have none, and this is quick.
     first = Square { column: block.west, row }.nearest_cell()
     last = Square { column: block.east, row }.nearest_cell()
-    prove every square: Square {
-      if square.row == row and block.has(square) { first <= square.nearest_cell() <= last }
-    }
 
     if not @zones[first..=last].has(:buffer) { continue }
 

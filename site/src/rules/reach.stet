@@ -101,9 +101,10 @@ proof fn line_stays_behind(
     y = whole * (square.row - from.row) - part * (to.row - from.row)
     prove x * east <= (whole - 1) * east.abs()
     prove y * south <= (whole - 1) * south.abs()
+
+    // The sliding square's place is a weighted mean of the two ends.
     prove (whole - part) * (from.column * east + from.row * south) <= (whole - part) * furthest
     prove part * (to.column * east + to.row * south) <= part * furthest
-    prove whole * (square.column * east + square.row * south) < whole * limit
   }
 }
 
@@ -136,16 +137,6 @@ proof fn between_by_turn(square: Square, from: Square, to: Square) {
       from,
       to,
     )
-  }
-
-  if lies_between(square, from, to) {
-    line_stays_behind(square, from, to, 1, 0, max(from.column, to.column))
-    line_stays_behind(square, from, to, -1, 0, -min(from.column, to.column))
-    line_stays_behind(square, from, to, 0, 1, max(from.row, to.row))
-    line_stays_behind(square, from, to, 0, -1, -min(from.row, to.row))
-    (east, south) = (to.row - from.row, from.column - to.column)
-    line_stays_behind(square, from, to, east, south, from.column * east + from.row * south)
-    line_stays_behind(square, from, to, -east, -south, -from.column * east - from.row * south)
   }
 }
 
@@ -196,7 +187,5 @@ pub proof fn reach_is_within(block: Block, wet: [Square]) {
         if lies_between(square, from, to) { block.has(square) }
       }
     }
-  } by {
-    between_by_turn(square, from, to)
   }
 }

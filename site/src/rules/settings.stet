@@ -2,16 +2,16 @@
 import ./plan { Plan }
 import ./valve { longest_delay, tick_ms }
 
-pub table Setting | label: Str    | least: Int | most: Int     | step: Int {
-  wind_speed      | "Wind speed"  | 0          | 800           | 10
-  wind_from       | "Wind from"   | 0          | 355           | 5
-  opening         | "Opening lag" | 0          | longest_delay | 1
-  closing         | "Closing lag" | 0          | longest_delay | 1
-  swath           | "Swath"       | 300        | 800           | 10
-  height          | "Height"      | 100        | 500           | 10
-  cruise | "Cruising speed" | 100 | 1200 | 10
-  tank            | "Tank"        | 1          | 40            | 1
-  target          | "Target dose" | 10         | 100           | 1
+pub table Setting | label: Str       | least: Int | most: Int     | step: Int {
+  wind_speed      | "Wind speed"     | 0          | 800           | 10
+  wind_from       | "Wind from"      | 0          | 355           | 5
+  opening         | "Opening lag"    | 0          | longest_delay | 1
+  closing         | "Closing lag"    | 0          | longest_delay | 1
+  swath           | "Swath"          | 300        | 800           | 10
+  height          | "Height"         | 100        | 500           | 10
+  cruise          | "Cruising speed" | 100        | 1200          | 10
+  tank            | "Tank"           | 1          | 40            | 1
+  target          | "Target dose"    | 10         | 100           | 1
 }
 
 pub fn Setting.value_in(self, plan: Plan) -> Int {

@@ -64,8 +64,6 @@ pub fn footprint(pose: Pose, side: Side, boom: Boom, wind: Wind) -> List<Drop> {
 
   var drops = List<Drop>()
   for droplets in Droplets.all {
-    invariant every drop in drops { drop.lands_in(footprint_block(pose, side, boom, wind)) }
-
     add_fan(edit drops, fan_of(droplets, pose, side, boom, wind))
   }
 

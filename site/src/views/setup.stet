@@ -20,7 +20,9 @@ pub view Setup() {
     <section>
       <h2>"Drone and job"</h2>
       <div class="sliders">
-        for setting in [Setting.swath, :height, :cruise, :tank, :target] { <Slider setting={setting}/> }
+        for setting in [Setting.swath, :height, :cruise, :tank, :target] {
+          <Slider setting={setting}/>
+        }
       </div>
     </section>
   </aside>
