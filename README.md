@@ -41,15 +41,16 @@ the ground gets the flow of each nozzle that's due to spray, or all that's left,
 refilled just when it's empty and there's spray to resume. How much a flow comes to in one step, where
 it lands, and whether one tank is enough, are only tested.
 
-**No ground is left dry by an empty tank without being listed.** It's proved that the dry stretches are
+***Refills* lists what a nozzle misses when the tank runs dry.** It's proved that the dry stretches are
 in order, and hold just the steps at which a valve is due to be open, with some flow, and the flight
-records no spray, apart from the step in which the tank empties. That a stretch isn't split or listed
-twice, and its distances along the path, are only tested.
+records no spray, apart from the step in which the tank empties. That spray is only recorded when some
+comes out, that a stretch isn't split or listed twice, and its distances along the path, are only tested.
 
 **Suggested switch times never put modeled spray in a buffer strip, or across one.** A nozzle's
 *reach* is the cells that its drops wet, and all the ground on a straight line between any two of them.
-In still air the drops land on one patch, and the reach is just those cells. For any plan, wind and lag,
-it's proved of each thing that you see or fly:
+In still air the drops land on one patch, and the reach is just those cells, without the corners of dry
+ones that a slanting line would clip. For any plan, wind and lag, it's proved of each thing that you
+see or fly:
 
 - **The ground.** Every cell that a strip touches holds no liquid, and the totals count none in a buffer.
 - **The list.** It has each of the flight's switches once, in order, and no others. A valve that's sent
@@ -67,7 +68,8 @@ it's proved of each thing that you see or fly:
 So that never spraying wouldn't pass, it's also proved of the plan's own tracks that a stretch where
 spray is drawn and no strip is in reach gets both its switches exactly one lag early, if it's longer
 than the closing lag and the pause before it is longer than the opening lag. The times of a stretch
-with less room are proved safe, and only tested to be as close as they can be.
+with less room are proved safe, and only tested to be as close as they can be. In still air, spray
+past the map's edge has to keep further from a strip, as the model below says.
 
 These proofs stop at the model: where the drone is at each step, where its drops fall, that
 "touches" takes in every cell that a strip overlaps, and which ground past the map's edge is in a
@@ -81,11 +83,12 @@ number of cells, and that the four on the page add up to the field's cells. The 
 grades are proved too, and so is that the cells cover the map. Which cells are inside the outline is
 only tested.
 
-**Only tested,** besides, are the editing, the laying of rows, and all that the page draws, including which flight each view
-is given. The answers are mostly worked out by hand. Generated plans are also flown from the CSV and
-the resume marks by a plain model of a pilot, in site/src/rules/pilot.tests, and generated strips and
-fields are compared with exact geometry. Zooming the timeline with Ctrl and the wheel isn't tested,
-since a test tab can't send that.
+**Only tested,** besides, are the editing and Undo, the laying of rows, the opening of older and
+unreadable plans, and all that the page draws, including which flight each view is given. The answers
+are mostly worked out by hand. Generated plans are also flown from the CSV and the resume marks by a
+plain model of a pilot, in site/src/rules/pilot.tests, which has slow models of the reach and the dry
+stretches too. Generated strips and fields are compared with exact geometry. Zooming the timeline with
+Ctrl and the wheel isn't tested, since a test tab can't send that.
 
 **Checked as it runs** are the limits on a plan, whenever one is changed or opened, that spray comes
 down somewhere, and that the list is only made from the suggested times. The proofs are about the code
@@ -97,7 +100,8 @@ This is a tool for tuning. Its model hasn't been checked against a real drone, a
 drift further than it shows.
 
 - The map is 96 m by 56, in cells of half a meter, and time moves in steps of 50 ms. A path can be
-  3 km long. The slowest flight of that length takes a few seconds to work out after each change.
+  3 km long. The slowest flight of that length takes a few seconds to work out after each change,
+  and up to half a minute if a gale blows it past many strips at the map's edge.
 - Tracks are tied to the path, so a change of speed doesn't move the spray. Moving a waypoint
   stretches them with its legs, and a new path gets new tracks. Flow is for each nozzle.
 - A new path's speed and flow, and *Slow for turns*, go by *Cruising speed*. Moving that changes no
@@ -125,7 +129,8 @@ drift further than it shows.
   nozzle. The drone never refills early to avoid that.
 - *Refills* lists each stretch that a nozzle misses because the tank ran dry, in order, for the times
   that are on the map. That's a run of steps at which it would have let out liquid from a bottomless
-  tank, and lets out none. The step in which the tank empties doesn't count.
+  tank, and lets out none. The step in which the tank empties doesn't count. One that's missed while
+  the drone hovers starts and ends at the path's end.
 - The resume marks are for the times that are on the map, but the list always has the suggested ones.
   So under *As drawn*, the marks say that they don't go with it.
 
