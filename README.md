@@ -20,6 +20,8 @@ It's written in Stet, whose pages are experimental. This one has only been tried
 3. **Play,** or drag along the ruler. The map and the totals show the ground at the playhead.
 4. **Choose *Suggested*** to send each switch early by its valve's lag, and to hold a nozzle off near
    a buffer. *List them* shows those times, and offers them as CSV.
+5. **Set margins** for the wind and the lags, since you never know those exactly. The suggested times
+   then hold throughout that range, and *Try other conditions* flies the same switches anywhere in it.
 
 The plan is kept in the browser, and *Save* writes it to a file. The question mark lists the keys.
 With no pointer, Tab to the map's cursor to draw or to read a dose, and press Enter on a handle to type
@@ -120,8 +122,10 @@ drift further than it shows.
   8 m/s. Drips, or a lull in the wind, could still wet such a strip.
 - A cell that a buffer touches isn't part of the field, even inside the outline. Liquid there, or off
   the map, counts as outside the field.
-- A strip can hang over the map's edge, and that part is a buffer like the rest. In still air the
-  suggested times go further, and allow no spray off the map where the nearest cell is a buffer's.
+- A strip can hang over the map's edge, and that part is a buffer like the rest. The suggested times go
+  further, since a real creek runs on. In any wind of the range, they let no drop land off the map where
+  the nearest cell is a buffer's, even if the strip is upwind. That guard goes by where drops land, and
+  not by the ground between the bands. The totals and *As drawn*'s verdict don't go by it.
 - A cell is on target from 80 to 120% of the target dose, and missed below 25%.
 - An empty tank is refilled in full, and the trip home isn't on the timeline. The resume mark is one
   opening lag before the spray has to start again, and the drone passes it at the drawn speed. If all
@@ -133,6 +137,22 @@ drift further than it shows.
   the drone hovers starts and ends at the path's end.
 - The resume marks are for the times that are on the map, but the list always has the suggested ones.
   So under *As drawn*, the marks say that they don't go with it.
+
+### Margins and trials
+
+- The *range* is every combination of wind speed, direction, opening lag and closing lag, each within
+  its margin of the set value, in steps of 0.1 m/s, 5° and 50 ms. A step below zero counts as zero, and
+  one may pass a slider's top. Each is steady throughout a flight. *Lay rows* and the drafted tracks
+  ignore the margins, which start at zero.
+- Suggested switches go early by the set lags. A margin takes away a step of spray only if that could
+  bring a buffer into reach somewhere in the range, which includes the longest final hover.
+- A switch gives "Margin" as its reason if the list with no margins doesn't have it at that time.
+- *As drawn* is "At risk within the margins" if some flight in the range lets out liquid with a buffer
+  in reach. An open valve with no flow, or with an empty tank, doesn't count. The advice line's warnings
+  about buffers come before all its other advice.
+- A trial needs a margin, and changes only the flight that's shown. The list, its CSV and the range stay
+  those of the plan. It isn't saved, and is no step of Undo. It ends when you end it, reload or open
+  another plan, or when the plan's wind, lags or margins change, even by Undo or in another tab.
 
 ## The code
 
