@@ -59,3 +59,19 @@ test "in still air, a creek holds a nozzle off only while its drops would land t
   times = "On 1.10, Off 7.90, On 8.50, Off 11.30"
   expect listed_times(tab) == [times, times]
 }
+
+test "spray that's blown off the map is held off where a creek would run on" {
+  route = [meters(8, 1), meters(88, 1)]
+  tab = open_with(Plan { ..top_row_in_gale(180), route, strips: [creek_ahead] })
+  tab.click("Suggested")
+  expect tab.texts(css(".liquid dd")) == ["0.000 L", "1.104 L", "none", "6.896 L", "8.000 L"]
+  times = "On 1.10, Off 7.90, On 8.50, Off 11.30"
+  expect listed_times(tab) == [times, times]
+}
+
+test "as drawn, spray beyond the end of a creek isn't counted or marked" {
+  route = [meters(8, 1), meters(88, 1)]
+  tab = open_with(Plan { ..top_row_in_gale(180), route, strips: [creek_ahead], right: [] })
+  expect tab.texts(css(".verdict")) == ["Buffers dry", "Buffers dry"]
+  expect tab.count(css(".lane .hit")) == 0
+}

@@ -40,15 +40,12 @@ spec fn is_drawn(tick: Int, side: Side, plan: Plan, flight: Flight) -> Bool {
   pose.along < flight.length and any burst in track { burst.from <= pose.along < burst.to }
 }
 
-// Nothing that a strip touches is within the reach of these drops.
+// Nothing that a strip touches is within the reach of these drops, and none lands off the map where
+// the nearest cell is a buffer's.
 spec fn spares_buffers(drops: [Drop], plan: Plan) -> Bool {
   opaque
-  if plan.wind.speed == 0 {
-    every drop in drops { not plan.strips.any(strip => strip.touches(drop.cell)) }
-  } else {
-    (every drop in drops { not is_touched(drop.square(), plan) })
-      and not crosses_buffer(drops, plan)
-  }
+  (every drop in drops { not plan.strips.any(strip => strip.touches(drop.cell)) })
+    and not (plan.wind.speed > 0 and crosses_buffer(drops, plan))
 }
 
 spec fn crosses_buffer(drops: [Drop], plan: Plan) -> Bool {
@@ -133,38 +130,36 @@ fn is_clear(pose: Pose, side: Side, plan: Plan, land: Land) -> Bool {
   proved require land.is_survey_of(plan.outline, plan.strips)
   claim result == spares_buffers(footprint(pose, side, plan.boom, plan.wind), plan)
 
-  if plan.wind.speed > 0 { return not reaches_buffer(pose, side, plan, land) }
+  block = footprint_block(pose, side, plan.boom, plan.wind)
+  near = land.buffers_in(block)
+  proof reach_is_in_block(footprint(pose, side, plan.boom, plan.wind), block)
+  if near.is_empty() { return true }
 
-  // In still air, a drop that's off the map is judged by the nearest cell, which errs toward a
-  // strip.
-  footprint(pose, side, plan.boom, plan.wind).all(drop => land.zone(drop.cell) != :buffer)
+  // A drop that's off the map is judged by the nearest cell, since a real creek runs on.
+  drops = footprint(pose, side, plan.boom, plan.wind)
+  drops.all(drop => land.zone(drop.cell) != :buffer) and not crosses(drops, near, plan, land)
 }
 
 fn reaches_buffer(pose: Pose, side: Side, plan: Plan, land: Land) -> Bool {
   proved require land.is_survey_of(plan.outline, plan.strips)
 
-  spec drops = footprint(pose, side, plan.boom, plan.wind)
+  spec wet = footprint(pose, side, plan.boom, plan.wind)
   claim result
-    == ((any drop in drops { is_touched(drop.square(), plan) })
-      or (plan.wind.speed > 0 and crosses_buffer(drops, plan)))
+    == ((any drop in wet { is_touched(drop.square(), plan) })
+      or (plan.wind.speed > 0 and crosses_buffer(wet, plan)))
 
   block = footprint_block(pose, side, plan.boom, plan.wind)
   near = land.buffers_in(block)
-  proof reach_is_in_block(drops, block)
+  proof reach_is_in_block(footprint(pose, side, plan.boom, plan.wind), block)
   if near.is_empty() { return false }
-  wet = footprint(pose, side, plan.boom, plan.wind).map(drop => drop.square())
-  if wet.any(square => is_buffer(square, plan, land)) { return true }
+  drops = footprint(pose, side, plan.boom, plan.wind)
+  drops.any(drop => is_buffer(drop.square(), plan, land)) or crosses(drops, near, plan, land)
+}
 
+fn crosses(drops: [Drop], near: [Square], plan: Plan, land: Land) -> Bool {
   // In still air all the droplets land on one patch, which has no gaps.
-  if plan.wind.speed == 0 { return false }
-  touched = near.filter(square => is_buffer(square, plan, land))
-  prove every square: Square { is_buffer(square, plan, land) == is_touched(square, plan) }
-  prove every square: Square {
-    touched.has(square) == (block.has(square) and is_touched(square, plan))
-  }
-
-  prove wet == drops.map(drop => drop.square())
-  reaches(wet, touched)
+  plan.wind.speed > 0
+    and reaches(drops.map(drop => drop.square()), near.filter(it => is_buffer(it, plan, land)))
 }
 
 proof fn reach_is_in_block(drops: [Drop], block: Block) {

@@ -42,7 +42,7 @@ test "the part of a strip that hangs over the map's edge is kept clear too" {
   expect Mission(Plan { ..plan, strips: [strip] }, :suggested).commands(:left) == []
 }
 
-test "a strip at the map's edge holds nothing off if it's upwind of all the spray" {
+test "a strip at the map's edge holds off spray beyond it, even if it's upwind of all that" {
   // The left nozzle's nearest drop lands 3.2 m off the map. In half the wind, the right one's
   // lands in the strip.
   edge = [meters(6, 0), meters(90, 0)]
@@ -54,9 +54,14 @@ test "a strip at the map's edge holds nothing off if it's upwind of all the spra
     wind: Wind { speed: 800, from: 180 },
   }
 
-  expect Mission(plan, :suggested).commands(:left) == [Span { from: 28, to: 232 }]
+  expect Mission(plan, :suggested).commands(:left) == []
   halved = Mission(Plan { ..plan, wind: Wind { speed: 400, from: 180 } }, :suggested)
   expect halved.commands(:right) == []
+
+  // A strip that stops short of the edge isn't taken to run on.
+  inland = Strip { from: meters(6, 2), to: meters(90, 2), width: 100 }
+  expect Mission(Plan { ..plan, strips: [inland] }, :suggested).commands(:left)
+    == [Span { from: 28, to: 232 }]
 }
 
 test "a burst that runs past the end of the path stops there" {
@@ -65,7 +70,7 @@ test "a burst that runs past the end of the path stops there" {
   expect Mission(plan, :suggested).commands(:left) == [Span { from: 248, to: 272 }]
 }
 
-test "in a wind, a nozzle is held off just when a strip is within its reach" (
+test "in a wind, a nozzle is held off just when a strip is in reach, or would be if it ran on" (
   seed: u32,
   boom: Boom,
   wind: Wind,
@@ -74,7 +79,8 @@ test "in a wind, a nozzle is held off just when a strip is within its reach" (
   blowing = Wind { ..wind, speed: each(max(wind.speed, 1), 800) }
   mission = Mission(one_puff(seed, boom, blowing), :suggested)
   if mission.flight.ticks() == 0 { return }
-  expect mission.is_open(:left, 0) == not reaches_a_strip(mission, :left, 0)
+  expect mission.is_open(:left, 0)
+    == not (reaches_a_strip(mission, :left, 0) or wets_a_strip(mission, :left, 0))
 }
 
 test "in still air, a nozzle is held off just when its drops would wet a strip" (
