@@ -16,7 +16,7 @@ test "each slider shows its value in its own unit, and keeps it after a reload" 
   slide(tab, "Tank", 12)
   slide(tab, "Target dose", 55)
   tab.reload()
-  expect tab.texts(css(".reading"))
+  expect tab.texts(css(".setup .reading"))
     == ["3.4 m/s", "135° SE", "250 ms", "1500 ms", "6.5 m", "3.0 m", "7.3 m/s", "12 L", "55 L/ha"]
   expect tab.attribute(css(".rose path"), "transform") == "rotate(135)"
 }
@@ -68,6 +68,10 @@ test "on a laptop, every slider is in sight and clear of its label" {
     tab.resize(width, height)
     (panel, last) = (tab.bounding_box(css(".setup")), tab.bounding_box("Target dose"))
     expect last.y + last.height <= panel.y + panel.height
-    expect not tab.overflows_horizontally(css(".slider span", text: "Cruising speed"))
+    margin = tab.bounding_box("Lag margin")
+    expect margin.y + margin.height <= F64(height)
+    for label in ["Cruising speed", "Wind direction margin"] {
+      expect not tab.overflows_horizontally(css(".slider span", text: label))
+    }
   }
 }

@@ -1,5 +1,5 @@
 import ./samples { meters, one_pass, random_curve }
-import ./spray { Wind }
+import ./spray { SetWind, Wind }
 
 fn pairs(keys: [Key]) -> List<(Int, Int)> { keys.map(key => (key.at, key.value)) }
 
@@ -62,7 +62,7 @@ fn circuit_at(x: Int, y: Int, wind: Wind) -> Plan {
   Plan { ..one_pass(), outline, route: outline + [outline[0]], wind }
 }
 
-test "nozzles are fitted the same in a corner of the map as in its middle" (wind: Wind) {
+test "nozzles are fitted the same in a corner of the map as in its middle" (wind: SetWind) {
   (x, y) = each((0, 0), (76, 40))
   for side in Side.all {
     expect fitted_bursts(circuit_at(x, y, wind), side)

@@ -4,7 +4,7 @@ import ./pilot { missed_stretches }
 import ./plan { Plan, Timing }
 import ./replay { Replay }
 import ./samples { busy_pass, one_pass }
-import ./valve { Lag }
+import ./valve { Lag, SetLag }
 
 fn listed(end: Run) -> List<(Side, Int, Int)> {
   dry_stretches_of(end).map(dry => (dry.side, dry.ticks.from, dry.ticks.to))
@@ -33,7 +33,7 @@ test "nothing is missed where there's no flow, or where the refill comes in time
 
 test "the dry stretches are what only a far larger tank would have sprayed" (
   seed: u32,
-  lag: Lag,
+  lag: SetLag,
   timing: Timing,
 ) {
   set_time_limit(120s)

@@ -1,7 +1,7 @@
 import ./land { Strip }
 import ./pilot { reaches_a_strip, wets_a_strip }
 import ./samples { ditch_at, meters, one_pass, one_puff }
-import ./spray { Boom, Wind }
+import ./spray { Boom, SetWind, Wind }
 
 // In these plans a tick is 30 cm, and the lags are 12 ticks to open and 8 to close.
 test "each nozzle follows its own track" {
@@ -73,7 +73,7 @@ test "a burst that runs past the end of the path stops there" {
 test "in a wind, a nozzle is held off just when a strip is in reach, or would be if it ran on" (
   seed: u32,
   boom: Boom,
-  wind: Wind,
+  wind: SetWind,
 ) {
   set_time_limit(120s)
   blowing = Wind { ..wind, speed: each(max(wind.speed, 1), 800) }

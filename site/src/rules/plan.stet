@@ -3,10 +3,11 @@ import json { Json }
 import ./curve { FlowCurve, Gauge, Key, SpeedCurve }
 import ./geometry { Point }
 import ./land { Strip }
+import ./margins { Margins, Range }
 import ./route { Route, longest_route }
 import ./spans { Span }
-import ./spray { Boom, Side, Wind }
-import ./valve { Lag }
+import ./spray { Boom, SetWind, Side, Wind }
+import ./valve { Lag, SetLag }
 
 pub const most_corners = 100
 pub const most_strips = 30
@@ -37,12 +38,13 @@ pub data Plan {
   left: Bursts,
   right: Bursts,
   boom: Boom,
-  lag: Lag,
-  wind: Wind,
+  lag: SetLag,
+  wind: SetWind,
   tank: Liters,
   target: LitersPerHectare,
   // New tracks are drafted for this speed. The flight itself goes by the speed track.
   cruise: Speed,
+  margins: Margins = Margins {},
 }
 
 pub Plan is Json {
@@ -78,8 +80,8 @@ data PlanV1 {
   left: Bursts,
   right: Bursts,
   boom: Boom,
-  lag: Lag,
-  wind: Wind,
+  lag: SetLag,
+  wind: SetWind,
   tank: Liters,
   target: LitersPerHectare,
 }
@@ -117,6 +119,8 @@ pub fn Plan.blank() -> Plan {
     cruise: 600,
   }
 }
+
+pub fn Plan.range(self) -> Range { Range { wind: @wind, lag: @lag, margins: @margins } }
 
 pub fn Plan.keys(self, gauge: Gauge) -> [Key] {
   match gauge {

@@ -5,14 +5,14 @@ import ./replay { Replay }
 import ./samples { busy_pass, meters, one_pass, thirsty_pass, top_row_in_gale }
 import ./spans { Span }
 import ./switch_table { csv_of, rows_of }
-import ./valve { Lag }
+import ./valve { Lag, SetLag }
 
 test "the flight resumes 3.6 m before the tank ran dry, with the nozzles that were on" {
   refill = refill_at(Mission(Plan { ..one_pass(), right: [] }, :suggested), 206)
   expect (refill.restart.along, refill.resume.along) == (6180, 5820) and refill.sides == [:left]
 }
 
-test "resuming at the mark sprays just what the page paints after the refill" (lag: Lag) {
+test "resuming at the mark sprays just what the page paints after the refill" (lag: SetLag) {
   end = Replay(Mission(Plan { ..one_pass(), tank: 1, lag }, :suggested)).end
   refill = refill_at(end.mission, end.refills[0])
 
@@ -68,7 +68,7 @@ test "a mark waits until a creek is out of reach, and not just between the bands
 
 test "following each mark and the file sprays just what's painted, and no strip" (
   seed: u32,
-  lag: Lag,
+  lag: SetLag,
 ) {
   set_time_limit(120s)
   end = Replay(Mission(busy_pass(seed, lag), :suggested)).end
@@ -106,7 +106,7 @@ type BurstTicks = Int where 60 <= it <= 110
 
 test "one tank is said to be enough just when a far larger one would spray no more" (
   ticks: BurstTicks,
-  lag: Lag,
+  lag: SetLag,
   timing: Timing,
 ) {
   set_time_limit(120s)

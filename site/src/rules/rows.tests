@@ -1,6 +1,6 @@
 import ./geometry { distance_to_segment }
 import ./samples { meters, one_pass }
-import ./spray { Boom, Wind }
+import ./spray { Boom, SetWind, Wind }
 
 fn waypoints_for(plan: Plan) -> List<Point> { lay_rows(plan).waypoints }
 
@@ -56,7 +56,7 @@ test "on any field, the rows are parallel, whole swaths apart, and go back and f
   b: Point,
   c: Point,
   boom: Boom,
-  wind: Wind,
+  wind: SetWind,
 ) {
   waypoints = waypoints_for(Plan { ..one_pass(), outline: [a, b, c], boom, wind })
   edges = [(a, b), (b, c), (c, a)]
@@ -86,7 +86,7 @@ test "a field's rows in a corner of the map are the parts of its inland rows tha
   b: Point,
   c: Point,
   boom: Boom,
-  wind: Wind,
+  wind: SetWind,
 ) {
   // The field fits in 24 m by 14, and is moved from the middle of the map.
   inland = [a, b, c].map(corner => meters(36, 21).moved(corner.x / 4, corner.y / 4))

@@ -3,8 +3,8 @@ import ./land { Strip, cell_at, cell_count }
 import ./plan { Plan, Timing }
 import ./samples { ditch_at, meters, one_pass, thirsty_pass }
 import ./spans { Span }
-import ./spray { Boom, Wind }
-import ./valve { Lag }
+import ./spray { Boom, SetWind }
+import ./valve { Lag, SetLag }
 
 fn flown(plan: Plan, timing: Timing) -> Run {
   var run = Run(Mission(plan, timing))
@@ -124,9 +124,9 @@ test "the suggested times stop for a ditch, and spray on both sides of it" {
 
 test "in any wind, the suggested times keep a strip dry and the liquid adds up" (
   strip: Strip,
-  wind: Wind,
+  wind: SetWind,
   boom: Boom,
-  lag: Lag,
+  lag: SetLag,
 ) {
   set_time_limit(120s)
   run = flown(Plan { ..one_pass(), strips: [strip], wind, boom, lag, tank: 1 }, :suggested)

@@ -3,12 +3,15 @@ import random
 import ./curve { Key }
 import ./geometry { Point }
 import ./land { Strip }
+import ./margins { Margins }
 import ./plan { Plan }
 import ./spans { Span }
 import ./spray { Boom, Wind }
 import ./valve { Lag }
 
 pub fn meters(x: Int, y: Int) -> Point { Point { x: x * 100, y: y * 100 } }
+
+pub const widest_margins = Margins { speed_steps: 30, turn_steps: 9, lag_steps: 6 }
 
 // An 84 m pass at 6 m/s, which takes 14 s. It sprays the 60 m from x = 18 to x = 78, so for 10 s,
 // and each nozzle gives 3.6 L/min. That's 1.2 L on a 5 m swath, or 40 L/ha. The valves take 0.6 s

@@ -1,17 +1,21 @@
 // The numbers in a plan that are set with sliders.
+import ./margins { most_lag_steps, most_speed_steps, most_turn_steps, speed_step, turn_step }
 import ./plan { Plan }
 import ./valve { longest_delay, tick_ms }
 
-pub table Setting | label: Str       | least: Int | most: Int     | step: Int {
-  wind_speed      | "Wind speed"     | 0          | 800           | 10
-  wind_from       | "Wind from"      | 0          | 355           | 5
-  opening         | "Opening lag"    | 0          | longest_delay | 1
-  closing         | "Closing lag"    | 0          | longest_delay | 1
-  swath           | "Swath"          | 300        | 800           | 10
-  height          | "Height"         | 100        | 500           | 10
-  cruise          | "Cruising speed" | 100        | 1200          | 10
-  tank            | "Tank"           | 1          | 40            | 1
-  target          | "Target dose"    | 10         | 100           | 1
+pub table Setting | label: Str              | least: Int | most: Int        | step: Int {
+  wind_speed      | "Wind speed"            | 0          | 800              | 10
+  wind_from       | "Wind from"             | 0          | 355              | 5
+  opening         | "Opening lag"           | 0          | longest_delay    | 1
+  closing         | "Closing lag"           | 0          | longest_delay    | 1
+  swath           | "Swath"                 | 300        | 800              | 10
+  height          | "Height"                | 100        | 500              | 10
+  cruise          | "Cruising speed"        | 100        | 1200             | 10
+  tank            | "Tank"                  | 1          | 40               | 1
+  target          | "Target dose"           | 10         | 100              | 1
+  speed_margin    | "Wind speed margin"     | 0          | most_speed_steps | 1
+  turn_margin     | "Wind direction margin" | 0          | most_turn_steps  | 1
+  lag_margin      | "Lag margin"            | 0          | most_lag_steps   | 1
 }
 
 pub fn Setting.value_in(self, plan: Plan) -> Int {
@@ -25,6 +29,9 @@ pub fn Setting.value_in(self, plan: Plan) -> Int {
     :cruise => plan.cruise
     :tank => plan.tank
     :target => plan.target
+    :speed_margin => plan.margins.speed_steps
+    :turn_margin => plan.margins.turn_steps
+    :lag_margin => plan.margins.lag_steps
   }
 }
 
@@ -49,6 +56,9 @@ pub fn Setting.applied(self, take plan: Plan, wanted: Int) -> Plan {
     :cruise => plan.cruise = value
     :tank => plan.tank = value
     :target => plan.target = value
+    :speed_margin => plan.margins.speed_steps = value
+    :turn_margin => plan.margins.turn_steps = value
+    :lag_margin => plan.margins.lag_steps = value
   }
 
   plan
@@ -63,9 +73,11 @@ pub fn Setting.text_in(self, plan: Plan) -> Text {
     // An older plan's top speed may fall between two steps of the slider.
     :cruise => "{(F64(value) / 100.0).to_fixed(if value % 10 == 0 { 1 } else { 2 })} m/s"
     :wind_from => "{value}° {compass[(value + 22) / 45 % 8]}"
-    :opening | :closing => "{value * tick_ms} ms"
+    :opening | :closing | :lag_margin => "{value * tick_ms} ms"
     :swath | :height => "{(F64(value) / 100.0).to_fixed(1)} m"
     :tank => "{value} L"
     :target => "{value} L/ha"
+    :speed_margin => "{(F64(value * speed_step) / 100.0).to_fixed(1)} m/s"
+    :turn_margin => "{value * turn_step}°"
   }
 }

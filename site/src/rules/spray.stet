@@ -15,7 +15,7 @@ table Droplets | share: F64 | fall_speed: F64 | blur: F64 {
   fine         | 0.08       | 200.0           | 170.0
 }
 
-pub type WindSpeed = Int where 0 <= it <= 800
+pub type WindSpeed = Int where 0 <= it <= 1100
 pub type Bearing = Int where 0 <= it < 360
 pub type Swath = Int where 300 <= it <= 800
 pub type Height = Int where 100 <= it <= 500
@@ -23,6 +23,9 @@ pub type Height = Int where 100 <= it <= 500
 // As in a forecast, `from` is where the wind comes from, in degrees clockwise from north.
 pub data Wind { speed: WindSpeed, from: Bearing }
 pub Wind is Json
+
+// A wind that a plan can be set to. Only a margin takes it any higher.
+pub type SetWind = Wind where it.speed <= 800
 
 // Each of the two nozzles covers half of the swath.
 pub data Boom { swath: Swath, height: Height }

@@ -6,7 +6,7 @@ import ./samples { busy_pass, one_pass }
 import ./spans { Span }
 import ./spray { Side }
 import ./switches { bursts_left_out }
-import ./valve { Lag }
+import ./valve { Lag, SetLag }
 
 test "the file has both nozzles, and an odd tick keeps its last 50 ms" {
   plan = Plan { ..one_pass(), right: [Span { from: 1230, to: 3030 }] }
@@ -31,7 +31,7 @@ test "a valve with no lag is shut at the very end of the path" {
     == ["0.00,0.00,Left,On", "14.00,84.00,Left,Off"]
 }
 
-test "flying the file sprays just what the page paints, and no strip" (seed: u32, lag: Lag) {
+test "flying the file sprays just what the page paints, and no strip" (seed: u32, lag: SetLag) {
   set_time_limit(120s)
   end = Replay(Mission(Plan { ..busy_pass(seed, lag), tank: 40 }, :suggested)).end
   orders = read_orders(csv_of(rows_of(end.mission)))
@@ -46,7 +46,7 @@ test "flying the file sprays just what the page paints, and no strip" (seed: u32
 
 test "the bursts that are said to be left out are those that flying the file leaves dry" (
   seed: u32,
-  lag: Lag,
+  lag: SetLag,
 ) {
   set_time_limit(120s)
   plan = Plan { ..busy_pass(seed, lag), speed: [Key { at: 0, value: 1200 }] }

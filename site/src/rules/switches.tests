@@ -1,8 +1,8 @@
 import ./land { Strip }
 import ./plan { Plan }
 import ./samples { busy_pass, ditch_at, one_pass }
-import ./spray { Wind }
-import ./valve { Lag }
+import ./spray { SetWind }
+import ./valve { Lag, SetLag }
 
 test "a burst at the very start can't go early, and one that's too short is left out" {
   left = [Span { from: 0, to: 3000 }, Span { from: 6000, to: 6060 }]
@@ -15,7 +15,7 @@ test "a burst at the very start can't go early, and one that's too short is left
   expect bursts_left_out(mission) == 1
 }
 
-test "the list has just the commands that are flown" (strip: Strip, wind: Wind, lag: Lag) {
+test "the list has just the commands that are flown" (strip: Strip, wind: SetWind, lag: SetLag) {
   mission = Mission(Plan { ..one_pass(), strips: [ditch_at(48), strip], wind, lag }, :suggested)
   for side in Side.all {
     listed = switches_of(mission).filter(it => it.side == side).map(it => (it.is_on, it.sent))
@@ -49,7 +49,7 @@ test "the two nozzles' switches are merged in order, each with its drawn time an
 
 test "each drawn stretch that gets any spray has both its drawn times on the list" (
   seed: u32,
-  lag: Lag,
+  lag: SetLag,
 ) {
   set_time_limit(120s)
   mission = Mission(busy_pass(seed, lag), :suggested)

@@ -5,7 +5,7 @@ import ./pilot { reaches_a_strip }
 import ./plan { Plan }
 import ./replay { Replay }
 import ./samples { ditch_at, meters, one_pass, one_puff }
-import ./spray { Bearing, Boom, Wind }
+import ./spray { Bearing, Boom, SetWind, Wind }
 import ./valve { Lag }
 
 fn drawn(plan: Plan) -> Run { Replay(Mission(plan, :drawn)).end }
@@ -65,7 +65,7 @@ fn scene_at(corner: (Int, Int), strip: Strip, wind: Wind, boom: Boom) -> Run {
 
 test "a strip is reported to get the same spray in a corner of the map as in its middle" (
   strip: Strip,
-  wind: Wind,
+  wind: SetWind,
   boom: Boom,
 ) {
   set_time_limit(120s)

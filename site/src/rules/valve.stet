@@ -7,11 +7,14 @@ pub const tick_ms = 50
 pub const ticks_per_second = 1000 / tick_ms
 pub const longest_delay = 30
 
-pub type Delay = Int where 0 <= it <= longest_delay
+pub type Delay = Int where 0 <= it <= 36
 
 // How long the spray takes to start after "on" is sent, and to stop after "off".
 pub data Lag { opening: Delay, closing: Delay }
 pub Lag is Json
+
+// Lags that a plan can be set to. Only a margin makes them any longer.
+pub type SetLag = Lag where it.opening <= longest_delay and it.closing <= longest_delay
 
 // A command sends "on" at its `from`, and "off" at its `to`.
 pub fn Lag.sprays(self, command: Span, tick: Int) -> Bool {

@@ -39,7 +39,7 @@ test "with no lag, the spray is just what's allowed" (allowed: List<Bool>) {
 test "stretches with room around them are sprayed from end to end" (lag: Lag, lengths: List<u8>) {
   var allowed = List<Bool>()
   for i, length in lengths[..min(lengths.size, 8)] {
-    allowed.grow_by(longest_delay + 1 + Int(length) % 5, i % 2 == 1)
+    allowed.grow_by(max(lag.opening, lag.closing) + 1 + Int(length) % 5, i % 2 == 1)
   }
 
   commands = suggest(allowed, lag)

@@ -28,7 +28,7 @@ pub view Setup() {
   </aside>
 }
 
-view Slider(setting: Setting) {
+pub view Slider(setting: Setting) {
   // The browser moves the slider, and its change doesn't say whether a key did that.
   var held_key: KeyEvent? = none
 

@@ -6,6 +6,7 @@ import ../rules/run { Run }
 import ../state/editor
 import ../state/playback
 import ../state/results
+import ./margins { MarginSetup }
 import ./refills { RefillList }
 import ./switch_list { SwitchList }
 import ./words { area, clock, liters, percent, share, trace_amount }
@@ -26,6 +27,7 @@ pub view Totals() {
       </p>
       if @shows_switches { <SwitchList on.close={@shows_switches = false}/> }
     </section>
+    <MarginSetup/>
     <Liquid/>
     <FieldCoverage/>
     <RefillList/>

@@ -1,0 +1,75 @@
+import json
+import test_tabs { BrowserTab, css }
+import ./pages { open_file, open_with, open_with_text, saved_plan, slide }
+import ./rules/examples { Example }
+import ./rules/margins { Margins }
+import ./rules/plan { Plan }
+import ./rules/samples { top_row, widest_margins }
+
+with test_tabs
+
+fn readings(tab: BrowserTab) -> List<Text> { tab.texts(css(".margins .reading")) }
+
+test "the margins start at zero, go up to their widest, and are saved and undone" {
+  tab = open_with(top_row())
+  expect readings(tab) == ["0.0 m/s", "0°", "0 ms"]
+  sliders = ["Wind speed margin", "Wind direction margin", "Lag margin"]
+  for slider in sliders { tab.press_in(slider, "right") }
+
+  expect readings(tab) == ["0.1 m/s", "5°", "50 ms"]
+  for slider in sliders { tab.press_in(slider, "end") }
+
+  tab.click("Undo")
+  expect readings(tab) == ["3.0 m/s", "45°", "50 ms"]
+  tab.click("Redo")
+  tab.reload()
+  expect readings(tab) == ["3.0 m/s", "45°", "300 ms"]
+  tab.click("Save")
+  slide(tab, "Lag margin", 0)
+  open_file(tab, tab.downloads()[0].text())
+  expect saved_plan(tab) == Plan { ..top_row(), margins: widest_margins }
+}
+
+// The page saved this before it had margins.
+const older_plan = `{"stet_version":2,"outline":[{"x":1800,"y":1000},{"x":7800,"y":1000},`
+  + `{"x":7800,"y":3000},{"x":1800,"y":3000}],"strips":[],`
+  + `"route":[{"x":800,"y":1200},{"x":8800,"y":1200}],"speed":[{"at":0,"value":600}],`
+  + `"flow":[{"at":0,"value":360}],"left":[{"from":1000,"to":7000}],`
+  + `"right":[{"from":1000,"to":7000}],"boom":{"swath":500,"height":200},`
+  + `"lag":{"opening":12,"closing":8},"wind":{"speed":0,"from":270},"tank":8,"target":40,`
+  + `"cruise":600}`
+
+test "the examples have no margins, and nor does an older plan, from the browser or a file" {
+  expect Example.all.all(example => example.plan().margins == Margins {})
+  is_file = each(false, true)
+  tab = if is_file {
+    open_with(Plan { ..top_row(), margins: widest_margins })
+  } else {
+    open_with_text(older_plan)
+  }
+
+  if is_file { open_file(tab, older_plan) }
+  expect readings(tab) == ["0.0 m/s", "0°", "0 ms"] and saved_plan(tab) == top_row()
+}
+
+test "a plan's own wind and lags can't pass their sliders' tops, and nor can its margins" {
+  good = json.encode(Plan { ..top_row(), margins: widest_margins })
+  (from, to) = each(
+    (`"speed":0`, `"speed":810`),
+    (`"opening":12`, `"opening":31`),
+    (`"closing":8`, `"closing":31`),
+    (`"speed_steps":30`, `"speed_steps":31`),
+    (`"turn_steps":9`, `"turn_steps":10`),
+    (`"lag_steps":6`, `"lag_steps":7`),
+  )
+  expect json.try_decode<Plan>(good) is not none
+  expect json.try_decode<Plan>(good.replace(from, to)) is none
+}
+
+test "laying rows and drafting tracks ignore the margins" {
+  plan = Example.creek.plan()
+  tab = open_with(Plan { ..plan, route: [], left: [], right: [], margins: widest_margins })
+  for button in ["Lay rows", "Slow for turns", "Fit nozzles to field"] { tab.click(button) }
+
+  expect saved_plan(tab) == Plan { ..plan, margins: widest_margins }
+}
