@@ -1,12 +1,13 @@
 // A plain model of a person who flies what the page tells her. It shares no code with the valves
 // or the list of switches.
 import csv
+import ./flight { Pose }
 import ./land { GridLine }
 import ./mission { Mission }
 import ./plan { Plan }
 import ./replay { Replay }
 import ./run { Run }
-import ./spray { Side, footprint }
+import ./spray { Side, Wind, footprint }
 import ./valve { Lag }
 
 pub data Order { tick: Int, side: Side, is_on: Bool }
@@ -34,17 +35,49 @@ pub fn open_ticks(orders: [Order], side: Side, lag: Lag, end: Int) -> List<Int> 
   ticks
 }
 
+// Every wind within a plan's margins. Some may come twice.
+pub fn winds_within_margins(plan: Plan) -> List<Wind> {
+  (faster, turn) = (10 * plan.margins.speed_steps, 5 * plan.margins.turn_steps)
+  var winds = List<Wind>()
+  for speed in plan.wind.speed - faster..=plan.wind.speed + faster by 10 {
+    for from in plan.wind.from - turn..=plan.wind.from + turn by 5 {
+      winds.push(Wind { speed: max(speed, 0), from: (from + 360) % 360 })
+    }
+  }
+
+  winds
+}
+
+pub fn lags_within_margin(plan: Plan) -> List<Lag> {
+  steps = plan.margins.lag_steps
+  var lags = List<Lag>()
+  for opening in max(plan.lag.opening - steps, 0)..=plan.lag.opening + steps {
+    for closing in max(plan.lag.closing - steps, 0)..=plan.lag.closing + steps {
+      lags.push(Lag { opening, closing })
+    }
+  }
+
+  lags
+}
+
 pub fn wets_a_strip(mission: Mission, side: Side, tick: Int) -> Bool {
-  plan = mission.plan
-  footprint(mission.flight.poses[tick], side, plan.boom, plan.wind)
+  would_wet_a_strip(mission.plan, mission.flight.poses[tick], side, mission.plan.wind)
+}
+
+// A drop that's off the map is judged by the nearest cell.
+pub fn would_wet_a_strip(plan: Plan, pose: Pose, side: Side, wind: Wind) -> Bool {
+  footprint(pose, side, plan.boom, wind)
     .any(drop => plan.strips.any(strip => strip.touches(drop.cell)))
 }
 
-// Whether a square that a strip touches is wetted, or lies on a straight line between two that are.
 pub fn reaches_a_strip(mission: Mission, side: Side, tick: Int) -> Bool {
-  plan = mission.plan
+  would_reach_a_strip(mission.plan, mission.flight.poses[tick], side, mission.plan.wind)
+}
+
+// Whether a square that a strip touches is wetted, or lies on a straight line between two that are.
+pub fn would_reach_a_strip(plan: Plan, pose: Pose, side: Side, wind: Wind) -> Bool {
   var wet = List<(GridLine, GridLine)>()
-  for drop in footprint(mission.flight.poses[tick], side, plan.boom, plan.wind) {
+  for drop in footprint(pose, side, plan.boom, wind) {
     square: (GridLine, GridLine) =
       drop.off_map.map(it => (it.column, it.row)) else (drop.cell % 192, drop.cell / 192)
     if not wet.has(square) { wet.push(square) }

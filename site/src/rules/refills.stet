@@ -58,7 +58,7 @@ pub fn refill_at(mission: Mission, restart_tick: Int) -> Refill {
 
   // With the suggested times, she's never told to switch on a nozzle that would open over a buffer.
   claim if mission.timing == :suggested {
-    every side in result.sides { may_spray(restart_tick, side, mission.plan, mission.flight) }
+    every side in result.sides { may_spray(restart_tick, side, mission.plan) }
   }
 
   resume_tick = restart_tick - mission.plan.lag.opening
@@ -108,7 +108,7 @@ pub proof fn resuming_is_safe(
 
   // None of its spray reaches a buffer, or comes before the place where it's said to start.
   claim if is_sprayed {
-    may_spray(tick, side, run.mission.plan, run.mission.flight) and tick >= refill.restart_tick
+    may_spray(tick, side, run.mission.plan) and tick >= refill.restart_tick
   }
 
   // It gives all the spray that the page paints from there on.

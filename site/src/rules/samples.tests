@@ -45,6 +45,13 @@ pub fn top_row() -> Plan {
   }
 }
 
+// Strips that are 1 m wide, and run right across the map.
+pub const creek = Strip { from: meters(60, 0), to: meters(60, 56), width: 100 }
+
+pub fn creek_along(south: Int) -> Strip {
+  Strip { from: meters(0, south), to: meters(96, south), width: 100 }
+}
+
 // That pass from 5 m up in 8 m/s, so that its spray lands in bands 5, 10 and 20 m downwind.
 pub fn top_row_in_gale(from: Int) -> Plan {
   Plan { ..top_row(), boom: Boom { swath: 500, height: 500 }, wind: Wind { speed: 800, from } }

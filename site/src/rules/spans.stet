@@ -33,6 +33,19 @@ pub fn stretches(flags: [Bool]) -> List<Span> {
   found
 }
 
+// Each stretch of true flags starts `sooner` places sooner, and ends `later` places later.
+pub fn widened(flags: [Bool], sooner: Size, later: Size) -> List<Bool> {
+  claim result.size == flags.size
+  claim every at, flag in result {
+    flag == any other in at - later..=at + sooner { flags.get(other) == true }
+  }
+
+  List.filled_by(
+    flags.size,
+    at => flags[max(at - later, 0)..min(at + sooner + 1, flags.size)].has(true),
+  )
+}
+
 // Lengthens the last span if it ends at `at`, and otherwise starts another there.
 pub fn add_moment(edit spans: List<Span>, at: Int) {
   if spans.last() is some(last) and last.to == at {

@@ -72,9 +72,7 @@ pub fn switches_of(mission: Mission) -> List<Switch> {
 
   claim every side: Side {
     every tick: Int {
-      if list_sprays(result, side, mission.plan.lag, tick) {
-        may_spray(tick, side, mission.plan, mission.flight)
-      }
+      if list_sprays(result, side, mission.plan.lag, tick) { may_spray(tick, side, mission.plan) }
     }
   }
 

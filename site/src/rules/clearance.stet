@@ -1,0 +1,117 @@
+// Whether a nozzle's spray would get at a buffer strip, in one wind or in any of a plan's range.
+import ./flight { Flight, Pose }
+import ./land { Block, Land, Square }
+import ./plan { Plan }
+import ./reach { is_in_reach, reach_is_within, reaches }
+import ./spray { Drop, Side, Wind, footprint, footprint_block }
+
+// Off the map, a strip has the shape that it's drawn with. But a real creek runs on, so the guard
+// also allows no drop there whose nearest cell is a buffer's.
+pub type Edge = as_drawn | guarded
+
+// Something that a strip touches is within the nozzle's reach, or a drop lands behind the guard.
+pub spec fn endangers(pose: Pose, side: Side, wind: Wind, edge: Edge, plan: Plan) -> Bool {
+  opaque
+  drops = footprint(pose, side, plan.boom, wind)
+  (any drop in drops {
+    is_touched(drop.square(), plan)
+      or (edge == :guarded and plan.strips.any(strip => strip.touches(drop.cell)))
+  }) or (wind.speed > 0 and crosses_buffer(drops, plan))
+}
+
+spec fn crosses_buffer(drops: [Drop], plan: Plan) -> Bool {
+  opaque
+  any square: Square {
+    is_touched(square, plan) and is_in_reach(square, drops.map(drop => drop.square()))
+  }
+}
+
+spec fn is_touched(square: Square, plan: Plan) -> Bool {
+  plan.strips.any(strip => strip.touches(square.nearest_cell()))
+    and (square.is_on_map()
+      or plan.strips.any(strip => strip.touches_square(square.column, square.row)))
+}
+
+pub spec fn is_exposed(pose: Pose, side: Side, edge: Edge, plan: Plan) -> Bool {
+  opaque
+  any wind: Wind {
+    plan.range().has_wind(wind) and endangers(pose, side, wind, edge, plan)
+  }
+}
+
+// For each tick of a flight at which a nozzle may be open, whether some wind in the range would
+// take its spray to a buffer.
+pub fn exposures(
+  flight: Flight,
+  side: Side,
+  is_open: [Bool],
+  edge: Edge,
+  plan: Plan,
+  land: Land,
+) -> List<Bool> {
+  proved require land.is_survey_of(plan.outline, plan.strips), is_open.size == flight.poses.size
+  claim result.size == flight.poses.size
+  claim every tick, pose in flight.poses {
+    result[tick] == (is_open[tick] and is_exposed(pose, side, edge, plan))
+  }
+
+  winds = plan.range().winds()
+  List.filled_by(flight.poses.size, tick => {
+    is_open[tick]
+      and winds.any(wind => reaches_buffer(flight.poses[tick], side, wind, edge, plan, land))
+  })
+}
+
+pub fn reaches_buffer(
+  pose: Pose,
+  side: Side,
+  wind: Wind,
+  edge: Edge,
+  plan: Plan,
+  land: Land,
+) -> Bool {
+  proved require land.is_survey_of(plan.outline, plan.strips)
+  claim result == endangers(pose, side, wind, edge, plan)
+
+  spec drops = footprint(pose, side, plan.boom, wind)
+  block = footprint_block(pose, side, plan.boom, wind)
+  near = land.buffers_in(block)
+  proof reach_is_in_block(drops, block)
+  if near.is_empty() { return false }
+  wet = footprint(pose, side, plan.boom, wind).map(drop => drop.square())
+  if wet.any(square => is_shunned(square, edge, plan, land)) { return true }
+
+  // In still air all the droplets land on one patch, which has no gaps.
+  if wind.speed == 0 { return false }
+  touched = near.filter(square => is_buffer(square, plan, land))
+  prove every square: Square { is_buffer(square, plan, land) == is_touched(square, plan) }
+  prove every square: Square {
+    touched.has(square) == (block.has(square) and is_touched(square, plan))
+  }
+
+  prove wet == drops.map(drop => drop.square())
+  reaches(wet, touched)
+}
+
+proof fn reach_is_in_block(drops: [Drop], block: Block) {
+  require every drop in drops { block.has(drop.square()) }
+  claim every square: Square {
+    if is_in_reach(square, drops.map(drop => drop.square())) { block.has(square) }
+  }
+
+  reach_is_within(block, drops.map(drop => drop.square()))
+}
+
+fn is_shunned(square: Square, edge: Edge, plan: Plan, land: Land) -> Bool {
+  match edge {
+    :as_drawn => is_buffer(square, plan, land)
+    :guarded => land.zone(square.nearest_cell()) == :buffer
+  }
+}
+
+// A strip's ends are on the map, so one that touches a square off it touches the nearest cell too.
+pub fn is_buffer(square: Square, plan: Plan, land: Land) -> Bool {
+  land.zone(square.nearest_cell()) == :buffer
+    and (square.is_on_map()
+      or plan.strips.any(strip => strip.touches_square(square.column, square.row)))
+}
