@@ -4,6 +4,7 @@ import ./land { Block, Land, Square }
 import ./plan { Plan }
 import ./reach { is_in_reach, reach_is_within, reaches }
 import ./spray { Drop, Side, Wind, footprint, footprint_block }
+import ./wind_groups { Fans, WindGroup }
 
 // Off the map, a strip has the shape that it's drawn with. But a real creek runs on, so the guard
 // also allows no drop there whose nearest cell is a buffer's.
@@ -55,11 +56,62 @@ pub fn exposures(
     result[tick] == (is_open[tick] and is_exposed(pose, side, edge, plan))
   }
 
-  winds = plan.range().winds()
-  List.filled_by(flight.poses.size, tick => {
-    is_open[tick]
-      and winds.any(wind => reaches_buffer(flight.poses[tick], side, wind, edge, plan, land))
-  })
+  group = WindGroup(plan.range().winds(), plan.boom)
+  var exposed = List<Bool>(), culprit: Wind? = none
+  for tick, pose in flight.poses {
+    // The wind that was to blame at one tick nearly always is at the next.
+    if not is_open[tick] {
+      culprit = none
+    } else if not (culprit is some(wind) and reaches_buffer(pose, side, wind, edge, plan, land)) {
+      culprit = find_culprit(group, pose, side, edge, plan, land)
+    }
+
+    exposed.push(culprit is not none)
+  }
+
+  exposed
+}
+
+fn find_culprit(
+  group: WindGroup,
+  pose: Pose,
+  side: Side,
+  edge: Edge,
+  plan: Plan,
+  land: Land,
+) -> Wind? {
+  if group.parts.is_empty() {
+    return group.winds.first_where(wind => reaches_buffer(pose, side, wind, edge, plan, land))
+  }
+
+  fans = Fans(pose, side, plan.boom)
+  near = group.narrowed(fans, land.buffers_in(group.block(fans)))
+    .filter(square => is_shunned(square, edge, plan, land))
+  search(group, near, pose, side, edge, plan, land)
+}
+
+fn search(
+  group: WindGroup,
+  near: [Square],
+  pose: Pose,
+  side: Side,
+  edge: Edge,
+  plan: Plan,
+  land: Land,
+) -> Wind? {
+  if near.is_empty() { return none }
+  if group.parts.is_empty() {
+    return group.winds.first_where(wind => reaches_buffer(pose, side, wind, edge, plan, land))
+  }
+
+  fans = Fans(pose, side, plan.boom)
+  for part in group.parts {
+    if search(part, part.narrowed(fans, near), pose, side, edge, plan, land) is some(wind) {
+      return wind
+    }
+  }
+
+  none
 }
 
 pub fn reaches_buffer(

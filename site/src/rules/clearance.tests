@@ -1,4 +1,7 @@
+import ./curve { Key }
 import ./flight { fly }
+import ./geometry { Point }
+import ./land { Strip, survey }
 import ./margins { LagSteps, Margins }
 import ./mission { Mission, drawn_commands }
 import ./pilot { lags_within_margin, winds_within_margins, would_reach_a_strip, would_wet_a_strip }
@@ -117,6 +120,39 @@ test "a nozzle is held off just when some wind in the range would bring a strip 
   pose = mission.flight.poses.first() else return
   expect mission.is_open(:left, 0)
     == not winds_within_margins(plan).any(it => is_unsafe(plan, pose, :left, it))
+}
+
+test "at the widest margins, each run of exposed ticks ends just where trying every wind says" (
+  strip: Strip,
+  from: Point,
+  to: Point,
+  boom: Boom,
+  wind: SetWind,
+  edge: Edge,
+) {
+  set_time_limit(120s)
+  speed = [Key { at: 0, value: 1200 }]
+  plan = Plan {
+    ..top_row(),
+    route: [from, to],
+    strips: [strip],
+    speed,
+    boom,
+    wind,
+    margins: widest_margins,
+  }
+
+  flight = fly(plan.route, plan.speed, 0)
+  land = survey(plan.outline, plan.strips)
+  exposed = exposures(flight, :left, flight.poses.map(_ => true), edge, plan, land)
+  for tick, pose in flight.poses {
+    if tick > 0 and not exposed[tick - 1..min(tick + 2, exposed.size)].has(not exposed[tick]) {
+      continue
+    }
+
+    expect exposed[tick]
+      == winds_within_margins(plan).any(it => reaches_buffer(pose, :left, it, edge, plan, land))
+  }
 }
 
 test "no lag in the range sprays a strip, and no burst could be a step longer" (

@@ -59,20 +59,39 @@ fn not_beyond(squares: [Square], wet: [Square], east: Int, south: Int) -> List<S
     furthest = max(furthest, along(square, east, south))
   }
 
-  limit = furthest + max(east.abs() + south.abs(), 1)
-  prove every square in squares {
-    if is_in_reach(square, wet) { along(square, east, south) < limit }
-  } by {
-    prove every from in wet {
-      every to in wet {
-        if lies_between(square, from, to) { along(square, east, south) < limit }
-      }
-    } by {
-      line_stays_behind(square, from, to, east, south, furthest)
-    }
+  proof reach_stays_behind(wet, east, south, furthest)
+  not_past(squares, east, south, furthest)
+}
+
+// Leaves out the squares that are wholly further in some direction than `furthest`.
+pub fn not_past(squares: [Square], east: Int, south: Int, furthest: Int) -> List<Square> {
+  claim every square: Square {
+    result.has(square) == (squares.has(square) and is_behind(square, east, south, furthest))
   }
 
+  limit = furthest + max(east.abs() + south.abs(), 1)
   squares.filter(square => along(square, east, south) < limit)
+}
+
+pub spec fn is_behind(square: Square, east: Int, south: Int, furthest: Int) -> Bool {
+  square.column * east + square.row * south < furthest + max(east.abs() + south.abs(), 1)
+}
+
+pub proof fn reach_stays_behind(wet: [Square], east: Int, south: Int, furthest: Int) {
+  require every square in wet { square.column * east + square.row * south <= furthest }
+  claim every square: Square {
+    if is_in_reach(square, wet) { is_behind(square, east, south, furthest) }
+  }
+
+  prove every square: Square {
+    every from in wet {
+      every to in wet {
+        if lies_between(square, from, to) { is_behind(square, east, south, furthest) }
+      }
+    }
+  } by {
+    line_stays_behind(square, from, to, east, south, furthest)
+  }
 }
 
 fn along(square: Square, east: Int, south: Int) -> Int { square.column * east + square.row * south }

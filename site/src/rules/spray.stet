@@ -1,5 +1,6 @@
 // Where the spray from one nozzle comes down. Lengths are in centimeters.
 import json { Json }
+import ./envelope { Envelope, heading_of }
 import ./flight { Pose }
 import ./land { Block, Cell, GridLine, Square, cell_size, columns }
 
@@ -9,11 +10,17 @@ pub table Side | label: Str | leftward: F64 {
 }
 
 // Small droplets fall more slowly, so the wind carries them further and they spread more.
-table Droplets | share: F64 | fall_speed: F64 | blur: F64 {
-  coarse       | 0.70       | 800.0           | 80.0
-  medium       | 0.22       | 400.0           | 120.0
-  fine         | 0.08       | 200.0           | 170.0
+// `carries` is how many times as far as the largest ones they drift.
+pub table Droplets | share: F64 | carries: Carries | blur: F64 {
+  coarse           | 0.70       | 1                | 80.0
+  medium           | 0.22       | 2                | 120.0
+  fine             | 0.08       | 4                | 170.0
 }
+
+type Carries = Int where 1 <= it <= 4
+
+// The largest droplets fall at this many cm/s.
+const fall_speed = 800.0
 
 pub type WindSpeed = Int where 0 <= it <= 1100
 pub type Bearing = Int where 0 <= it < 360
@@ -49,8 +56,20 @@ spec fn Drop.lands_in(self, block: Block) -> Bool {
 // How far east and south the wind carries the bulk of the spray.
 pub fn main_drift(boom: Boom, wind: Wind) -> (F64, F64) { drift(:coarse, boom, wind) }
 
+// The same, to the nearest centimeter.
+pub data Carry { east: Drift, south: Drift }
+pub type Drift = Int where -700 <= it <= 700
+
+pub fn carry_of(boom: Boom, wind: Wind) -> Carry {
+  (east, south) = main_drift(boom, wind)
+  Carry {
+    east: east.round().to_int_clamped(-700, 700),
+    south: south.round().to_int_clamped(-700, 700),
+  }
+}
+
 fn drift(droplets: Droplets, boom: Boom, wind: Wind) -> (F64, F64) {
-  distance = F64(wind.speed) * F64(boom.height) / droplets.fall_speed
+  distance = F64(wind.speed) * F64(boom.height) / (fall_speed / F64(droplets.carries))
   angle = F64(wind.from).to_radians()
   (-distance * angle.sin(), distance * angle.cos())
 }
@@ -61,13 +80,31 @@ pub fn nozzle_place(pose: Pose, side: Side, boom: Boom) -> (F64, F64) {
   (pose.x + offset * pose.south, pose.y - offset * pose.east)
 }
 
+// Rounding the nozzle's place, its heading and the carry moves a fan's edge by less than this.
+const envelope_slack = 5.0
+
+// A rectangle that holds the fan of one size of droplet in still air. A wind only shifts it.
+pub fn envelope_of(droplets: Droplets, pose: Pose, side: Side, boom: Boom) -> Envelope {
+  (x, y) = nozzle_place(pose, side, boom)
+  depth = droplets.blur + envelope_slack
+  Envelope {
+    x: x.round().to_int_clamped(-50_000, 50_000),
+    y: y.round().to_int_clamped(-50_000, 50_000),
+    heading: heading_of(pose.east, pose.south),
+    depth: depth.to_int_clamped(0, 400),
+    width: (depth + F64(boom.swath) / 4.0).ceil().to_int_clamped(0, 400),
+  }
+}
+
 pub fn footprint(pose: Pose, side: Side, boom: Boom, wind: Wind) -> List<Drop> {
   claim never panics
   claim every drop in result { drop.lands_in(footprint_block(pose, side, boom, wind)) }
 
+  carry = carry_of(boom, wind)
   var drops = List<Drop>()
   for droplets in Droplets.all {
-    add_fan(edit drops, fan_of(droplets, pose, side, boom, wind))
+    envelope = envelope_of(droplets, pose, side, boom)
+    add_fan(edit drops, fan_of(droplets, pose, side, boom, wind), envelope, carry)
   }
 
   drops
@@ -101,15 +138,17 @@ fn fan_of(droplets: Droplets, pose: Pose, side: Side, boom: Boom, wind: Wind) ->
   Fan { droplets, middle, half_width, block }
 }
 
-fn add_fan(edit drops: List<Drop>, fan: Fan) {
+fn add_fan(edit drops: List<Drop>, fan: Fan, envelope: Envelope, carry: Carry) {
   claim every drop in drops { (old drops).has(drop) or drop.lands_in(fan.block) }
 
   Fan { droplets, middle, half_width, block } = fan
   (blur, east, south) = (droplets.blur, middle.east, middle.south)
   scale = droplets.share * 1e7 / (blur * blur)
+  shift = (droplets.carries * carry.east, droplets.carries * carry.south)
   for row in block.north..block.south {
     y = (F64(row) + 0.5) * F64(cell_size) - middle.y
-    for column in block.west..block.east {
+    (first, end) = envelope.columns_inside(row, block.west, block.east, shift.0, shift.1)
+    for column in first..end {
       x = (F64(column) + 0.5) * F64(cell_size) - middle.x
       density =
         bump((x * east + y * south) / blur) * overlap(x * south - y * east, blur, half_width)

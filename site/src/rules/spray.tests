@@ -97,3 +97,32 @@ test "the faintest spray reaches as far whichever way the drone is flying" {
   drops = footprint(Pose { ..eastward, east, south }, :right, boom, calm)
   expect Set.of(drops.map(drop => drop.cell)).size == 6 * 12
 }
+
+test "the envelope cuts no drop off a fan, at any place and heading and in any wind" (
+  at: Point,
+  toward: Point,
+  any_boom: Boom,
+  wind: Wind,
+  side: Side,
+) {
+  angle = F64(toward.y - 2800).atan2(F64(toward.x - 4800))
+  (x, y) = (F64(at.x) + F64(toward.y % 10) / 10.0, F64(at.y) + F64(toward.x % 10) / 10.0)
+  pose = Pose { ..eastward, x, y, east: angle.cos(), south: angle.sin() }
+  var wet = List<Square>()
+  for droplets in Droplets.all {
+    Fan { middle, half_width, block, .. } = fan_of(droplets, pose, side, any_boom, wind)
+    blur = droplets.blur
+    for row in block.north - 2..block.south + 2 {
+      for column in block.west - 2..block.east + 2 {
+        (east, south) = (F64(50 * column + 25) - middle.x, F64(50 * row + 25) - middle.y)
+        density = bump((east * pose.east + south * pose.south) / blur)
+          * overlap(east * pose.south - south * pose.east, blur, half_width)
+        if density * (droplets.share * 1e7 / (blur * blur)) >= 1.0 {
+          wet.push(Square { column, row })
+        }
+      }
+    }
+  }
+
+  expect footprint(pose, side, any_boom, wind).map(drop => drop.square()) == wet
+}
