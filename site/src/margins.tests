@@ -1,10 +1,11 @@
 import json
 import test_tabs { BrowserTab, css }
-import ./pages { open_file, open_with, open_with_text, saved_plan, slide }
+import ./pages { listed, open_file, open_with, open_with_text, saved_plan, slide }
 import ./rules/examples { Example }
 import ./rules/margins { Margins }
 import ./rules/plan { Plan }
-import ./rules/samples { top_row, widest_margins }
+import ./rules/samples { creek, creek_along, top_row, widest_margins }
+import ./rules/spray { Boom, Wind }
 
 with test_tabs
 
@@ -72,4 +73,63 @@ test "laying rows and drafting tracks ignore the margins" {
   for button in ["Lay rows", "Slow for turns", "Fit nozzles to field"] { tab.click(button) }
 
   expect saved_plan(tab) == Plan { ..plan, margins: widest_margins }
+}
+
+test "the list says which switches a margin moved, and the card says what that costs" {
+  tab = open_with(Plan { ..top_row(), strips: [creek] })
+  tab.click("Suggested")
+  expect tab.texts(css(".score"))[1] == "18.4% on target" and tab.count(css(".cost")) == 0
+  slide(tab, "Lag margin", 2)
+  for nozzle in ["Left", "Right"] {
+    expect listed(tab, nozzle)
+      == ["1.10 Valve lag", "7.80 Margin", "8.60 Margin", "11.30 Valve lag"]
+  }
+
+  expect tab.texts(css(".liquid dd"))[3] == "6.920 L"
+  expect tab.texts(css(".score"))[1] == "17.9% on target"
+  expect tab.texts(css(".cost")) == ["18.4% with no margins"]
+  tab.click("List them")
+  tab.click("Download CSV")
+  expect tab.downloads()[0].text().lines()[..4] == [
+    "send_s,along_m,nozzle,turn", "1.10,6.60,Left,On", "1.10,6.60,Right,On", "7.80,46.80,Left,Off",
+  ]
+  tab.click("Close")
+  slide(tab, "Opening lag", 0)
+  expect listed(tab, "Left")
+    == ["1.70 Valve lag", "7.80 Margin", "9.10 Lag and buffer", "11.30 Valve lag"]
+}
+
+fn stated_range(plan: Plan) -> List<Text> {
+  tab = open_with(plan)
+  tab.click("List them")
+  tab.texts(css("dialog .range"))
+}
+
+test "the list states its range" {
+  wind = Wind { speed: 300, from: 270 }
+  margins = Margins { speed_steps: 20, lag_steps: 2 }
+  expect stated_range(Plan { ..top_row(), strips: [creek], wind, margins }) == [
+    "These times hold for a wind of 1.0 to 5.0 m/s from 270°, an opening lag of 500 to 700 ms "
+      + "and a closing lag of 300 to 500 ms.",
+  ]
+}
+
+test "the stated directions go round north" {
+  wind = Wind { speed: 400, from: 350 }
+  expect stated_range(Plan { ..top_row(), wind, margins: Margins { turn_steps: 4 } }) == [
+    "These times hold for a wind of 4.0 m/s from 330° round to 10°, an opening lag of 600 ms "
+      + "and a closing lag of 400 ms.",
+  ]
+}
+
+test "a burst that a direction margin takes away is counted as left out" {
+  boom = Boom { swath: 500, height: 300 }
+  wind = Wind { speed: 400, from: 270 }
+  tab = open_with(Plan { ..top_row(), strips: [creek_along(19)], boom, wind })
+  tab.click("Suggested")
+  slide(tab, "Wind direction margin", 5)
+  expect listed(tab, "Left") == ["1.10 Valve lag", "11.30 Valve lag"] and listed(tab, "Right") == []
+  expect tab.texts(css(".liquid dd"))[3] == "7.400 L"
+  tab.click("List them")
+  expect tab.has_text(css("dialog .alert"), "Left out: 1 burst ")
 }

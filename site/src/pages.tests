@@ -23,6 +23,14 @@ pub fn saved_plan(tab: BrowserTab) -> Plan {
   json.try_decode<Plan>(tab.stored(:local, "plan") else "") else panic("no plan is saved")
 }
 
+// Opens the list of switches, and gives the time and the reason of each of a nozzle's.
+pub fn listed(tab: BrowserTab, nozzle: Str) -> List<Text> {
+  tab.click("List them")
+  rows = tab.texts(css("tbody td")).chunks(7).filter(row => row[2] == nozzle).map(row => "{row[0]} {row[6]}")
+  tab.click("Close")
+  rows
+}
+
 pub fn slide(tab: BrowserTab, slider: Str, value: Int) {
   tab.type(slider, "{value}")
   tab.press("tab")

@@ -130,6 +130,14 @@ pub fn Mission.commands(self, side: Side) -> [Span] {
   }
 }
 
+// The commands that would be suggested if the plan had no margins.
+pub fn Mission.commands_without_margins(self, side: Side) -> List<Span> {
+  require @timing == :suggested
+
+  if @plan.margins.are_zero() { return @commands(side) }
+  safe_commands(side, @plan.without_margins(), @land)
+}
+
 // A flight is resumed one opening lag before its spray restarts, with its valves shut. So it
 // doesn't get the last of a burst whose "off" had been sent by then.
 pub fn Mission.is_open(self, side: Side, tick: Int, restarted_at: Int = 0) -> Bool {

@@ -122,6 +122,8 @@ pub fn Plan.blank() -> Plan {
 
 pub fn Plan.range(self) -> Range { Range { wind: @wind, lag: @lag, margins: @margins } }
 
+pub fn Plan.without_margins(self) -> Plan { Plan { ..self, margins: Margins {} } }
+
 pub fn Plan.keys(self, gauge: Gauge) -> [Key] {
   match gauge {
     :speed => @speed

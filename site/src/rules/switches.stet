@@ -8,6 +8,7 @@ pub table Reason | label: Str {
   lag            | "Valve lag"
   buffer         | "Lag and buffer"
   too_soon       | "As soon as it can"
+  margin         | "Margin"
 }
 
 // `drawn` is the tick at which this switch was drawn. One that's added to cross a buffer has none.
@@ -123,6 +124,7 @@ fn switches_for(mission: Mission, side: Side) -> List<Switch> {
 
   bursts = drawn_commands(side, mission.plan, mission.flight)
   commands = mission.commands(side)
+  unmoved = mission.commands_without_margins(side)
   var switches = List<Switch>()
   for at, command in commands {
     invariant switches.size == 2 * at
@@ -144,7 +146,11 @@ fn switches_for(mission: Mission, side: Side) -> List<Switch> {
       is_on: true,
       sent: command.from,
       drawn: if pieces.first() == command { burst.from } else { none },
-      reason: reason_for_start(starts, burst, mission, side),
+      reason: if unmoved.any(it => it.from == command.from) {
+        reason_for_start(starts, burst, mission, side)
+      } else {
+        :margin
+      },
     })
 
     switches.push(Switch {
@@ -152,7 +158,11 @@ fn switches_for(mission: Mission, side: Side) -> List<Switch> {
       is_on: false,
       sent: command.to,
       drawn: if pieces.last() == command { burst.to } else { none },
-      reason: if stops == burst.to { :lag } else { :buffer },
+      reason: if unmoved.any(it => it.to == command.to) {
+        reason_for_stop(stops, burst)
+      } else {
+        :margin
+      },
     })
   }
 
@@ -173,6 +183,10 @@ fn commands_within(burst: Span, mission: Mission, side: Side) -> List<Span> {
 fn reason_for_start(starts: Int, burst: Span, mission: Mission, side: Side) -> Reason {
   if starts == burst.from { return :lag }
   if mission.is_held_off(side, starts - 1) { :buffer } else { :too_soon }
+}
+
+fn reason_for_stop(stops: Int, burst: Span) -> Reason {
+  if stops == burst.to { :lag } else { :buffer }
 }
 
 // How many of the drawn bursts get no spray at all.

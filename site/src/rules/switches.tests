@@ -1,7 +1,8 @@
 import ./land { Strip }
+import ./margins { Margins }
 import ./plan { Plan }
-import ./samples { busy_pass, ditch_at, one_pass }
-import ./spray { SetWind }
+import ./samples { busy_pass, ditch_at, meters, one_pass, top_row }
+import ./spray { SetWind, Wind }
 import ./valve { Lag, SetLag }
 
 test "a burst at the very start can't go early, and one that's too short is left out" {
@@ -72,4 +73,14 @@ test "a burst is counted as left out however short it is, and whatever it adjoin
   ]
   plan = Plan { ..one_pass(), left, right: [], strips: [ditch_at(48)] }
   expect bursts_left_out(Mission(plan, :suggested)) == 2
+}
+
+test "switches that only a margin calls for give it as their reason, and have no drawn time" {
+  // The pond is past the right nozzle's reach, until the wind gets up.
+  pond = Strip { from: meters(48, 19), to: meters(48, 19), width: 100 }
+  plan = Plan { ..top_row(), left: [], strips: [pond], wind: Wind { speed: 100, from: 0 } }
+  expect switches_of(Mission(plan, :suggested)).size == 2
+  gusty = Mission(Plan { ..plan, margins: Margins { speed_steps: 30 } }, :suggested)
+  expect switches_of(gusty).map(it => (it.drawn, it.reason))
+    == [(some(34), :lag), (none, :margin), (none, :margin), (some(234), :lag)]
 }

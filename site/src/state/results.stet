@@ -1,5 +1,6 @@
 // What flying the plan does, with either set of switch times.
 import storage
+import ../rules/coverage { coverage_of }
 import ../rules/dry_stretches { dry_stretches_of }
 import ../rules/mission { Mission }
 import ../rules/plan { Timing }
@@ -19,6 +20,12 @@ live suggested_plan = if @timing == :suggested { editor.plan } else { editor.sav
 
 pub live as_drawn = Replay(Mission(@drawn_plan, :drawn))
 pub live as_suggested = Replay(Mission(@suggested_plan, :suggested))
+
+// What the margins cost is shown against this. It's only flown if there are any.
+live plain_plan = @suggested_plan.without_margins()
+live plain_coverage = coverage_of(Replay(Mission(@plain_plan, :suggested)).end)
+pub live without_margins = if @suggested_plan.margins.are_zero() { none } else { some(@plain_coverage) }
+
 pub live replay = if @timing == :suggested { @as_suggested } else { @as_drawn }
 pub live mission = @replay.end.mission
 pub live refills = refills_of(@replay.end)

@@ -6,6 +6,7 @@ import widgets/dialog
 import ../rules/switch_table { csv_of, rows_of }
 import ../rules/switches { bursts_left_out }
 import ../state/results
+import ./words { range_text }
 
 pub view SwitchList(on.close) {
   live mission = results.as_suggested.end.mission
@@ -28,6 +29,7 @@ pub view SwitchList(on.close) {
       "Each switch is sent early by its valve's lag. A nozzle is kept off whenever any of its spray "
       "would land in a buffer or cross one, so a switch may be moved further, or added."
     </p>
+    <p class="range">"These times hold for {range_text(@mission.plan.range())}."</p>
     if @left_out > 0 {
       <p class="alert warning">
         "Left out: {@left_out.with_noun("burst")} too close to a buffer, or too short for the valve."

@@ -55,6 +55,9 @@ view TimingCard(end: Run) {
       <strong>{percent(@coverage.cells(:on_target), @coverage.field_cells())}</strong>
       " on target"
     </span>
+    if @timing == :suggested and results.without_margins is some(plain) {
+      <span class="cost muted">"{percent(plain.cells(:on_target), plain.field_cells())} with no margins"</span>
+    }
     if end.mission.plan.strips.is_empty() {
       <span class="verdict muted">"No buffers"</span>
     } else if @in_buffers > 0 {

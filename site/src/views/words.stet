@@ -1,6 +1,7 @@
 // How amounts are written.
 import ../rules/coverage { cells_per_square_meter }
 import ../rules/geometry { Point }
+import ../rules/margins { Range }
 import ../rules/switch_table { Amount }
 import ../rules/valve { tick_ms, ticks_per_second }
 
@@ -37,6 +38,30 @@ pub fn trace_amount(microliters: Int) -> Text {
 
 pub fn area(cells: Int) -> Text {
   "{(F64(cells) / F64(cells_per_square_meter)).to_fixed(2)} m²"
+}
+
+pub fn range_text(range: Range) -> Text {
+  (shortest, longest) = (range.shortest_lag(), range.longest_lag())
+  "a wind of {speeds_text(range)} from {bearings_text(range)}, "
+    + "an opening lag of {lags_text(shortest.opening, longest.opening)} "
+    + "and a closing lag of {lags_text(shortest.closing, longest.closing)}"
+}
+
+pub fn speeds_text(range: Range) -> Text {
+  steps = range.margins.speed_steps
+  (least, most) = (F64(range.speed_at(-steps)) / 100.0, F64(range.speed_at(steps)) / 100.0)
+  if steps == 0 { "{least.to_fixed(1)} m/s" } else { "{least.to_fixed(1)} to {most.to_fixed(1)} m/s" }
+}
+
+// The directions go clockwise, and may pass north.
+pub fn bearings_text(range: Range) -> Text {
+  steps = range.margins.turn_steps
+  (first, last) = (range.bearing_at(-steps), range.bearing_at(steps))
+  if steps == 0 { "{first}°" } else { "{first}° round to {last}°" }
+}
+
+pub fn lags_text(least: Int, most: Int) -> Text {
+  if least == most { "{least * tick_ms} ms" } else { "{least * tick_ms} to {most * tick_ms} ms" }
 }
 
 pub fn share(part: Int, whole: Int) -> F64 {
