@@ -146,6 +146,8 @@ drift further than it shows.
   ignore the margins, which start at zero.
 - Suggested switches go early by the set lags. A margin takes away a step of spray only if that could
   bring a buffer into reach somewhere in the range, which includes the longest final hover.
+- With other lags than the set ones, one switch can overtake the one before. The valve does what it was
+  told last, as it does under *As drawn*, so one that's told to shut before it has opened never opens.
 - A switch gives "Margin" as its reason if the list with no margins doesn't have it at that time.
 - *As drawn* is "At risk within the margins" if some flight in the range lets out liquid with a buffer
   in reach. An open valve with no flow, or with an empty tank, doesn't count. The advice line's warnings

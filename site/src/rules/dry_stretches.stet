@@ -10,7 +10,7 @@ pub data DryStretch { side: Side, ticks: Span }
 // the tank empties doesn't count.
 spec fn is_missed(run: Run, side: Side, tick: Int) -> Bool {
   0 <= tick < run.tick
-    and is_spraying(run.mission.commands(side), run.mission.plan.lag, tick)
+    and is_spraying(run.mission.commands(side), run.mission.lag, tick)
     and run.mission.liquid_per_tick(tick) > 0
     and not run.has_sprayed(side, tick)
     and not run.emptied.has(tick)

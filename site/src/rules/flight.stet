@@ -11,6 +11,14 @@ pub fn Pose.point(self) -> Point { Point.near(@x, @y) }
 
 pub data Flight { poses: List<Pose>, length: Int }
 
+// The two flights differ only in that the other may hover for longer at its end.
+pub spec fn Flight.is_start_of(self, other: Flight) -> Bool {
+  @length == other.length
+    and @poses.size <= other.poses.size
+    and (every tick, pose in @poses { identical(pose, other.poses[tick]) })
+    and every tick in @poses.size..other.poses.size { other.poses[tick].along == @length }
+}
+
 // The drone hovers at the last waypoint for `hover` ticks, while its valves close.
 pub fn fly(waypoints: [Point], speeds: SpeedCurve, hover: Delay) -> Flight {
   (marks, length) = (marks_of(waypoints), length_of(waypoints))

@@ -5,15 +5,18 @@ import ./flight { Flight, Pose, fly }
 import ./land { Land, survey }
 import ./plan { Plan, Timing }
 import ./spans { Span, stretches, widened }
-import ./spray { Drop, Footprint, Side, footprint }
+import ./spray { Drop, Footprint, Side, Wind, footprint }
 import ./valve {
-  all_spray, is_roomy, is_shifted, is_spraying, is_spraying_after, suggest, take_turns, tick_ms,
+  Lag, all_spray, is_roomy, is_shifted, is_spraying, is_spraying_after, suggest, take_turns, tick_ms,
 }
 
 pub type Mission {
   pub readonly plan: Plan,
   pub readonly timing: Timing,
   pub readonly land: Land,
+  // These are the plan's own, unless the switches are being tried in other conditions.
+  pub readonly wind: Wind,
+  pub readonly lag: Lag,
   pub readonly flight: Flight,
   left: List<Span>,
   right: List<Span>,
@@ -33,6 +36,8 @@ pub type Mission {
   }
   claim take_turns(@left) and take_turns(@right)
   claim @land.is_survey_of(@plan.outline, @plan.strips)
+  claim @plan.range().has_wind(@wind) and @plan.range().has_lag(@lag)
+  claim @flight.is_start_of(longest_flight(@plan))
 
 // This says again what is_wanted works out, so that a slip in that is caught.
 spec fn is_drawn(tick: Int, side: Side, plan: Plan, flight: Flight) -> Bool {
@@ -84,6 +89,7 @@ spec fn are_as_drawn(commands: [Span], side: Side, plan: Plan, flight: Flight) -
 
 pub fn Mission.new(plan: Plan, timing: Timing) -> Mission {
   claim result.plan == plan and result.timing == timing
+  claim result.wind == plan.wind and result.lag == plan.lag
   claim identical(result.flight, fly(plan.route, plan.speed, plan.lag.closing))
 
   land = survey(plan.outline, plan.strips)
@@ -93,7 +99,18 @@ pub fn Mission.new(plan: Plan, timing: Timing) -> Mission {
     :suggested => (safe_commands(:left, plan, land), safe_commands(:right, plan, land))
   }
 
-  Mission { plan, timing, land, flight, left, right }
+  Mission { plan, timing, land, wind: plan.wind, lag: plan.lag, flight, left, right }
+}
+
+// The same switches, flown in other conditions from the plan's range.
+pub fn Mission.flown_in(self, wind: Wind, lag: Lag) -> Mission {
+  proved require @plan.range().has_wind(wind), @plan.range().has_lag(lag)
+  claim result.plan == @plan and result.timing == @timing
+  claim result.wind == wind and result.lag == lag
+  claim identical(result.flight, fly(@plan.route, @plan.speed, lag.closing))
+  claim every side: Side { result.commands(side) == @commands(side) }
+
+  Mission { ..self, wind, lag, flight: fly(@plan.route, @plan.speed, lag.closing) }
 }
 
 // These send each switch at the moment that it's drawn, so the spray comes late.
@@ -141,11 +158,11 @@ pub fn Mission.commands_without_margins(self, side: Side) -> List<Span> {
 // A flight is resumed one opening lag before its spray restarts, with its valves shut. So it
 // doesn't get the last of a burst whose "off" had been sent by then.
 pub fn Mission.is_open(self, side: Side, tick: Int, restarted_at: Int = 0) -> Bool {
-  claim if result { is_spraying(@commands(side), @plan.lag, tick) }
-  claim result == is_spraying_after(restarted_at, @commands(side), @plan.lag, tick)
+  claim if result { is_spraying(@commands(side), @lag, tick) }
+  claim result == is_spraying_after(restarted_at, @commands(side), @lag, tick)
 
-  resumed_at = restarted_at - @plan.lag.opening
-  @commands(side).any(command => command.to > resumed_at and @plan.lag.sprays(command, tick))
+  resumed_at = restarted_at - @lag.opening
+  @commands(side).any(command => command.to > resumed_at and @lag.sprays(command, tick))
 }
 
 // Whether a nozzle would be held off at a tick for the sake of a buffer, even with no margins.
@@ -154,20 +171,20 @@ pub fn Mission.is_held_off(self, side: Side, tick: Int) -> Bool {
 }
 
 pub fn Mission.drops_at(self, side: Side, tick: Int) -> Footprint {
-  claim if @timing == :suggested and is_spraying(@commands(side), @plan.lag, tick) {
+  claim if @timing == :suggested and is_spraying(@commands(side), @lag, tick) {
     every drop in result {
       not @is_in_buffer(drop)
         and (drop.off_map is not none or not @plan.strips.any(strip => strip.touches(drop.cell)))
     }
   }
 
-  footprint(@flight.poses[tick], side, @plan.boom, @plan.wind)
+  footprint(@flight.poses[tick], side, @plan.boom, @wind)
 }
 
 pub fn Mission.is_in_buffer(self, drop: Drop) -> Bool { is_buffer(drop.square(), @plan, @land) }
 
 pub fn Mission.has_buffer_in_reach(self, side: Side, tick: Int) -> Bool {
-  reaches_buffer(@flight.poses[tick], side, @plan.wind, :as_drawn, @plan, @land)
+  reaches_buffer(@flight.poses[tick], side, @wind, :as_drawn, @plan, @land)
 }
 
 // The microliters that an open nozzle lets out in one tick. A hundredth of a liter is 10,000.

@@ -35,6 +35,18 @@ pub fn open_ticks(orders: [Order], side: Side, lag: Lag, end: Int) -> List<Int> 
   ticks
 }
 
+// With other lags than the list was made for, one order can overtake another. The valve then does
+// what it was told last, so one that's told to shut before it has opened never opens.
+pub fn open_ticks_in_any_lag(orders: [Order], side: Side, lag: Lag, end: Int) -> List<Int> {
+  List.filled_by(end, tick => tick).filter(tick => {
+    heard = orders.last_where(order => {
+      order.side == side and order.tick + (if order.is_on { lag.opening } else { lag.closing }) <= tick
+    })
+
+    heard?.is_on == true
+  })
+}
+
 // Every wind within a plan's margins. Some may come twice.
 pub fn winds_within_margins(plan: Plan) -> List<Wind> {
   (faster, turn) = (10 * plan.margins.speed_steps, 5 * plan.margins.turn_steps)
@@ -61,7 +73,7 @@ pub fn lags_within_margin(plan: Plan) -> List<Lag> {
 }
 
 pub fn wets_a_strip(mission: Mission, side: Side, tick: Int) -> Bool {
-  would_wet_a_strip(mission.plan, mission.flight.poses[tick], side, mission.plan.wind)
+  would_wet_a_strip(mission.plan, mission.flight.poses[tick], side, mission.wind)
 }
 
 // A drop that's off the map is judged by the nearest cell.
@@ -71,7 +83,7 @@ pub fn would_wet_a_strip(plan: Plan, pose: Pose, side: Side, wind: Wind) -> Bool
 }
 
 pub fn reaches_a_strip(mission: Mission, side: Side, tick: Int) -> Bool {
-  would_reach_a_strip(mission.plan, mission.flight.poses[tick], side, mission.plan.wind)
+  would_reach_a_strip(mission.plan, mission.flight.poses[tick], side, mission.wind)
 }
 
 // Whether a square that a strip touches is wetted, or lies on a straight line between two that are.
@@ -116,7 +128,8 @@ fn time_level(from: Int, to: Int, line: Int) -> (F64, F64) {
 
 // The nozzle, first tick and end of each stretch that only a far larger tank would have sprayed.
 pub fn missed_stretches(end: Run) -> List<(Side, Int, Int)> {
-  ample = Replay(Mission(Plan { ..end.mission.plan, tank: 40 }, end.mission.timing)).end
+  roomy = Mission(Plan { ..end.mission.plan, tank: 40 }, end.mission.timing)
+  ample = Replay(roomy.flown_in(end.mission.wind, end.mission.lag)).end
   var run = Run(end.mission.value), missed = List<(Side, Int, Int)>()
   for tick in 0..end.tick {
     had_liquid = run.tank > 0

@@ -1,6 +1,6 @@
 // Where to take up the flight again after a refill.
 import ./flight { Pose }
-import ./mission { Mission, may_spray }
+import ./mission { Mission, is_safe, may_spray }
 import ./run { Run, microliters_per_liter }
 import ./spray { Side }
 import ./switches { Switch, is_still_on, lists, own_off_stops_it, switches_of }
@@ -19,13 +19,13 @@ pub data Refill {
 // A mark is on the flight, and names just the nozzles that will be spraying one opening lag later.
 spec fn Refill.is_mark_for(self, mission: Mission) -> Bool {
   0 <= @resume_tick
-    and @resume_tick + mission.plan.lag.opening == @restart_tick
+    and @resume_tick + mission.lag.opening == @restart_tick
     and @restart_tick < mission.flight.poses.size
     and identical(@resume, mission.flight.poses[@resume_tick])
     and identical(@restart, mission.flight.poses[@restart_tick])
     and every side: Side {
       @sides.has(side)
-        == is_spraying_after(@restart_tick, mission.commands(side), mission.plan.lag, @restart_tick)
+        == is_spraying_after(@restart_tick, mission.commands(side), mission.lag, @restart_tick)
     }
 }
 
@@ -52,16 +52,19 @@ pub fn is_one_tank_enough(mission: Mission) -> Bool {
 
 pub fn refill_at(mission: Mission, restart_tick: Int) -> Refill {
   // No valve has opened before its lag is up, so no spray restarts any sooner.
-  require mission.plan.lag.opening <= restart_tick < mission.flight.poses.size
-  claim result.resume_tick + mission.plan.lag.opening == restart_tick
+  require mission.lag.opening <= restart_tick < mission.flight.poses.size
+  claim result.resume_tick + mission.lag.opening == restart_tick
   claim result.is_mark_for(mission)
 
   // With the suggested times, she's never told to switch on a nozzle that would open over a buffer.
   claim if mission.timing == :suggested {
-    every side in result.sides { may_spray(restart_tick, side, mission.plan) }
+    every side in result.sides {
+      is_safe(restart_tick, side, mission.plan)
+        and (mission.lag != mission.plan.lag or may_spray(restart_tick, side, mission.plan))
+    }
   }
 
-  resume_tick = restart_tick - mission.plan.lag.opening
+  resume_tick = restart_tick - mission.lag.opening
   Refill {
     restart_tick,
     restart: mission.flight.poses[restart_tick],
@@ -104,11 +107,15 @@ pub proof fn resuming_is_safe(
   require refills_of(run) returns _, refills_of(run).any(mark => identical(mark, refill))
   require switches_of(run.mission) returns _, switches_of(run.mission) == switches
 
-  spec is_sprayed = refill.sprays(switches, side, run.mission.plan.lag, tick)
+  spec is_sprayed = refill.sprays(switches, side, run.mission.lag, tick)
 
   // None of its spray reaches a buffer, or comes before the place where it's said to start.
   claim if is_sprayed {
-    may_spray(tick, side, run.mission.plan) and tick >= refill.restart_tick
+    is_safe(tick, side, run.mission.plan) and tick >= refill.restart_tick
+  }
+
+  claim if is_sprayed and run.mission.lag == run.mission.plan.lag {
+    may_spray(tick, side, run.mission.plan)
   }
 
   // It gives all the spray that the page paints from there on.
@@ -125,9 +132,9 @@ proof fn mark_resumes_commands(
   tick: Int,
 ) {
   require refill.is_mark_for(mission), lists(switches, side, mission.commands(side))
-  claim refill.sprays(switches, side, mission.plan.lag, tick)
+  claim refill.sprays(switches, side, mission.lag, tick)
     == (tick >= refill.restart_tick
-      and is_spraying_after(refill.restart_tick, mission.commands(side), mission.plan.lag, tick))
+      and is_spraying_after(refill.restart_tick, mission.commands(side), mission.lag, tick))
 
-  own_off_stops_it(switches, side, mission.commands(side), mission.plan.lag)
+  own_off_stops_it(switches, side, mission.commands(side), mission.lag)
 }

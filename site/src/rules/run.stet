@@ -34,7 +34,7 @@ pub type Run {
   claim if @mission.timing == :suggested { @ground.off_map_in_buffers == 0 }
   // The refills are in order, and at each of them there's a nozzle to switch on again.
   claim every later, restart in @refills {
-    @mission.plan.lag.opening <= restart <= @tick
+    @mission.lag.opening <= restart <= @tick
       and restart < @mission.flight.poses.size
       and can_resume(@mission, restart)
       and every i in 0..later { @refills[i] <= restart }
@@ -48,14 +48,14 @@ pub type Run {
   }
 
 pub spec fn can_resume(mission: Mission, restart: Int) -> Bool {
-  is_spraying_after(restart, mission.commands(:left), mission.plan.lag, restart)
-    or is_spraying_after(restart, mission.commands(:right), mission.plan.lag, restart)
+  is_spraying_after(restart, mission.commands(:left), mission.lag, restart)
+    or is_spraying_after(restart, mission.commands(:right), mission.lag, restart)
 }
 
 spec fn is_due(mission: Mission, refills: [Int], side: Side, tick: Int) -> Bool {
-  is_spraying(mission.commands(side), mission.plan.lag, tick) and every restart in refills {
+  is_spraying(mission.commands(side), mission.lag, tick) and every restart in refills {
     if restart <= tick {
-      is_spraying_after(restart, mission.commands(side), mission.plan.lag, tick)
+      is_spraying_after(restart, mission.commands(side), mission.lag, tick)
     }
   }
 }
@@ -178,5 +178,5 @@ proof fn last_refill_decides(mission: Mission, refills: [Int], side: Side, tick:
   }
 
   claim is_due(mission, refills, side, tick)
-    == is_spraying_after(refills.last() else 0, mission.commands(side), mission.plan.lag, tick)
+    == is_spraying_after(refills.last() else 0, mission.commands(side), mission.lag, tick)
 }

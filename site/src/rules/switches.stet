@@ -196,7 +196,7 @@ pub fn bursts_left_out(mission: Mission) -> Int {
 
 fn gets_spray(burst: Span, mission: Mission, side: Side) -> Bool {
   for tick in mission.flight.tick_at(burst.from)..mission.flight.tick_at(burst.to) {
-    if mission.is_open(side, tick) { return true }
+    if mission.commands(side).any(command => mission.plan.lag.sprays(command, tick)) { return true }
   }
 
   false

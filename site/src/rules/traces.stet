@@ -23,7 +23,7 @@ pub fn buffer_hits(run: Run, side: Side) -> List<Span> {
 // the map is left out, since no dose is kept for there.
 pub fn dose_below(run: Run, pose: Pose) -> F64 {
   plan = run.mission.plan
-  (east, south) = main_drift(plan.boom, plan.wind)
+  (east, south) = main_drift(plan.boom, run.mission.wind)
   amounts = Side.all.filter_map(side => {
     (x, y) = nozzle_place(pose, side, plan.boom)
     run.ground.amounts[cell_at(try Point.at(x + east, y + south))]
