@@ -75,3 +75,11 @@ test "as drawn, spray beyond the end of a creek isn't counted or marked" {
   expect tab.texts(css(".verdict")) == ["Buffers dry", "Buffers dry"]
   expect tab.count(css(".lane .hit")) == 0
 }
+
+test "the advice line warns of spray that crosses a creek, with or without a field" {
+  plan = gale_toward_creek(27)
+  tab = open_with(if each(true, false) { plan } else { Plan { ..plan, outline: [] } })
+  expect tab.texts(css(".advice span")) == ["Spray crosses a buffer."]
+  tab.click("Use the suggested times")
+  expect tab.is_checked("Suggested") and not tab.has_text(css(".advice"), "buffer")
+}

@@ -133,3 +133,26 @@ test "a burst that a direction margin takes away is counted as left out" {
   tab.click("List them")
   expect tab.has_text(css("dialog .alert"), "Left out: 1 burst ")
 }
+
+test "as drawn, a buffer that's only in reach elsewhere in the range is at risk" {
+  boom = Boom { swath: 500, height: 300 }
+  wind = Wind { speed: 400, from: 270 }
+  tab = open_with(Plan { ..top_row(), strips: [creek_along(19)], boom, wind })
+  painted = tab.texts(css(".liquid dd")) + tab.texts(css(".coverage dd"))
+  slide(tab, "Wind direction margin", 1)
+  expect tab.texts(css(".verdict")) == ["Buffers dry", "Buffers dry"]
+  expect not tab.has_text(css(".advice"), "buffer")
+  slide(tab, "Wind direction margin", 5)
+  expect tab.texts(css(".liquid dd")) + tab.texts(css(".coverage dd")) == painted
+  expect tab.texts(css(".verdict")) == ["At risk within the margins", "Buffers dry"]
+  expect tab.texts(css(".advice span")) == ["A buffer is at risk within the margins."]
+  tab.click("Use the suggested times")
+  expect tab.texts(css(".verdict")) == ["At risk within the margins", "Buffers dry"]
+  expect tab.is_checked("Suggested") and not tab.has_text(css(".advice"), "buffer")
+}
+
+test "spray that lands in a buffer is said to, whatever the margins" {
+  tab = open_with(Plan { ..top_row(), strips: [creek], margins: widest_margins })
+  expect tab.texts(css(".verdict"))[0].ends_with("mL in buffers")
+  expect tab.texts(css(".advice span")) == ["Spray is landing in a buffer."]
+}

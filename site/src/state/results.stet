@@ -6,6 +6,7 @@ import ../rules/mission { Mission }
 import ../rules/plan { Timing }
 import ../rules/refills { refills_of }
 import ../rules/replay { Replay }
+import ../rules/risk { is_at_risk }
 import ../rules/spray { Side }
 import ../rules/traces { buffer_hits }
 import ./editor
@@ -18,7 +19,8 @@ pub live timing: Timing = if @uses_suggested.value { :suggested } else { :drawn 
 live drawn_plan = if @timing == :drawn { editor.plan } else { editor.saved }
 live suggested_plan = if @timing == :suggested { editor.plan } else { editor.saved }
 
-pub live as_drawn = Replay(Mission(@drawn_plan, :drawn))
+live drawn_mission = Mission(@drawn_plan, :drawn)
+pub live as_drawn = Replay(@drawn_mission)
 pub live as_suggested = Replay(Mission(@suggested_plan, :suggested))
 
 // What the margins cost is shown against this. It's only flown if there are any.
@@ -33,5 +35,9 @@ pub live dry_stretches = dry_stretches_of(@replay.end)
 
 // For each side, the ticks at which spray as drawn reaches a buffer. The suggested times have none.
 pub live drawn_hits = Side.all.map(side => buffer_hits(@as_drawn.end, side))
+pub live does_drawn_cross = @drawn_hits.any(hits => not hits.is_empty())
+
+// With no margins, the range has only the flight that's shown.
+pub live is_drawn_at_risk = not @drawn_plan.margins.are_zero() and is_at_risk(@drawn_mission)
 
 pub fn choose_timing(chosen: Timing) { @uses_suggested.set(chosen == :suggested) }

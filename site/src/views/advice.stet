@@ -16,14 +16,14 @@ pub view Advice() {
   live is_heavy = @coverage.cells(:heavy) * 100 > @coverage.field_cells() * tolerated_heavy_percent
 
   <p class="advice">
-    if results.replay.end.tick == 0 or @coverage.field_cells() == 0 {
+    if Ledger(results.replay.end).in_buffers > 0 {
+      <BufferWarning words="Spray is landing in a buffer."/>
+    } else if results.timing == :drawn and results.does_drawn_cross {
+      <BufferWarning words="Spray crosses a buffer."/>
+    } else if results.timing == :drawn and results.is_drawn_at_risk {
+      <BufferWarning words="A buffer is at risk within the margins."/>
+    } else if results.replay.end.tick == 0 or @coverage.field_cells() == 0 {
       <span>"Draw a field and a path, and see what dose the drone leaves."</span>
-    } else if Ledger(results.replay.end).in_buffers > 0 {
-      <Icon class="danger" name={icons.triangle_alert}/>
-      <span>"Spray is landing in a buffer."</span>
-      <button class="link" on.click={results.choose_timing(:suggested)}>
-        "Use the suggested times"
-      </button>
     } else if @is_heavy and editor.plan.flow != matched_flow(editor.plan) {
       <Icon class="warning" name={icons.lightbulb}/>
       <span>
@@ -36,4 +36,10 @@ pub view Advice() {
       </span>
     }
   </p>
+}
+
+view BufferWarning(words: Str) {
+  <Icon class="danger" name={icons.triangle_alert}/>
+  <span>{words}</span>
+  <button class="link" on.click={results.choose_timing(:suggested)}>"Use the suggested times"</button>
 }

@@ -62,8 +62,10 @@ view TimingCard(end: Run) {
       <span class="verdict muted">"No buffers"</span>
     } else if @in_buffers > 0 {
       <span class="verdict danger">"{trace_amount(@in_buffers)} in buffers"</span>
-    } else if @timing == :drawn and results.drawn_hits.any(hits => not hits.is_empty()) {
+    } else if @timing == :drawn and results.does_drawn_cross {
       <span class="verdict danger">"Spray crosses a buffer"</span>
+    } else if @timing == :drawn and results.is_drawn_at_risk {
+      <span class="verdict warning">"At risk within the margins"</span>
     } else {
       <span class="verdict success"><Icon name={icons.shield_check}/>"Buffers dry"</span>
     }
