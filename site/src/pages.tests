@@ -26,7 +26,10 @@ pub fn saved_plan(tab: BrowserTab) -> Plan {
 // Opens the list of switches, and gives the time and the reason of each of a nozzle's.
 pub fn listed(tab: BrowserTab, nozzle: Str) -> List<Text> {
   tab.click("List them")
-  rows = tab.texts(css("tbody td")).chunks(7).filter(row => row[2] == nozzle).map(row => "{row[0]} {row[6]}")
+  rows = tab.texts(css("tbody td"))
+    .chunks(7)
+    .filter(row => row[2] == nozzle)
+    .map(row => "{row[0]} {row[6]}")
   tab.click("Close")
   rows
 }

@@ -1,5 +1,5 @@
-// A rectangle round a fan of spray. It's in whole numbers, so that what lies outside it can be ruled
-// out by exact sums. Lengths are in centimeters.
+// A rectangle round a fan of spray. It's in whole numbers, so that what lies outside it can be
+// ruled out by exact sums. Lengths are in centimeters.
 import ./land { GridLine, Square, cell_size }
 
 // A heading is a step of about this length.
@@ -22,7 +22,11 @@ pub fn heading_of(east: F64, south: F64) -> Direction {
 
   // No pose is without a heading, but its type doesn't say so.
   heading = Direction { east: step_of(east), south: step_of(south) }
-  if heading.east == 0 and heading.south == 0 { Direction { east: unit, south: 0 } } else { heading }
+  if heading.east == 0 and heading.south == 0 {
+    Direction { east: unit, south: 0 }
+  } else {
+    heading
+  }
 }
 
 fn step_of(share: F64) -> Step { (share * F64(unit)).round().to_int_clamped(-unit, unit) }
@@ -36,7 +40,14 @@ pub fn Envelope.holds(self, square: Square, east: Shift, south: Shift) -> Bool {
 }
 
 // The squares of a row that are inside, from `from` to just short of `to`.
-pub fn Envelope.columns_inside(self, row: GridLine, from: GridLine, to: GridLine, east: Shift, south: Shift) -> (GridLine, GridLine) {
+pub fn Envelope.columns_inside(
+  self,
+  row: GridLine,
+  from: GridLine,
+  to: GridLine,
+  east: Shift,
+  south: Shift,
+) -> (GridLine, GridLine) {
   claim every column in result.0..result.1 {
     from <= column < to and @holds(Square { column, row }, east, south)
   }

@@ -7,7 +7,8 @@ import ./plan { Plan, Timing }
 import ./spans { Span, stretches, widened }
 import ./spray { Drop, Footprint, Side, Wind, footprint }
 import ./valve {
-  Lag, all_spray, is_roomy, is_shifted, is_spraying, is_spraying_after, suggest, take_turns, tick_ms,
+  Lag, all_spray, is_roomy, is_shifted, is_spraying, is_spraying_after, suggest, take_turns,
+  tick_ms,
 }
 
 pub type Mission {

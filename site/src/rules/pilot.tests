@@ -40,7 +40,8 @@ pub fn open_ticks(orders: [Order], side: Side, lag: Lag, end: Int) -> List<Int> 
 pub fn open_ticks_in_any_lag(orders: [Order], side: Side, lag: Lag, end: Int) -> List<Int> {
   List.filled_by(end, tick => tick).filter(tick => {
     heard = orders.last_where(order => {
-      order.side == side and order.tick + (if order.is_on { lag.opening } else { lag.closing }) <= tick
+      order.side == side
+        and order.tick + (if order.is_on { lag.opening } else { lag.closing }) <= tick
     })
 
     heard?.is_on == true

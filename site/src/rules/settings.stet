@@ -66,8 +66,9 @@ pub fn Setting.applied(self, take plan: Plan, wanted: Int) -> Plan {
 
 const compass: List<Text> = ["N", "NE", "E", "SE", "S", "SW", "W", "NW"]
 
-pub fn Setting.text_in(self, plan: Plan) -> Text {
-  value = @value_in(plan)
+pub fn Setting.text_in(self, plan: Plan) -> Text { @text_of(@value_in(plan)) }
+
+pub fn Setting.text_of(self, value: Int) -> Text {
   match self {
     :wind_speed => "{(F64(value) / 100.0).to_fixed(1)} m/s"
     // An older plan's top speed may fall between two steps of the slider.

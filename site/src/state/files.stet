@@ -6,10 +6,12 @@ import ../rules/plan { Plan }
 import ./editor
 import ./playback
 import ./sketch
+import ./trials
 
 // This is one step like any other, so Undo brings back the plan that it replaces.
 pub fn start_from(take plan: Plan) {
   editor.change(plan)
+  trials.end()
   playback.reset()
   sketch.choose(:adjust)
 }

@@ -16,10 +16,11 @@ pub var is_playing = false
 pub var rate = 4
 
 live flight = results.mission.flight
+live hover = results.mission.lag.closing
 
 live held_flight = if editor.plan.route == editor.saved.route
     and editor.plan.speed != editor.saved.speed {
-  some(fly(editor.saved.route, editor.saved.speed, editor.saved.lag.closing))
+  some(fly(editor.saved.route, editor.saved.speed, @hover))
 } else {
   none
 }

@@ -9,7 +9,9 @@ import ../rules/replay { Replay }
 import ../rules/risk { is_at_risk }
 import ../rules/spray { Side }
 import ../rules/traces { buffer_hits }
+import ../rules/trial { tried }
 import ./editor
+import ./trials
 
 live uses_suggested = storage.slot("uses-suggested-times", false, shows_notice: false)
 
@@ -20,13 +22,21 @@ live drawn_plan = if @timing == :drawn { editor.plan } else { editor.saved }
 live suggested_plan = if @timing == :suggested { editor.plan } else { editor.saved }
 
 live drawn_mission = Mission(@drawn_plan, :drawn)
-pub live as_drawn = Replay(@drawn_mission)
-pub live as_suggested = Replay(Mission(@suggested_plan, :suggested))
+pub live suggested_mission = Mission(@suggested_plan, :suggested)
+
+// A trial changes how those are flown, and not their switches.
+pub live as_drawn = Replay(tried(@drawn_mission, trials.current))
+pub live as_suggested = Replay(tried(@suggested_mission, trials.current))
 
 // What the margins cost is shown against this. It's only flown if there are any.
 live plain_plan = @suggested_plan.without_margins()
 live plain_coverage = coverage_of(Replay(Mission(@plain_plan, :suggested)).end)
-pub live without_margins = if @suggested_plan.margins.are_zero() { none } else { some(@plain_coverage) }
+
+pub live without_margins = if @suggested_plan.margins.are_zero() or trials.is_on {
+  none
+} else {
+  some(@plain_coverage)
+}
 
 pub live replay = if @timing == :suggested { @as_suggested } else { @as_drawn }
 pub live mission = @replay.end.mission

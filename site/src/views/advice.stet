@@ -41,5 +41,7 @@ pub view Advice() {
 view BufferWarning(words: Str) {
   <Icon class="danger" name={icons.triangle_alert}/>
   <span>{words}</span>
-  <button class="link" on.click={results.choose_timing(:suggested)}>"Use the suggested times"</button>
+  <button class="link" on.click={results.choose_timing(:suggested)}>
+    "Use the suggested times"
+  </button>
 }

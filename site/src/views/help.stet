@@ -25,6 +25,10 @@ pub view Help(on.close) {
             <strong>"Choose Suggested"</strong>
             " to send each switch early by its valve's lag, and keep the buffers dry."
           </li>
+          <li>
+            <strong>"Set margins"</strong>
+            " for the wind and the lags. The suggested times hold throughout that range, and a trial flies them anywhere in it."
+          </li>
         </ol>
         <p>
           "Tab goes from handle to handle, and the arrows move one, further with Shift. Enter goes "

@@ -1,13 +1,13 @@
 .map {
   grid-area: map;
   display: grid;
-  grid-template: minmax(0, 1fr) auto / auto minmax(0, 1fr);
+  grid-template: "tools trial" auto "tools stage" minmax(0, 1fr) "bar bar" auto / auto minmax(0, 1fr);
   container: map / inline-size;
   background: #111815;
   color: #e4ece7;
 }
 
-.map-stage { container-type: size; }
+.map-stage { grid-area: stage; container-type: size; }
 
 .map-layers {
   position: relative;
@@ -35,6 +35,6 @@
 .sketch-point { width: 9px; height: 9px; border-radius: 50%; background: #fff; }
 
 @media (width < 72rem) {
-  .map { grid-template: auto auto auto / minmax(0, 1fr); }
+  .map { grid-template: "trial" "tools" "stage" "bar" / minmax(0, 1fr); }
   .map-stage { aspect-ratio: 96 / 56; }
 }

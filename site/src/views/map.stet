@@ -14,6 +14,7 @@ import ./paint { Paint }
 import ./path_marks { FlightPath }
 import ./refills { MapFlags }
 import ./scenery { Drone, Grid, points_text }
+import ./trial { TrialBar }
 
 var pointer: Point? = none
 
@@ -21,6 +22,7 @@ pub view FieldMap() {
   var zoom = zoomable.Zoom.new()
 
   <section class="map dark" aria-label="Map">
+    <TrialBar/>
     <Tools/>
     <div class="map-stage" style.--zoom={@zoom.scale}>
       <Zoomable label="Field map" zoom={edit @zoom} most={6.0} fills wheel_zooms>

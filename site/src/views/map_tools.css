@@ -1,11 +1,11 @@
-.tools { display: flex; flex-direction: column; gap: .2rem; padding: .4rem; border-inline-end: 1px solid var(--border); }
+.tools { grid-area: tools; display: flex; flex-direction: column; gap: .2rem; padding: .4rem; border-inline-end: 1px solid var(--border); }
 .tools button { flex-direction: column; gap: .15rem; height: auto; padding: .45rem .3rem; font-size: .72rem; }
 .tools [aria-pressed="true"] { background: var(--primary); color: var(--primary-foreground); }
 .lay-rows { margin-top: .6rem; }
 
 footer {
   display: flex;
-  grid-column: 1 / -1;
+  grid-area: bar;
   align-items: center;
   gap: 0 .6rem;
   min-height: 2.4rem;

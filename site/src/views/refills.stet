@@ -3,12 +3,14 @@ import ../rules/refills { Refill, is_one_tank_enough }
 import ../rules/switch_table { Amount }
 import ../state/playback
 import ../state/results
+import ../state/trials
 import ./map_handles { Pin }
+import ./trial { TrialBadge }
 import ./words { clock, meters, place }
 
 pub view RefillList() {
   <section class="refills">
-    <h2>"Refills"</h2>
+    <h2>"Refills"<TrialBadge/></h2>
     if results.refills.is_empty() {
       <p class="muted">
         if is_one_tank_enough(results.mission) {
@@ -26,6 +28,7 @@ pub view RefillList() {
             <button class="link" on.click={playback.seek(refill.resume_tick)}>
               "Resume at {clock(refill.resume_tick)}"
             </button>
+            <TrialBadge words="For the trial"/>
             <Directions refill={refill}/>
           </div>
         </li>
@@ -64,16 +67,20 @@ view Directions(refill: Refill) {
   </p>
 }
 
+fn flag_text(i: Int) -> Text {
+  if trials.is_on { "{i + 1} (trial)" } else { "{i + 1}" }
+}
+
 pub view MapFlags() {
   for i, refill in results.refills key i {
-    <Pin at={refill.resume.point()}><span class="flag on-map">"Resume {i + 1}"</span></Pin>
+    <Pin at={refill.resume.point()}><span class="flag on-map">"Resume {flag_text(i)}"</span></Pin>
   }
 }
 
 pub view TimelineFlags() {
   for i, refill in results.refills key i {
     <div class="resume-line" style.left="{playback.axis.place_of_tick(refill.resume_tick)}%">
-      <span class="flag">{i + 1}</span>
+      <span class="flag">{flag_text(i)}</span>
     </div>
   }
 }

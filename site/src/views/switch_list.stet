@@ -9,7 +9,7 @@ import ../state/results
 import ./words { range_text }
 
 pub view SwitchList(on.close) {
-  live mission = results.as_suggested.end.mission
+  live mission = results.suggested_mission
   live rows = rows_of(@mission)
   live left_out = bursts_left_out(@mission)
   live columns = [

@@ -1,7 +1,8 @@
 .totals { grid-area: results; border-inline-start: 1px solid var(--border); }
 .when { float: inline-end; font-weight: 400; letter-spacing: 0; text-transform: none; }
 
-.timings { display: grid; grid-template-columns: 1fr 1fr; gap: .45rem; }
+/* The cards have room for a fourth line, so that the margins' sliders don't move as they're dragged. */
+.timings { display: grid; grid-template-columns: 1fr 1fr; gap: .45rem; min-height: 6.6rem; }
 
 .timing {
   display: flex;
@@ -29,6 +30,7 @@
 .timing-name { font-size: .875rem; font-weight: 600; }
 .score strong { font-size: 1.1rem; }
 .verdict { font-weight: 600; }
+.cost { font-size: .7rem; letter-spacing: -.02em; white-space: nowrap; }
 
 .bar { display: flex; height: .55rem; margin-bottom: .4rem; overflow: hidden; border-radius: 1rem; background: var(--muted); }
 .on_target { background: var(--on-target); }

@@ -9,6 +9,7 @@ import ../state/results
 import ./margins { MarginSetup }
 import ./refills { RefillList }
 import ./switch_list { SwitchList }
+import ./trial { TrialBadge }
 import ./words { area, clock, liters, percent, share, trace_amount }
 
 pub view Totals() {
@@ -16,7 +17,7 @@ pub view Totals() {
 
   <aside class="panel totals" aria-label="Results">
     <section>
-      <h2>"Switch times"</h2>
+      <h2>"Switch times"<TrialBadge/></h2>
       <div class="timings" role="radiogroup" aria-label="Switch times">
         <TimingCard end={results.as_drawn.end}/>
         <TimingCard end={results.as_suggested.end}/>
@@ -56,7 +57,9 @@ view TimingCard(end: Run) {
       " on target"
     </span>
     if @timing == :suggested and results.without_margins is some(plain) {
-      <span class="cost muted">"{percent(plain.cells(:on_target), plain.field_cells())} with no margins"</span>
+      <span class="cost muted">
+        "{percent(plain.cells(:on_target), plain.field_cells())} with no margins"
+      </span>
     }
     if end.mission.plan.strips.is_empty() {
       <span class="verdict muted">"No buffers"</span>
@@ -82,7 +85,7 @@ view Liquid() {
   live figures = playback.ledger.figures()
 
   <section class="liquid">
-    <h2>"Liquid"<When/></h2>
+    <h2>"Liquid"<TrialBadge/><When/></h2>
     <div class="bar" aria-hidden="true">
       <span class="on_target" style.width="{share(@figures.on_field, @figures.loaded)}%"></span>
       <span class="outside" style.width="{share(@figures.outside, @figures.loaded)}%"></span>
@@ -111,7 +114,7 @@ view FieldCoverage() {
   live field = playback.coverage.field_cells()
 
   <section class="coverage">
-    <h2>"Coverage"<When/></h2>
+    <h2>"Coverage"<TrialBadge/><When/></h2>
     <div class="bar" aria-hidden="true">
       for grade in @grades {
         <span

@@ -50,7 +50,11 @@ pub fn range_text(range: Range) -> Text {
 pub fn speeds_text(range: Range) -> Text {
   steps = range.margins.speed_steps
   (least, most) = (F64(range.speed_at(-steps)) / 100.0, F64(range.speed_at(steps)) / 100.0)
-  if steps == 0 { "{least.to_fixed(1)} m/s" } else { "{least.to_fixed(1)} to {most.to_fixed(1)} m/s" }
+  if steps == 0 {
+    "{least.to_fixed(1)} m/s"
+  } else {
+    "{least.to_fixed(1)} to {most.to_fixed(1)} m/s"
+  }
 }
 
 // The directions go clockwise, and may pass north.
