@@ -14,10 +14,8 @@ pub type Edge = as_drawn | guarded
 pub spec fn endangers(pose: Pose, side: Side, wind: Wind, edge: Edge, plan: Plan) -> Bool {
   opaque
   drops = footprint(pose, side, plan.boom, wind)
-  (any drop in drops {
-    is_touched(drop.square(), plan)
-      or (edge == :guarded and plan.strips.any(strip => strip.touches(drop.cell)))
-  }) or (wind.speed > 0 and crosses_buffer(drops, plan))
+  (any drop in drops { is_off_limits(drop.square(), edge, plan) })
+    or (wind.speed > 0 and crosses_buffer(drops, plan))
 }
 
 spec fn crosses_buffer(drops: [Drop], plan: Plan) -> Bool {
@@ -25,6 +23,11 @@ spec fn crosses_buffer(drops: [Drop], plan: Plan) -> Bool {
   any square: Square {
     is_touched(square, plan) and is_in_reach(square, drops.map(drop => drop.square()))
   }
+}
+
+spec fn is_off_limits(square: Square, edge: Edge, plan: Plan) -> Bool {
+  is_touched(square, plan)
+    or (edge == :guarded and plan.strips.any(strip => strip.touches(square.nearest_cell())))
 }
 
 spec fn is_touched(square: Square, plan: Plan) -> Bool {
@@ -59,6 +62,11 @@ pub fn exposures(
   group = WindGroup(plan.range().winds(), plan.boom)
   var exposed = List<Bool>(), culprit: Wind? = none
   for tick, pose in flight.poses {
+    invariant exposed.size == tick and if culprit is some(wind) { group.winds.has(wind) }
+    invariant every done in 0..tick {
+      exposed[done] == (is_open[done] and is_exposed(flight.poses[done], side, edge, plan))
+    }
+
     // The wind that was to blame at one tick nearly always is at the next.
     if not is_open[tick] {
       culprit = none
@@ -72,6 +80,7 @@ pub fn exposures(
   exposed
 }
 
+// A wind of the group that would take the nozzle's spray to a buffer, if there is one.
 fn find_culprit(
   group: WindGroup,
   pose: Pose,
@@ -80,16 +89,50 @@ fn find_culprit(
   plan: Plan,
   land: Land,
 ) -> Wind? {
+  proved require land.is_survey_of(plan.outline, plan.strips), group.boom == plan.boom
+  claim is_culprit(result, group, pose, side, edge, plan)
+
   if group.parts.is_empty() {
     return group.winds.first_where(wind => reaches_buffer(pose, side, wind, edge, plan, land))
   }
 
-  fans = Fans(pose, side, plan.boom)
-  near = group.narrowed(fans, land.buffers_in(group.block(fans)))
-    .filter(square => is_shunned(square, edge, plan, land))
+  near = buffers_near(group, Fans(pose, side, plan.boom), edge, plan, land)
+  prove every wind in group.winds { has_threats(near, pose, side, wind, edge, plan) } by {
+    group.covers_reach(pose, side, wind)
+  }
+
   search(group, near, pose, side, edge, plan, land)
 }
 
+fn buffers_near(group: WindGroup, fans: Fans, edge: Edge, plan: Plan, land: Land) -> List<Square> {
+  proved require land.is_survey_of(plan.outline, plan.strips)
+  claim every square: Square {
+    if group.may_reach(fans, square) and is_off_limits(square, edge, plan) { result.has(square) }
+  }
+
+  in_block = land.buffers_in(group.block(fans))
+  prove every square: Square {
+    if group.may_reach(fans, square) and is_off_limits(square, edge, plan) { in_block.has(square) }
+  }
+
+  near = group.narrowed(fans, in_block)
+  prove every square: Square {
+    if group.may_reach(fans, square) and is_off_limits(square, edge, plan) { near.has(square) }
+  }
+
+  only_shunned(near, edge, plan, land)
+}
+
+fn only_shunned(squares: [Square], edge: Edge, plan: Plan, land: Land) -> List<Square> {
+  proved require land.is_survey_of(plan.outline, plan.strips)
+  claim every square in squares {
+    if is_off_limits(square, edge, plan) { result.has(square) }
+  }
+
+  squares.filter(square => is_shunned(square, edge, plan, land))
+}
+
+// Each part of the group is only tried against the squares that it may reach.
 fn search(
   group: WindGroup,
   near: [Square],
@@ -99,19 +142,81 @@ fn search(
   plan: Plan,
   land: Land,
 ) -> Wind? {
-  if near.is_empty() { return none }
+  proved require land.is_survey_of(plan.outline, plan.strips), group.boom == plan.boom
+  proved require every wind in group.winds { has_threats(near, pose, side, wind, edge, plan) }
+  claim is_culprit(result, group, pose, side, edge, plan)
+
+  if near.is_empty() {
+    prove every wind in group.winds { not endangers(pose, side, wind, edge, plan) } by {
+      danger_is_near(near, pose, side, wind, edge, plan)
+    }
+
+    return none
+  }
+
   if group.parts.is_empty() {
     return group.winds.first_where(wind => reaches_buffer(pose, side, wind, edge, plan, land))
   }
 
   fans = Fans(pose, side, plan.boom)
-  for part in group.parts {
-    if search(part, part.narrowed(fans, near), pose, side, edge, plan, land) is some(wind) {
-      return wind
+  for at, part in group.parts {
+    invariant every done in group.parts[..at] { is_culprit(none, done, pose, side, edge, plan) }
+
+    nearer = part.narrowed(fans, near)
+    prove every wind in part.winds { has_threats(nearer, pose, side, wind, edge, plan) } by {
+      prove has_threats(near, pose, side, wind, edge, plan)
+      part.covers_reach(pose, side, wind)
     }
+
+    if search(part, nearer, pose, side, edge, plan, land) is some(wind) { return wind }
   }
 
   none
+}
+
+spec fn is_culprit(
+  found: Wind?,
+  group: WindGroup,
+  pose: Pose,
+  side: Side,
+  edge: Edge,
+  plan: Plan,
+) -> Bool {
+  match found {
+    some(wind) => group.winds.has(wind) and endangers(pose, side, wind, edge, plan)
+    none => every wind in group.winds { not endangers(pose, side, wind, edge, plan) }
+  }
+}
+
+// The squares take in all those within the nozzle's reach that it has to keep away from.
+spec fn has_threats(
+  squares: [Square],
+  pose: Pose,
+  side: Side,
+  wind: Wind,
+  edge: Edge,
+  plan: Plan,
+) -> Bool {
+  opaque
+  wet = footprint(pose, side, plan.boom, wind).map(drop => drop.square())
+  every square: Square {
+    if is_in_reach(square, wet) and is_off_limits(square, edge, plan) { squares.has(square) }
+  }
+}
+
+proof fn danger_is_near(
+  near: [Square],
+  pose: Pose,
+  side: Side,
+  wind: Wind,
+  edge: Edge,
+  plan: Plan,
+) {
+  require has_threats(near, pose, side, wind, edge, plan)
+  claim if endangers(pose, side, wind, edge, plan) { not near.is_empty() }
+
+  drops = footprint(pose, side, plan.boom, wind)
+  reach_is_within(footprint_block(pose, side, plan.boom, wind), drops.map(drop => drop.square()))
 }
 
 pub fn reaches_buffer(
@@ -129,6 +234,10 @@ pub fn reaches_buffer(
   block = footprint_block(pose, side, plan.boom, wind)
   near = land.buffers_in(block)
   proof reach_is_in_block(drops, block)
+  prove every square: Square {
+    if block.has(square) and is_off_limits(square, edge, plan) { near.has(square) }
+  }
+
   if near.is_empty() { return false }
   wet = footprint(pose, side, plan.boom, wind).map(drop => drop.square())
   if wet.any(square => is_shunned(square, edge, plan, land)) { return true }
@@ -155,6 +264,9 @@ proof fn reach_is_in_block(drops: [Drop], block: Block) {
 }
 
 fn is_shunned(square: Square, edge: Edge, plan: Plan, land: Land) -> Bool {
+  proved require land.is_survey_of(plan.outline, plan.strips)
+  claim result == is_off_limits(square, edge, plan)
+
   match edge {
     :as_drawn => is_buffer(square, plan, land)
     :guarded => land.zone(square.nearest_cell()) == :buffer

@@ -9,6 +9,7 @@ type Step = Int where -unit <= it <= unit
 pub type Place = Int where -50_000 <= it <= 50_000
 pub type HalfSize = Int where 0 <= it <= 400
 pub type Shift = Int where -3000 <= it <= 3000
+pub type Extent = Int where -2_000_000_000_000 <= it <= 2_000_000_000_000
 
 // A step across the map, of any length.
 pub data Direction { east: Step, south: Step }
@@ -63,6 +64,8 @@ pub fn Envelope.columns_inside(
 // How far in a direction the top left corner of a square that's inside can be, times the length of
 // that direction's step.
 pub fn Envelope.extent(self, toward: Direction) -> Extent {
+  claim never panics
+
   Direction { east, south } = @heading
   ahead = toward.east * east + toward.south * south
   aside = toward.east * south - toward.south * east
@@ -71,4 +74,31 @@ pub fn Envelope.extent(self, toward: Direction) -> Extent {
     + (ahead.abs() * @depth + aside.abs() * @width) * unit / (east * east + south * south)
 }
 
-pub type Extent = Int where -2_000_000_000 <= it <= 2_000_000_000
+pub proof fn Envelope.stays_within_extent(
+  self,
+  toward: Direction,
+  square: Square,
+  east: Shift,
+  south: Shift,
+) {
+  require @holds(square, east, south)
+  claim cell_size * (square.column * toward.east + square.row * toward.south)
+    <= @extent(toward) + east * toward.east + south * toward.south
+
+  // The way to the square's middle is split into a part ahead and a part aside.
+  x = square.column * cell_size + cell_size / 2 - @x - east
+  y = square.row * cell_size + cell_size / 2 - @y - south
+  (e, s) = (@heading.east, @heading.south)
+  (ahead, aside) = (toward.east * e + toward.south * s, toward.east * s - toward.south * e)
+  prove (x * toward.east + y * toward.south) * (e * e + s * s)
+    == ahead * (x * e + y * s) + aside * (x * s - y * e)
+  product_is_within(ahead, x * e + y * s, @depth * unit)
+  product_is_within(aside, x * s - y * e, @width * unit)
+  prove x * toward.east + y * toward.south
+    <= (ahead.abs() * @depth + aside.abs() * @width) * unit / (e * e + s * s)
+}
+
+proof fn product_is_within(factor: Int, other: Int, limit: Int) {
+  require other.abs() <= limit
+  claim factor * other <= factor.abs() * limit
+}

@@ -22,8 +22,19 @@ pub spec fn Flight.is_start_of(self, other: Flight) -> Bool {
 // The drone hovers at the last waypoint for `hover` ticks, while its valves close.
 pub fn fly(waypoints: [Point], speeds: SpeedCurve, hover: Delay) -> Flight {
   (marks, length) = (marks_of(waypoints), length_of(waypoints))
+  if length == 0 { return Flight { poses: [], length } }
+  var poses = poses_under_way(waypoints, marks, speeds, length)
+  poses.grow_by(hover, pose_on(waypoints, marks, length, 0))
+  Flight { poses, length }
+}
+
+fn poses_under_way(
+  waypoints: [Point],
+  marks: [Int],
+  speeds: SpeedCurve,
+  length: Int,
+) -> List<Pose> {
   var poses = List<Pose>()
-  if length == 0 { return Flight { poses, length } }
 
   // Adding up the speeds, and dividing afterward, loses nothing to rounding.
   var speeds_so_far = 0
@@ -34,8 +45,18 @@ pub fn fly(waypoints: [Point], speeds: SpeedCurve, hover: Delay) -> Flight {
     speeds_so_far += speed
   }
 
-  poses.grow_by(hover, pose_on(waypoints, marks, length, 0))
-  Flight { poses, length }
+  poses
+}
+
+pub proof fn hovering_only_adds(
+  waypoints: [Point],
+  speeds: SpeedCurve,
+  hover: Delay,
+  longer: Delay,
+) {
+  require hover <= longer
+  require fly(waypoints, speeds, hover) returns _, fly(waypoints, speeds, longer) returns _
+  claim fly(waypoints, speeds, hover).is_start_of(fly(waypoints, speeds, longer))
 }
 
 fn pose_on(waypoints: [Point], marks: [Int], along: Int, speed: Int) -> Pose {

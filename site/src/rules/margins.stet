@@ -24,13 +24,26 @@ pub fn Margins.are_zero(self) -> Bool { self == Margins {} }
 pub data Range { wind: SetWind, lag: SetLag, margins: Margins }
 
 pub spec fn Range.has_wind(self, wind: Wind) -> Bool {
+  @has_speed(wind.speed) and @has_bearing(wind.from)
+}
+
+spec fn Range.has_speed(self, speed: Int) -> Bool {
   opaque
-  (any steps in -@margins.speed_steps..=@margins.speed_steps {
-    wind.speed == max(@wind.speed + 10 * steps, 0)
-  })
-    and any steps in -@margins.turn_steps..=@margins.turn_steps {
-      wind.from == (@wind.from + 5 * steps).floor_mod(360)
-    }
+  any steps in -@margins.speed_steps..=@margins.speed_steps {
+    speed == max(@wind.speed + 10 * steps, 0)
+  }
+}
+
+spec fn Range.has_bearing(self, from: Int) -> Bool {
+  opaque
+  any steps in -@margins.turn_steps..=@margins.turn_steps {
+    from == (@wind.from + 5 * steps).floor_mod(360)
+  }
+}
+
+pub proof fn Range.has_steps(self, faster: Int, turn: Int) {
+  require faster.abs() <= @margins.speed_steps, turn.abs() <= @margins.turn_steps
+  claim @has_wind(Wind { speed: @speed_at(faster), from: @bearing_at(turn) })
 }
 
 pub spec fn Range.has_lag(self, lag: Lag) -> Bool {
@@ -58,14 +71,41 @@ pub fn Range.steps_to_lull(self) -> SpeedSteps {
 pub fn Range.winds(self) -> List<Wind> {
   claim every wind: Wind { result.has(wind) == @has_wind(wind) }
 
-  var winds = List<Wind>()
-  for faster in -@steps_to_lull()..=@margins.speed_steps {
-    for turn in -@margins.turn_steps..=@margins.turn_steps {
-      winds.push(Wind { speed: @speed_at(faster), from: @bearing_at(turn) })
+  (speeds, bearings) = (@speeds(), @bearings())
+  speeds.flat_map(speed => bearings.map(from => Wind { speed, from }))
+}
+
+fn Range.speeds(self) -> List<WindSpeed> {
+  claim every speed: WindSpeed { result.has(speed) == @has_speed(speed) }
+
+  var speeds = List<WindSpeed>()
+  for steps in -@margins.speed_steps..=@margins.speed_steps {
+    invariant every speed: WindSpeed {
+      speeds.has(speed)
+        == any done in -@margins.speed_steps..steps { speed == max(@wind.speed + 10 * done, 0) }
     }
+
+    if not speeds.has(@speed_at(steps)) { speeds.push(@speed_at(steps)) }
   }
 
-  winds
+  speeds
+}
+
+fn Range.bearings(self) -> List<Bearing> {
+  claim every from: Bearing { result.has(from) == @has_bearing(from) }
+
+  var bearings = List<Bearing>()
+  for steps in -@margins.turn_steps..=@margins.turn_steps {
+    invariant every from: Bearing {
+      bearings.has(from) == any done in -@margins.turn_steps..steps {
+        from == (@wind.from + 5 * done).floor_mod(360)
+      }
+    }
+
+    bearings.push(@bearing_at(steps))
+  }
+
+  bearings
 }
 
 pub fn Range.shortest_lag(self) -> Lag {

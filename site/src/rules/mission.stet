@@ -1,13 +1,13 @@
 // A plan that's ready to fly: the land is surveyed, and every switch has its time.
 import ./clearance { exposures, is_buffer, is_exposed, reaches_buffer }
 import ./curve { FlowCurve, value_at }
-import ./flight { Flight, Pose, fly }
+import ./flight { Flight, Pose, fly, hovering_only_adds }
 import ./land { Land, survey }
 import ./plan { Plan, Timing }
 import ./spans { Span, stretches, widened }
 import ./spray { Drop, Footprint, Side, Wind, footprint }
 import ./valve {
-  Lag, all_spray, is_roomy, is_shifted, is_spraying, is_spraying_after, suggest, take_turns,
+  Delay, Lag, all_spray, is_roomy, is_shifted, is_spraying, is_spraying_after, suggest, take_turns,
   tick_ms,
 }
 
@@ -19,17 +19,19 @@ pub type Mission {
   pub readonly wind: Wind,
   pub readonly lag: Lag,
   pub readonly flight: Flight,
+  // The flight with the longest final hover in the range. Every other is the start of it.
+  pub readonly longest: Flight,
   left: List<Span>,
   right: List<Span>,
 }
   // With the suggested times, a nozzle only sprays where a burst is drawn, and only where no wind
   // or lag in the range would bring a buffer strip within its reach.
   claim if @timing == :suggested {
-    keeps_clear(@left, :left, @plan) and keeps_clear(@right, :right, @plan)
+    keeps_clear(@left, :left, @plan, @longest) and keeps_clear(@right, :right, @plan, @longest)
   }
   // Those times don't get there by never spraying.
   claim if @timing == :suggested {
-    are_on_time(@left, :left, @plan) and are_on_time(@right, :right, @plan)
+    are_on_time(@left, :left, @plan, @longest) and are_on_time(@right, :right, @plan, @longest)
   }
   claim if @timing == :suggested { all_spray(@left, @plan.lag) and all_spray(@right, @plan.lag) }
   claim if @timing == :drawn {
@@ -38,7 +40,9 @@ pub type Mission {
   claim take_turns(@left) and take_turns(@right)
   claim @land.is_survey_of(@plan.outline, @plan.strips)
   claim @plan.range().has_wind(@wind) and @plan.range().has_lag(@lag)
-  claim @flight.is_start_of(longest_flight(@plan))
+  claim fly(@plan.route, @plan.speed, longest_hover(@plan)) returns _
+  claim identical(@longest, fly(@plan.route, @plan.speed, longest_hover(@plan)))
+  claim @flight.is_start_of(@longest)
 
 // This says again what is_wanted works out, so that a slip in that is caught.
 spec fn is_drawn(tick: Int, side: Side, plan: Plan, flight: Flight) -> Bool {
@@ -47,36 +51,48 @@ spec fn is_drawn(tick: Int, side: Side, plan: Plan, flight: Flight) -> Bool {
   pose.along < flight.length and any burst in track { burst.from <= pose.along < burst.to }
 }
 
-// The flight with the longest final hover in the range. Every other is the start of it.
-pub fn longest_flight(plan: Plan) -> Flight {
-  fly(plan.route, plan.speed, plan.range().longest_lag().closing)
-}
+fn longest_hover(plan: Plan) -> Delay { plan.range().longest_lag().closing }
 
 // No wind in the range would take a nozzle's spray to a buffer at this tick.
-pub spec fn is_safe(tick: Int, side: Side, plan: Plan) -> Bool {
-  pose = longest_flight(plan).poses.get(tick) else return true
+pub spec fn is_safe(tick: Int, side: Side, plan: Plan, flight: Flight) -> Bool {
+  pose = flight.poses.get(tick) else return true
   not is_exposed(pose, side, :guarded, plan)
 }
 
 // A burst is drawn at this tick, and its spray would be safe however early or late the valve was.
-pub spec fn may_spray(tick: Int, side: Side, plan: Plan) -> Bool {
+pub spec fn may_spray(tick: Int, side: Side, plan: Plan, flight: Flight) -> Bool {
   steps = plan.margins.lag_steps
-  is_drawn(tick, side, plan, longest_flight(plan))
+  is_drawn(tick, side, plan, flight)
     and every other in tick - min(steps, plan.lag.opening)..=tick + steps {
-      is_safe(other, side, plan)
+      is_safe(other, side, plan, flight)
     }
 }
 
-spec fn keeps_clear(commands: [Span], side: Side, plan: Plan) -> Bool {
+spec fn keeps_clear(commands: [Span], side: Side, plan: Plan, flight: Flight) -> Bool {
   every tick: Int {
-    if is_spraying(commands, plan.lag, tick) { may_spray(tick, side, plan) }
+    if is_spraying(commands, plan.lag, tick) { may_spray(tick, side, plan, flight) }
+  }
+}
+
+// With any lags from the range, each tick of spray is safe in all of the range's winds.
+pub proof fn Mission.is_safe_in(self, lag: Lag, side: Side, tick: Int) {
+  require @timing == :suggested, @plan.range().has_lag(lag), is_spraying(@commands(side), lag, tick)
+  claim is_safe(tick, side, @plan, @longest)
+
+  // It's within the margin of a tick at which the same command sprays with the set lags.
+  if @commands(side).first_where(it => it.from + lag.opening <= tick < it.to + lag.closing)
+        is some(command)
+      and 0 <= tick < @longest.poses.size {
+    planned = min(max(tick, command.from + @plan.lag.opening), command.to + @plan.lag.closing - 1)
+    prove is_spraying(@commands(side), @plan.lag, planned)
+    prove may_spray(planned, side, @plan, @longest)
   }
 }
 
 // Wherever there's room, both switches of a stretch go early by exactly their lags.
-spec fn are_on_time(commands: [Span], side: Side, plan: Plan) -> Bool {
+spec fn are_on_time(commands: [Span], side: Side, plan: Plan, flight: Flight) -> Bool {
   every stretch: Span {
-    if is_roomy(stretch, plan.lag, tick => may_spray(tick, side, plan)) {
+    if is_roomy(stretch, plan.lag, tick => may_spray(tick, side, plan, flight)) {
       commands.any(command => is_shifted(command, stretch, plan.lag))
     }
   }
@@ -95,12 +111,16 @@ pub fn Mission.new(plan: Plan, timing: Timing) -> Mission {
 
   land = survey(plan.outline, plan.strips)
   flight = fly(plan.route, plan.speed, plan.lag.closing)
+  longest = fly(plan.route, plan.speed, longest_hover(plan))
   (left, right) = match timing {
     :drawn => (drawn_commands(:left, plan, flight), drawn_commands(:right, plan, flight))
-    :suggested => (safe_commands(:left, plan, land), safe_commands(:right, plan, land))
+    :suggested =>
+      (safe_commands(:left, plan, land, longest), safe_commands(:right, plan, land, longest))
   }
 
-  Mission { plan, timing, land, wind: plan.wind, lag: plan.lag, flight, left, right }
+  proof hovering_only_adds(plan.route, plan.speed, plan.lag.closing, longest_hover(plan))
+  proof plan.range().has_steps(0, 0)
+  Mission { plan, timing, land, wind: plan.wind, lag: plan.lag, flight, longest, left, right }
 }
 
 // The same switches, flown in other conditions from the plan's range.
@@ -111,7 +131,15 @@ pub fn Mission.flown_in(self, wind: Wind, lag: Lag) -> Mission {
   claim identical(result.flight, fly(@plan.route, @plan.speed, lag.closing))
   claim every side: Side { result.commands(side) == @commands(side) }
 
-  Mission { ..self, wind, lag, flight: fly(@plan.route, @plan.speed, lag.closing) }
+  flight = fly(@plan.route, @plan.speed, lag.closing)
+  proof hovering_only_adds(@plan.route, @plan.speed, lag.closing, longest_hover(@plan))
+  prove every side: Side {
+    every tick: Int {
+      is_drawn(tick, side, @plan, flight) == is_drawn(tick, side, @plan, @flight)
+    }
+  }
+
+  Mission { ..self, wind, lag, flight }
 }
 
 // These send each switch at the moment that it's drawn, so the spray comes late.
@@ -121,16 +149,15 @@ pub fn drawn_commands(side: Side, plan: Plan, flight: Flight) -> List<Span> {
   stretches(flight.poses.map(pose => is_wanted(pose, side, plan, flight)))
 }
 
-fn safe_commands(side: Side, plan: Plan, land: Land) -> List<Span> {
+fn safe_commands(side: Side, plan: Plan, land: Land, flight: Flight) -> List<Span> {
   proved require land.is_survey_of(plan.outline, plan.strips)
-  claim keeps_clear(result, side, plan)
-  claim are_on_time(result, side, plan)
+  claim keeps_clear(result, side, plan, flight)
+  claim are_on_time(result, side, plan, flight)
   claim take_turns(result) and all_spray(result, plan.lag)
 
   // Spray may start this many ticks before its time, or stop this many after.
   wettest = plan.range().wettest_lag()
   (early, late) = (plan.lag.opening - wettest.opening, wettest.closing - plan.lag.closing)
-  flight = longest_flight(plan)
   wanted = flight.poses.map(pose => is_wanted(pose, side, plan, flight))
   exposed = exposures(flight, side, widened(wanted, early, late), :guarded, plan, land)
   held_off = widened(exposed, late, early)
@@ -153,7 +180,7 @@ pub fn Mission.commands_without_margins(self, side: Side) -> List<Span> {
   require @timing == :suggested
 
   if @plan.margins.are_zero() { return @commands(side) }
-  safe_commands(side, @plan.without_margins(), @land)
+  safe_commands(side, @plan.without_margins(), @land, @longest)
 }
 
 // A flight is resumed one opening lag before its spray restarts, with its valves shut. So it
@@ -177,6 +204,12 @@ pub fn Mission.drops_at(self, side: Side, tick: Int) -> Footprint {
       not @is_in_buffer(drop)
         and (drop.off_map is not none or not @plan.strips.any(strip => strip.touches(drop.cell)))
     }
+  }
+
+  prove if @timing == :suggested and is_spraying(@commands(side), @lag, tick) {
+    is_safe(tick, side, @plan, @longest)
+  } by {
+    @is_safe_in(@lag, side, tick)
   }
 
   footprint(@flight.poses[tick], side, @plan.boom, @wind)

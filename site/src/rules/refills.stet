@@ -4,7 +4,7 @@ import ./mission { Mission, is_safe, may_spray }
 import ./run { Run, microliters_per_liter }
 import ./spray { Side }
 import ./switches { Switch, is_still_on, lists, own_off_stops_it, switches_of }
-import ./valve { Lag, is_spraying_after }
+import ./valve { Lag, is_spraying, is_spraying_after }
 
 // The drone rejoins its path at `resume`, switches on the nozzles in `sides`, and goes on with the
 // rest of its switches. That's early by the opening lag, so the spray starts again at `restart`.
@@ -59,9 +59,19 @@ pub fn refill_at(mission: Mission, restart_tick: Int) -> Refill {
   // With the suggested times, she's never told to switch on a nozzle that would open over a buffer.
   claim if mission.timing == :suggested {
     every side in result.sides {
-      is_safe(restart_tick, side, mission.plan)
-        and (mission.lag != mission.plan.lag or may_spray(restart_tick, side, mission.plan))
+      is_safe(restart_tick, side, mission.plan, mission.longest)
+        and (mission.lag != mission.plan.lag
+          or may_spray(restart_tick, side, mission.plan, mission.longest))
     }
+  }
+
+  prove every side: Side {
+    if mission.timing == :suggested
+        and is_spraying(mission.commands(side), mission.lag, restart_tick) {
+      is_safe(restart_tick, side, mission.plan, mission.longest)
+    }
+  } by {
+    mission.is_safe_in(mission.lag, side, restart_tick)
   }
 
   resume_tick = restart_tick - mission.lag.opening
@@ -111,17 +121,48 @@ pub proof fn resuming_is_safe(
 
   // None of its spray reaches a buffer, or comes before the place where it's said to start.
   claim if is_sprayed {
-    is_safe(tick, side, run.mission.plan) and tick >= refill.restart_tick
+    is_safe(tick, side, run.mission.plan, run.mission.longest) and tick >= refill.restart_tick
   }
 
   claim if is_sprayed and run.mission.lag == run.mission.plan.lag {
-    may_spray(tick, side, run.mission.plan)
+    may_spray(tick, side, run.mission.plan, run.mission.longest)
   }
 
   // It gives all the spray that the page paints from there on.
   claim if tick >= refill.restart_tick and run.has_sprayed(side, tick) { is_sprayed }
 
+  // The same mark and list are safe with any other lags from the range, in any of its winds.
+  claim every lag: Lag {
+    if run.mission.plan.range().has_lag(lag) and refill.sprays(switches, side, lag, tick) {
+      is_safe(tick, side, run.mission.plan, run.mission.longest)
+    }
+  }
+
   mark_resumes_commands(refill, run.mission, switches, side, tick)
+  prove every lag: Lag {
+    if run.mission.plan.range().has_lag(lag) and refill.sprays(switches, side, lag, tick) {
+      is_safe(tick, side, run.mission.plan, run.mission.longest)
+    }
+  } by {
+    mark_adds_no_spray(refill, run.mission, switches, side, lag, tick)
+    run.mission.is_safe_in(lag, side, tick)
+  }
+}
+
+// A mark switches a nozzle on no sooner than the list did, so it can't spray any sooner either.
+proof fn mark_adds_no_spray(
+  refill: Refill,
+  mission: Mission,
+  switches: [Switch],
+  side: Side,
+  lag: Lag,
+  tick: Int,
+) {
+  require refill.is_mark_for(mission), lists(switches, side, mission.commands(side))
+  require refill.sprays(switches, side, lag, tick)
+  claim is_spraying(mission.commands(side), lag, tick)
+
+  own_off_stops_it(switches, side, mission.commands(side), lag)
 }
 
 proof fn mark_resumes_commands(

@@ -96,9 +96,18 @@ pub fn envelope_of(droplets: Droplets, pose: Pose, side: Side, boom: Boom) -> En
   }
 }
 
+pub spec fn Droplets.may_wet(self, square: Square, envelope: Envelope, carry: Carry) -> Bool {
+  envelope.holds(square, @carries * carry.east, @carries * carry.south)
+}
+
 pub fn footprint(pose: Pose, side: Side, boom: Boom, wind: Wind) -> List<Drop> {
   claim never panics
   claim every drop in result { drop.lands_in(footprint_block(pose, side, boom, wind)) }
+  claim every drop in result {
+    any droplets: Droplets {
+      droplets.may_wet(drop.square(), envelope_of(droplets, pose, side, boom), carry_of(boom, wind))
+    }
+  }
 
   carry = carry_of(boom, wind)
   var drops = List<Drop>()
@@ -139,7 +148,10 @@ fn fan_of(droplets: Droplets, pose: Pose, side: Side, boom: Boom, wind: Wind) ->
 }
 
 fn add_fan(edit drops: List<Drop>, fan: Fan, envelope: Envelope, carry: Carry) {
-  claim every drop in drops { (old drops).has(drop) or drop.lands_in(fan.block) }
+  claim every drop in drops {
+    (old drops).has(drop)
+      or (drop.lands_in(fan.block) and fan.droplets.may_wet(drop.square(), envelope, carry))
+  }
 
   Fan { droplets, middle, half_width, block } = fan
   (blur, east, south) = (droplets.blur, middle.east, middle.south)

@@ -1,5 +1,5 @@
 // The suggested switches, one by one, each with the reason for its time.
-import ./mission { Mission, drawn_commands, may_spray }
+import ./mission { Mission, drawn_commands, is_safe, may_spray }
 import ./spans { Span }
 import ./spray { Side }
 import ./valve { Lag, is_spraying, take_turns }
@@ -73,7 +73,9 @@ pub fn switches_of(mission: Mission) -> List<Switch> {
 
   claim every side: Side {
     every tick: Int {
-      if list_sprays(result, side, mission.plan.lag, tick) { may_spray(tick, side, mission.plan) }
+      if list_sprays(result, side, mission.plan.lag, tick) {
+        may_spray(tick, side, mission.plan, mission.longest)
+      }
     }
   }
 
@@ -89,6 +91,24 @@ pub fn switches_of(mission: Mission) -> List<Switch> {
   }
 
   switches
+}
+
+// This is about what she flies from the start: the list, with any lags from the range.
+pub proof fn list_is_safe(
+  mission: Mission,
+  switches: List<Switch>,
+  side: Side,
+  lag: Lag,
+  tick: Int,
+) {
+  require mission.timing == :suggested, mission.plan.range().has_lag(lag)
+  require switches_of(mission) returns _, switches_of(mission) == switches
+  claim if list_sprays(switches, side, lag, tick) {
+    is_safe(tick, side, mission.plan, mission.longest)
+  }
+
+  list_is_flown(switches, side, mission.commands(side), lag)
+  if list_sprays(switches, side, lag, tick) { mission.is_safe_in(lag, side, tick) }
 }
 
 // If a nozzle is switched on during one of its commands, it's that command's "off" that stops it.
@@ -122,7 +142,7 @@ fn switches_for(mission: Mission, side: Side) -> List<Switch> {
     every i in 0..later { result[i].sent < result[later].sent }
   }
 
-  bursts = drawn_commands(side, mission.plan, mission.flight)
+  bursts = drawn_commands(side, mission.plan, mission.longest)
   commands = mission.commands(side)
   unmoved = mission.commands_without_margins(side)
   var switches = List<Switch>()

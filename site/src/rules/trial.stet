@@ -2,7 +2,7 @@
 import ./margins { Range }
 import ./mission { Mission }
 import ./settings { Setting }
-import ./spray { Wind }
+import ./spray { Side, Wind }
 import ./valve { Lag }
 
 pub table Dial | setting: Setting {
@@ -82,6 +82,12 @@ pub fn Trial.value_of(self, dial: Dial) -> Int {
 
 // A trial only applies to a plan with the range that it was picked from.
 pub fn tried(take mission: Mission, trial: Trial?) -> Mission {
+  claim result.plan == old mission.plan and result.timing == old mission.timing
+  claim every side: Side { result.commands(side) == (old mission).commands(side) }
+  claim if trial is some(picked) and picked.range == result.plan.range() {
+    result.wind == picked.wind() and result.lag == picked.lag()
+  }
+
   if trial is some(picked) and picked.range == mission.plan.range() {
     mission.flown_in(picked.wind(), picked.lag())
   } else {
