@@ -63,9 +63,6 @@ pub fn exposures(
   var exposed = List<Bool>(), culprit: Wind? = none
   for tick, pose in flight.poses {
     invariant exposed.size == tick and if culprit is some(wind) { group.winds.has(wind) }
-    invariant every done in 0..tick {
-      exposed[done] == (is_open[done] and is_exposed(flight.poses[done], side, edge, plan))
-    }
 
     // The wind that was to blame at one tick nearly always is at the next.
     if not is_open[tick] {
@@ -111,10 +108,6 @@ fn buffers_near(group: WindGroup, fans: Fans, edge: Edge, plan: Plan, land: Land
   }
 
   in_block = land.buffers_in(group.block(fans))
-  prove every square: Square {
-    if group.may_reach(fans, square) and is_off_limits(square, edge, plan) { in_block.has(square) }
-  }
-
   near = group.narrowed(fans, in_block)
   prove every square: Square {
     if group.may_reach(fans, square) and is_off_limits(square, edge, plan) { near.has(square) }
@@ -159,9 +152,7 @@ fn search(
   }
 
   fans = Fans(pose, side, plan.boom)
-  for at, part in group.parts {
-    invariant every done in group.parts[..at] { is_culprit(none, done, pose, side, edge, plan) }
-
+  for part in group.parts {
     nearer = part.narrowed(fans, near)
     prove every wind in part.winds { has_threats(nearer, pose, side, wind, edge, plan) } by {
       prove has_threats(near, pose, side, wind, edge, plan)

@@ -80,11 +80,6 @@ fn Range.speeds(self) -> List<WindSpeed> {
 
   var speeds = List<WindSpeed>()
   for steps in -@margins.speed_steps..=@margins.speed_steps {
-    invariant every speed: WindSpeed {
-      speeds.has(speed)
-        == any done in -@margins.speed_steps..steps { speed == max(@wind.speed + 10 * done, 0) }
-    }
-
     if not speeds.has(@speed_at(steps)) { speeds.push(@speed_at(steps)) }
   }
 

@@ -1,5 +1,5 @@
 // A plan that's ready to fly: the land is surveyed, and every switch has its time.
-import ./clearance { exposures, is_buffer, is_exposed, reaches_buffer }
+import ./clearance { endangers, exposures, is_buffer, is_exposed, reaches_buffer }
 import ./curve { FlowCurve, value_at }
 import ./flight { Flight, Pose, fly, hovering_only_adds }
 import ./land { Land, survey }
@@ -133,11 +133,6 @@ pub fn Mission.flown_in(self, wind: Wind, lag: Lag) -> Mission {
 
   flight = fly(@plan.route, @plan.speed, lag.closing)
   proof hovering_only_adds(@plan.route, @plan.speed, lag.closing, longest_hover(@plan))
-  prove every side: Side {
-    every tick: Int {
-      is_drawn(tick, side, @plan, flight) == is_drawn(tick, side, @plan, @flight)
-    }
-  }
 
   Mission { ..self, wind, lag, flight }
 }
@@ -210,6 +205,12 @@ pub fn Mission.drops_at(self, side: Side, tick: Int) -> Footprint {
     is_safe(tick, side, @plan, @longest)
   } by {
     @is_safe_in(@lag, side, tick)
+  }
+
+  prove if @timing == :suggested
+      and is_spraying(@commands(side), @lag, tick)
+      and 0 <= tick < @flight.poses.size {
+    not endangers(@flight.poses[tick], side, @wind, :guarded, @plan)
   }
 
   footprint(@flight.poses[tick], side, @plan.boom, @wind)

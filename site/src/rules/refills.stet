@@ -162,6 +162,7 @@ proof fn mark_adds_no_spray(
   require refill.sprays(switches, side, lag, tick)
   claim is_spraying(mission.commands(side), lag, tick)
 
+  // The mark falls within a command, whose own "off" still stops the spray.
   own_off_stops_it(switches, side, mission.commands(side), lag)
 }
 

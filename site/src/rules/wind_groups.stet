@@ -138,6 +138,7 @@ proof fn WindGroup.wets_no_further(
   prove carry.south * toward.south
     <= max(@spread.least.south * toward.south, @spread.most.south * toward.south)
 
+  // Whichever fan wets the square, its envelope is shifted no further than the spread allows.
   if Droplets.coarse.may_wet(square, fans.coarse, carry) {
     fans.coarse.stays_within_extent(toward, square, carry.east, carry.south)
   } else if Droplets.medium.may_wet(square, fans.medium, carry) {
