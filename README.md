@@ -35,9 +35,9 @@ old text as a file, unchanged, through any edits and reloads, until you dismiss 
 
 ## The rules that it keeps
 
-**The liquid on the field, outside it and in the tank adds up to what was loaded.** This is proved,
-to the microliter, at every step of every flight, across refills. The field's share and the outside's
-are each added up from the ground. It's also proved that the figures still add up once they're
+**The liquid on the field, outside it and in the tank adds up to what was loaded.** This is proved, to
+the microliter, at every step of every flight, across refills and in trials. The field's share and the
+outside's are each added up from the ground. It's also proved that the figures still add up once they're
 rounded to milliliters. So that a drone that never sprays wouldn't pass, it's proved that at each step
 the ground gets the flow of each nozzle that's due to spray, or all that's left, and that the tank is
 refilled just when it's empty and there's spray to resume. How much a flow comes to in one step, where
@@ -48,36 +48,41 @@ in order, and hold just the steps at which a valve is due to be open, with some 
 records no spray, apart from the step in which the tank empties. That spray is only recorded when some
 comes out, that a stretch isn't split or listed twice, and its distances along the path, are only tested.
 
-**Suggested switch times never put modeled spray in a buffer strip, or across one.** A nozzle's
-*reach* is the cells that its drops wet, and all the ground on a straight line between any two of them.
-In still air the drops land on one patch, and the reach is just those cells, without the corners of dry
-ones that a slanting line would clip. For any plan, wind and lag, it's proved of each thing that you
-see or fly:
+**Suggested switch times never put modeled spray in a buffer strip, or across one.** A nozzle's *reach*
+is the cells that its drops wet, and all the ground on a straight line between any two of them. In still
+air the drops land on one patch, and the reach is just those cells, without the corners of dry ones that
+a slanting line would clip. For any plan, it's proved of each thing that you see or fly:
 
 - **The ground.** Every cell that a strip touches holds no liquid, and the totals count none in a buffer.
-- **The list.** It has each of the flight's switches once, in order, and no others. A valve that's sent
-  just those sprays only where a burst is drawn, and only when no such cell is within its reach.
+  That holds in a trial too, whose wind and lags are proved to be in the range, and its switches the same.
+- **The list.** It has each of the flight's switches once, in order, and no others. With the set lags, a
+  valve that's sent just those sprays only where a burst is drawn. With any wind and lags in the range,
+  it sprays only when no such cell is within its reach, and no drop lands off the map nearest to one.
 - **The table and its CSV.** Each row has its switch's exact time and distance, its nozzle, and on or
   off. The file has a line for each row, in order. The columns for the drawn time, the shift and the
-  reason, and the count of bursts left out, are only tested.
+  reason, the count of bursts left out, and the range as it's printed, are only tested.
 - **The resume marks.** Every refill has one, which names just the nozzles that will be spraying one
   opening lag later, and at least one. Doing what it says and then the rest of the list never
-  sprays with such a cell in reach, and gives all the spray that the timeline shows from there on.
-  That's for the mark's exact time. It's proved too that a distance is printed without rounding. That
-  the directions give the mark's own distance and place, and that it gives no more spray than is
-  shown, are only tested.
+  sprays with such a cell in reach, anywhere in the range, even if the mark is a trial's. With the lags
+  that it was made for, it gives all the spray that the timeline shows from there on. That's for the
+  mark's exact time. It's proved too that a distance is printed without rounding. That the directions
+  give the mark's own distance and place, and that it gives no more spray than is shown, are only tested.
 
 So that never spraying wouldn't pass, it's also proved of the plan's own tracks that a stretch where
-spray is drawn and no strip is in reach gets both its switches exactly one lag early, if it's longer
-than the closing lag and the pause before it is longer than the opening lag. The times of a stretch
-with less room are proved safe, and only tested to be as close as they can be. In still air, spray
+spray is drawn, and no wind or lag in the range would bring a strip into reach, gets both its switches
+exactly one set lag early, if it's longer than the closing lag and the pause before it is longer than
+the opening lag. So a wind margin gives up nothing that it needn't, not even the meter that it may. The
+times of a stretch with less room are proved safe, and only tested to be as close as they can be. Spray
 past the map's edge has to keep further from a strip, as the model below says.
 
-These proofs stop at the model: where the drone is at each step, where its drops fall, that
-"touches" takes in every cell that a strip overlaps, and which ground past the map's edge is in a
-strip, are only tested. *As drawn* makes no promise about buffers, and nor do its resume marks. It
-shows its spray in a buffer in pink, and the timeline marks each step that sprays with a buffer in
-reach. If there are such steps but nothing lands in a buffer, its card says "Spray crosses a buffer".
+These proofs stop at the model: where the drone is at each step, that it hovers until its valves have
+shut, where its drops fall, that the rectangle round each fan cuts none of them off, that "touches"
+takes in every cell that a strip overlaps, and which ground past the map's edge is in a strip, are only
+tested. *As drawn* makes no promise about buffers, and nor do its resume marks. It shows its spray in a
+buffer in pink, and the timeline marks each step that sprays with a buffer in reach. If there are such
+steps but nothing lands in a buffer, its card says "Spray crosses a buffer". If there are none, but
+would be somewhere in the range, it says "At risk within the margins". Finding the steps that some wind
+would put at risk is proved, and that verdict is only tested.
 
 **Each ground cell is counted once in the coverage totals.** It's proved, of the function that the page
 calls, that each total is the number of cells that have its grade, that all the totals add up to the
@@ -86,11 +91,12 @@ grades are proved too, and so is that the cells cover the map. Which cells are i
 only tested.
 
 **Only tested,** besides, are the editing and Undo, the laying of rows, the opening of older and
-unreadable plans, and all that the page draws, including which flight each view is given. The answers
-are mostly worked out by hand. Generated plans are also flown from the CSV and the resume marks by a
-plain model of a pilot, in site/src/rules/pilot.tests, which has slow models of the reach and the dry
-stretches too. Generated strips and fields are compared with exact geometry. Zooming the timeline with
-Ctrl and the wheel isn't tested, since a test tab can't send that.
+unreadable plans, when a trial ends, the share with no margins, and all that the page draws, including
+which flight each view is given. The answers are mostly worked out by hand. Generated plans are also
+flown from the CSV and the resume marks by a plain model of a pilot, in site/src/rules/pilot.tests,
+which has slow models of the reach and the dry stretches too. Generated strips and fields are compared
+with exact geometry. Zooming the timeline with Ctrl and the wheel isn't tested, since a test tab can't
+send that.
 
 **Checked as it runs** are the limits on a plan, whenever one is changed or opened, that spray comes
 down somewhere, and that the list is only made from the suggested times. The proofs are about the code
@@ -103,7 +109,8 @@ drift further than it shows.
 
 - The map is 96 m by 56, in cells of half a meter, and time moves in steps of 50 ms. A path can be
   3 km long. The slowest flight of that length takes a few seconds to work out after each change,
-  and up to half a minute if a gale blows it past many strips at the map's edge.
+  and over half a minute if a gale blows it past many strips at the map's edge, at the widest margins.
+  The examples take about a tenth of a second at those.
 - Tracks are tied to the path, so a change of speed doesn't move the spray. Moving a waypoint
   stretches them with its legs, and a new path gets new tracks. Flow is for each nozzle.
 - A new path's speed and flow, and *Slow for turns*, go by *Cruising speed*. Moving that changes no
@@ -119,7 +126,7 @@ drift further than it shows.
   There are no gusts, and nothing evaporates.
 - **A strip that's upwind of all three bands of droplets holds nothing off, even right under the
   drone.** The reach starts where the largest droplets land, which is 5 m downwind from 5 m up in
-  8 m/s. Drips, or a lull in the wind, could still wet such a strip.
+  8 m/s. Drips, or a lull that's past the margin, could still wet such a strip.
 - A cell that a buffer touches isn't part of the field, even inside the outline. Liquid there, or off
   the map, counts as outside the field.
 - A strip can hang over the map's edge, and that part is a buffer like the rest. The suggested times go
@@ -159,9 +166,10 @@ drift further than it shows.
 ## The code
 
 - site/src/rules has the model, with no vars or views. Start at run.stet, mission.stet and valve.stet.
-  A nozzle's reach is in reach.stet. What gets flown is in switches.stet, switch_table.stet and
-  refills.stet.
-- site/src/state has the plan, the playhead and what the pointer is holding.
+  A nozzle's reach is in reach.stet, and the range in margins.stet. clearance.stet asks whether any wind
+  of it brings a buffer into reach, which wind_groups.stet makes quick. What gets flown is in
+  switches.stet, switch_table.stet and refills.stet.
+- site/src/state has the plan, the trial, the playhead and what the pointer is holding.
 - site/src/views draws them, and the page's tests are in site/src.
 
 It uses Stet's look, zoomable, gestures, data_table, undo, uploads, icons, dialog, menus, toasts,
@@ -170,7 +178,8 @@ tooltips and shortcuts. These parts were left:
 - **extra/panes,** since the panels have to become one scrolling column on a phone, and the map keeps
   its shape.
 - **widgets/range_slider,** since a track has many bursts, and the timeline's window is mostly slid
-  along at one width, which two thumbs can't do in one move.
+  along at one width, which two thumbs can't do in one move. A margin is the same either way, so it
+  needs only one thumb.
 - **widgets/tabs,** since the sliders and their results have to be in sight together.
 - **data_table, for the liquid and coverage totals.** They're labeled figures in a fixed order with
   a sum, and not rows to sort.
