@@ -71,7 +71,7 @@ a slanting line would clip. For any plan, it's proved of each thing that you see
 So that never spraying wouldn't pass, it's also proved of the plan's own tracks that a stretch where
 spray is drawn, and no wind or lag in the range would bring a strip into reach, gets both its switches
 exactly one set lag early, if it's longer than the closing lag and the pause before it is longer than
-the opening lag. So a wind margin gives up nothing that it needn't, not even the meter that it may. The
+the opening lag. So there a wind margin gives up no step that it needn't, and errs by no meter. The
 times of a stretch with less room are proved safe, and only tested to be as close as they can be. Spray
 past the map's edge has to keep further from a strip, as the model below says.
 
