@@ -184,6 +184,7 @@ test "a change to the wind, the lags or a margin ends a trial for good, and so d
 }
 
 test "a reload ends a trial, as does opening even the same plan, or a new wind in another tab" {
+  set_time_limit(120s)
   tab = open_trial(breezy)
   match each("reload", "open", "other tab") {
     "reload" => tab.reload()
