@@ -163,6 +163,22 @@ drift further than it shows.
   those of the plan. It isn't saved, and is no step of Undo. It ends when you end it, reload or open
   another plan, or when the plan's wind, lags or margins change, even by Undo or in another tab.
 
+### The shortest pause
+
+- A *pause* runs from sending a nozzle's "off" to sending its next "on", in the times that are suggested
+  with *Shortest pause* at 0, where it starts. One that's shorter than the setting loses both its
+  switches, so the nozzle sprays through, though no burst is drawn there. One that equals it stays. Each
+  pause and each nozzle is judged alone, and the other switches keep their times, drawn times and reasons.
+- **A pause is never sprayed through if that could bring a buffer into reach,** anywhere in the range or
+  behind the guard at the map's edge. It's lengthened instead, so that the valve still gets its rest. Its
+  "off" stays, and its "on" waits until the shortest pause is up, with the reason "Pause for a buffer".
+  That leaves a little more ground dry beyond the buffer. A stretch with too little left for the valve
+  by then is left dry, along with the pause after it, and the next "on" waits if it has to.
+- The list says how many pauses are sprayed through, and how many are lengthened. A burst that lies in
+  a pause that's sprayed through isn't left out, even if it falls between two steps.
+- All that shows Suggested follows the setting, even the share with no margins and a trial, which goes
+  on when it's moved. "Margin" as a reason goes by the lists at 0. *As drawn* ignores the setting.
+
 ## The code
 
 - site/src/rules has the model, with no vars or views. Start at run.stet, mission.stet and valve.stet.
