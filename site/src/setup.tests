@@ -10,14 +10,17 @@ test "each slider shows its value in its own unit, and keeps it after a reload" 
   slide(tab, "Wind from", 135)
   slide(tab, "Opening lag", 5)
   slide(tab, "Closing lag", 30)
+  slide(tab, "Shortest pause", 7)
   slide(tab, "Swath", 650)
   slide(tab, "Height", 300)
   slide(tab, "Cruising speed", 730)
   slide(tab, "Tank", 12)
   slide(tab, "Target dose", 55)
   tab.reload()
-  expect tab.texts(css(".setup .reading"))
-    == ["3.4 m/s", "135° SE", "250 ms", "1500 ms", "6.5 m", "3.0 m", "7.3 m/s", "12 L", "55 L/ha"]
+  expect tab.texts(css(".setup .reading")) == [
+    "3.4 m/s", "135° SE", "250 ms", "1500 ms", "350 ms", "6.5 m", "3.0 m", "7.3 m/s", "12 L",
+    "55 L/ha",
+  ]
   expect tab.attribute(css(".rose path"), "transform") == "rotate(135)"
 }
 
@@ -64,13 +67,13 @@ test "dragging a slider shows each value, and is undone in one step" {
 
 test "on a laptop, every slider is in sight and clear of its label" {
   tab = open_with(one_pass())
-  for (width, height) in [(1280, 720), (1440, 900), (1440, 940)] {
+  for (width, height) in [(1280, 720), (1440, 900), (1440, 940), (1440, 992)] {
     tab.resize(width, height)
     (panel, last) = (tab.bounding_box(css(".setup")), tab.bounding_box("Target dose"))
     expect last.y + last.height <= panel.y + panel.height
     margin = tab.bounding_box("Lag margin")
     expect margin.y + margin.height <= F64(height)
-    for label in ["Cruising speed", "Wind direction margin"] {
+    for label in ["Shortest pause", "Cruising speed", "Wind direction margin"] {
       expect not tab.overflows_horizontally(css(".slider span", text: label))
     }
   }

@@ -11,6 +11,7 @@ import ./valve { Lag, SetLag }
 
 pub const most_corners = 100
 pub const most_strips = 30
+pub const most_pause_ticks = 30
 
 pub type Outline = List<Point> where it.size <= most_corners
 pub type Strips = List<Strip> where it.size <= most_strips
@@ -20,6 +21,7 @@ pub type Strips = List<Strip> where it.size <= most_strips
 pub type Bursts = List<Span> where are_in_order(it)
 
 pub type Speed = Int where Gauge.speed.least <= it <= Gauge.speed.most
+pub type PauseTicks = Int where 0 <= it <= most_pause_ticks
 pub type Liters = Int where 1 <= it <= 40
 pub type LitersPerHectare = Int where 10 <= it <= 100
 
@@ -45,6 +47,8 @@ pub data Plan {
   // New tracks are drafted for this speed. The flight itself goes by the speed track.
   cruise: Speed,
   margins: Margins = Margins {},
+  // The suggested times never switch a nozzle on again any sooner than this after an "off".
+  shortest_pause: PauseTicks = 0,
 }
 
 pub Plan is Json {

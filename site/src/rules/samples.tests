@@ -45,6 +45,15 @@ pub fn top_row() -> Plan {
   }
 }
 
+// That pass, with the same bursts on both nozzles. Their ends are in centimeters along the path.
+pub fn top_row_with(ends: [(Int, Int)]) -> Plan {
+  bursts = ends.map(((from, to)) => Span { from, to })
+  Plan { ..top_row(), left: bursts, right: bursts }
+}
+
+// Each nozzle is suggested one pause, of 300 ms, from tick 126 to 132.
+pub fn gapped_row() -> Plan { top_row_with([(1000, 4000), (4300, 7000)]) }
+
 // Strips that are 1 m wide, and run right across the map.
 pub const creek = Strip { from: meters(60, 0), to: meters(60, 56), width: 100 }
 

@@ -1,6 +1,6 @@
 // The numbers in a plan that are set with sliders.
 import ./margins { most_lag_steps, most_speed_steps, most_turn_steps, speed_step, turn_step }
-import ./plan { Plan }
+import ./plan { Plan, most_pause_ticks }
 import ./valve { longest_delay, tick_ms }
 
 pub table Setting | label: Str              | least: Int | most: Int        | step: Int {
@@ -8,6 +8,7 @@ pub table Setting | label: Str              | least: Int | most: Int        | st
   wind_from       | "Wind from"             | 0          | 355              | 5
   opening         | "Opening lag"           | 0          | longest_delay    | 1
   closing         | "Closing lag"           | 0          | longest_delay    | 1
+  shortest_pause  | "Shortest pause"        | 0          | most_pause_ticks | 1
   swath           | "Swath"                 | 300        | 800              | 10
   height          | "Height"                | 100        | 500              | 10
   cruise          | "Cruising speed"        | 100        | 1200             | 10
@@ -24,6 +25,7 @@ pub fn Setting.value_in(self, plan: Plan) -> Int {
     :wind_from => plan.wind.from
     :opening => plan.lag.opening
     :closing => plan.lag.closing
+    :shortest_pause => plan.shortest_pause
     :swath => plan.boom.swath
     :height => plan.boom.height
     :cruise => plan.cruise
@@ -51,6 +53,7 @@ pub fn Setting.applied(self, take plan: Plan, wanted: Int) -> Plan {
     :wind_from => plan.wind.from = value
     :opening => plan.lag.opening = value
     :closing => plan.lag.closing = value
+    :shortest_pause => plan.shortest_pause = value
     :swath => plan.boom.swath = value
     :height => plan.boom.height = value
     :cruise => plan.cruise = value
@@ -74,7 +77,7 @@ pub fn Setting.text_of(self, value: Int) -> Text {
     // An older plan's top speed may fall between two steps of the slider.
     :cruise => "{(F64(value) / 100.0).to_fixed(if value % 10 == 0 { 1 } else { 2 })} m/s"
     :wind_from => "{value}° {compass[(value + 22) / 45 % 8]}"
-    :opening | :closing | :lag_margin => "{value * tick_ms} ms"
+    :opening | :closing | :shortest_pause | :lag_margin => "{value * tick_ms} ms"
     :swath | :height => "{(F64(value) / 100.0).to_fixed(1)} m"
     :tank => "{value} L"
     :target => "{value} L/ha"

@@ -11,8 +11,9 @@
 .rose path { fill: none; stroke: var(--primary-text); stroke-width: 3; stroke-linecap: round; stroke-linejoin: round; }
 
 /* In a short window, each slider shares a line with its label, so that they all stay in sight. */
-@media (width >= 72rem) and (height < 58.5rem) {
-  section > .sliders { gap: .4rem; }
+@media (width >= 72rem) and (height < 62rem) {
+  .panel.setup { gap: .6rem; padding-block: .6rem; }
+  section > .sliders { gap: .25rem; }
   section > .sliders .slider { grid-template-columns: 5.8rem 1fr 3.6rem; align-items: center; font-size: .8rem; }
   section > .sliders input { grid-area: 1 / 2; }
 }

@@ -15,7 +15,9 @@ pub view Setup() {
     </section>
     <section>
       <h2>"Valves"</h2>
-      <div class="sliders"><Slider setting={:opening}/><Slider setting={:closing}/></div>
+      <div class="sliders">
+        for setting in [Setting.opening, :closing, :shortest_pause] { <Slider setting={setting}/> }
+      </div>
     </section>
     <section>
       <h2>"Drone and job"</h2>
