@@ -3,6 +3,7 @@ import ./clearance { endangers, exposures, is_buffer, is_exposed, reaches_buffer
 import ./curve { FlowCurve, value_at }
 import ./flight { Flight, Pose, fly, hovering_only_adds }
 import ./land { Land, survey }
+import ./pauses { gap_of, is_short, leave_rests, short_pauses, spaced }
 import ./plan { Plan, Timing }
 import ./spans { Span, stretches, widened }
 import ./spray { Drop, Footprint, Side, Wind, footprint }
@@ -23,15 +24,24 @@ pub type Mission {
   pub readonly longest: Flight,
   left: List<Span>,
   right: List<Span>,
+  // The commands as they'd be with no shortest pause.
+  unspaced_left: List<Span>,
+  unspaced_right: List<Span>,
 }
-  // With the suggested times, a nozzle only sprays where a burst is drawn, and only where no wind
-  // or lag in the range would bring a buffer strip within its reach.
+  // With the suggested times, a nozzle only sprays where a burst is drawn or a pause is too short,
+  // and only where no wind or lag in the range would bring a buffer strip within its reach.
   claim if @timing == :suggested {
-    keeps_clear(@left, :left, @plan, @longest) and keeps_clear(@right, :right, @plan, @longest)
+    keeps_clear(@left, @unspaced_left, :left, @plan, @longest)
+      and keeps_clear(@right, @unspaced_right, :right, @plan, @longest)
+  }
+  // It's never switched on again sooner than the shortest pause after an "off".
+  claim if @timing == :suggested {
+    leave_rests(@left, @plan.shortest_pause) and leave_rests(@right, @plan.shortest_pause)
   }
   // Those times don't get there by never spraying.
   claim if @timing == :suggested {
-    are_on_time(@left, :left, @plan, @longest) and are_on_time(@right, :right, @plan, @longest)
+    are_well_timed(@unspaced_left, :left, @plan, @longest)
+      and are_well_timed(@unspaced_right, :right, @plan, @longest)
   }
   claim if @timing == :suggested { all_spray(@left, @plan.lag) and all_spray(@right, @plan.lag) }
   claim if @timing == :drawn {
@@ -59,18 +69,44 @@ pub spec fn is_safe(tick: Int, side: Side, plan: Plan, flight: Flight) -> Bool {
   not is_exposed(pose, side, :guarded, plan)
 }
 
-// A burst is drawn at this tick, and its spray would be safe however early or late the valve was.
-pub spec fn may_spray(tick: Int, side: Side, plan: Plan, flight: Flight) -> Bool {
+// Spray that's due at this tick would be safe however early or late the valve was.
+spec fn is_clear(tick: Int, side: Side, plan: Plan, flight: Flight) -> Bool {
   steps = plan.margins.lag_steps
-  is_drawn(tick, side, plan, flight)
-    and every other in tick - min(steps, plan.lag.opening)..=tick + steps {
-      is_safe(other, side, plan, flight)
-    }
+  every other in tick - min(steps, plan.lag.opening)..=tick + steps {
+    is_safe(other, side, plan, flight)
+  }
 }
 
-spec fn keeps_clear(commands: [Span], side: Side, plan: Plan, flight: Flight) -> Bool {
+spec fn is_drawn_and_clear(tick: Int, side: Side, plan: Plan, flight: Flight) -> Bool {
+  is_drawn(tick, side, plan, flight) and is_clear(tick, side, plan, flight)
+}
+
+spec fn is_in_short_pause(tick: Int, unspaced: [Span], plan: Plan) -> Bool {
+  any i in 1..unspaced.size {
+    is_short(i, unspaced, plan.shortest_pause)
+      and unspaced[i - 1].to + plan.lag.closing <= tick < unspaced[i].from + plan.lag.opening
+  }
+}
+
+// Spray is called for at this tick, by a burst or by a pause that's too short, and is clear.
+spec fn may_spray(tick: Int, unspaced: [Span], side: Side, plan: Plan, flight: Flight) -> Bool {
+  (is_drawn(tick, side, plan, flight) or is_in_short_pause(tick, unspaced, plan))
+    and is_clear(tick, side, plan, flight)
+}
+
+pub spec fn Mission.may_spray(self, side: Side, tick: Int) -> Bool {
+  may_spray(tick, @unspaced(side), side, @plan, @longest)
+}
+
+spec fn keeps_clear(
+  commands: [Span],
+  unspaced: [Span],
+  side: Side,
+  plan: Plan,
+  flight: Flight,
+) -> Bool {
   every tick: Int {
-    if is_spraying(commands, plan.lag, tick) { may_spray(tick, side, plan, flight) }
+    if is_spraying(commands, plan.lag, tick) { may_spray(tick, unspaced, side, plan, flight) }
   }
 }
 
@@ -85,14 +121,24 @@ pub proof fn Mission.is_safe_in(self, lag: Lag, side: Side, tick: Int) {
       and 0 <= tick < @longest.poses.size {
     planned = min(max(tick, command.from + @plan.lag.opening), command.to + @plan.lag.closing - 1)
     prove is_spraying(@commands(side), @plan.lag, planned)
-    prove may_spray(planned, side, @plan, @longest)
+    prove is_clear(planned, side, @plan, @longest)
   }
+}
+
+// These are the times with no shortest pause. They spray only where that's drawn and clear.
+spec fn are_well_timed(commands: [Span], side: Side, plan: Plan, flight: Flight) -> Bool {
+  take_turns(commands)
+    and all_spray(commands, plan.lag)
+    and are_on_time(commands, side, plan, flight)
+    and every tick: Int {
+      if is_spraying(commands, plan.lag, tick) { is_drawn_and_clear(tick, side, plan, flight) }
+    }
 }
 
 // Wherever there's room, both switches of a stretch go early by exactly their lags.
 spec fn are_on_time(commands: [Span], side: Side, plan: Plan, flight: Flight) -> Bool {
   every stretch: Span {
-    if is_roomy(stretch, plan.lag, tick => may_spray(tick, side, plan, flight)) {
+    if is_roomy(stretch, plan.lag, tick => is_drawn_and_clear(tick, side, plan, flight)) {
       commands.any(command => is_shifted(command, stretch, plan.lag))
     }
   }
@@ -112,15 +158,35 @@ pub fn Mission.new(plan: Plan, timing: Timing) -> Mission {
   land = survey(plan.outline, plan.strips)
   flight = fly(plan.route, plan.speed, plan.lag.closing)
   longest = fly(plan.route, plan.speed, longest_hover(plan))
-  (left, right) = match timing {
+  (unspaced_left, unspaced_right) = match timing {
     :drawn => (drawn_commands(:left, plan, flight), drawn_commands(:right, plan, flight))
     :suggested =>
       (safe_commands(:left, plan, land, longest), safe_commands(:right, plan, land, longest))
   }
 
+  (left, right) = match timing {
+    :drawn => (unspaced_left, unspaced_right)
+    :suggested => (
+      spaced_commands(unspaced_left, :left, plan, land, longest),
+      spaced_commands(unspaced_right, :right, plan, land, longest),
+    )
+  }
+
   proof hovering_only_adds(plan.route, plan.speed, plan.lag.closing, longest_hover(plan))
   proof plan.range().has_steps(0, 0)
-  Mission { plan, timing, land, wind: plan.wind, lag: plan.lag, flight, longest, left, right }
+  Mission {
+    plan,
+    timing,
+    land,
+    wind: plan.wind,
+    lag: plan.lag,
+    flight,
+    longest,
+    left,
+    right,
+    unspaced_left,
+    unspaced_right,
+  }
 }
 
 // The same switches, flown in other conditions from the plan's range.
@@ -146,17 +212,54 @@ pub fn drawn_commands(side: Side, plan: Plan, flight: Flight) -> List<Span> {
 
 fn safe_commands(side: Side, plan: Plan, land: Land, flight: Flight) -> List<Span> {
   proved require land.is_survey_of(plan.outline, plan.strips)
-  claim keeps_clear(result, side, plan, flight)
-  claim are_on_time(result, side, plan, flight)
-  claim take_turns(result) and all_spray(result, plan.lag)
+  claim are_well_timed(result, side, plan, flight)
+
+  wanted = flight.poses.map(pose => is_wanted(pose, side, plan, flight))
+  suggest(only_clear(wanted, side, plan, land, flight), plan.lag)
+}
+
+// A pause that's too short is sprayed through, but never if that could take spray to a buffer.
+fn spaced_commands(
+  unspaced: [Span],
+  side: Side,
+  plan: Plan,
+  land: Land,
+  flight: Flight,
+) -> List<Span> {
+  proved require land.is_survey_of(plan.outline, plan.strips)
+  proved require are_well_timed(unspaced, side, plan, flight)
+  claim keeps_clear(result, unspaced, side, plan, flight)
+  claim take_turns(result)
+    and all_spray(result, plan.lag)
+    and leave_rests(result, plan.shortest_pause)
+
+  short = short_pauses(unspaced, plan.shortest_pause)
+  if short.is_empty() { return unspaced }
+  gaps = short.map(i => gap_of(i, unspaced, plan.lag))
+  wanted = List.filled_by(flight.ticks(), tick => gaps.any(gap => gap.has(tick)))
+  clear = only_clear(wanted, side, plan, land, flight)
+  bridged = short.filter(i => {
+    gap = gap_of(i, unspaced, plan.lag)
+    not clear[gap.from..gap.to].has(false)
+  })
+
+  spaced(unspaced, plan.shortest_pause, plan.lag, bridged)
+}
+
+// The ticks at which spray is wanted, less those at which it has to be held off for a buffer.
+fn only_clear(wanted: [Bool], side: Side, plan: Plan, land: Land, flight: Flight) -> List<Bool> {
+  proved require land.is_survey_of(plan.outline, plan.strips), wanted.size == flight.poses.size
+  claim result.size == wanted.size
+  claim every tick, flag in result {
+    flag == (wanted[tick] and is_clear(tick, side, plan, flight))
+  }
 
   // Spray may start this many ticks before its time, or stop this many after.
   wettest = plan.range().wettest_lag()
   (early, late) = (plan.lag.opening - wettest.opening, wettest.closing - plan.lag.closing)
-  wanted = flight.poses.map(pose => is_wanted(pose, side, plan, flight))
   exposed = exposures(flight, side, widened(wanted, early, late), :guarded, plan, land)
   held_off = widened(exposed, late, early)
-  suggest(List.filled_by(wanted.size, tick => wanted[tick] and not held_off[tick]), plan.lag)
+  List.filled_by(wanted.size, tick => wanted[tick] and not held_off[tick])
 }
 
 fn is_wanted(pose: Pose, side: Side, plan: Plan, flight: Flight) -> Bool {
@@ -170,11 +273,18 @@ pub fn Mission.commands(self, side: Side) -> [Span] {
   }
 }
 
-// The commands that would be suggested if the plan had no margins.
-pub fn Mission.commands_without_margins(self, side: Side) -> List<Span> {
+pub fn Mission.unspaced(self, side: Side) -> [Span] {
+  match side {
+    :left => @unspaced_left
+    :right => @unspaced_right
+  }
+}
+
+// The commands that would be suggested if the plan had no margins, and no shortest pause.
+pub fn Mission.unspaced_without_margins(self, side: Side) -> List<Span> {
   require @timing == :suggested
 
-  if @plan.margins.are_zero() { return @commands(side) }
+  if @plan.margins.are_zero() { return @unspaced(side) }
   safe_commands(side, @plan.without_margins(), @land, @longest)
 }
 

@@ -48,6 +48,32 @@ pub fn open_ticks_in_any_lag(orders: [Order], side: Side, lag: Lag, end: Int) ->
   })
 }
 
+// What she does to one nozzle's orders by hand. She strikes out each pause that's too short, unless
+// it `is_needed` from its "off" to its "on". Then she puts off the "on", and strikes out any burst
+// that this leaves too short for the valve.
+pub fn struck_out(orders: [Order], plan: Plan, is_needed: fn(Int, Int) -> Bool) -> List<Order> {
+  var kept = List<Order>(), rested_at = 0
+  for pair in orders.chunks(2) {
+    (on, off) = (pair[0], pair[1])
+    before = orders.last_where(order => order.tick < on.tick)
+    if before is some(last)
+        and kept.last() == last
+        and on.tick - last.tick < plan.shortest_pause
+        and not is_needed(last.tick, on.tick) {
+      _ = kept.pop()
+    } else {
+      tick = max(on.tick, rested_at)
+      if off.tick - tick <= max(plan.lag.opening - plan.lag.closing, 0) { continue }
+      kept.push(Order { ..on, tick })
+    }
+
+    kept.push(off)
+    rested_at = off.tick + plan.shortest_pause
+  }
+
+  kept
+}
+
 // Every wind within a plan's margins. Some may come twice.
 pub fn winds_within_margins(plan: Plan) -> List<Wind> {
   (faster, turn) = (10 * plan.margins.speed_steps, 5 * plan.margins.turn_steps)

@@ -1,6 +1,6 @@
 // Where to take up the flight again after a refill.
 import ./flight { Pose }
-import ./mission { Mission, is_safe, may_spray }
+import ./mission { Mission, is_safe }
 import ./run { Run, microliters_per_liter }
 import ./spray { Side }
 import ./switches { Switch, is_still_on, lists, own_off_stops_it, switches_of }
@@ -60,8 +60,7 @@ pub fn refill_at(mission: Mission, restart_tick: Int) -> Refill {
   claim if mission.timing == :suggested {
     every side in result.sides {
       is_safe(restart_tick, side, mission.plan, mission.longest)
-        and (mission.lag != mission.plan.lag
-          or may_spray(restart_tick, side, mission.plan, mission.longest))
+        and (mission.lag != mission.plan.lag or mission.may_spray(side, restart_tick))
     }
   }
 
@@ -125,7 +124,7 @@ pub proof fn resuming_is_safe(
   }
 
   claim if is_sprayed and run.mission.lag == run.mission.plan.lag {
-    may_spray(tick, side, run.mission.plan, run.mission.longest)
+    run.mission.may_spray(side, tick)
   }
 
   // It gives all the spray that the page paints from there on.

@@ -1,5 +1,5 @@
 // The suggested switches, one by one, each with the reason for its time.
-import ./mission { Mission, drawn_commands, is_safe, may_spray }
+import ./mission { Mission, drawn_commands, is_safe }
 import ./spans { Span }
 import ./spray { Side }
 import ./valve { Lag, is_spraying, take_turns }
@@ -9,6 +9,7 @@ pub table Reason | label: Str {
   buffer         | "Lag and buffer"
   too_soon       | "As soon as it can"
   margin         | "Margin"
+  pause          | "Pause for a buffer"
 }
 
 // `drawn` is the tick at which this switch was drawn. One that's added to cross a buffer has none.
@@ -63,6 +64,15 @@ pub fn switches_of(mission: Mission) -> List<Switch> {
     }
   }
 
+  // No nozzle is switched on again sooner than the shortest pause after it's switched off.
+  claim every off in result {
+    every on in result {
+      if on.side == off.side and on.is_on and not off.is_on and off.sent <= on.sent {
+        on.sent - off.sent >= mission.plan.shortest_pause
+      }
+    }
+  }
+
   // Flying the list opens the valves just when the commands do, and no spray reaches a buffer.
   claim every side: Side {
     every tick: Int {
@@ -73,9 +83,7 @@ pub fn switches_of(mission: Mission) -> List<Switch> {
 
   claim every side: Side {
     every tick: Int {
-      if list_sprays(result, side, mission.plan.lag, tick) {
-        may_spray(tick, side, mission.plan, mission.longest)
-      }
+      if list_sprays(result, side, mission.plan.lag, tick) { mission.may_spray(side, tick) }
     }
   }
 
@@ -144,7 +152,7 @@ fn switches_for(mission: Mission, side: Side) -> List<Switch> {
 
   bursts = drawn_commands(side, mission.plan, mission.longest)
   commands = mission.commands(side)
-  unmoved = mission.commands_without_margins(side)
+  unmoved = mission.unspaced_without_margins(side)
   var switches = List<Switch>()
   for at, command in commands {
     invariant switches.size == 2 * at
@@ -154,32 +162,38 @@ fn switches_for(mission: Mission, side: Side) -> List<Switch> {
         and switch.sent == if i % 2 == 0 { commands[i / 2].from } else { commands[i / 2].to }
     }
 
-    (starts, stops) =
-      (command.from + mission.plan.lag.opening, command.to + mission.plan.lag.closing)
-
-    // So the search can't fail.
-    prove is_spraying(commands, mission.plan.lag, starts) and bursts.any(it => it.has(starts))
-    burst = bursts.first_where(it => it.has(starts)) else panic("spray starts within a burst")
-    pieces = commands_within(burst, mission, side)
+    // Each switch keeps the drawn time and the reason that it has with no shortest pause.
+    first = piece_at(command.from, bursts, mission, side)
     switches.push(Switch {
       side,
       is_on: true,
       sent: command.from,
-      drawn: if pieces.first() == command { burst.from } else { none },
-      reason: if unmoved.any(it => it.from == command.from) {
-        reason_for_start(starts, burst, mission, side)
+      drawn: if commands_within(first.burst, mission, side).first() == first.command {
+        first.burst.from
+      } else {
+        none
+      },
+      reason: if command.from != first.command.from {
+        :pause
+      } else if unmoved.any(it => it.from == command.from) {
+        reason_for_start(command.from + mission.plan.lag.opening, first.burst, mission, side)
       } else {
         :margin
       },
     })
 
+    last = piece_at(command.to - 1, bursts, mission, side)
     switches.push(Switch {
       side,
       is_on: false,
       sent: command.to,
-      drawn: if pieces.last() == command { burst.to } else { none },
+      drawn: if commands_within(last.burst, mission, side).last() == last.command {
+        last.burst.to
+      } else {
+        none
+      },
       reason: if unmoved.any(it => it.to == command.to) {
-        reason_for_stop(stops, burst)
+        reason_for_stop(command.to + mission.plan.lag.closing, last.burst)
       } else {
         :margin
       },
@@ -196,8 +210,19 @@ fn switches_for(mission: Mission, side: Side) -> List<Switch> {
   switches
 }
 
+// One of the commands with no shortest pause, and the drawn burst that it sprays in.
+data Piece { command: Span, burst: Span }
+
+fn piece_at(tick: Int, bursts: [Span], mission: Mission, side: Side) -> Piece {
+  command = mission.unspaced(side).first_where(it => it.has(tick))
+    else panic("a command starts and ends within a piece")
+  starts = command.from + mission.plan.lag.opening
+  burst = bursts.first_where(it => it.has(starts)) else panic("spray starts within a burst")
+  Piece { command, burst }
+}
+
 fn commands_within(burst: Span, mission: Mission, side: Side) -> List<Span> {
-  mission.commands(side).filter(command => burst.has(command.from + mission.plan.lag.opening))
+  mission.unspaced(side).filter(command => burst.has(command.from + mission.plan.lag.opening))
 }
 
 fn reason_for_start(starts: Int, burst: Span, mission: Mission, side: Side) -> Reason {
