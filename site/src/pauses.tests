@@ -1,9 +1,11 @@
 import json
 import test_tabs { BrowserTab, css, open_blank_tab }
-import ./pages { open_file, open_with, open_with_text, saved_plan, slide }
+import ./pages { listed, open_file, open_with, open_with_text, saved_plan, slide }
+import ./rules/curve { Key }
 import ./rules/examples { Example }
+import ./rules/margins { Margins }
 import ./rules/plan { Plan }
-import ./rules/samples { gapped_row }
+import ./rules/samples { creek, gapped_row, top_row_with }
 
 with test_tabs
 
@@ -62,4 +64,97 @@ test "the shortest pause is set on a phone" {
   tab.visit("/")
   tab.tap("Shortest pause")
   expect saved_plan(tab).shortest_pause == 15 and not tab.overflows_horizontally(css("html"))
+}
+
+fn tank(tab: BrowserTab) -> Text { tab.texts(css(".liquid dd"))[3] }
+
+// Opens the list of switches, and gives what it says of pauses and of bursts that are left out.
+fn remarks(tab: BrowserTab) -> List<Text> {
+  tab.click("List them")
+  found = tab.texts(css("dialog .pauses, dialog .alert"))
+  tab.click("Close")
+  found
+}
+
+// How many bars the left nozzle's track has for its bursts, its signal and its spray.
+fn bars(tab: BrowserTab) -> List<Int> {
+  [
+    tab.count(css("#lane-left .burst")),
+    tab.count(css("#lane-left .signal")),
+    tab.count(css("#lane-left .spray")),
+  ]
+}
+
+test "the list, its file, the timeline and the totals spray through a pause, and As drawn doesn't" {
+  set_time_limit(120s)
+  tab = open_with(gapped_row())
+  tab.click("Suggested")
+  slide(tab, "Shortest pause", 6)
+  expect tank(tab) == "6.860 L" and bars(tab) == [2, 2, 2] and remarks(tab) == []
+  slide(tab, "Shortest pause", 7)
+  expect tank(tab) == "6.800 L" and bars(tab) == [2, 1, 1]
+  expect remarks(tab) == ["2 pauses are sprayed through, for being shorter than 350 ms."]
+  tab.click("List them")
+  expect tab.texts(css("tbody td")).chunks(7).map(row => row.join("|")) == [
+    "1.10|6.60|Left|On|1.70|-0.60|Valve lag",
+    "1.10|6.60|Right|On|1.70|-0.60|Valve lag",
+    "11.30|67.80|Left|Off|11.70|-0.40|Valve lag",
+    "11.30|67.80|Right|Off|11.70|-0.40|Valve lag",
+  ]
+  tab.click("Download CSV")
+  expect tab.downloads()[0].text().lines() == [
+    "send_s,along_m,nozzle,turn",
+    "1.10,6.60,Left,On",
+    "1.10,6.60,Right,On",
+    "11.30,67.80,Left,Off",
+    "11.30,67.80,Right,Off",
+  ]
+  tab.click("Close")
+  tab.click("As drawn")
+  expect tank(tab) == "6.908 L" and bars(tab) == [2, 2, 2]
+}
+
+test "the list stops saying that a burst is left out once it's sprayed through" {
+  tab = open_with(Plan { ..top_row_with([(1000, 4000), (4050, 4100), (4300, 7000)]), right: [] })
+  expect remarks(tab) == ["Left out: 1 burst too close to a buffer, or too short for the valve."]
+  slide(tab, "Shortest pause", 7)
+  expect remarks(tab) == ["1 pause is sprayed through, for being shorter than 350 ms."]
+}
+
+test "the list says which pauses are lengthened for a buffer, which stays dry" {
+  tab = open_with(Plan { ..gapped_row(), strips: [creek], shortest_pause: 20 })
+  tab.click("Suggested")
+  expect tab.texts(css(".verdict"))[1] == "Buffers dry"
+  expect listed(tab, "Left")
+    == ["1.10 Valve lag", "7.90 Lag and buffer", "8.90 Pause for a buffer", "11.30 Valve lag"]
+  expect remarks(tab) == [
+    "2 pauses are sprayed through, for being shorter than 1000 ms.",
+    "2 pauses are lengthened to at least 1000 ms, since spray there could reach a buffer.",
+  ]
+}
+
+test "Refills follows the shortest pause" {
+  flow = [Key { at: 0, value: 600 }]
+  tab = open_with(Plan { ..top_row_with([(1000, 3000), (3300, 6400)]), tank: 1, flow })
+  tab.click("Suggested")
+  expect tab.texts(css(".refills button")) == ["Resume at 0:06.60"]
+  expect tab.texts(css(".liquid dd"))[3..] == ["0.300 L", "2.000 L"]
+  slide(tab, "Shortest pause", 7)
+  expect tab.texts(css(".refills button")) == ["Resume at 0:06.10"]
+  expect tab.texts(css(".liquid dd"))[3..] == ["0.200 L", "2.000 L"]
+}
+
+test "a trial goes on and follows the shortest pause, and so does the share with no margins" {
+  set_time_limit(120s)
+  tab = open_with(Plan { ..gapped_row(), margins: Margins { lag_steps: 2 } })
+  tab.click("Suggested")
+  tab.click("Try other conditions")
+  tab.press_in("Trial opening lag", "home")
+  tab.press_in("Trial closing lag", "end")
+  expect tank(tab) == "6.812 L"
+  slide(tab, "Shortest pause", 7)
+  expect tab.is_visible("This is a trial") and tank(tab) == "6.776 L"
+  tab.click("End the trial")
+  expect tab.texts(css(".score"))[1] == "19.7% on target"
+  expect tab.texts(css(".cost")) == ["19.7% with no margins"]
 }

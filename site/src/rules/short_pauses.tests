@@ -14,7 +14,9 @@ import ./samples { busy_pass, creek, gapped_row, meters, top_row_with }
 import ./spans { Span }
 import ./spray { Side, Wind }
 import ./switch_table { csv_of, rows_of }
-import ./switches { Reason, bursts_left_out, switches_of }
+import ./switches {
+  Reason, bursts_left_out, pauses_lengthened, pauses_sprayed_through, switches_of,
+}
 import ./valve { Lag, SetLag }
 
 fn suggested(plan: Plan, ms: Int) -> Mission {
@@ -78,6 +80,29 @@ test "a burst in a pause that's sprayed through isn't left out" {
   expect bursts_left_out(suggested(plan, 0)) == 2
   expect bursts_left_out(suggested(plan, 350)) == 0
     and both_have(suggested(plan, 350), "1.10 11.30")
+}
+
+test "nor is one there that falls between two ticks, though one in a pause that stays still is" {
+  // The ticks of the gap are at 40.2 to 42.9 m.
+  plan = top_row_with([(1000, 3991), each((3995, 4015), (4055, 4075), (4295, 4315)), (4319, 7000)])
+  expect bursts_left_out(suggested(plan, 300)) == 2 and bursts_left_out(suggested(plan, 350)) == 0
+}
+
+test "the pauses that are sprayed through, and those that are lengthened, are counted" {
+  // The left nozzle has pauses of 300, 550 and 1300 ms, and the right one of 1800.
+  plan = Plan {
+    ..top_row_with([(1000, 2500), (2800, 4000), (4450, 5500), (6400, 7000)]),
+    right: [Span { from: 1000, to: 4000 }, Span { from: 5200, to: 7000 }],
+  }
+
+  expect [0, 600, 1500].map(ms => pauses_sprayed_through(suggested(plan, ms))) == [0, 2, 3]
+  expect pauses_lengthened(suggested(plan, 1500)) == 0
+
+  // The burst after the creek is left out, so the pause that follows it is neither.
+  bursts = [(1000, 2000), (2300, 4900), (5500, 5800), (6100, 7000)]
+  crossing = suggested(Plan { ..top_row_with(bursts), strips: [creek] }, 1500)
+  expect both_have(crossing, "1.10 7.80 9.60 11.30")
+  expect pauses_sprayed_through(crossing) == 2 and pauses_lengthened(crossing) == 2
 }
 
 test "spraying through a pause empties the tank sooner" {

@@ -3,8 +3,9 @@ import browser
 import icons { Icon }
 import extra/data_table
 import widgets/dialog
+import ../rules/settings { Setting }
 import ../rules/switch_table { csv_of, rows_of }
-import ../rules/switches { bursts_left_out }
+import ../rules/switches { bursts_left_out, pauses_lengthened, pauses_sprayed_through }
 import ../state/results
 import ./words { range_text }
 
@@ -12,6 +13,9 @@ pub view SwitchList(on.close) {
   live mission = results.suggested_mission
   live rows = rows_of(@mission)
   live left_out = bursts_left_out(@mission)
+  live sprayed_through = pauses_sprayed_through(@mission)
+  live lengthened = pauses_lengthened(@mission)
+  live shortest = Setting.shortest_pause.text_in(@mission.plan)
   live columns = [
     data_table.column("send", "Send at (s)", width: 110, numeric: true),
     data_table.column("along", "Along path (m)", width: 135, numeric: true),
@@ -30,6 +34,18 @@ pub view SwitchList(on.close) {
       "would land in a buffer or cross one, so a switch may be moved further, or added."
     </p>
     <p class="range">"These times hold for {range_text(@mission.plan.range())}."</p>
+    if @sprayed_through > 0 {
+      <p class="pauses">
+        "{@sprayed_through.with_noun("pause is", "pauses are")} sprayed through, for being shorter "
+        "than {@shortest}."
+      </p>
+    }
+    if @lengthened > 0 {
+      <p class="pauses">
+        "{@lengthened.with_noun("pause is", "pauses are")} lengthened to at least {@shortest}, "
+        "since spray there could reach a buffer."
+      </p>
+    }
     if @left_out > 0 {
       <p class="alert warning">
         "Left out: {@left_out.with_noun("burst")} too close to a buffer, or too short for the valve."
