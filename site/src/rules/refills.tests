@@ -1,6 +1,6 @@
 import ./land { Strip }
 import ./pilot { Order, open_ticks, read_orders, wets_a_strip }
-import ./plan { Plan, Timing }
+import ./plan { PauseTicks, Plan, Timing }
 import ./replay { Replay }
 import ./samples { busy_pass, meters, one_pass, thirsty_pass, top_row_in_gale }
 import ./spans { Span }
@@ -69,9 +69,11 @@ test "a mark waits until a creek is out of reach, and not just between the bands
 test "following each mark and the file sprays just what's painted, and no strip" (
   seed: u32,
   lag: SetLag,
+  pause: PauseTicks,
 ) {
   set_time_limit(120s)
-  end = Replay(Mission(busy_pass(seed, lag), :suggested)).end
+  plan = Plan { ..busy_pass(seed, lag), shortest_pause: each(0, pause) }
+  end = Replay(Mission(plan, :suggested)).end
   listed = read_orders(csv_of(rows_of(end.mission)))
   var starts: List<List<Order>> = [listed]
   for refill in refills_of(end) {

@@ -9,7 +9,7 @@ import ./pilot {
   Order, lags_within_margin, missed_stretches, open_ticks_in_any_lag, read_orders,
   winds_within_margins, would_wet_a_strip,
 }
-import ./plan { Plan, Timing }
+import ./plan { PauseTicks, Plan, Timing }
 import ./refills { refills_of }
 import ./replay { Replay }
 import ./run { Run }
@@ -103,9 +103,10 @@ test "in a trial the buffers stay dry, the totals add up and the list is the sam
   seed: u32,
   lag: SetLag,
   margins: Margins,
+  pause: PauseTicks,
 ) {
   set_time_limit(120s)
-  plan = Plan { ..busy_pass(seed, lag), margins }
+  plan = Plan { ..busy_pass(seed, lag), margins, shortest_pause: each(0, pause) }
   planned = Mission(plan, :suggested)
   end = Replay(tried(planned, random_trial(plan, seed))).end
   expect Ledger(end).in_buffers == 0
@@ -122,9 +123,10 @@ test "the file, from the start or from any mark, wets no strip in other conditio
   lag: SetLag,
   margins: Margins,
   are_marks_a_trials: Bool,
+  pause: PauseTicks,
 ) {
   set_time_limit(120s)
-  plan = Plan { ..busy_pass(seed, lag), margins }
+  plan = Plan { ..busy_pass(seed, lag), margins, shortest_pause: each(0, pause) }
   end = flown(
     plan,
     :suggested,
