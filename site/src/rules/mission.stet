@@ -3,7 +3,7 @@ import ./clearance { endangers, exposures, is_buffer, is_exposed, reaches_buffer
 import ./curve { FlowCurve, value_at }
 import ./flight { Flight, Pose, fly, hovering_only_adds }
 import ./land { Land, survey }
-import ./pauses { gap_of, is_short, leave_rests, short_pauses, spaced }
+import ./pauses { gap_of, is_short, is_spacing, leave_rests, short_pauses, spaced }
 import ./plan { Plan, Timing }
 import ./spans { Span, stretches, widened }
 import ./spray { Drop, Footprint, Side, Wind, footprint }
@@ -42,6 +42,11 @@ pub type Mission {
   claim if @timing == :suggested {
     are_well_timed(@unspaced_left, :left, @plan, @longest)
       and are_well_timed(@unspaced_right, :right, @plan, @longest)
+  }
+  // The shortest pause changes them no more than it has to.
+  claim if @timing == :suggested {
+    are_spaced(@left, @unspaced_left, :left, @plan, @longest)
+      and are_spaced(@right, @unspaced_right, :right, @plan, @longest)
   }
   claim if @timing == :suggested { all_spray(@left, @plan.lag) and all_spray(@right, @plan.lag) }
   claim if @timing == :drawn {
@@ -144,7 +149,31 @@ spec fn are_on_time(commands: [Span], side: Side, plan: Plan, flight: Flight) ->
   }
 }
 
-spec fn are_as_drawn(commands: [Span], side: Side, plan: Plan, flight: Flight) -> Bool {
+// Pause `i` is too short, and spray would be clear all the way through it.
+spec fn is_bridged(i: Int, unspaced: [Span], side: Side, plan: Plan, flight: Flight) -> Bool {
+  is_short(i, unspaced, plan.shortest_pause)
+    and every tick in unspaced[i - 1].to + plan.lag.closing..unspaced[i].from + plan.lag.opening {
+      is_clear(tick, side, plan, flight)
+    }
+}
+
+spec fn are_spaced(
+  commands: [Span],
+  unspaced: [Span],
+  side: Side,
+  plan: Plan,
+  flight: Flight,
+) -> Bool {
+  is_spacing(
+    commands,
+    unspaced,
+    plan.shortest_pause,
+    plan.lag,
+    i => is_bridged(i, unspaced, side, plan, flight),
+  )
+}
+
+pub spec fn are_as_drawn(commands: [Span], side: Side, plan: Plan, flight: Flight) -> Bool {
   every tick: Int {
     commands.any(command => command.has(tick)) == is_drawn(tick, side, plan, flight)
   }
@@ -229,6 +258,7 @@ fn spaced_commands(
   proved require land.is_survey_of(plan.outline, plan.strips)
   proved require are_well_timed(unspaced, side, plan, flight)
   claim keeps_clear(result, unspaced, side, plan, flight)
+  claim are_spaced(result, unspaced, side, plan, flight)
   claim take_turns(result)
     and all_spray(result, plan.lag)
     and leave_rests(result, plan.shortest_pause)
@@ -242,6 +272,10 @@ fn spaced_commands(
     gap = gap_of(i, unspaced, plan.lag)
     not clear[gap.from..gap.to].has(false)
   })
+
+  prove every i: Int {
+    bridged.has(i) == is_bridged(i, unspaced, side, plan, flight)
+  }
 
   spaced(unspaced, plan.shortest_pause, plan.lag, bridged)
 }

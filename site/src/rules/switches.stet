@@ -1,5 +1,5 @@
 // The suggested switches, one by one, each with the reason for its time.
-import ./mission { Mission, drawn_commands, is_safe }
+import ./mission { Mission, are_as_drawn, drawn_commands, is_safe }
 import ./pauses { gap_of, short_pauses }
 import ./spans { Span }
 import ./spray { Side }
@@ -215,9 +215,17 @@ fn switches_for(mission: Mission, side: Side) -> List<Switch> {
 data Piece { command: Span, burst: Span }
 
 fn piece_at(tick: Int, bursts: [Span], mission: Mission, side: Side) -> Piece {
+  proved require mission.unspaced(side).any(it => it.has(tick))
+  proved require mission.timing == :suggested
+  proved require are_as_drawn(bursts, side, mission.plan, mission.longest)
+
   command = mission.unspaced(side).first_where(it => it.has(tick))
     else panic("a command starts and ends within a piece")
   starts = command.from + mission.plan.lag.opening
+
+  // So the search can't fail.
+  prove is_spraying(mission.unspaced(side), mission.plan.lag, starts)
+  prove bursts.any(it => it.has(starts))
   burst = bursts.first_where(it => it.has(starts)) else panic("spray starts within a burst")
   Piece { command, burst }
 }
