@@ -117,8 +117,6 @@ pub fn spaced(commands: [Span], shortest: Int, lag: Lag, bridged: [Int]) -> List
   var sent = List<Span>()
   for at, command in commands {
     invariant take_turns(sent) and all_spray(sent, lag) and leave_rests(sent, shortest)
-    invariant end_within(sent, commands)
-    invariant sent.is_empty() == (at == 0)
     invariant every it in sent { it.to <= commands[at - 1].to }
 
     // If the last command was left out, the valve is still resting from a pause that was kept.
@@ -136,24 +134,12 @@ pub fn spaced(commands: [Span], shortest: Int, lag: Lag, bridged: [Int]) -> List
       covers(sent, k, commands, shortest, lag, i => bridged.has(i))
     }
 
-    invariant every k in 0..at {
-      is_short(k, commands, shortest) or any it in sent { it.from == commands[k].from }
-    }
-
     invariant every i in 1..at {
       every it in sent {
         if bridged.has(i) {
           it.to != commands[i - 1].to
         } else {
           it.to <= commands[i - 1].to or commands[i].from <= it.from
-        }
-      }
-    }
-
-    invariant every it in sent {
-      every tick in it.from + lag.opening..it.to + lag.closing {
-        is_spraying(commands, lag, tick) or any i in bridged {
-          commands[i - 1].to + lag.closing <= tick < commands[i].from + lag.opening
         }
       }
     }

@@ -223,8 +223,10 @@ fn piece_at(tick: Int, bursts: [Span], mission: Mission, side: Side) -> Piece {
     else panic("a command starts and ends within a piece")
   starts = command.from + mission.plan.lag.opening
 
-  // So the search can't fail.
+  // The command sprays at that tick.
   prove is_spraying(mission.unspaced(side), mission.plan.lag, starts)
+
+  // So the search can't fail.
   prove bursts.any(it => it.has(starts))
   burst = bursts.first_where(it => it.has(starts)) else panic("spray starts within a burst")
   Piece { command, burst }
