@@ -19,7 +19,8 @@ It's written in Stet, whose pages are experimental. This one has only been tried
    type its numbers. The three buttons above the tracks redraw one for you.
 3. **Play,** or drag along the ruler. The map and the totals show the ground at the playhead.
 4. **Choose *Suggested*** to send each switch early by its valve's lag, and to hold a nozzle off near
-   a buffer. *List them* shows those times, and offers them as CSV.
+   a buffer. *List them* shows those times, and offers them as CSV. Raise *Shortest pause* to spray
+   through gaps that are too brief for your valves.
 5. **Set margins** for the wind and the lags, since you never know those exactly. The suggested times
    then hold throughout that range, and *Try other conditions* flies the same switches anywhere in it.
 
@@ -56,11 +57,12 @@ a slanting line would clip. For any plan, it's proved of each thing that you see
 - **The ground.** Every cell that a strip touches holds no liquid, and the totals count none in a buffer.
   That holds in a trial too, whose wind and lags are proved to be in the range, and its switches the same.
 - **The list.** It has each of the flight's switches once, in order, and no others. With the set lags, a
-  valve that's sent just those sprays only where a burst is drawn. With any wind and lags in the range,
-  it sprays only when no such cell is within its reach, and no drop lands off the map nearest to one.
+  valve that's sent just those sprays only where a burst is drawn, or in a pause that's too short. With
+  any wind and lags in the range, it sprays only when no such cell is within its reach, and no drop lands
+  off the map nearest to one.
 - **The table and its CSV.** Each row has its switch's exact time and distance, its nozzle, and on or
   off. The file has a line for each row, in order. The columns for the drawn time, the shift and the
-  reason, the count of bursts left out, and the range as it's printed, are only tested.
+  reason, the counts of pauses and of bursts left out, and the range as it's printed, are only tested.
 - **The resume marks.** Every refill has one, which names just the nozzles that will be spraying one
   opening lag later, and at least one. Doing what it says and then the rest of the list never
   sprays with such a cell in reach, anywhere in the range, even if the mark is a trial's. With the lags
@@ -70,10 +72,11 @@ a slanting line would clip. For any plan, it's proved of each thing that you see
 
 So that never spraying wouldn't pass, it's also proved of the plan's own tracks that a stretch where
 spray is drawn, and no wind or lag in the range would bring a strip into reach, gets both its switches
-exactly one set lag early, if it's longer than the closing lag and the pause before it is longer than
+exactly one set lag early, if it's longer than the closing lag and the gap before it is longer than
 the opening lag. So there a wind margin gives up no step that it needn't, and errs by no meter. The
 times of a stretch with less room are proved safe, and only tested to be as close as they can be. Spray
-past the map's edge has to keep further from a strip, as the model below says.
+past the map's edge has to keep further from a strip, as the model below says. That's before the
+shortest pause changes any of those switches.
 
 These proofs stop at the model: where the drone is at each step, that it hovers until its valves have
 shut, where its drops fall, that the rectangle round each fan cuts none of them off, that "touches"
@@ -83,6 +86,15 @@ buffer in pink, and the timeline marks each step that sprays with a buffer in re
 steps but nothing lands in a buffer, its card says "Spray crosses a buffer". If there are none, but
 would be somewhere in the range, it says "At risk within the margins". Finding the steps that some wind
 would put at risk is proved, and that verdict is only tested.
+
+**The list never switches a nozzle on again sooner than the shortest pause after it switched it off.**
+This is proved for any plan, and all of the above about buffers holds at any setting. It's proved too
+that a short pause loses its "off" if spray would be clear of the buffers all through it, and that the
+valve stays off for all of any other pause. No "off" is moved, and nor is the "on" after a pause that's
+long enough. A valve loses none of its time on, except while it rests from a short pause that a buffer
+needs, or if too little is then left for it to open. With no short pause, as at 0, the times are just
+those from before the setting is applied. That the other switches keep their drawn times and reasons
+is only tested.
 
 **Each ground cell is counted once in the coverage totals.** It's proved, of the function that the page
 calls, that each total is the number of cells that have its grade, that all the totals add up to the
@@ -94,9 +106,9 @@ only tested.
 unreadable plans, when a trial ends, the share with no margins, and all that the page draws, including
 which flight each view is given. The answers are mostly worked out by hand. Generated plans are also
 flown from the CSV and the resume marks by a plain model of a pilot, in site/src/rules/pilot.tests,
-which has slow models of the reach and the dry stretches too. Generated strips and fields are compared
-with exact geometry. Zooming the timeline with Ctrl and the wheel isn't tested, since a test tab can't
-send that.
+which has slow models of the reach, the dry stretches and the shortest pause too. Generated strips and
+fields are compared with exact geometry. Zooming the timeline with Ctrl and the wheel isn't tested,
+since a test tab can't send that.
 
 **Checked as it runs** are the limits on a plan, whenever one is changed or opened, that spray comes
 down somewhere, and that the list is only made from the suggested times. The proofs are about the code
@@ -155,7 +167,8 @@ drift further than it shows.
   bring a buffer into reach somewhere in the range, which includes the longest final hover.
 - With other lags than the set ones, one switch can overtake the one before. The valve does what it was
   told last, as it does under *As drawn*, so one that's told to shut before it has opened never opens.
-- A switch gives "Margin" as its reason if the list with no margins doesn't have it at that time.
+- A switch gives "Margin" as its reason if the list with no margins doesn't have it at that time. Both
+  lists are taken with no shortest pause.
 - *As drawn* is "At risk within the margins" if some flight in the range lets out liquid with a buffer
   in reach. An open valve with no flow, or with an empty tank, doesn't count. The advice line's warnings
   about buffers come before all its other advice.
@@ -172,19 +185,19 @@ drift further than it shows.
 - **A pause is never sprayed through if that could bring a buffer into reach,** anywhere in the range or
   behind the guard at the map's edge. It's lengthened instead, so that the valve still gets its rest. Its
   "off" stays, and its "on" waits until the shortest pause is up, with the reason "Pause for a buffer".
-  That leaves a little more ground dry beyond the buffer. A stretch with too little left for the valve
+  That leaves more ground dry beyond the buffer. A stretch with too little left for the valve
   by then is left dry, along with the pause after it, and the next "on" waits if it has to.
 - The list says how many pauses are sprayed through, and how many are lengthened. A burst that lies in
   a pause that's sprayed through isn't left out, even if it falls between two steps.
 - All that shows Suggested follows the setting, even the share with no margins and a trial, which goes
-  on when it's moved. "Margin" as a reason goes by the lists at 0. *As drawn* ignores the setting.
+  on when it's moved. *As drawn* ignores the setting.
 
 ## The code
 
 - site/src/rules has the model, with no vars or views. Start at run.stet, mission.stet and valve.stet.
   A nozzle's reach is in reach.stet, and the range in margins.stet. clearance.stet asks whether any wind
-  of it brings a buffer into reach, which wind_groups.stet makes quick. What gets flown is in
-  switches.stet, switch_table.stet and refills.stet.
+  of it brings a buffer into reach, which wind_groups.stet makes quick. pauses.stet applies the
+  shortest pause. What gets flown is in switches.stet, switch_table.stet and refills.stet.
 - site/src/state has the plan, the trial, the playhead and what the pointer is holding.
 - site/src/views draws them, and the page's tests are in site/src.
 
