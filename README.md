@@ -36,83 +36,74 @@ old text as a file, unchanged, through any edits and reloads, until you dismiss 
 
 ## The rules that it keeps
 
-**The liquid on the field, outside it and in the tank adds up to what was loaded.** This is proved, to
-the microliter, at every step of every flight, across refills and in trials. The field's share and the
-outside's are each added up from the ground. It's also proved that the figures still add up once they're
-rounded to milliliters. So that a drone that never sprays wouldn't pass, it's proved that at each step
-the ground gets the flow of each nozzle that's due to spray, or all that's left, and that the tank is
-refilled just when it's empty and there's spray to resume. How much a flow comes to in one step, where
-it lands, and whether one tank is enough, are only tested.
+"Proved" means true for every plan, in the model that's described below. Each rule says which parts of
+it are only tested, and the gaps that they all share come last. REVIEWS.md has the known bugs.
 
-***Refills* lists what a nozzle misses when the tank runs dry.** It's proved that the dry stretches are
-in order, and hold just the steps at which a valve is due to be open, with some flow, and the flight
-records no spray, apart from the step in which the tank empties. That spray is only recorded when some
-comes out, that a stretch isn't split or listed twice, and its distances along the path, are only tested.
+**The liquid on the field, outside it and in the tank adds up to what was loaded.** This is proved to
+the microliter, at every step, across refills and in trials, and the figures still add up once they're
+rounded. It's also proved that each open nozzle lets out its flow while there's liquid left, and that
+the tank is refilled just when it's empty and there's spray to resume. Turning a flow in L/min into an
+amount for one step, and "One tank is enough", are only tested.
 
 **Suggested switch times never put modeled spray in a buffer strip, or across one.** A nozzle's *reach*
-is the cells that its drops wet, and all the ground on a straight line between any two of them. In still
-air the drops land on one patch, and the reach is just those cells, without the corners of dry ones that
-a slanting line would clip. For any plan, it's proved of each thing that you see or fly:
+is the cells that its drops wet and, unless the air is still, all the ground on a straight line between
+any two of them. The *range* is the winds and lags within your margins, in steps of 0.1 m/s, 5° and
+50 ms. Nothing is proved of those between two steps. These are proved throughout the range, and at any
+shortest pause:
 
-- **The ground.** Every cell that a strip touches holds no liquid, and the totals count none in a buffer.
-  That holds in a trial too, whose wind and lags are proved to be in the range, and its switches the same.
-- **The list.** It has each of the flight's switches once, in order, and no others. With the set lags, a
-  valve that's sent just those sprays only where a burst is drawn, or in a pause that's too short. With
-  any wind and lags in the range, it sprays only when no such cell is within its reach, and no drop lands
-  off the map nearest to one.
-- **The table and its CSV.** Each row has its switch's exact time and distance, its nozzle, and on or
-  off. The file has a line for each row, in order. The columns for the drawn time, the shift and the
-  reason, the counts of pauses and of bursts left out, and the range as it's printed, are only tested.
-- **The resume marks.** Every refill has one, which names just the nozzles that will be spraying one
-  opening lag later, and at least one. Doing what it says and then the rest of the list never
-  sprays with such a cell in reach, anywhere in the range, even if the mark is a trial's. With the lags
-  that it was made for, it gives all the spray that the timeline shows from there on. That's for the
-  mark's exact time. It's proved too that a distance is printed without rounding. That the directions
-  give the mark's own distance and place, and that it gives no more spray than is shown, are only tested.
+- **The ground.** No cell that a strip touches gets any liquid, even in a trial.
+- **The list.** It has just the flight's switches, in order. A nozzle that follows them never sprays with
+  a strip in reach, and no drop lands off the map where the nearest cell is a strip's.
+- **The table and its CSV.** There's a row for each switch, with its exact time and distance, its nozzle,
+  and on or off. The drawn time, the shift, the reason and the notes above the table are only tested.
+- **The resume marks.** Every refill has one. If you switch on the nozzles that it names, at its exact
+  time, and go on with the list, no nozzle sprays with a strip in reach. That holds for a trial's marks
+  too.
 
-So that never spraying wouldn't pass, it's also proved of the plan's own tracks that a stretch where
-spray is drawn, and no wind or lag in the range would bring a strip into reach, gets both its switches
-exactly one set lag early, if it's longer than the closing lag and the gap before it is longer than
-the opening lag. So there a wind margin gives up no step that it needn't, and errs by no meter. The
-times of a stretch with less room are proved safe, and only tested to be as close as they can be. Spray
-past the map's edge has to keep further from a strip, as the model below says. That's before the
-shortest pause changes any of those switches.
+*As drawn* makes no promise about buffers, and nor do its resume marks. Its warnings are only tested.
+It shows spray in a buffer in pink, and the timeline marks each step that sprays with a buffer in reach.
+If there are such steps but nothing lands in a buffer, its card says "Spray crosses a buffer". If there
+would only be some elsewhere in the range, it says "At risk within the margins".
 
-These proofs stop at the model: where the drone is at each step, that it hovers until its valves have
-shut, where its drops fall, that the rectangle round each fan cuts none of them off, that "touches"
-takes in every cell that a strip overlaps, and which ground past the map's edge is in a strip, are only
-tested. *As drawn* makes no promise about buffers, and nor do its resume marks. It shows its spray in a
-buffer in pink, and the timeline marks each step that sprays with a buffer in reach. If there are such
-steps but nothing lands in a buffer, its card says "Spray crosses a buffer". If there are none, but
-would be somewhere in the range, it says "At risk within the margins". Finding the steps that some wind
-would put at risk is proved, and that verdict is only tested.
+**Suggested switch times spray where you drew.** With the set lags, it's proved that they spray only in
+a burst, or in a pause that's too short. With *Shortest pause* at 0, it's also proved that each drawn
+stretch that the rule above allows is sprayed from end to end, with both switches exactly one lag early,
+as long as the valve has time. It has time if the stretch lasts longer than the closing lag, and the gap
+before it longer than the opening lag. That a tighter stretch gets as much spray as it can is only tested.
 
 **The list never switches a nozzle on again sooner than the shortest pause after it switched it off.**
-This is proved for any plan, and all of the above about buffers holds at any setting. It's proved too
-that a short pause loses its "off" if spray would be clear of the buffers all through it, and that the
-valve stays off for all of any other pause. No "off" is moved, and nor is the "on" after a pause that's
-long enough. A valve loses none of its time on, except while it rests from a short pause that a buffer
-needs, or if too little is then left for it to open. With no short pause, as at 0, the times are just
-those from before the setting is applied. That the other switches keep their drawn times and reasons
-is only tested.
+This is proved, and so is how it's done:
 
-**Each ground cell is counted once in the coverage totals.** It's proved, of the function that the page
-calls, that each total is the number of cells that have its grade, that all the totals add up to the
-number of cells, and that the four on the page add up to the field's cells. The limits between the
-grades are proved too, and so is that the cells cover the map. Which cells are inside the outline is
-only tested.
+- A pause that's too short is sprayed through, unless that could bring a strip into reach.
+- If it could, the next "on" waits. That leaves more ground dry, and can drop a whole stretch along with
+  the pause after it. The setting takes away no other spray.
+- No "off" is moved, and nor is the "on" after a pause that's long enough. At 0, no time changes.
 
-**Only tested,** besides, are the editing and Undo, the laying of rows, the opening of older and
-unreadable plans, when a trial ends, the share with no margins, and all that the page draws, including
-which flight each view is given. The answers are mostly worked out by hand. Generated plans are also
-flown from the CSV and the resume marks by a plain model of a pilot, in site/src/rules/pilot.tests,
-which has slow models of the reach, the dry stretches and the shortest pause too. Generated strips and
-fields are compared with exact geometry. Zooming the timeline with Ctrl and the wheel isn't tested,
-since a test tab can't send that.
+***Refills* says where to resume, and what a nozzle misses when the tank runs dry.** It's proved that a
+mark names just the nozzles that have spray to resume. With the suggested times and the lags that it was
+made for, it's proved to give all the spray that the timeline shows from there on. The dry stretches are
+proved to be in order, and to hold just the steps at which spray was due and the timeline shows none,
+apart from the step in which the tank empties. These are only tested: that the timeline shows spray only
+when some comes out, that a mark gives no more than that, that no stretch is split or listed twice, and
+the places and distances that *Refills* gives.
 
-**Checked as it runs** are the limits on a plan, whenever one is changed or opened, that spray comes
-down somewhere, and that the list is only made from the suggested times. The proofs are about the code
-in site/src/rules, and say nothing of a call that panics or never ends.
+**Each ground cell is counted once in the coverage totals.** It's proved that the cells cover the map,
+that each total is the number of cells with its grade, and that the four totals add up to the field.
+The limits between the grades are proved too.
+
+### What no proof covers
+
+- **The model is only tested:** where the drone is at each step, its hover at the end, where the drops
+  fall, which cells are inside the outline, and which ground a strip touches, on the map or off it.
+  Generated plans are flown from the CSV and the resume marks by a separate model of a pilot, in
+  site/src/rules/pilot.tests, and generated strips and fields are compared with exact geometry.
+- **The page is only tested:** editing and Undo, laying rows, opening older and unreadable plans, when a
+  trial ends, the share with no margins, and all that it draws and prints. So it isn't proved that the
+  list and the totals are for the settings that the sliders show. Zooming the timeline with Ctrl and the
+  wheel isn't tested at all, since a test tab can't send that.
+- **Some things are checked as it runs:** the limits on a plan, whenever one is changed or opened, that
+  spray comes down somewhere, and that the list is only made from the suggested times. The proofs say
+  nothing of a call that panics or never ends.
 
 ## The model, and what the brief left open
 
