@@ -86,3 +86,78 @@ closing, with no wind or margins. "The creek" is a strip 1 m wide from (60, 0) t
   site: 31 legs along the north edge at 1 m/s, past 30 short strips on that edge, with a 3 m swath from
   5 m up, 8 m/s from 180°, and margins of 1 m/s, 25° and 300 ms. That's contrived. Laying rows over
   the whole map, with three creeks and the widest margins, took 0.3 s.
+
+## 2027-01-09, a second review, of commit ab84e6b
+
+The code is as it was for the review above, so I looked where that one didn't, and didn't repeat its
+generated flights. I tried the built site in Chromium. Touch was its emulation, and not a real phone.
+
+- Two fingers on the map and the timeline, a phone on its side, typed waypoints, hairpin turns, and
+  *Lay rows* on bent and narrow fields. Most of what's below came from those.
+- These were right: Ctrl and the wheel on the timeline, drawing on a zoomed map, letting go of a drag
+  outside its panel, clicking elsewhere with a number half typed, decimal commas in German, sorting the
+  list and then taking its CSV, and files that are empty, cut short or from a later version. Nothing
+  panicked.
+
+The cases use the same plan and creek as the review above.
+
+### Bugs, worst first
+
+**1. Pinching to zoom the map moves a buffer, and saves it.**
+- Input: add the creek, and choose *Suggested*, on a touch screen of 390 by 800. Put one finger on the
+  map at (45, 40) and then a second at (60, 40), on the creek. Spread them by 10 m each, which is 41 px.
+- Right: the map zooms and the plan is unchanged, as when both fingers miss the creek.
+- Seen: the map doesn't zoom. The creek moves 10 m east and is saved there, with no notice. The list's
+  "off" and "on" for it go from 7.90 and 8.50 s to 9.55 and 10.15, under "Buffers dry". Flown, that
+  sprays straight across the real creek. It's the same if the first finger is the one on the strip.
+- Other pinches edit too. With *Buffer* chosen, one saves a new strip. With *Field* or *Path*, it adds two
+  points. On the flow track, it saves a new key, which took the flow from 3.60 to 4.00 L/min.
+
+**2. Typing a waypoint's new place can erase its row's bursts.**
+- Input: draw both nozzles from 10 to 40 and 43 to 70 m. Turn the row to run south, by moving waypoint 2
+  from (88, 12) to (8, 50): type 8 in *East*, and then 50 in *South*.
+- Right: each nozzle still has two bursts, since README.md says that moving a waypoint stretches the
+  tracks with its legs. Typing *South* first gives 4.74 to 18.99 and 20.42 to 33.24 m.
+- Seen: both nozzle tracks are empty, and saved so, with no notice. It takes Undo to get them back.
+- In the example "Two rows, to study one turn", type 17.25 in waypoint 2's *East*, and then 74.25 again.
+  The path is as it was, but the first row has no bursts, and its four speed keys are all at 57.00 m.
+  *Suggested* falls from 82.8% on target to 38.9%.
+
+**3. On a phone that's on its side, the page gets stuck on the map.**
+- Input: on a touch screen of 844 by 390, scroll 620 px down, to the timeline. Swipe from near the top of
+  the screen to its bottom, to go back up. Then try to scroll either way.
+- Right: she can always scroll on to the timeline and the results, or back to *Save* and *Undo*.
+- Seen: the map is 844 by 492 px, so it now covers the whole screen, and a swipe on it never scrolls the
+  page. I tried both ways, at five places from edge to edge. Turning the phone on its side while the map
+  is at the top of the screen leaves it stuck too.
+
+**4. *Liquid* can show more in the buffers than outside the field, which it's a part of.**
+- Input: a field that covers the whole map, a round buffer 5 m wide at (48, 12), a flow of 3.65 L/min,
+  and *As drawn*.
+- Right: the two figures agree, since all that's outside the field is in the buffer.
+- Seen: "Outside it 0.100 L", and "of that, in buffers 101 mL". It was never more than 1 mL out.
+
+### For the owner to decide
+
+- **The boom's swing at a turn isn't checked against buffers.** With the creek and an 8 m swath, fly from
+  (8, 28) to (57, 28) and straight back, with both nozzles drawn from 10 to 88 m. Both stay on through the
+  turn, and both cards say "Buffers dry". Halfway round, the 4 m of swath on one side points at a creek
+  that's 2.5 m away. Draw the turn with a cross leg of just 25 cm, and *Suggested* does hold that nozzle
+  off. README.md says that the drone turns on the spot, but not that the swing is left out.
+- **Nor is the last step before a valve shuts.** Spray is placed where each step starts, and at 12 m/s a
+  step is 60 cm. With the creek, the "off" at 3.75 s shuts the valves 49.8 m along. Spraying up to that
+  same place at 1 m/s, with no lag, gives "under 1 mL in buffers". So did four of five other places for
+  the creek. Should the times allow for that step?
+- **On a calm day, a wind speed margin only guards one direction.** With no wind, a margin of 2 m/s and a
+  strip from (0, 17.5) to (96, 17.5), both cards say "Buffers dry". A wind of 2 m/s from 0° puts 8 mL in
+  it, as drawn. The list does say "from 270°", but still air has no direction, and the rose shows none.
+- ***Lay rows* can spray the same ground twice.** On the field (10, 10), (85, 10), (85, 25), (40, 25),
+  (40, 45), (10, 45), the leg between the long rows and the short ones crosses the field, and is drafted
+  with its nozzles on. After *Match flow to speed*, *Suggested* has 104 m² heavy, with 74.6 L/ha at
+  (75, 23). The map shows it, but the advice line doesn't. Should such legs be drafted dry?
+- **A narrow field gets no bursts.** With an 8 m swath, *Lay rows* on a field 3 m wide drafts none, and
+  *Fit nozzles to field* says "The tracks are like that already". At 4 m, only the left nozzle gets one.
+- ***New* in a second tab takes the first tab's plan too.** Choose *Empty map* there, and close that tab.
+  The first is now empty, with no notice and no Undo, so a plan that wasn't saved to a file is gone.
+- **On a phone, the zoom buttons hide the map's south-east corner,** from about (68, 46) to (94, 54). A tap
+  there draws no corner, and the first example's creek has an end under them that can't be dragged.
