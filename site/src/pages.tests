@@ -13,6 +13,16 @@ pub fn open_with_text(saved: Str) -> BrowserTab {
   tab
 }
 
+// Opens a plan on a touch screen, which is a phone's unless another size is given.
+pub fn open_for_touch(plan: Plan, width: Int = 390, height: Int = 800) -> BrowserTab {
+  tab = open_blank_tab()
+  tab.add_touch_screen()
+  tab.resize(width, height)
+  tab.store(:local, "plan", json.encode(plan))
+  tab.visit("/")
+  tab
+}
+
 pub fn open_file(tab: BrowserTab, text: Str) {
   tab.add_file("plan.json", "application/json", text.bytes)
   tab.type(css("input[type=file]"), "plan.json")
@@ -21,6 +31,11 @@ pub fn open_file(tab: BrowserTab, text: Str) {
 
 pub fn saved_plan(tab: BrowserTab) -> Plan {
   json.try_decode<Plan>(tab.stored(:local, "plan") else "") else panic("no plan is saved")
+}
+
+// The plan is the one that the page opened on, and there's nothing to undo.
+pub fn is_untouched(tab: BrowserTab, plan: Plan) -> Bool {
+  saved_plan(tab) == plan and tab.is_disabled("Undo")
 }
 
 // Opens the list of switches, and gives the time and the reason of each of a nozzle's.
@@ -32,6 +47,13 @@ pub fn listed(tab: BrowserTab, nozzle: Str) -> List<Text> {
     .map(row => "{row[0]} {row[6]}")
   tab.click("Close")
   rows
+}
+
+// The times in that list, which have to be the same for both nozzles.
+pub fn listed_times(tab: BrowserTab) -> List<Text> {
+  [left, right] = ["Left", "Right"].map(nozzle => listed(tab, nozzle)) else panic("there are two")
+  expect left == right
+  left.map(row => "{row.cut(' ').0}")
 }
 
 pub fn slide(tab: BrowserTab, slider: Str, value: Int) {

@@ -1,6 +1,5 @@
-import json
-import test_tabs { BrowserTab, css, open_blank_tab }
-import ./pages { saved_plan }
+import test_tabs { BrowserTab, css }
+import ./pages { open_for_touch, saved_plan }
 import ./rules/plan { Plan }
 import ./rules/samples { ditch_at, one_pass }
 import ./rules/spans { Span }
@@ -8,12 +7,7 @@ import ./rules/spans { Span }
 with test_tabs
 
 fn open_tablet() -> BrowserTab {
-  tab = open_blank_tab()
-  tab.add_touch_screen()
-  tab.resize(1440, 900)
-  tab.store(:local, "plan", json.encode(Plan { ..one_pass(), strips: [ditch_at(48)] }))
-  tab.visit("/")
-  tab
+  open_for_touch(Plan { ..one_pass(), strips: [ditch_at(48)] }, width: 1440, height: 900)
 }
 
 test "a buffer's width is kept when she taps the map to finish typing it" {

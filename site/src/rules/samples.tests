@@ -57,6 +57,8 @@ pub fn gapped_row() -> Plan { top_row_with([(1000, 4000), (4300, 7000)]) }
 // Strips that are 1 m wide, and run right across the map.
 pub const creek = Strip { from: meters(60, 0), to: meters(60, 56), width: 100 }
 
+pub fn row_over_creek() -> Plan { Plan { ..top_row(), strips: [creek] } }
+
 pub fn creek_along(south: Int) -> Strip {
   Strip { from: meters(0, south), to: meters(96, south), width: 100 }
 }
