@@ -49,11 +49,18 @@ pub fn listed(tab: BrowserTab, nozzle: Str) -> List<Text> {
   rows
 }
 
-// The times in that list, which have to be the same for both nozzles.
+// The times in that list, which have to be the same for both nozzles. They're read from its CSV,
+// since a phone only draws the columns that are in sight.
 pub fn listed_times(tab: BrowserTab) -> List<Text> {
-  [left, right] = ["Left", "Right"].map(nozzle => listed(tab, nozzle)) else panic("there are two")
-  expect left == right
-  left.map(row => "{row.cut(' ').0}")
+  tab.click("List them")
+  tab.click("Download CSV")
+  tab.click("Close")
+  rows = tab.downloads().last()?.text().lines() else panic("nothing was downloaded")
+  times = ["Left", "Right"].map(nozzle => {
+    rows.filter(row => row.contains(nozzle)).map(row => "{row.cut(',').0}")
+  })
+  expect times[0] == times[1]
+  times[0]
 }
 
 pub fn slide(tab: BrowserTab, slider: Str, value: Int) {

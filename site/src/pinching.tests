@@ -172,10 +172,10 @@ test "wherever two fingers land on the tracks, they edit nothing" {
   totals = tab.texts(css(".coverage dd"))
   for i, first in places {
     second = places[(i + 2) % places.size]
-    tab.finger_down(first, 8.0, 5.0)
-    tab.finger_move(first, 30.0, 5.0)
-    tab.finger_down(second, 8.0, 5.0, finger: 2)
-    tab.finger_move(second, -20.0, 5.0, finger: 2)
+    tab.finger_down(first, 8.0, 0.8 * tab.bounding_box(first).height)
+    tab.finger_move(first, 30.0, 0.8 * tab.bounding_box(first).height)
+    tab.finger_down(second, 8.0, 0.8 * tab.bounding_box(second).height, finger: 2)
+    tab.finger_move(second, -20.0, 0.8 * tab.bounding_box(second).height, finger: 2)
     tab.finger_up(finger: 1 + i % 2)
     tab.finger_move(css(".lane.dose"), 150.0, 5.0, finger: 2 - i % 2)
     tab.finger_up(finger: 2 - i % 2)

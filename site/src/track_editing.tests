@@ -119,7 +119,7 @@ test "a slider that's moved while a new key is held drops the key" {
   expect not tab.is_visible("Speed key 2")
 }
 
-test "a second finger doesn't take over a drag" {
+test "a second finger drops a drag, and doesn't take it over" {
   tab = open_with(one_pass())
   (left, right) = (css("#lane-left"), css("#lane-right"))
   width = tab.bounding_box(left).width
@@ -127,6 +127,12 @@ test "a second finger doesn't take over a drag" {
   tab.finger_down(right, width * 140.0 / 288.0, 17.0, finger: 2)
   tab.finger_move(right, width * 120.0 / 288.0, 17.0, finger: 2)
   tab.finger_up(finger: 2)
+  tab.finger_move(left, width * 160.0 / 288.0, 17.0)
+  tab.finger_up()
+  expect saved_plan(tab) == one_pass()
+
+  // The first finger would have moved its burst, had it been alone.
+  tab.finger_down(left, width * 140.0 / 288.0, 17.0)
   tab.finger_move(left, width * 160.0 / 288.0, 17.0)
   tab.finger_up()
   expect saved_plan(tab) == Plan { ..one_pass(), left: [Span { from: 1800, to: 7800 }] }

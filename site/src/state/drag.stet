@@ -1,15 +1,17 @@
 // What the pointer is holding. Only one thing is dragged at a time.
 import browser
+import ../rules/geometry { Point }
 import ../rules/parts { Part }
 import ../rules/plan { Plan }
 import ../rules/spray { Side }
 import ../rules/track_edits { Grip }
 import ./editor
+import ./sketch { Tool }
 
-pub type Held = part(Part, Grip) | new_burst(Side, anchor: Int)
+pub type Held = part(Part, Grip) | new_burst(Side, anchor: Int) | tap(Point, reach: F64)
 
 // Each move is worked out from `base`, the plan as it was when the drag began.
-pub data Drag { held: Held, base: Plan, pointer: Int, start_x: F64, start_y: F64 }
+pub data Drag { held: Held, base: Plan, tool: Tool, pointer: Int, start_x: F64, start_y: F64 }
 
 // A hand that means to click, or to drag straight up, still strays by this many pixels.
 const slack = 3.0
@@ -19,7 +21,20 @@ var current: Drag? = none
 pub live is_active = @current is not none
 
 pub fn can_begin(event: PointerEvent) -> Bool {
-  event.button == 0 and @current is none and not ends_typing(event)
+  event.button == 0 and @current is none and not ends_typing(event) and not is_second_finger(event)
+}
+
+// This is true of a third finger too, and of any that comes down before all the others have lifted.
+pub fn is_second_finger(event: PointerEvent) -> Bool {
+  event.touch and browser.event_of(event.handle)?.as<browser.PointerEvent>()?.is_primary == false
+}
+
+// Two fingers never edit, wherever on the page the second one lands.
+pub fn watch_fingers(page: Element) {
+  page.on_pointerdown(
+    event => if event.pointer_type == "touch" and not event.is_primary { drop() },
+    capture: true,
+  )
 }
 
 // A mouse's press comes after a field's change, but a finger's comes before it. If that selected
@@ -40,6 +55,7 @@ pub fn begin(event: PointerEvent, held: Held, take base: Plan) {
   @current = Drag {
     held,
     base,
+    tool: sketch.tool,
     pointer: event.id,
     start_x: event.client_x,
     start_y: event.client_y,
@@ -72,7 +88,14 @@ pub fn finish(event: PointerEvent) {
 }
 
 pub fn abandon(event: PointerEvent) {
-  if of(event) is not none { editor.cancel() }
+  if of(event) is not none { drop() }
+}
+
+// Goes back to how things were before the press. One that starts a strip has put its tool down.
+fn drop() {
+  tool = @current?.tool else return
+  editor.cancel()
+  sketch.choose(tool)
 }
 
 pub fn forget() { @current = none }

@@ -55,11 +55,23 @@ pub fn snapped(point: Point) -> Point {
 pub fn press(event: PointerEvent) {
   if not drag.can_begin(event) { return }
   at = point_under(event)
-  if @tool != :buffer {
-    add_point(at, pixels_of_reach / event.width * F64(map_width) + F64(cell_size) / 2.0)
-  } else if start_strip(snapped(at)) is some((plan, strip)) {
+  reach = pixels_of_reach / event.width * F64(map_width) + F64(cell_size) / 2.0
+  if @tool == :buffer {
+    (plan, strip) = with_new_strip(snapped(at)) else return refuse()
     drag.begin(event, :part(strip, :end), plan)
+    @tool = :adjust
+  } else if event.touch or event.pen {
+    // A touch may yet turn into a pinch or be interrupted, so it only counts once it's lifted.
+    drag.begin(event, :tap(at, reach), editor.saved)
+  } else {
+    add_point(at, reach)
   }
+}
+
+pub fn lift(event: PointerEvent) {
+  held = drag.of(event)?.held else return
+  drag.finish(event)
+  if held is :tap(at, reach) { add_point(at, reach) }
 }
 
 // This does for the keyboard what a click does.
@@ -67,7 +79,11 @@ pub fn press_at(at: Point) {
   match @tool {
     :adjust => {}
     :field | :path => add_point(at, 0.0)
-    :buffer => if start_strip(at) is some((plan, strip)) { editor.adjust(plan, strip) }
+    :buffer => {
+      (plan, strip) = with_new_strip(at) else return refuse()
+      choose(:adjust)
+      editor.adjust(plan, strip)
+    }
   }
 }
 
@@ -80,14 +96,9 @@ fn add_point(at: Point, reach: F64) {
   if fits { @points = longer } else { refuse() }
 }
 
-// Puts the tool down, and gives the plan with a round strip added, and that strip.
-fn start_strip(at: Point) -> (Plan, Part)? {
-  plan = add_strip(editor.saved, Strip { from: at, to: at, width: new_strip_width }) else {
-    refuse()
-    return none
-  }
-
-  choose(:adjust)
+// Gives the plan with a round strip added, and that strip.
+fn with_new_strip(at: Point) -> (Plan, Part)? {
+  plan = try add_strip(editor.saved, Strip { from: at, to: at, width: new_strip_width })
   (plan, :strip(editor.saved.strips.size))
 }
 

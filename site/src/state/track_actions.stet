@@ -56,7 +56,7 @@ pub fn follow(event: PointerEvent) {
       editor.preview(added?.0 else current.base)
       editor.select(added.map(((_, i)) => :burst(side, i)))
     }
-    :part(_, _) => {}
+    :part(_, _) | :tap(_, _) => {}
   }
 }
 

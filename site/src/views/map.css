@@ -7,15 +7,12 @@
   color: #e4ece7;
 }
 
-.map-stage { grid-area: stage; container-type: size; }
-
 .map-layers {
   position: relative;
   width: min(100cqw, 100cqh * 96 / 56);
   aspect-ratio: 96 / 56;
   outline: 1px solid #ffffff1f;
   user-select: none;
-  touch-action: none;
 }
 
 .map-layers > :global(canvas), .map-layers > svg { position: absolute; inset: 0; width: 100%; height: 100%; }
@@ -36,5 +33,4 @@
 
 @media (width < 72rem) {
   .map { grid-template: "trial" "tools" "stage" "bar" / minmax(0, 1fr); }
-  .map-stage { aspect-ratio: 96 / 56; }
 }

@@ -1,5 +1,4 @@
 // The field from above.
-import extra/zoomable { Zoomable }
 import ../rules/geometry { Point, map_height, map_width }
 import ../rules/land { cell_size }
 import ../state/drag
@@ -14,21 +13,16 @@ import ./paint { Paint }
 import ./path_marks { FlightPath }
 import ./refills { MapFlags }
 import ./scenery { Drone, Grid, points_text }
+import ./stage { Stage }
 import ./trial { TrialBar }
 
 var pointer: Point? = none
 
 pub view FieldMap() {
-  var zoom = zoomable.Zoom.new()
-
   <section class="map dark" aria-label="Map">
     <TrialBar/>
     <Tools/>
-    <div class="map-stage" style.--zoom={@zoom.scale}>
-      <Zoomable label="Field map" zoom={edit @zoom} most={6.0} fills wheel_zooms>
-        <Layers/>
-      </Zoomable>
-    </div>
+    <Stage><Layers/></Stage>
     <MapBar pointer={@pointer}/>
   </section>
 }
@@ -44,7 +38,7 @@ view Layers() {
       map_actions.follow(event)
     }
     on.pointerleave={@pointer = none}
-    on.pointerup={drag.finish(event)}
+    on.pointerup={sketch.lift(event)}
     on.pointercancel={drag.abandon(event)}
   >
     <Paint/>
