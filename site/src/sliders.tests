@@ -15,13 +15,13 @@ fn shown(tab: BrowserTab, slider: Str) -> (Text, Text) {
   (tab.attribute(slider, "aria-valuetext") else "", tab.value(slider))
 }
 
-// Swipes straight up, or down if `pixels` is negative, and expects the page to scroll.
+// Swipes straight up, and expects the page to scroll.
 fn swipe(tab: BrowserTab, slider: Str, x: F64, pixels: F64) {
   top = tab.bounding_box(slider).y
   tab.finger_down(slider, x, 8.0)
   tab.finger_move(slider, x, 8.0 - pixels)
   tab.finger_up()
-  expect (top - tab.bounding_box(slider).y) * pixels > 0.0
+  expect tab.bounding_box(slider).y < top
 }
 
 // Slides a finger from the left end to a value, and leaves it there.
@@ -91,8 +91,9 @@ fn open_with_all_sliders() -> BrowserTab {
   tab.click("Suggested")
   tab.click("Try other conditions")
   slide(tab, "Trial opening lag", -1)
-  tab.click("Show less time")
+  tab.tap("Show less time")
   slide(tab, "Scroll the timeline", 10)
+  tab.focus("Play")
   expect tab.count(css("input[type=range]:enabled")) == all_sliders().size
   tab
 }
@@ -101,9 +102,10 @@ fn all_shown(tab: BrowserTab) -> (Text, List<Text>) {
   (tab.screen(), all_sliders().map(slider => tab.value(slider)))
 }
 
-// This is away from every slider's thumb.
+// Brings a slider low on the screen, with room to swipe up, and gives a place away from its thumb.
 fn far_end(tab: BrowserTab, slider: Str) -> F64 {
   tab.hover(slider)
+  tab.scroll_by(slider, 0.0, tab.bounding_box(slider).y - 775.0)
   0.85 * tab.bounding_box(slider).width
 }
 
@@ -115,12 +117,7 @@ test "on every slider, a swipe that scrolls or a touch that's interrupted change
   for slider in all_sliders() {
     x = far_end(tab, slider)
     if is_swipe {
-      swipe(
-        tab,
-        slider,
-        x,
-        if tab.bounding_box(slider).y > 400.0 and slider != "Target dose" { 60.0 } else { -60.0 },
-      )
+      swipe(tab, slider, x, 60.0)
     } else {
       tab.finger_down(slider, x - 30.0, 8.0)
       tab.finger_move(slider, x, 8.0)
@@ -141,7 +138,7 @@ test "two fingers change no slider, whichever of them is on it, and then one fin
     x = far_end(tab, slider)
     beside = tab.bounding_box(slider).y - tab.bounding_box(page).y
     if order != "first" { tab.finger_down(page, 2.0, beside, finger: 2) }
-    if order == "second, during a scroll" { tab.finger_move(page, 2.0, beside + 30.0, finger: 2) }
+    if order == "second, during a scroll" { tab.finger_move(page, 2.0, beside - 30.0, finger: 2) }
     tab.finger_down(slider, x, 8.0)
     if order == "first" { tab.finger_down(page, 2.0, beside, finger: 2) }
     tab.finger_up(finger: 2)

@@ -30,6 +30,8 @@ pub fn select(part: Part?) { @selected = part }
 
 pub fn preview(take changed: Plan) { @draft = changed }
 
+pub fn end_preview() { @draft = none }
+
 // Ends any drag, and goes back to the saved plan.
 pub fn cancel() {
   drag.forget()

@@ -53,6 +53,17 @@ pub fn seek(wanted: Int) {
   move_playhead(wanted)
 }
 
+// All that `seek` changes.
+pub type Place { playhead: Int?, zoomed_to: Span?, is_playing: Bool }
+
+pub live place = Place { playhead: @playhead, zoomed_to: @zoomed_to, is_playing: @is_playing }
+
+pub fn go_back_to(earlier: Place) {
+  @playhead = earlier.playhead
+  @zoomed_to = earlier.zoomed_to
+  @is_playing = earlier.is_playing
+}
+
 // Shows the whole of a new plan's result.
 pub fn reset() {
   @zoomed_to = none

@@ -3,21 +3,24 @@
 import ../rules/trial { Dial, Trial }
 import ./editor
 
-live range = editor.plan.range()
+live range = editor.saved.range()
 
-pub var current: Trial? = none
+var picked: Trial? = none
+
+// A slider that's still held may yet go back, so until it's let go it only hides the trial.
+pub live current = if @picked?.range == editor.plan.range() { @picked } else { none }
 pub live is_on = @current is not none
 
-pub fn begin() { @current = Trial(@range) }
+pub fn begin() { @picked = Trial(@range) }
 
-pub fn end() { @current = none }
+pub fn end() { @picked = none }
 
 pub fn turn(dial: Dial, steps: Int) {
-  if edit @current is some(trial) { trial.turn(dial, steps) }
+  if edit @picked is some(trial) { trial.turn(dial, steps) }
 }
 
 task end_with_its_range {
   restart on @range
 
-  if @current?.range != @range { end() }
+  if @picked?.range != @range { end() }
 }

@@ -1,7 +1,7 @@
 .setup { grid-area: setup; }
 .sliders { display: grid; flex: 1; gap: .55rem; min-width: 0; }
 .slider { grid-template-columns: auto auto; gap: .1rem; font-weight: 400; white-space: nowrap; }
-.slider input { grid-column: 1 / -1; width: 100%; min-width: 0; height: 1.2rem; min-height: 0; margin: 0; }
+.slider :global(input) { grid-column: 1 / -1; width: 100%; min-width: 0; height: 1.2rem; min-height: 0; margin: 0; }
 .reading { justify-self: end; font-weight: 600; font-variant-numeric: tabular-nums; }
 
 .wind { display: flex; align-items: center; gap: .6rem; }
@@ -15,7 +15,7 @@
   .panel.setup { gap: .6rem; padding-block: .6rem; }
   section > .sliders { gap: .25rem; }
   section > .sliders .slider { grid-template-columns: 5.8rem 1fr 3.6rem; align-items: center; font-size: .8rem; }
-  section > .sliders input { grid-area: 1 / 2; }
+  section > .sliders :global(input) { grid-area: 1 / 2; }
 }
 
 @media (width < 72rem) {

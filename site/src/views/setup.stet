@@ -3,6 +3,7 @@ import ../rules/settings { Setting }
 import ../rules/spray { Wind }
 import ../state/drag
 import ../state/editor
+import ./range_input { RangeInput }
 
 pub view Setup() {
   <aside class="panel setup" aria-label="Setup">
@@ -42,16 +43,16 @@ pub view Slider(setting: Setting) {
   <label class="slider">
     <span>{setting.label}</span>
     <span class="reading">{setting.text_in(editor.plan)}</span>
-    <input
-      type="range"
+    <RangeInput
       aria-label={setting.label}
       aria-valuetext={setting.text_in(editor.plan)}
       min={setting.least}
       max={setting.most}
       step={setting.step}
-      value={setting.value_in(editor.plan)}
-      on.input={preview(setting, value)}
-      on.change={commit()}
+      at={setting.value_in(editor.plan)}
+      on.slide={preview(setting, value)}
+      on.finish={commit()}
+      on.drop={editor.end_preview()}
       on.keydown={@held_key = event}
       on.keyup={@held_key = none}
       on.pointerdown={@held_key = none}

@@ -25,7 +25,7 @@
 .ruler:has(:focus-visible) { outline: 2px solid var(--ring); }
 .mark { position: absolute; padding-inline-start: .3rem; border-inline-start: 1px solid var(--input); }
 
-.ruler input {
+.ruler :global(input) {
   position: absolute;
   inset: 0;
   width: 100%;
@@ -38,8 +38,8 @@
   cursor: ew-resize;
 }
 
-.ruler input::-webkit-slider-thumb { width: 1px; border: 0; appearance: none; }
-.ruler input::-moz-range-thumb { width: 1px; border: 0; }
+.ruler :global(input)::-webkit-slider-thumb { width: 1px; border: 0; appearance: none; }
+.ruler :global(input)::-moz-range-thumb { width: 1px; border: 0; }
 
 .playhead { position: absolute; inset-block: 0; width: 2px; margin-left: -1px; background: var(--foreground); pointer-events: none; }
 

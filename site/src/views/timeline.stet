@@ -11,6 +11,7 @@ import ../state/track_actions { add_burst_at_playhead, add_key_at_playhead, burs
 import ./buttons { IconButton }
 import ./inspector { Inspector }
 import ./lanes { CurveLane, DoseLane, NozzleLane }
+import ./range_input { RangeInput }
 import ./refills { TimelineFlags }
 import ./toolbar { Toolbar }
 import ./words { clock, hundredths, whole_seconds }
@@ -116,20 +117,23 @@ fn follow_wheel(event: PointerEvent) {
 
 // An invisible slider lies over the ruler, which gives the playhead its dragging and its keys.
 view Ruler() {
+  var before_touch = playback.place
+
   <div class="ruler">
     for tick in playback.axis.ruler_ticks() {
       <span class="mark" style.left="{playback.axis.place_of_tick(tick)}%">
         {whole_seconds(tick)}
       </span>
     }
-    <input
-      type="range"
+    <RangeInput
       aria-label="Playhead"
       aria-valuetext={clock(playback.tick)}
       min={playback.window.from}
       max={playback.window.to}
-      value={playback.tick}
-      on.input={playback.seek(value)}
+      at={playback.tick}
+      on.grab={@before_touch = playback.place}
+      on.slide={playback.seek(value)}
+      on.drop={playback.go_back_to(@before_touch)}
     />
   </div>
 }

@@ -5,7 +5,7 @@
 .clock strong { color: var(--foreground); }
 .drafts { display: flex; flex-flow: row wrap; gap: .3rem; margin: 0 0 0 auto; padding: 0; border: 0; }
 .zoom { display: flex; align-items: center; margin-inline-start: auto; }
-.zoom input { width: 5rem; margin-inline: .3rem; }
+.zoom :global(input) { width: 5rem; margin-inline: .3rem; }
 
 @container timeline (width < 50rem) {
   .drafts { order: 1; flex-basis: 100%; }
@@ -14,5 +14,5 @@
 @container timeline (width < 34rem) {
   .clock { margin-inline: .2rem 0; font-size: .8rem; }
   .zoom { flex-basis: 100%; }
-  .zoom input { flex: 1; }
+  .zoom :global(input) { flex: 1; }
 }

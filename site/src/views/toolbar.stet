@@ -4,6 +4,7 @@ import ../rules/axis { narrowest_window }
 import ../state/commands
 import ../state/playback
 import ./buttons { IconButton }
+import ./range_input { RangeInput }
 import ./words { clock }
 
 pub view Toolbar() {
@@ -74,14 +75,14 @@ view ZoomControls() {
       disabled={@width >= playback.ticks}
       on.click={playback.zoom(0.5, playback.tick)}
     />
-    <input
-      type="range"
+    <RangeInput
       aria-label="Scroll the timeline"
       min="0"
       max={max(playback.ticks - @width, 0)}
       disabled={@width >= playback.ticks}
-      value={playback.window.from}
-      on.input={playback.show_ticks(value, @width)}
+      at={playback.window.from}
+      on.slide={playback.show_ticks(value, @width)}
+      on.drop={playback.show_ticks(value, @width)}
     />
     <IconButton
       icon={icons.zoom_in}

@@ -15,7 +15,7 @@ header { display: flex; grid-column: 1 / -1; align-items: center; gap: .45rem; }
 header p { flex: 1; margin: 0; }
 label { display: grid; grid-template-columns: auto auto; gap: 0; font-size: inherit; font-weight: 400; white-space: nowrap; }
 label strong { grid-area: 1 / 2; justify-self: end; font-variant-numeric: tabular-nums; }
-input { grid-column: 1 / -1; width: 100%; min-width: 0; height: 1.2rem; min-height: 0; margin: 0; }
+label :global(input) { grid-column: 1 / -1; width: 100%; min-width: 0; height: 1.2rem; min-height: 0; margin: 0; }
 label small { grid-column: 1 / -1; font-size: .72rem; }
 .badge { min-height: 0; margin-block: -.3rem; margin-inline-start: .4rem; padding-block: 0; font-size: .72rem; line-height: 1.2; letter-spacing: 0; text-transform: none; }
 

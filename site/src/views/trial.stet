@@ -4,6 +4,7 @@ import ../rules/margins { Range }
 import ../rules/trial { Dial, Trial }
 import ../state/editor
 import ../state/trials
+import ./range_input { RangeInput }
 import ./words { bearings_text, lags_text, speeds_text }
 
 pub view TrialButton() {
@@ -50,15 +51,15 @@ view DialSlider(trial: Trial, dial: Dial) {
   <label>
     <span>{dial.setting.label}</span>
     <strong>{@reading}</strong>
-    <input
-      type="range"
+    <RangeInput
       aria-label="Trial {dial.setting.label.lower_ascii()}"
       aria-valuetext={@reading}
       min={dial.least(trial.range)}
       max={dial.most(trial.range)}
       disabled={dial.most(trial.range) == 0}
-      value={trial.steps_of(dial)}
-      on.input={trials.turn(dial, value)}
+      at={trial.steps_of(dial)}
+      on.slide={trials.turn(dial, value)}
+      on.drop={trials.turn(dial, value)}
     />
     <small>{limits(dial, trial.range)}</small>
   </label>
