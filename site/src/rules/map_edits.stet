@@ -23,6 +23,11 @@ pub fn remove_corner(plan: Plan, i: Int) -> Plan {
 }
 
 pub fn move_waypoint(plan: Plan, i: Int, to: Point) -> Plan? {
+  require 0 <= i < plan.route.size
+
+  // Back where it was, a waypoint has changed nothing.
+  claim if to == plan.route[i] { result == plan }
+
   route = try Route.of(inserted(removed(plan.route, i), i, to))
   with_tracks_stretched(plan, route, marks_of(plan.route), marks_of(route))
 }
