@@ -27,9 +27,18 @@ pub fn move_waypoint(plan: Plan, i: Int, to: Point) -> Plan? {
 
   // Back where it was, a waypoint has changed nothing.
   claim if to == plan.route[i] { result == plan }
+  claim if result is some(moved) { moved.route.size == plan.route.size and moved.route[i] == to }
 
+  if to == plan.route[i] { return plan }
   route = try Route.of(inserted(removed(plan.route, i), i, to))
   with_tracks_stretched(plan, route, marks_of(plan.route), marks_of(route))
+}
+
+// The bursts that a move of a waypoint squeezes to nothing, if it gives this route.
+pub fn lost_bursts(plan: Plan, route: Route) -> List<Span> {
+  if route == plan.route { return [] }
+  (before, after) = (marks_of(plan.route), marks_of(route))
+  (plan.left + plan.right).filter(burst => stretched_bursts([burst], before, after).is_empty())
 }
 
 // The new waypoint goes between two others.

@@ -31,13 +31,13 @@ pub fn Part.removed_from(self, plan: Plan) -> Plan? {
   }
 }
 
-// The plan with this part moved across the map, or none if it can't be.
+// The plan with this part moved across the map, or none if it can't be. A waypoint depends on its
+// earlier moves, so that goes by waypoint_moves.stet.
 pub fn Part.moved_in(self, plan: Plan, grip: Grip, east: Int, south: Int) -> Plan? {
   match self {
     :corner(i) => map_edits.move_corner(plan, i, plan.outline[i].moved(east, south))
-    :waypoint(i) => map_edits.move_waypoint(plan, i, plan.route[i].moved(east, south))
     :strip(i) => map_edits.move_strip(plan, i, grip, east, south)
-    :key(_, _) | :burst(_, _) => none
+    :waypoint(_) | :key(_, _) | :burst(_, _) => none
   }
 }
 

@@ -3,9 +3,10 @@ import widgets/toasts
 import ../rules/geometry { map_height, map_width }
 import ../rules/land { narrowest_strip, widest_strip }
 import ../rules/parts { Midpoint, Part }
-import ../rules/plan { most_corners, most_strips }
+import ../rules/plan { Plan, most_corners, most_strips }
 import ../rules/route { longest_route, most_waypoints }
 import ../rules/track_edits { Grip }
+import ../rules/waypoint_moves { Moves }
 import ./drag
 import ./editor
 
@@ -23,12 +24,20 @@ pub fn follow(event: PointerEvent) {
   (east, south) = (snapped(right * F64(map_width)), snapped(down * F64(map_height)))
 
   // A waypoint stays where it last was while the path would be too long.
-  if part.moved_in(current.base, grip, east, south) is some(moved) { editor.preview(moved) }
+  (plan, moves) = moved(current.base, part, grip, east, south) else return
+  editor.preview(plan, moves: moves)
+}
+
+// The plan with a part moved, and if that's a waypoint, all of its moves so far.
+fn moved(plan: Plan, part: Part, grip: Grip, east: Int, south: Int) -> (Plan, Moves?)? {
+  :waypoint(i) = part else return (try part.moved_in(plan, grip, east, south), none)
+  moves = try editor.moves_in(plan, i).moved(east, south)
+  (moves.plan, moves)
 }
 
 pub fn shift(part: Part, grip: Grip, east: Int, south: Int) {
-  moved = part.moved_in(editor.plan, grip, east, south) else return refuse()
-  editor.adjust(moved, part)
+  (plan, moves) = moved(editor.plan, part, grip, east, south) else return refuse()
+  editor.adjust(plan, part, moves: moves)
 }
 
 pub fn nudge(part: Part, grip: Grip, right: Int, down: Int) {
