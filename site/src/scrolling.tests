@@ -23,9 +23,9 @@ fn scroll_to(tab: BrowserTab, top: F64) {
   tab.scroll_by("Adjust", 0.0, top - scrolled(tab))
 }
 
-fn center_map(tab: BrowserTab, height: Int) {
+fn center_map(tab: BrowserTab, height: Int, offset: F64 = 0.0) {
   box = tab.bounding_box(stage)
-  scroll_to(tab, scrolled(tab) + box.y + (box.height - F64(height)) / 2.0)
+  scroll_to(tab, scrolled(tab) + box.y + (box.height - F64(height)) / 2.0 + offset)
 }
 
 // Whether swipes at the screen's left edge bring the target into sight.
@@ -51,4 +51,35 @@ test "on a phone that's on its side, swipes lead from the map to the results and
       expect can_swipe_to(tab, target, height) and is_untouched(tab, row_over_creek())
     }
   }
+}
+
+// The middle of a band along one edge of the screen that's 44 px across, and clear of the map.
+fn clear_place(tab: BrowserTab, width: Int, height: Int) -> (F64, F64)? {
+  box = tab.bounding_box(stage)
+  if box.x >= 44.0 { return (22.0, F64(height) / 2.0) }
+  if box.y >= 44.0 { return (F64(width) / 2.0, 22.0) }
+  if box.y + box.height <= F64(height) - 44.0 { return (F64(width) / 2.0, F64(height) - 22.0) }
+  none
+}
+
+test "on any screen, however the map lies on it, a band of 44 px is left that scrolls the page" {
+  set_time_limit(120s)
+  tab = open_for_touch(row_over_creek())
+  tab.tap("Zoom in")
+  tab.tap("Field")
+  screens = [
+    (844, 390), (667, 375), (568, 320), (932, 430), (1151, 480), (600, 420), (390, 300), (390, 800),
+  ]
+  for (width, height) in screens {
+    tab.resize(width, height)
+    for offset in [-60.0, -20.0, 0.0, 20.0, 60.0] {
+      center_map(tab, height, offset: offset)
+      (x, y) = clear_place(tab, width, height) else panic("the map covers {width} by {height}")
+      top = scrolled(tab)
+      swipe(tab, x, y, if y < 44.0 and top > 0.0 { y + 60.0 } else { max(y - 60.0, 0.0) })
+      expect scrolled(tab) != top
+    }
+  }
+
+  expect is_untouched(tab, row_over_creek())
 }
