@@ -24,9 +24,16 @@ It's written in Stet, whose pages are experimental. This one has only been tried
 5. **Set margins** for the wind and the lags, since you never know those exactly. The suggested times
    then hold throughout that range, and *Try other conditions* flies the same switches anywhere in it.
 
-The plan is kept in the browser, and *Save* writes it to a file. The question mark lists the keys.
-With no pointer, Tab to the map's cursor to draw or to read a dose, and press Enter on a handle to type
-its numbers.
+The plan is kept in the browser, and *Save* writes it to a file. All tabs share one plan, so *New* in
+one replaces it in the others too. The question mark lists the keys. With no pointer, Tab to the map's
+cursor to draw or to read a dose, and press Enter on a handle to type its numbers.
+
+On a touch screen, one finger edits, and adds a point to a field or a path when it's lifted. A second
+finger drops whatever the first began. On the map the two then zoom, with any tool, and elsewhere they
+edit nothing. A tap or a sideways slide sets a slider. After a scroll or an interrupted touch, it goes
+back, with all that the page shows. A swipe on the map never scrolls the page, so the map always leaves
+a band of the screen, at least 44 px across, that does. If the browser itself has magnified the page,
+that band can be out of sight.
 
 *Undo* goes back 200 steps, and a reload forgets them. Holding an arrow key, on a handle or a slider,
 is one step. A half-drawn field or path goes when another tool is chosen.
@@ -91,6 +98,12 @@ the places and distances that *Refills* gives.
 that each total is the number of cells with its grade, and that the four totals add up to the field.
 The limits between the grades are proved too.
 
+**Moves of one waypoint in a row give the tracks that a single move would,** from its first place to its
+last, whether it's dragged, nudged or typed. This is proved, and so is that going back to the first place
+leaves the plan exactly as it was. Any other change to the plan, Undo, Redo or a reload ends that run,
+and then only Undo can bring back a burst that it dropped. Which moves belong to one run is only tested,
+as is the notice that's shown whenever a move drops a burst.
+
 ### What no proof covers
 
 - **The model is only tested:** where the drone is at each step, its hover at the end, where the drops
@@ -98,9 +111,10 @@ The limits between the grades are proved too.
   Generated plans are flown from the CSV and the resume marks by a separate model of a pilot, in
   site/src/rules/pilot.tests, and generated strips and fields are compared with exact geometry.
 - **The page is only tested:** editing and Undo, laying rows, opening older and unreadable plans, when a
-  trial ends, the share with no margins, and all that it draws and prints. So it isn't proved that the
-  list and the totals are for the settings that the sliders show. Zooming the timeline with Ctrl and the
-  wheel isn't tested at all, since a test tab can't send that.
+  trial ends, the share with no margins, and all that it draws and prints. So it's only tested that the
+  list, the totals and *Save* go by the settings that the sliders show, and that a pinch, a scroll or an
+  interrupted touch changes no plan. Those tests use Chromium's emulated touch, and not a real phone.
+  Zooming the timeline with Ctrl and the wheel isn't tested at all, since a test tab can't send that.
 - **Some things are checked as it runs:** the limits on a plan, whenever one is changed or opened, that
   spray comes down somewhere, and that the list is only made from the suggested times. The proofs say
   nothing of a call that panics or never ends.
@@ -123,13 +137,18 @@ drift further than it shows.
   shortened along its own line. One that's wholly off the map is left out, and the page says how many
   were. If none is left, the plan stays as it was.
 - The drone flies just the speeds that are drawn, and turns on the spot. It hovers at the last
-  waypoint while its valves close.
-- A valve is fully open or shut, one lag after it's told. A stretch that it would overshoot is left dry.
+  waypoint while its valves close. **The boom's swing at a turn isn't checked against buffers.**
+- **Spray is placed where each step starts.** The ground that's flown over during the last step before
+  a valve shuts isn't checked against buffers, and at 12 m/s that's 60 cm.
+- A valve is fully open or shut, one lag after it's told. One that's told to shut before it has opened
+  stays shut only if the "off" takes effect no later than the "on". Otherwise it sprays between the two.
+  A stretch that it would overshoot is left dry.
 - The wind is steady. Spray has three sizes of droplet, which drift for as long as they take to fall.
   There are no gusts, and nothing evaporates.
 - **A strip that's upwind of all three bands of droplets holds nothing off, even right under the
   drone.** The reach starts where the largest droplets land, which is 5 m downwind from 5 m up in
   8 m/s. Drips, or a lull that's past the margin, could still wet such a strip.
+- A buffer is at most 15 m wide, and a larger width that's typed becomes 15 m.
 - A cell that a buffer touches isn't part of the field, even inside the outline. Liquid there, or off
   the map, counts as outside the field.
 - A strip can hang over the map's edge, and that part is a buffer like the rest. The suggested times go
@@ -154,10 +173,13 @@ drift further than it shows.
   its margin of the set value, in steps of 0.1 m/s, 5° and 50 ms. A step below zero counts as zero, and
   one may pass a slider's top. Each is steady throughout a flight. *Lay rows* and the drafted tracks
   ignore the margins, which start at zero.
+- **In still air, a speed margin guards only the set direction and its margin,** and not a breeze from
+  any other.
 - Suggested switches go early by the set lags. A margin takes away a step of spray only if that could
   bring a buffer into reach somewhere in the range, which includes the longest final hover.
-- With other lags than the set ones, one switch can overtake the one before. The valve does what it was
-  told last, as it does under *As drawn*, so one that's told to shut before it has opened never opens.
+- With other lags than the set ones, one switch can overtake the one before. As under *As drawn*, the
+  valve stays shut if an "off" takes effect no later than its "on", and stays open if an "on" takes
+  effect no later than the "off" before it.
 - A switch gives "Margin" as its reason if the list with no margins doesn't have it at that time. Both
   lists are taken with no shortest pause.
 - *As drawn* is "At risk within the margins" if some flight in the range lets out liquid with a buffer
@@ -165,7 +187,8 @@ drift further than it shows.
   about buffers come before all its other advice.
 - A trial needs a margin, and changes only the flight that's shown. The list, its CSV and the range stay
   those of the plan. It isn't saved, and is no step of Undo. It ends when you end it, reload or open
-  another plan, or when the plan's wind, lags or margins change, even by Undo or in another tab.
+  another plan, or when the plan's wind, lags or margins change, even by Undo or in another tab. A
+  slider that's still held only hides it.
 
 ### The shortest pause
 
@@ -189,11 +212,14 @@ drift further than it shows.
   A nozzle's reach is in reach.stet, and the range in margins.stet. clearance.stet asks whether any wind
   of it brings a buffer into reach, which wind_groups.stet makes quick. pauses.stet applies the
   shortest pause. What gets flown is in switches.stet, switch_table.stet and refills.stet.
+  waypoint_moves.stet has a run of one waypoint's moves.
 - site/src/state has the plan, the trial, the playhead and what the pointer is holding.
-- site/src/views draws them, and the page's tests are in site/src.
+- site/src/views draws them, and the page's tests are in site/src. Every slider has to be a
+  `RangeInput`, which takes back a touch that comes to nothing.
 
 It uses Stet's look, zoomable, gestures, data_table, undo, uploads, icons, dialog, menus, toasts,
-tooltips and shortcuts. These parts were left:
+tooltips and shortcuts. A pinch of the map is followed in views/stage.stet, since zoomable never hears
+of a finger that draws or grabs. These parts were left:
 
 - **extra/panes,** since the panels have to become one scrolling column on a phone, and the map keeps
   its shape.

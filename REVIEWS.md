@@ -1,5 +1,9 @@
 # Reviews
 
+Two of the bugs below are still open: the first review's 5, a burst that's called left out when it's
+sprayed through, and the second's 4, a figure that can be 1 mL out. The first review's 3 was a mistake
+in README.md. That and the rest have been fixed.
+
 ## 2027-01-09, of commit 3106634
 
 I read the rules, the state and the views, and tried the page in Chromium, with a mouse, keys and touch.
