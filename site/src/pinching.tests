@@ -58,6 +58,23 @@ test "one finger still moves the creek" {
   expect is_zoomed_by(tab, 1.0)
 }
 
+test "a pinch is no half of a double tap, and one finger still pans and double taps after it" {
+  tab = open_for_touch(row_over_creek())
+  spread(tab, 30, 45)
+  tap_out(tab, [(20, 40)])
+  wait(1s)
+  expect is_zoomed_by(tab, 35.0 / 15.0)
+  left = tab.bounding_box(css("#map")).x
+  put(tab, 1, (30, 50))
+  move(tab, 1, (20, 50))
+  tab.finger_up()
+  expect (left - tab.bounding_box(css("#map")).x - 10.0 * pixels_a_meter).abs() < 1.0
+  wait(1s)
+  tap_out(tab, [(20, 40), (20, 40)])
+  wait(1s)
+  expect is_zoomed_by(tab, 2.0 * 35.0 / 15.0)
+}
+
 test "a pinch with Buffer chosen zooms, and adds no strip" {
   tab = open_for_touch(row_over_creek())
   tab.tap("Buffer")

@@ -54,8 +54,21 @@ fn move(stage: Element, event: browser.PointerEvent) {
 }
 
 fn lift(stage: Element, event: browser.PointerEvent) {
-  if finger_on(stage, event) is some(finger) { @fingers.cancel(finger) }
-  if @fingers.count() == 0 { @is_pinching = false }
+  finger = finger_on(stage, event) else return
+  @fingers.cancel(finger)
+  if not @is_pinching { return }
+  @is_pinching = @fingers.count() > 0
+
+  // Zoomable may have heard this finger land, but not move, and would take its lift for a tap.
+  event.stop_propagation()
+  if event.target is some(target) { send_cancel(target, finger.id) }
+}
+
+action send_cancel(target: EventTarget, pointer: Int) {
+  overlap if running
+
+  cancel = browser.PointerEvent("pointercancel", pointer_id: pointer, bubbles: true)
+  _ = await target.dispatch_event(cancel)
 }
 
 // The event as a handler on the stage would get it, or none if it isn't a finger's.
