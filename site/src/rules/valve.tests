@@ -45,3 +45,11 @@ test "stretches with room around them are sprayed from end to end" (lag: Lag, le
   commands = suggest(allowed, lag)
   expect List.filled_by(allowed.size, tick => is_open(commands, lag, tick)) == allowed
 }
+
+test "a valve that's told to shut before it has opened stays shut only if that takes effect first" {
+  lag = Lag { opening: 12, closing: 8 }
+  for (off, ticks_open) in [(3, 0), (4, 0), (5, 1), (9, 5)] {
+    open = List.filled_by(30, tick => is_open([Span { from: 0, to: off }], lag, tick))
+    expect open.count(it => it) == ticks_open
+  }
+}
