@@ -59,6 +59,7 @@ pub fn listed_times(tab: BrowserTab) -> List<Text> {
   times = ["Left", "Right"].map(nozzle => {
     rows.filter(row => row.contains(nozzle)).map(row => "{row.cut(',').0}")
   })
+
   expect times[0] == times[1]
   times[0]
 }

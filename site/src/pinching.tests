@@ -60,8 +60,9 @@ test "one finger still moves the creek" {
 
 test "a pinch is no half of a double tap, and one finger still pans and double taps after it" {
   tab = open_for_touch(row_over_creek())
-  spread(tab, 30, 45)
-  tap_out(tab, [(20, 40)])
+  (first, second, last_place) = each((30, 45, 20), (45, 60, 35), (60, 45, 35))
+  spread(tab, first, second)
+  tap_out(tab, [(last_place, 40)])
   wait(1s)
   expect is_zoomed_by(tab, 35.0 / 15.0)
   left = tab.bounding_box(css("#map")).x

@@ -25,7 +25,7 @@ pub fn can_begin(event: PointerEvent) -> Bool {
 }
 
 // This is true of a third finger too, and of any that comes down before all the others have lifted.
-pub fn is_second_finger(event: PointerEvent) -> Bool {
+fn is_second_finger(event: PointerEvent) -> Bool {
   event.touch and browser.event_of(event.handle)?.as<browser.PointerEvent>()?.is_primary == false
 }
 

@@ -2,8 +2,8 @@
 // and never moves it back if that turns out to be a scroll or a pinch, or is interrupted.
 import browser
 
-// `on.grab` hears a finger land. If its touch comes to nothing, `on.drop` gets the value from before
-// it, and has to take back what `on.slide` did. Otherwise a slide ends with `on.finish`.
+// `on.grab` hears a finger land. If its touch comes to nothing, `on.drop` gets the value from
+// before it, and has to take back what `on.slide` did. Otherwise a slide ends with `on.finish`.
 pub view RangeInput(at: Int, on.grab, on.slide: Int, on.finish, on.drop: Int, ...input) {
   var before_touch: Int? = none
 

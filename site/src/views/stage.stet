@@ -9,13 +9,23 @@ const most_zoom = 6.0
 
 var shown = zoomable.Zoom.new()
 
-// Zoomable never hears of a finger that draws, grabs something or lands on its buttons. So the stage
-// hears each finger first, and once there are two it keeps their moves and does the zooming itself.
+// Zoomable never hears of a finger that draws, grabs something or lands on its buttons. So the
+// stage hears each finger first, and once there are two it keeps their moves and does the zooming
+// itself.
 var fingers = Pointers.new()
 var is_pinching = false
 
+// Zoomable has to hear both fingers land, or neither. It would take one alone for a tap.
+var was_first_let_through = false
+
 pub view Stage(children: view()) {
-  <div class="map-stage" class.pinching={@is_pinching} style.--zoom={@shown.scale} on.mount={follow_fingers(element)}>
+  <div
+    class="map-stage"
+    class.pinching={@is_pinching}
+    style.--zoom={@shown.scale}
+    on.mount={follow_fingers(element)}
+    on.pointerdown={@was_first_let_through = true}
+  >
     <Zoomable label="Field map" zoom={edit @shown} most={most_zoom} fills wheel_zooms>
       children()
     </Zoomable>
@@ -31,10 +41,14 @@ fn follow_fingers(stage: Element) {
 
 fn press(stage: Element, event: browser.PointerEvent) {
   finger = finger_on(stage, event) else return
-  if event.is_primary { @fingers = Pointers.new() }
+  if event.is_primary {
+    @fingers = Pointers.new()
+    @was_first_let_through = false
+  }
+
   @fingers.press(finger)
   @is_pinching = @fingers.count() > 1
-  if @is_pinching {
+  if @is_pinching and not @was_first_let_through {
     event.stop_propagation()
     stage.set_pointer_capture(finger.id)
   }
@@ -54,21 +68,8 @@ fn move(stage: Element, event: browser.PointerEvent) {
 }
 
 fn lift(stage: Element, event: browser.PointerEvent) {
-  finger = finger_on(stage, event) else return
-  @fingers.cancel(finger)
-  if not @is_pinching { return }
-  @is_pinching = @fingers.count() > 0
-
-  // Zoomable may have heard this finger land, but not move, and would take its lift for a tap.
-  event.stop_propagation()
-  if event.target is some(target) { send_cancel(target, finger.id) }
-}
-
-action send_cancel(target: EventTarget, pointer: Int) {
-  overlap if running
-
-  cancel = browser.PointerEvent("pointercancel", pointer_id: pointer, bubbles: true)
-  _ = await target.dispatch_event(cancel)
+  if finger_on(stage, event) is some(finger) { @fingers.cancel(finger) }
+  if @fingers.count() == 0 { @is_pinching = false }
 }
 
 // The event as a handler on the stage would get it, or none if it isn't a finger's.
