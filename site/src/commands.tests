@@ -1,4 +1,5 @@
 import test_tabs { css, open_tab, role, wait }
+import ./figures { covered_area }
 import ./pages { click_map, open_with, point_at_map, saved_plan, slide }
 import ./rules/curve { Key }
 import ./rules/plan { Plan }
@@ -11,11 +12,11 @@ test "slowing for the turns makes the row's ends heavy, and matching the flow cu
   tab.click("Suggested")
   tab.click("Fit nozzles to field")
   expect saved_plan(tab).left.map(burst => (burst.from, burst.to)) == [(200, 6200)]
-  expect tab.texts(css(".coverage dd"))[2] == "0.00 m²"
+  expect covered_area(tab, "Heavy") == "0.00 m²"
   tab.click("Slow for turns")
-  expect tab.texts(css(".coverage dd"))[2] != "0.00 m²"
+  expect covered_area(tab, "Heavy") != "0.00 m²"
   tab.click("Match flow to speed")
-  expect tab.texts(css(".coverage dd"))[2] == "0.00 m²"
+  expect covered_area(tab, "Heavy") == "0.00 m²"
   expect saved_plan(tab).flow[..2] == [Key { at: 0, value: 150 }, Key { at: 1100, value: 360 }]
 }
 

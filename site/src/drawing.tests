@@ -1,4 +1,5 @@
 import test_tabs { css }
+import ./figures { covered_area }
 import ./pages { click_map, drag_on_map, open_with, point_at_map, saved_plan }
 import ./rules/geometry { Point }
 import ./rules/land { Strip }
@@ -15,7 +16,7 @@ test "a field is drawn, closed at its first corner, and covered with rows" {
   expect tab.is_visible("Draw a field first, and rows can be laid over it.")
   tab.click("Field")
   click_map(tab, [(20, 10), (70, 10), (70, 30), (20, 30), (20, 10)])
-  expect tab.texts(css(".coverage .sum dd"))[0] == "1000.00 m²"
+  expect covered_area(tab, "Field, less buffers") == "1000.00 m²"
   tab.click("Lay rows")
   expect tab.count(css(".waypoint")) == 8 and tab.count(css(".burst")) == 8
   expect tab.is_enabled("Play")

@@ -1,5 +1,6 @@
 import json
 import test_tabs { css, open_blank_tab }
+import ./figures { verdict }
 import ./pages { open_file, open_with, saved_plan }
 import ./rules/examples { Example }
 import ./rules/samples { one_pass }
@@ -35,8 +36,8 @@ test "each example has spray in its buffers as drawn, and can be undone" {
   for example in Example.all {
     tab.click("New")
     tab.click(example.label)
-    verdicts = tab.texts(css(".verdict"))
-    expect verdicts[0].ends_with("mL in buffers") and verdicts[1] == "Buffers dry"
+    expect verdict(tab, :drawn).ends_with("mL in buffers")
+    expect verdict(tab, :suggested) == "Buffers dry"
     tab.click("Undo")
     expect saved_plan(tab) == one_pass()
   }

@@ -1,4 +1,5 @@
 import test_tabs { css, wait }
+import ./figures { covered_area }
 import ./pages { click_map, drag_on_map, open_with, saved_plan }
 import ./rules/land { Strip }
 import ./rules/plan { Plan }
@@ -13,7 +14,7 @@ test "dragging a corner reshapes the field" {
   expect saved_plan(tab).outline[2] == meters(78, 46)
 
   // That adds a triangle of 60 m by 10.
-  expect tab.texts(css(".coverage .sum dd"))[0] == "1260.00 m²"
+  expect covered_area(tab, "Field, less buffers") == "1260.00 m²"
 }
 
 test "dragging a waypoint takes the tracks with it" {

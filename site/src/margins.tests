@@ -1,5 +1,6 @@
 import json
 import test_tabs { BrowserTab, css }
+import ./figures { score, tank, verdict }
 import ./pages { listed, open_file, open_with, open_with_text, saved_plan, slide }
 import ./rules/examples { Example }
 import ./rules/margins { Margins }
@@ -78,15 +79,15 @@ test "laying rows and drafting tracks ignore the margins" {
 test "the list says which switches a margin moved, and the card says what that costs" {
   tab = open_with(Plan { ..top_row(), strips: [creek] })
   tab.click("Suggested")
-  expect tab.texts(css(".score"))[1] == "18.4% on target" and tab.count(css(".cost")) == 0
+  expect score(tab, :suggested) == "18.4% on target" and tab.count(css(".cost")) == 0
   slide(tab, "Lag margin", 2)
   for nozzle in ["Left", "Right"] {
     expect listed(tab, nozzle)
       == ["1.10 Valve lag", "7.80 Margin", "8.60 Margin", "11.30 Valve lag"]
   }
 
-  expect tab.texts(css(".liquid dd"))[3] == "6.920 L"
-  expect tab.texts(css(".score"))[1] == "17.9% on target"
+  expect tank(tab) == "6.920 L"
+  expect score(tab, :suggested) == "17.9% on target"
   expect tab.texts(css(".cost")) == ["18.4% with no margins"]
   tab.click("List them")
   tab.click("Download CSV")
@@ -129,7 +130,7 @@ test "a burst that a direction margin takes away is counted as left out" {
   tab.click("Suggested")
   slide(tab, "Wind direction margin", 5)
   expect listed(tab, "Left") == ["1.10 Valve lag", "11.30 Valve lag"] and listed(tab, "Right") == []
-  expect tab.texts(css(".liquid dd"))[3] == "7.400 L"
+  expect tank(tab) == "7.400 L"
   tab.click("List them")
   expect tab.has_text(css("dialog .alert"), "Left out: 1 burst ")
 }
@@ -153,6 +154,6 @@ test "as drawn, a buffer that's only in reach elsewhere in the range is at risk"
 
 test "spray that lands in a buffer is said to, whatever the margins" {
   tab = open_with(Plan { ..top_row(), strips: [creek], margins: widest_margins })
-  expect tab.texts(css(".verdict"))[0].ends_with("mL in buffers")
+  expect verdict(tab, :drawn).ends_with("mL in buffers")
   expect tab.texts(css(".advice span")) == ["Spray is landing in a buffer."]
 }

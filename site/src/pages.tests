@@ -1,6 +1,7 @@
 // Helpers for the page tests.
 import json
 import test_tabs { BrowserTab, css, open_blank_tab, wait }
+import ./figures { column }
 import ./rules/plan { Plan }
 
 pub fn open_with(plan: Plan) -> BrowserTab { open_with_text(json.encode(plan)) }
@@ -41,11 +42,13 @@ pub fn is_untouched(tab: BrowserTab, plan: Plan) -> Bool {
 // Opens the list of switches, and gives the time and the reason of each of a nozzle's.
 pub fn listed(tab: BrowserTab, nozzle: Str) -> List<Text> {
   tab.click("List them")
-  rows = tab.texts(css("tbody td"))
-    .chunks(7)
-    .filter(row => row[2] == nozzle)
-    .map(row => "{row[0]} {row[6]}")
+  (nozzles, times, reasons) = (column(tab, "Nozzle"), column(tab, "Send at"), column(tab, "Why"))
   tab.click("Close")
+  var rows = List<Text>()
+  for i, its_nozzle in nozzles {
+    if its_nozzle == nozzle { rows.push("{times[i]} {reasons[i]}") }
+  }
+
   rows
 }
 

@@ -1,5 +1,6 @@
 import json
 import test_tabs { BrowserTab, css, open_blank_tab }
+import ./figures { liquid, score, tank, verdict }
 import ./pages { listed, open_file, open_with, open_with_text, saved_plan, slide }
 import ./rules/curve { Key }
 import ./rules/examples { Example }
@@ -66,8 +67,6 @@ test "the shortest pause is set on a phone" {
   expect saved_plan(tab).shortest_pause == 15 and not tab.overflows_horizontally(css("html"))
 }
 
-fn tank(tab: BrowserTab) -> Text { tab.texts(css(".liquid dd"))[3] }
-
 // Opens the list of switches, and gives what it says of pauses and of bursts that are left out.
 fn remarks(tab: BrowserTab) -> List<Text> {
   tab.click("List them")
@@ -124,7 +123,7 @@ test "the list stops saying that a burst is left out once it's sprayed through" 
 test "the list says which pauses are lengthened for a buffer, which stays dry" {
   tab = open_with(Plan { ..gapped_row(), strips: [creek], shortest_pause: 20 })
   tab.click("Suggested")
-  expect tab.texts(css(".verdict"))[1] == "Buffers dry"
+  expect verdict(tab, :suggested) == "Buffers dry"
   expect listed(tab, "Left")
     == ["1.10 Valve lag", "7.90 Lag and buffer", "8.90 Pause for a buffer", "11.30 Valve lag"]
   expect remarks(tab) == [
@@ -138,10 +137,10 @@ test "Refills follows the shortest pause" {
   tab = open_with(Plan { ..top_row_with([(1000, 3000), (3300, 6400)]), tank: 1, flow })
   tab.click("Suggested")
   expect tab.texts(css(".refills button")) == ["Resume at 0:06.60"]
-  expect tab.texts(css(".liquid dd"))[3..] == ["0.300 L", "2.000 L"]
+  expect tank(tab) == "0.300 L" and liquid(tab, "Loaded") == "2.000 L"
   slide(tab, "Shortest pause", 7)
   expect tab.texts(css(".refills button")) == ["Resume at 0:06.10"]
-  expect tab.texts(css(".liquid dd"))[3..] == ["0.200 L", "2.000 L"]
+  expect tank(tab) == "0.200 L" and liquid(tab, "Loaded") == "2.000 L"
 }
 
 test "a trial goes on and follows the shortest pause, and so does the share with no margins" {
@@ -155,6 +154,6 @@ test "a trial goes on and follows the shortest pause, and so does the share with
   slide(tab, "Shortest pause", 7)
   expect tab.is_visible("This is a trial") and tank(tab) == "6.776 L"
   tab.click("End the trial")
-  expect tab.texts(css(".score"))[1] == "19.7% on target"
+  expect score(tab, :suggested) == "19.7% on target"
   expect tab.texts(css(".cost")) == ["19.7% with no margins"]
 }

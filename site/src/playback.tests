@@ -1,4 +1,5 @@
 import test_tabs { BrowserTab, css, wait }
+import ./figures { liquid }
 import ./pages { open_with }
 import ./rules/plan { Plan }
 import ./rules/samples { meters, one_pass }
@@ -17,7 +18,7 @@ test "the playhead paints only as far as it has come" {
   expect tab.attribute(css(".drone"), "transform") == "translate(4800 2800) rotate(0)"
   expect tab.count(css(".fan")) == 2
   tab.type("Playhead", "51")
-  expect tab.texts(css(".liquid dd"))[0] == "0.000 L" and tab.count(css(".fan")) == 0
+  expect liquid(tab, "On the field") == "0.000 L" and tab.count(css(".fan")) == 0
 }
 
 test "Play starts over from the end, keeps time, and stops by itself" {

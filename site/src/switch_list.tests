@@ -1,4 +1,5 @@
 import test_tabs { css }
+import ./figures { column }
 import ./pages { open_with, slide }
 import ./rules/land { Strip }
 import ./rules/plan { Plan }
@@ -45,8 +46,7 @@ test "the file follows a change to the plan, and has both nozzles in order howev
   slide(tab, "Opening lag", 20)
   tab.click("List them")
   tab.click("Nozzle")
-  expect tab.texts(css("tbody td")).chunks(7).map(row => row[2])
-    == ["Left", "Left", "Right", "Right"]
+  expect column(tab, "Nozzle") == ["Left", "Left", "Right", "Right"]
   tab.click("Download CSV")
   expect tab.downloads()[0].text().lines()[1..]
     == ["1.00,6.00,Left,On", "4.00,24.00,Right,On", "7.10,42.60,Right,Off", "11.60,69.60,Left,Off"]

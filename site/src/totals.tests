@@ -1,4 +1,5 @@
 import test_tabs { BrowserTab, TestColor, css, open_tab }
+import ./figures { covered_share, score }
 import ./pages { open_with, point_at_map, slide }
 import ./rules/curve { Key }
 import ./rules/geometry { Point }
@@ -111,7 +112,7 @@ test "the tanks and the coverage are those at the playhead" {
   expect tab.texts(css(".coverage .percent")) == ["0.0%", "0.0%", "0.0%", "100.0%", ""]
 
   // The two cards still give the whole flight's result.
-  expect tab.texts(css(".score strong")) == scores and scores[0] != "0.0%"
+  expect tab.texts(css(".score strong")) == scores and score(tab, :drawn) != "0.0% on target"
 }
 
 test "the map is green on target, and orange where the drone slows" {
@@ -166,11 +167,11 @@ test "the advice leads from spray in a buffer to an even dose" {
   tab = open_tab("/")
   expect tab.is_visible("Spray is landing in a buffer.")
   tab.click("Use the suggested times")
-  heavy = tab.texts(css(".coverage .percent"))[1]
+  heavy = covered_share(tab, "Heavy")
   expect tab.is_checked("Suggested") and tab.is_visible("{heavy} of the field gets too much.")
   tab.click("Let the flow follow the speed")
-  shares = tab.texts(css(".coverage .percent"))
-  expect shares[1] == "0.0%" and tab.is_visible("{shares[0]} of the field ends up on target.")
+  expect covered_share(tab, "Heavy") == "0.0%"
+  expect tab.is_visible("{covered_share(tab, "On target")} of the field ends up on target.")
 }
 
 // Each piece's width, as a whole percentage of its bar.

@@ -1,4 +1,5 @@
 import test_tabs { BrowserTab, css }
+import ./figures { track_reading }
 import ./pages { open_with }
 import ./rules/curve { Key }
 import ./rules/plan { Plan }
@@ -49,7 +50,8 @@ test "each track shows its reading at the playhead" {
   tab.type("Playhead", "200")
   expect tab.texts(css(".name small")) == ["3.00 m/s", "1.80 L/min", "on", "on", "40 L/ha"]
   tab.type("Playhead", "10")
-  expect tab.texts(css(".name small"))[2..] == ["off", "off", "0 L/ha"]
+  expect track_reading(tab, "Left nozzle") == "off" and track_reading(tab, "Right nozzle") == "off"
+  expect track_reading(tab, "Final dose") == "0 L/ha"
 }
 
 // How high a lane's line is, halfway across, as a percentage.

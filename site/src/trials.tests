@@ -1,5 +1,6 @@
 import json
 import test_tabs { BrowserTab, css, open_blank_tab, open_tab, wait }
+import ./figures { liquid, score, tank, trial_limits, trial_reading, verdict }
 import ./pages { listed, open_file, open_with, saved_plan, slide }
 import ./rules/curve { Key }
 import ./rules/margins { Margins }
@@ -26,19 +27,21 @@ fn open_trial(plan: Plan) -> BrowserTab {
 
 fn is_trial(tab: BrowserTab) -> Bool { tab.is_visible("This is a trial") }
 
-fn picked(tab: BrowserTab) -> List<Text> { tab.texts(css(".trial label strong")) }
-
-fn liquid(tab: BrowserTab) -> List<Text> { tab.texts(css(".liquid dd")) }
+fn landed(tab: BrowserTab) -> (Text, Text) {
+  (liquid(tab, "On the field"), liquid(tab, "Outside it"))
+}
 
 test "a trial flies the same switches with other lags, and leaves the list and the plan alone" {
   set_time_limit(120s)
   tab = open_trial(late_valves)
-  expect is_trial(tab) and picked(tab) == ["0.0 m/s", "270° W", "600 ms", "400 ms"]
-  (opening, closing, end, tank) =
+  expect is_trial(tab)
+  expect tab.texts(css(".trial label strong")) == ["0.0 m/s", "270° W", "600 ms", "400 ms"]
+  (opening, closing, end, left) =
     each(("home", "end", "0:13.85", "6.872 L"), ("end", "home", "0:13.65", "6.968 L"))
   tab.press_in("Trial opening lag", opening)
   tab.press_in("Trial closing lag", closing)
-  expect tab.texts(css(".clock strong")) == [end] and liquid(tab)[2..4] == ["none", tank]
+  expect tab.texts(css(".clock strong")) == [end]
+  expect liquid(tab, "of that, in buffers") == "none" and tank(tab) == left
   expect tab.count(css(".cost")) == 0 and tab.is_disabled("Undo")
   expect listed(tab, "Left") == ["1.10 Valve lag", "7.80 Margin", "8.60 Margin", "11.30 Valve lag"]
   tab.click("List them")
@@ -50,14 +53,14 @@ test "a trial flies the same switches with other lags, and leaves the list and t
   expect json.try_decode<Plan>(tab.downloads()[1].text()) == late_valves
   expect saved_plan(tab) == late_valves
   tab.click("End the trial")
-  expect not is_trial(tab) and liquid(tab)[3] == "6.920 L" and tab.count(css(".cost")) == 1
+  expect not is_trial(tab) and tank(tab) == "6.920 L" and tab.count(css(".cost")) == 1
 }
 
 test "nothing outside the range can be picked" {
   tab = open_trial(late_valves)
   for _ in 0..3 { tab.press_in("Trial closing lag", "right") }
 
-  expect picked(tab)[3] == "500 ms" and tab.is_disabled("Trial wind speed")
+  expect trial_reading(tab, "Closing lag") == "500 ms" and tab.is_disabled("Trial wind speed")
   expect tab.texts(css(".trial small")) == ["0.0 m/s", "270°", "500 to 700 ms", "300 to 500 ms"]
 }
 
@@ -69,11 +72,11 @@ test "with no margins there's nothing to try" {
 test "a trial's directions go round north" {
   wind = Wind { speed: 400, from: 350 }
   tab = open_trial(Plan { ..top_row(), wind, margins: Margins { turn_steps: 4 } })
-  expect tab.texts(css(".trial small"))[1] == "330° round to 10°"
+  expect trial_limits(tab, "Wind from") == "330° round to 10°"
   tab.press("home")
-  expect picked(tab)[1] == "330° NW"
+  expect trial_reading(tab, "Wind from") == "330° NW"
   tab.press("end")
-  expect picked(tab)[1] == "10° N"
+  expect trial_reading(tab, "Wind from") == "10° N"
 }
 
 test "a trial's resume mark says so, and goes by its lags" {
@@ -81,32 +84,34 @@ test "a trial's resume mark says so, and goes by its lags" {
   tab.click("Suggested")
   expect tab.texts(css(".refills li button")) == ["Resume at 0:06.10"]
   expect tab.has_text(css(".refills li"), "starts 3.60 m further on")
-  expect liquid(tab)[3..] == ["0.200 L", "2.000 L"] and not tab.is_visible("For the trial")
+  expect tank(tab) == "0.200 L" and liquid(tab, "Loaded") == "2.000 L"
+  expect not tab.is_visible("For the trial")
   tab.click("Try other conditions")
   tab.press_in("Trial opening lag", "home")
   tab.press_in("Trial closing lag", "end")
   expect tab.texts(css(".refills li button")) == ["Resume at 0:06.10"]
   expect tab.has_text(css(".refills li"), "starts 3.00 m further on")
-  expect liquid(tab)[3..] == ["0.120 L", "2.000 L"] and tab.is_visible("For the trial")
+  expect tank(tab) == "0.120 L" and liquid(tab, "Loaded") == "2.000 L"
+  expect tab.is_visible("For the trial")
   expect tab.texts(css(".on-map")) == ["Resume 1 (trial)"]
 }
 
 test "a trial's wind moves the liquid, and the trial outlasts an edit and its Undo" {
   tab = open_trial(breezy)
-  expect liquid(tab)[..2] == ["0.901 L", "0.299 L"]
+  expect landed(tab) == ("0.901 L", "0.299 L")
   tab.press("end")
-  expect picked(tab)[0] == "4.0 m/s" and liquid(tab)[..2] == ["0.730 L", "0.470 L"]
+  expect trial_reading(tab, "Wind speed") == "4.0 m/s" and landed(tab) == ("0.730 L", "0.470 L")
   tab.press("home")
-  expect picked(tab)[0] == "0.0 m/s" and liquid(tab)[..2] == ["1.064 L", "0.136 L"]
+  expect trial_reading(tab, "Wind speed") == "0.0 m/s" and landed(tab) == ("1.064 L", "0.136 L")
   tab.press_in("Left burst 1", "right")
   expect saved_plan(tab) != breezy and is_trial(tab)
   tab.press("escape")
   tab.click("Undo")
   expect saved_plan(tab) == breezy and tab.is_disabled("Undo")
-  expect liquid(tab)[..2] == ["1.064 L", "0.136 L"]
+  expect landed(tab) == ("1.064 L", "0.136 L")
   tab.click("As drawn")
   open_file(tab, "a shopping list")
-  expect picked(tab)[0] == "0.0 m/s"
+  expect trial_reading(tab, "Wind speed") == "0.0 m/s"
 }
 
 // What the page shows of a flight as drawn.
@@ -114,8 +119,8 @@ fn flight_shown(tab: BrowserTab) -> (List<Text>, List<Text>, List<(F64, F64)>) {
   (
     tab.texts(css(".totals dd, .clock, .name small")),
     [
-      tab.texts(css(".score"))[0],
-      tab.texts(css(".verdict"))[0],
+      score(tab, :drawn),
+      verdict(tab, :drawn),
       tab.attribute(css(".lane.dose polyline"), "points") else "",
     ],
     tab.bounding_boxes(css(".lane .spray, .lane .hit")).map(bar => (bar.x, bar.width)),
@@ -152,8 +157,8 @@ test "as drawn stays at risk in a trial that's dry, and a trial can show the har
   tab.press("home")
   expect tab.texts(css(".verdict")) == ["At risk within the margins", "Buffers dry"]
   tab.press("end")
-  verdicts = tab.texts(css(".verdict"))
-  expect verdicts[0].ends_with("mL in buffers") and verdicts[1] == "Buffers dry"
+  expect verdict(tab, :drawn).ends_with("mL in buffers")
+  expect verdict(tab, :suggested) == "Buffers dry"
 }
 
 test "a change to the wind, the lags or a margin ends a trial for good, and so does its Undo" {
@@ -226,7 +231,8 @@ test "on a phone, the margins and a trial fit, and its sliders are in sight with
   tab.tap("Try other conditions")
   tab.finger_down("Trial wind speed", 2.0, 8.0)
   tab.finger_up()
-  expect picked(tab)[0] == "0.0 m/s" and not tab.overflows_horizontally(css("html"))
+  expect trial_reading(tab, "Wind speed") == "0.0 m/s"
+    and not tab.overflows_horizontally(css("html"))
   (bar, map) = (tab.bounding_box(css(".trial")), tab.bounding_box(css("#map")))
   expect map.y + map.height - bar.y <= 740.0
   tab.tap("End the trial")

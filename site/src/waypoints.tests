@@ -1,5 +1,6 @@
 import random
 import test_tabs { BrowserTab, css, open_tab, wait }
+import ./figures { score }
 import ./pages { drag_on_map, is_untouched, open_with, point_at_map, saved_plan, slide }
 import ./rules/curve { Key }
 import ./rules/examples { Example }
@@ -50,7 +51,7 @@ test "a waypoint that's typed onto its neighbor and back leaves the example as i
   enter(tab, "East", "17.25")
   enter(tab, "East", "74.25")
   expect saved_plan(tab) == Example.row_end.plan()
-  expect tab.texts(css(".score strong"))[1] == "82.8%"
+  expect score(tab, :suggested) == "82.8% on target"
 }
 
 test "after another change, dropped bursts only come back by Undo, which goes a move at a time" {
