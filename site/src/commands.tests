@@ -3,7 +3,7 @@ import ./figures { covered_area }
 import ./pages { click_map, open_with, point_at_map, saved_plan, slide }
 import ./rules/curve { Key }
 import ./rules/plan { Plan }
-import ./rules/samples { meters, one_pass }
+import ./rules/samples { meters, one_pass, top_row }
 
 with test_tabs
 
@@ -89,4 +89,31 @@ test "Backspace in a field doesn't delete what's selected" {
   expect tab.count(css(".burst")) == 2
   tab.press_in("Left burst 1", "backspace")
   expect tab.count(css(".burst")) == 1
+}
+
+test "Undo goes back 200 steps, and no further" {
+  set_time_limit(180s)
+  tab = open_with(Plan { ..top_row(), route: [], left: [], right: [] })
+  tab.focus("Corner 1")
+  for _ in 0..201 { tab.press("right") }
+
+  expect saved_plan(tab).outline[0] == meters(68, 10).moved(25, 0)
+  for _ in 0..200 { tab.press("ctrl+z") }
+
+  expect saved_plan(tab).outline[0] == meters(18, 10).moved(25, 0) and tab.is_disabled("Undo")
+  tab.press("ctrl+shift+z")
+  expect saved_plan(tab).outline[0] == meters(18, 10).moved(50, 0)
+}
+
+test "keys go from waypoint to waypoint, and choose the tools" {
+  tab = open_with(top_row())
+  for (key, time) in [(",", "0:13.35"), (",", "0:00.00"), (".", "0:13.35")] {
+    tab.press(key)
+    expect tab.texts(css(".clock strong")) == [time]
+  }
+
+  for (key, tool) in [("f", "Field"), ("p", "Path"), ("escape", "Adjust")] {
+    tab.press(key)
+    expect tab.texts(css(`.tools [aria-pressed="true"]`)) == [tool]
+  }
 }

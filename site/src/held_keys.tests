@@ -1,17 +1,10 @@
-import test_tabs { BrowserTab, open_tab, wait }
-import ./pages { open_with, saved_plan, slide }
+import test_tabs { open_tab, wait }
+import ./pages { hold, is_untouched, open_with, saved_plan, slide }
 import ./rules/plan { Plan }
 import ./rules/settings { Setting }
-import ./rules/samples { ditch_at, meters, top_row }
+import ./rules/samples { ditch_at, gapped_row, meters, top_row, top_row_with }
 
 with test_tabs
-
-fn hold(tab: BrowserTab, key: Str, steps: Int) {
-  tab.key_down(key)
-  for _ in 1..steps { tab.key_repeat(key) }
-
-  tab.key_up(key)
-}
 
 test "a held arrow key is one step of Undo, and the press before it is another" {
   tab = open_with(top_row())
@@ -86,4 +79,22 @@ test "a slider that's dragged after its key was held at the limit gets a step of
   expect saved_plan(tab).tank == 40
   tab.click("Undo")
   expect saved_plan(tab).tank == 38
+}
+
+test "a waypoint that's held away and back leaves no trace, and each hold is a step of Undo" {
+  tab = open_with(gapped_row())
+  away = Plan {
+    ..top_row_with([(1000, 4001), (4301, 7001)]),
+    route: [meters(8, 12), meters(88, 14)],
+  }
+
+  tab.focus("Waypoint 2")
+  hold(tab, "down", 8)
+  expect saved_plan(tab) == away
+  hold(tab, "up", 8)
+  expect saved_plan(tab) == gapped_row()
+  tab.click("Undo")
+  expect saved_plan(tab) == away
+  tab.click("Undo")
+  expect is_untouched(tab, gapped_row())
 }

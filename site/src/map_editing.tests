@@ -1,9 +1,9 @@
 import test_tabs { css, wait }
-import ./figures { covered_area }
-import ./pages { click_map, drag_on_map, open_with, saved_plan }
+import ./figures { column, covered_area, verdict }
+import ./pages { click_map, drag_on_map, enter, listed, open_with, saved_plan }
 import ./rules/land { Strip }
 import ./rules/plan { Plan }
-import ./rules/samples { ditch_at, meters, one_pass }
+import ./rules/samples { ditch_at, meters, one_pass, row_over_creek }
 import ./rules/spans { Span }
 
 with test_tabs
@@ -43,6 +43,20 @@ test "a buffer is moved by its middle, and its width is typed" {
   tab.type("Width", "0")
   tab.press("enter")
   expect saved_plan(tab).strips[0].width == 50
+}
+
+test "a width past 15 m becomes 15 m, and the switches make room for it" {
+  tab = open_with(row_over_creek())
+  tab.focus("Buffer 1, start")
+  enter(tab, "Width", "20")
+  expect tab.value("Width") == "15.00" and verdict(tab, :drawn) == "320 mL in buffers"
+  for nozzle in ["Left", "Right"] {
+    expect listed(tab, nozzle)
+      == ["1.10 Valve lag", "6.70 Lag and buffer", "9.65 Lag and buffer", "11.30 Valve lag"]
+  }
+
+  tab.click("List them")
+  expect column(tab, "Drawn at") == ["1.70", "1.70", "", "", "", "", "11.70", "11.70"]
 }
 
 test "a buffer is drawn with round ends" {

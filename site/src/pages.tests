@@ -72,6 +72,19 @@ pub fn slide(tab: BrowserTab, slider: Str, value: Int) {
   tab.press("tab")
 }
 
+pub fn enter(tab: BrowserTab, field: Str, text: Str) {
+  tab.type(field, text)
+  tab.press("enter")
+}
+
+// Holds a key down until it has made this many steps.
+pub fn hold(tab: BrowserTab, key: Str, steps: Int) {
+  tab.key_down(key)
+  for _ in 1..steps { tab.key_repeat(key) }
+
+  tab.key_up(key)
+}
+
 // Moves the pointer to a place on the map, in meters.
 pub fn point_at_map(tab: BrowserTab, x: Int, y: Int) {
   box = tab.bounding_box(css("#map"))

@@ -1,11 +1,11 @@
 import test_tabs { BrowserTab, TestColor, css, open_tab }
-import ./figures { covered_share, score }
+import ./figures { covered_share, score, verdict }
 import ./pages { open_with, point_at_map, slide }
 import ./rules/curve { Key }
 import ./rules/geometry { Point }
 import ./rules/land { Strip }
 import ./rules/plan { Plan }
-import ./rules/samples { ditch_at, meters, one_pass }
+import ./rules/samples { ditch_at, meters, one_pass, row_over_creek }
 import ./rules/spans { Span }
 import ./rules/spray { Boom, Wind }
 
@@ -102,6 +102,20 @@ test "the suggested spray keeps out of a buffer while that's being dragged" {
   point_at_map(tab, 60, 10)
   (was_ditch, is_ditch) = (color_at(tab, 48.0, 28.0), color_at(tab, 60.0, 28.0))
   expect was_ditch.g > was_ditch.r + 80 and is_ditch == color_at(tab, 60.0, 22.0)
+}
+
+test "the chosen card and the advice follow a drag, and the other card is dimmed until it ends" {
+  tab = open_with(row_over_creek())
+  expect verdict(tab, :drawn) == "40 mL in buffers"
+  point_at_map(tab, 60, 40)
+  tab.pointer_down()
+  point_at_map(tab, 90, 40)
+  expect verdict(tab, :drawn) == "Buffers dry"
+  expect tab.texts(css(".advice span")) == ["18.7% of the field ends up on target."]
+  expect tab.texts(css(".stale .timing-name")) == ["Suggested"]
+  expect score(tab, :suggested) == "18.4% on target"
+  tab.pointer_up()
+  expect score(tab, :suggested) == "19.7% on target" and tab.count(css(".stale")) == 0
 }
 
 test "the tanks and the coverage are those at the playhead" {

@@ -1,7 +1,7 @@
 import json
 import test_tabs { BrowserTab, css, open_blank_tab, open_tab, wait }
 import ./figures { liquid, score, tank, trial_limits, trial_reading, verdict }
-import ./pages { listed, open_file, open_with, saved_plan, slide }
+import ./pages { is_untouched, listed, open_file, open_with, saved_plan, slide }
 import ./rules/curve { Key }
 import ./rules/margins { Margins }
 import ./rules/plan { Plan }
@@ -186,6 +186,19 @@ test "a change to the wind, the lags or a margin ends a trial for good, and so d
   }
 
   expect is_trial(tab)
+}
+
+test "a slider that's dragged away and back only hides a trial" {
+  tab = open_trial(late_valves)
+  slide(tab, "Trial closing lag", 2)
+  tab.point_at("Wind speed", 8.0, 8.0)
+  tab.pointer_down()
+  tab.point_at("Wind speed", 60.0, 8.0)
+  expect not is_trial(tab)
+  tab.point_at("Wind speed", 0.0, 8.0)
+  tab.pointer_up()
+  expect is_trial(tab) and trial_reading(tab, "Closing lag") == "500 ms"
+  expect is_untouched(tab, late_valves)
 }
 
 test "a reload ends a trial, as does opening even the same plan, or a new wind in another tab" {

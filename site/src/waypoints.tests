@@ -1,21 +1,16 @@
 import random
 import test_tabs { BrowserTab, css, open_tab, wait }
 import ./figures { score }
-import ./pages { drag_on_map, is_untouched, open_with, point_at_map, saved_plan, slide }
+import ./pages { drag_on_map, enter, is_untouched, open_with, point_at_map, saved_plan, slide }
 import ./rules/curve { Key }
 import ./rules/examples { Example }
 import ./rules/geometry { Point }
 import ./rules/map_edits { move_waypoint }
 import ./rules/plan { Plan }
 import ./rules/route { marks_of }
-import ./rules/samples { gapped_row, meters, top_row_with }
+import ./rules/samples { gapped_row, meters, top_row, top_row_with }
 
 with test_tabs
-
-fn enter(tab: BrowserTab, field: Str, text: Str) {
-  tab.type(field, text)
-  tab.press("enter")
-}
 
 // What the page has said since the last call.
 fn notices(tab: BrowserTab) -> List<Text> {
@@ -188,4 +183,13 @@ test "a waypoint that's dragged out of a leg's middle has its first place there"
   expect notices(tab) == ["2 bursts were dropped"]
   enter(tab, "East", "48")
   expect saved_plan(tab).route.size == 3 and saved_plan(tab).left == gapped_row().left
+}
+
+test "a typed place that would make the path too long is refused" {
+  plan = Plan { ..top_row(), route: List.filled_by(34, i => meters(i % 2 * 90, 0)) }
+  tab = open_with(plan)
+  tab.focus("Waypoint 2")
+  enter(tab, "South", "56")
+  expect tab.has_text(css(".toast"), "That's too much for one plan")
+  expect tab.value("South") == "0.00" and is_untouched(tab, plan)
 }
