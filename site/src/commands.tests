@@ -41,6 +41,20 @@ test "a drag is dropped by Escape or by Undo, and letting go afterward changes n
   expect saved_plan(tab) == Plan { ..one_pass(), tank: 9 }
 }
 
+test "Undo drops a new strip that's still held, and leaves its tool put down" {
+  tab = open_with(one_pass())
+  slide(tab, "Tank", 9)
+  tab.click("Buffer")
+  point_at_map(tab, 40, 10)
+  tab.pointer_down()
+  point_at_map(tab, 50, 45)
+  expect tab.count(css(".strip.selected")) == 1
+  tab.press("ctrl+z")
+  tab.pointer_up()
+  expect saved_plan(tab) == Plan { ..one_pass(), tank: 9 } and tab.count(css(".strip")) == 0
+  expect tab.attribute("Adjust", "aria-pressed") == "true"
+}
+
 test "a corner that's deleted while it's held doesn't pass the drag to the next one" {
   tab = open_with(one_pass())
   point_at_map(tab, 18, 20)

@@ -63,6 +63,14 @@ test "an interrupted slide of Shortest pause is dropped, and the next is one ste
   expect shown(tab, "Shortest pause") == ("0 ms", "0") and is_untouched(tab, gapped_row())
 }
 
+test "what's selected stays so through a slide, whether that's interrupted or let go" {
+  tab = open_for_touch(row_over_creek())
+  tab.focus("Corner 1")
+  slide_to(tab, :shortest_pause, 8)
+  if each(true, false) { tab.cancel_touch() } else { tab.finger_up() }
+  expect tab.texts(css(".inspector strong")) == ["Corner 1"]
+}
+
 test "an interrupted slide of Lag margin is dropped" {
   tab = open_for_touch(row_over_creek())
   tab.click("Suggested")

@@ -193,3 +193,29 @@ test "a typed place that would make the path too long is refused" {
   expect tab.has_text(css(".toast"), "That's too much for one plan")
   expect tab.value("South") == "0.00" and is_untouched(tab, plan)
 }
+
+test "an arrow key that's pressed during a drag carries on the drag's run of moves" {
+  tab = open_with(gapped_row())
+  point_at_map(tab, 88, 12)
+  tab.pointer_down()
+  point_at_map(tab, 8, 12)
+  tab.press_in("Waypoint 2", "shift+down")
+  tab.pointer_up()
+  expect saved_plan(tab) == move_waypoint(gapped_row(), 1, meters(8, 12).moved(0, 250))
+  expect saved_plan(tab).left.size == 2 and notices(tab) == []
+}
+
+test "another waypoint that's dragged away and back doesn't end a run of moves" {
+  tab = open_with(zigzag)
+  tab.focus("Waypoint 2")
+  enter(tab, "East", "10")
+  expect notices(tab) == ["2 bursts were dropped"]
+  point_at_map(tab, 50, 50)
+  tab.pointer_down()
+  for east in [70, 50] { point_at_map(tab, east, 50) }
+
+  tab.pointer_up()
+  tab.focus("Waypoint 2")
+  enter(tab, "East", "30")
+  expect saved_plan(tab) == zigzag
+}
