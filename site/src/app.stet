@@ -4,7 +4,7 @@ import widgets/shortcuts
 import widgets/toasts
 import widgets/tooltips
 import ./state/commands
-import ./state/drag
+import ./state/fingers
 import ./views/header { Header }
 import ./views/map { FieldMap }
 import ./views/setup { Setup }
@@ -14,7 +14,7 @@ import ./views/totals { Totals }
 var listener = shortcuts.Listener()
 
 view Page() {
-  <main class="app" on.mount={drag.watch_fingers(element)} on.keydown={press_key(event)}>
+  <main class="app" on.mount={fingers.watch(element)} on.keydown={press_key(event)}>
     <Header/>
     <Setup/>
     <FieldMap/>

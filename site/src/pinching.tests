@@ -2,7 +2,7 @@ import test_tabs { BrowserTab, css, wait }
 import ./pages { is_untouched, listed_times, open_for_touch, saved_plan }
 import ./rules/plan { Plan }
 import ./rules/samples { meters, row_over_creek }
-import ./state/sketch { Tool }
+import ./state/tools { Tool }
 
 with test_tabs
 

@@ -3,18 +3,19 @@ import widgets/shortcuts { Command }
 import widgets/toasts
 import ../rules/autofill { fitted_bursts, is_pump_too_small, matched_flow, slowed_for_turns }
 import ../rules/plan { Plan }
-import ./drag
 import ./editor
+import ./gesture
 import ./playback
 import ./results
 import ./sketch
+import ./tools { Tool }
 
 pub type Action =
   | play
   | previous_waypoint
   | next_waypoint
   | swap_timing
-  | tool(sketch.Tool)
+  | tool(Tool)
   | finish
   | delete
   | cancel
@@ -53,12 +54,12 @@ pub fn run(action: Action) {
     :tool(tool) => sketch.choose(tool)
     :finish => sketch.finish()
     :delete | :undo if @is_sketching => sketch.remove_last_point()
-    :undo if drag.is_active => editor.cancel()
+    :undo if gesture.is_dragging => gesture.cancel()
     :delete => editor.remove_selected()
     :undo => editor.undo()
     :redo => editor.redo()
     :cancel => {
-      editor.cancel()
+      gesture.cancel()
       sketch.choose(:adjust)
     }
   }

@@ -9,6 +9,7 @@ import ../rules/track_edits { Grip }
 import ../rules/waypoint_moves { Moves }
 import ./drag
 import ./editor
+import ./gesture
 
 // Things move in steps of this many centimeters.
 const step = 25
@@ -20,12 +21,12 @@ fn snapped(centimeters: F64) -> Int {
 pub fn follow(event: PointerEvent) {
   current = drag.of(event) else return
   :part(part, grip) = current.held else return
-  (right, down) = current.travel(event)
+  (right, down) = drag.travel(current, event)
   (east, south) = (snapped(right * F64(map_width)), snapped(down * F64(map_height)))
 
   // A waypoint stays where it last was while the path would be too long.
   (plan, moves) = moved(current.base, part, grip, east, south) else return
-  editor.preview(plan, moves: moves)
+  gesture.preview(plan, moves: moves)
 }
 
 // The plan with a part moved, and if that's a waypoint, all of its moves so far.

@@ -1,4 +1,4 @@
-// The tools that draw a new field, path or buffer strip.
+// Drawing a new field, path or buffer strip.
 import widgets/toasts
 import ../rules/autofill { with_route }
 import ../rules/geometry { Point, map_height, map_width }
@@ -10,36 +10,29 @@ import ../rules/route { Route, length_of }
 import ../rules/rows { lay_rows }
 import ./drag
 import ./editor
+import ./gesture
 import ./map_actions { refuse }
 import ./playback
-
-pub table Tool | label: Str | hint: Str {
-  adjust       | "Adjust"   | "Drag a corner, a waypoint or a buffer. Scroll to zoom."
-  field        | "Field"    | "Click each corner of the new field."
-  path         | "Path"     | "Click each waypoint of the new path."
-  buffer       | "Buffer"   | "Drag along a strip that must stay dry."
-}
+import ./tools { Tool }
 
 const new_strip_width = 300
 
 // A click within this many pixels of a point counts as a click on it.
 const pixels_of_reach = 8.0
 
-pub var tool = Tool.adjust
-
 // The points that have been clicked. They aren't part of the plan until the sketch is finished.
 pub var points = List<Point>()
 
-pub live can_finish = match @tool {
+pub live can_finish = match tools.current {
   :field => @points.size >= 3
   :path => length_of(@points) > 0
   else => false
 }
 
 pub fn choose(chosen: Tool) {
-  if chosen == @tool { return }
-  editor.cancel()
-  @tool = chosen
+  if chosen == tools.current { return }
+  gesture.cancel()
+  tools.take_up(chosen)
   @points = []
 }
 
@@ -56,10 +49,10 @@ pub fn press(event: PointerEvent) {
   if not drag.can_begin(event) { return }
   at = point_under(event)
   reach = pixels_of_reach / event.width * F64(map_width) + F64(cell_size) / 2.0
-  if @tool == :buffer {
+  if tools.current == :buffer {
     (plan, strip) = with_new_strip(snapped(at)) else return refuse()
     drag.begin(event, :part(strip, :end), plan)
-    @tool = :adjust
+    tools.take_up(:adjust)
   } else if event.touch or event.pen {
     // A touch may yet turn into a pinch or be interrupted, so it only counts once it's lifted.
     drag.begin(event, :tap(at, reach), editor.saved)
@@ -76,7 +69,7 @@ pub fn lift(event: PointerEvent) {
 
 // This does for the keyboard what a click does.
 pub fn press_at(at: Point) {
-  match @tool {
+  match tools.current {
     :adjust => {}
     :field | :path => add_point(at, 0.0)
     :buffer => {
@@ -89,10 +82,20 @@ pub fn press_at(at: Point) {
 
 // A field ends at its first corner or its last, and a path at its last, as with a double click.
 fn add_point(at: Point, reach: F64) {
-  ends = if @tool == :field { [@points.first(), @points.last()] } else { [@points.last(), none] }
+  ends = if tools.current == :field {
+    [@points.first(), @points.last()]
+  } else {
+    [@points.last(), none]
+  }
+
   if ends.any(end => end is some(point) and point.distance_to(at) <= reach) { return finish() }
   longer = @points + [snapped(at)]
-  fits = if @tool == :field { Outline.of(longer) is not none } else { Route.of(longer) is not none }
+  fits = if tools.current == :field {
+    Outline.of(longer) is not none
+  } else {
+    Route.of(longer) is not none
+  }
+
   if fits { @points = longer } else { refuse() }
 }
 
@@ -106,7 +109,7 @@ pub fn remove_last_point() { _ = @points.pop() }
 
 pub fn finish() {
   if not @can_finish { return }
-  if @tool == :field {
+  if tools.current == :field {
     editor.change(Plan { ..editor.saved, outline: @points })
   } else {
     use_route(@points)

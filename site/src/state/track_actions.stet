@@ -5,8 +5,10 @@ import ../rules/spray { Side }
 import ../rules/track_edits { Grip, add_burst, add_key, move_burst, move_key }
 import ./drag
 import ./editor
+import ./gesture
 import ./playback
 import ./results
+import ./selection
 
 // An arrow key moves a key or a burst this many centimeters along the path.
 const nudge = 25
@@ -39,22 +41,22 @@ pub fn press_nozzle(event: PointerEvent, side: Side) {
 
 pub fn follow(event: PointerEvent) {
   current = drag.of(event) else return
-  (right, down) = current.travel(event)
+  (right, down) = drag.travel(current, event)
   match current.held {
     :part(:key(gauge, i), _) => {
       key = current.base.keys(gauge)[i]
       (at, value) = (key.at + distance_for(right, key.at), key.value + value_for(-down, gauge))
-      editor.preview(move_key(current.base, gauge, i, at, value))
+      gesture.preview(move_key(current.base, gauge, i, at, value))
     }
     :part(:burst(side, i), grip) => {
       burst = current.base.bursts(side)[i]
       distance = distance_for(right, if grip == :end { burst.to } else { burst.from })
-      editor.preview(move_burst(current.base, side, i, grip, distance))
+      gesture.preview(move_burst(current.base, side, i, grip, distance))
     }
     :new_burst(side, anchor) => {
       added = add_burst(current.base, side, anchor, anchor + distance_for(right, anchor))
-      editor.preview(added?.0 else current.base)
-      editor.select(added.map(((_, i)) => :burst(side, i)))
+      gesture.preview(added?.0 else current.base)
+      selection.select(added.map(((_, i)) => :burst(side, i)))
     }
     :part(_, _) | :tap(_, _) => {}
   }
@@ -94,7 +96,7 @@ pub fn add_burst_at_playhead(side: Side) {
 
 // Tab can give the focus to a handle that's off the side of the timeline.
 pub fn show_focused(along: Int) {
-  if not drag.is_active {
+  if not gesture.is_dragging {
     playback.bring_into_view(results.mission.flight.tick_at(along))
   }
 }

@@ -1,8 +1,9 @@
 // What the things that can be dragged have in common, on the map and on the timeline.
 import ../rules/parts { Part }
 import ../rules/track_edits { Grip }
-import ../state/drag
 import ../state/editor
+import ../state/gesture
+import ../state/selection
 
 // A strip has two handles, which `grip` tells apart.
 pub view Handle(part: Part, grip: Grip = :whole, children: view() = view() {}, ...div) {
@@ -14,8 +15,8 @@ pub view Handle(part: Part, grip: Grip = :whole, children: view() = view() {}, .
     role="button"
     tabindex="0"
     aria-label="{part.label()}{detail}"
-    class.selected={editor.selected == part}
-    on.focus={if not drag.is_active { editor.select(part) }}
+    class.selected={selection.part == part}
+    on.focus={if not gesture.is_dragging { selection.select(part) }}
     on.keydown.enter={Window.focus_match(".inspector input", 0)}
     ...
   >

@@ -5,6 +5,7 @@ import ../rules/parts { Part }
 import ../rules/spray { Side }
 import ../state/editor
 import ../state/map_actions { add_midpoint, set_strip_width, shift }
+import ../state/selection
 import ../state/track_actions { set_key, shift_burst }
 import ./buttons { IconButton }
 import ./handle { focus_handle }
@@ -72,7 +73,7 @@ view PointFields(part: Part) {
       label="Add a point"
       on.click={
         add_midpoint(midpoint)
-        if editor.selected is some(added) { focus_handle(added) }
+        if selection.part is some(added) { focus_handle(added) }
       }
     />
   }

@@ -73,7 +73,6 @@ view Lane(children: view(), on.press: PointerEvent, ...div) {
     }
     on.pointermove={track_actions.follow(event)}
     on.pointerup={drag.finish(event)}
-    on.pointercancel={drag.abandon(event)}
     ...
   >
     children()

@@ -3,9 +3,12 @@ import ../rules/geometry { Point, map_height, map_width }
 import ../rules/land { cell_size }
 import ../state/drag
 import ../state/editor
+import ../state/gesture
 import ../state/map_actions
 import ../state/playback
+import ../state/selection
 import ../state/sketch
+import ../state/tools
 import ./handle { focus_handle, on_arrow }
 import ./map_handles { MapHandles, Pin }
 import ./map_tools { MapBar, Tools }
@@ -31,7 +34,7 @@ view Layers() {
   <div
     id="map"
     class="map-layers"
-    class.drawing={sketch.tool != :adjust}
+    class.drawing={tools.current != :adjust}
     on.pointerdown={press(event)}
     on.pointermove={
       @pointer = sketch.point_under(event)
@@ -39,7 +42,6 @@ view Layers() {
     }
     on.pointerleave={@pointer = none}
     on.pointerup={sketch.lift(event)}
-    on.pointercancel={drag.abandon(event)}
   >
     <Paint/>
     <svg viewBox="0 0 {map_width} {map_height}" aria-hidden="true">
@@ -51,7 +53,7 @@ view Layers() {
       if not sketch.points.is_empty() { <SketchLine/> }
     </svg>
     <Cursor/>
-    if sketch.tool == :adjust { <MapFlags/><MapHandles/> }
+    if tools.current == :adjust { <MapFlags/><MapHandles/> }
     for i, at in sketch.points key i { <Pin at={at}><div class="sketch-point"></div></Pin> }
   </div>
 }
@@ -71,14 +73,14 @@ view Cursor() {
       class="cursor"
       aria-label="Map cursor"
       on.focus={
-        editor.select(none)
+        selection.select(none)
         @pointer = @at
       }
       on.blur={@pointer = none}
       on.keydown={on_arrow(event, (right, down) => move(right, down))}
       on.click={
         sketch.press_at(@at)
-        if editor.selected is some(strip) { focus_handle(strip, grip: :end) }
+        if selection.part is some(strip) { focus_handle(strip, grip: :end) }
       }
     ></button>
   </Pin>
@@ -88,7 +90,7 @@ view Strips() {
   for i, strip in editor.plan.strips key i {
     <polyline
       class="strip"
-      class.selected={editor.selected == :strip(i)}
+      class.selected={selection.part == :strip(i)}
       points={points_text([strip.from, strip.to])}
       stroke-width={strip.width}
       stroke="url(#hatch)"
@@ -105,16 +107,16 @@ view SketchLine() {
     sketch.points
   }
 
-  <polyline class="sketch" class.filled={sketch.tool == :field} points={points_text(@points)}/>
+  <polyline class="sketch" class.filled={tools.current == :field} points={points_text(@points)}/>
 }
 
 // A press that neither draws nor grabs anything goes on to the frame, which pans the map.
 fn press(event: PointerEvent) {
   if drag.ends_typing(event) { return drag.end_typing() }
-  if sketch.tool != :adjust {
+  if tools.current != :adjust {
     sketch.press(event)
-  } else if not drag.is_active {
-    return editor.select(none)
+  } else if not gesture.is_dragging {
+    return selection.select(none)
   }
 
   event.stop_propagation()

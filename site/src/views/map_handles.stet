@@ -4,14 +4,16 @@ import ../rules/parts { Part }
 import ../rules/track_edits { Grip }
 import ../state/drag
 import ../state/editor
+import ../state/gesture
 import ../state/map_actions { grab_midpoint, nudge }
+import ../state/selection
 import ./handle { Handle, on_arrow }
 
 pub view MapHandles() {
-  live midpoints = if drag.is_active {
+  live midpoints = if gesture.is_dragging {
     []
   } else {
-    editor.selected?.midpoints_beside(editor.plan) else []
+    selection.part?.midpoints_beside(editor.plan) else []
   }
 
   for i, midpoint in @midpoints key i {

@@ -5,7 +5,9 @@ import ../rules/geometry { Point }
 import ../rules/land { cell_at }
 import ../state/editor
 import ../state/playback
-import ../state/sketch { Tool }
+import ../state/selection
+import ../state/sketch
+import ../state/tools { Tool }
 import ./inspector { Inspector }
 import ./words { place }
 
@@ -21,7 +23,7 @@ fn icon_of(tool: Tool) -> icons.Drawing {
 pub view Tools() {
   <div class="tools" role="group" aria-label="Map tools">
     for tool in Tool.all {
-      <button class="ghost" aria-pressed={sketch.tool == tool} on.click={sketch.choose(tool)}>
+      <button class="ghost" aria-pressed={tools.current == tool} on.click={sketch.choose(tool)}>
         <Icon name={icon_of(tool)}/>{tool.label}
       </button>
     }
@@ -37,9 +39,9 @@ pub view Tools() {
 
 pub view MapBar(pointer: Point?) {
   <footer>
-    if sketch.tool != :adjust {
+    if tools.current != :adjust {
       <SketchControls pointer={pointer}/>
-    } else if editor.selected is some(part) and part.is_on_map() {
+    } else if selection.part is some(part) and part.is_on_map() {
       <Inspector part={part}/>
     } else if pointer is some(at) {
       <Probe at={at}/>
@@ -57,8 +59,8 @@ fn next_step() -> Text {
 }
 
 view SketchControls(pointer: Point?) {
-  <p class="hint">{sketch.tool.hint}</p>
-  if sketch.tool != :buffer {
+  <p class="hint">{tools.current.hint}</p>
+  if tools.current != :buffer {
     <button class="primary small" disabled={not sketch.can_finish} on.click={sketch.finish()}>
       "Finish"
     </button>

@@ -5,6 +5,7 @@ import ../rules/spans { Span }
 import ../rules/spray { Side, nozzle_place }
 import ../state/editor
 import ../state/results
+import ../state/selection
 import ./scenery { points_text }
 
 // A leg that's shorter than this has no room for an arrow.
@@ -25,7 +26,7 @@ pub view FlightPath() {
       transform="translate({at.x} {at.y}) rotate({degrees})"
     />
   }
-  match editor.selected {
+  match selection.part {
     some(:key(gauge, i)) => if editor.plan.keys(gauge).get(i) is some(key) {
       <KeyRing along={key.at}/>
     }

@@ -1,6 +1,7 @@
 // The control of every slider on the page. The browser moves one as soon as a finger lands on it,
 // and never moves it back if that turns out to be a scroll or a pinch, or is interrupted.
 import browser
+import ../state/fingers
 
 // `on.grab` hears a finger land. If its touch comes to nothing, `on.drop` gets the value from
 // before it, and has to take back what `on.slide` did. Otherwise a slide ends with `on.finish`.
@@ -22,13 +23,15 @@ pub view RangeInput(at: Int, on.grab, on.slide: Int, on.finish, on.drop: Int, ..
     on.drop(before)
   }
 
-  // A finger that lands during a scroll sends no pointer events, so this goes by touches too. And
-  // there's no change event for a slide that ends on the step where it began.
+  // There's no change event for a slide that ends on the step where it began.
   <input
     type="range"
     key={@drops}
     value={at}
-    on.mount={document.on_touchstart(touch => if touch.touches.size > 1 { drop() }, passive: true)}
+    on.mount={document.on_touchstart(
+      touch => if fingers.is_second_touch(touch) { drop() },
+      passive: true,
+    )}
     on.touchstart={grab()}
     on.pointerdown={if event.touch or event.pen { grab() }}
     on.pointercancel={drop()}

@@ -1,8 +1,8 @@
 // The sliders for the wind, the valves and the drone.
 import ../rules/settings { Setting }
 import ../rules/spray { Wind }
-import ../state/drag
 import ../state/editor
+import ../state/gesture
 import ./range_input { RangeInput }
 
 pub view Setup() {
@@ -52,7 +52,7 @@ pub view Slider(setting: Setting) {
       at={setting.value_in(editor.plan)}
       on.slide={preview(setting, value)}
       on.finish={commit()}
-      on.drop={editor.end_preview()}
+      on.drop={gesture.take_back_slide()}
       on.keydown={@held_key = event}
       on.keyup={@held_key = none}
       on.pointerdown={@held_key = none}
@@ -61,9 +61,9 @@ pub view Slider(setting: Setting) {
 }
 
 fn preview(setting: Setting, value: Int) {
-  // Another finger may be holding something that isn't in the saved plan yet.
-  if drag.is_active { editor.cancel() }
-  editor.preview(setting.applied(editor.saved, value))
+  // The keys can move a slider during a drag, whose part may not be in the saved plan yet.
+  if gesture.is_dragging { gesture.cancel() }
+  gesture.preview(setting.applied(editor.saved, value))
 }
 
 // The arrow points the way that the wind blows, with north at the top as on the map.

@@ -4,6 +4,7 @@ import extra/gestures { Pointers }
 import extra/zoomable { Zoomable }
 import extra/zoomable/zoom { Extent }
 import ../rules/geometry { map_height, map_width }
+import ../state/fingers
 
 const most_zoom = 6.0
 
@@ -12,7 +13,7 @@ var shown = zoomable.Zoom.new()
 // Zoomable never hears of a finger that draws, grabs something or lands on its buttons. So the
 // stage hears each finger first, and once there are two it keeps their moves and does the zooming
 // itself.
-var fingers = Pointers.new()
+var pointers = Pointers.new()
 var is_pinching = false
 
 // Zoomable has to hear both fingers land, or neither. It would take one alone for a tap.
@@ -41,13 +42,13 @@ fn follow_fingers(stage: Element) {
 
 fn press(stage: Element, event: browser.PointerEvent) {
   finger = finger_on(stage, event) else return
-  if event.is_primary {
-    @fingers = Pointers.new()
+  if not fingers.is_second(event) {
+    @pointers = Pointers.new()
     @was_first_let_through = false
   }
 
-  @fingers.press(finger)
-  @is_pinching = @fingers.count() > 1
+  @pointers.press(finger)
+  @is_pinching = @pointers.count() > 1
   if @is_pinching and not @was_first_let_through {
     event.stop_propagation()
     stage.set_pointer_capture(finger.id)
@@ -56,7 +57,7 @@ fn press(stage: Element, event: browser.PointerEvent) {
 
 fn move(stage: Element, event: browser.PointerEvent) {
   finger = finger_on(stage, event) else return
-  motion = @fingers.move(finger)
+  motion = @pointers.move(finger)
   if not @is_pinching { return }
   event.stop_propagation()
 
@@ -68,8 +69,8 @@ fn move(stage: Element, event: browser.PointerEvent) {
 }
 
 fn lift(stage: Element, event: browser.PointerEvent) {
-  if finger_on(stage, event) is some(finger) { @fingers.cancel(finger) }
-  if @fingers.count() == 0 { @is_pinching = false }
+  if finger_on(stage, event) is some(finger) { @pointers.cancel(finger) }
+  if @pointers.count() == 0 { @is_pinching = false }
 }
 
 // The event as a handler on the stage would get it, or none if it isn't a finger's.

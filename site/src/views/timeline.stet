@@ -7,6 +7,7 @@ import ../rules/traces { dose_below }
 import ../state/editor
 import ../state/playback
 import ../state/results
+import ../state/selection
 import ../state/track_actions { add_burst_at_playhead, add_key_at_playhead, burst_at_playhead }
 import ./buttons { IconButton }
 import ./inspector { Inspector }
@@ -36,7 +37,7 @@ pub view Timeline() {
         </div>
       </div>
       <footer>
-        if editor.selected is some(part) and not part.is_on_map() {
+        if selection.part is some(part) and not part.is_on_map() {
           <Inspector part={part}/>
         } else {
           <p class="muted">
