@@ -4,7 +4,7 @@ import ./geometry { Point }
 import ./map_edits
 import ./plan { Plan }
 import ./spray { Side }
-import ./track_edits { Grip, remove_burst, remove_key }
+import ./track_edits { remove_burst, remove_key }
 
 pub type Part = key(Gauge, Int) | burst(Side, Int) | corner(Int) | waypoint(Int) | strip(Int)
 
@@ -28,16 +28,6 @@ pub fn Part.removed_from(self, plan: Plan) -> Plan? {
     :corner(i) => map_edits.remove_corner(plan, i)
     :waypoint(i) => map_edits.remove_waypoint(plan, i)
     :strip(i) => map_edits.remove_strip(plan, i)
-  }
-}
-
-// The plan with this part moved across the map, or none if it can't be. A waypoint depends on its
-// earlier moves, so that goes by waypoint_moves.stet.
-pub fn Part.moved_in(self, plan: Plan, grip: Grip, east: Int, south: Int) -> Plan? {
-  match self {
-    :corner(i) => map_edits.move_corner(plan, i, plan.outline[i].moved(east, south))
-    :strip(i) => map_edits.move_strip(plan, i, grip, east, south)
-    :waypoint(_) | :key(_, _) | :burst(_, _) => none
   }
 }
 

@@ -7,6 +7,7 @@ import ./editor
 import ./gesture
 import ./playback
 import ./results
+import ./saved
 import ./sketch
 import ./tools { Tool }
 
@@ -42,7 +43,7 @@ pub const all: List<Command<Action>> = [
 pub live available = all.filter(command => command.id != :finish or sketch.can_finish)
 
 live is_sketching = not sketch.points.is_empty()
-pub live can_undo = @is_sketching or editor.can_undo
+pub live can_undo = @is_sketching or saved.can_undo
 
 pub fn run(action: Action) {
   match action {
@@ -56,8 +57,8 @@ pub fn run(action: Action) {
     :delete | :undo if @is_sketching => sketch.remove_last_point()
     :undo if gesture.is_dragging => gesture.cancel()
     :delete => editor.remove_selected()
-    :undo => editor.undo()
-    :redo => editor.redo()
+    :undo => saved.undo()
+    :redo => saved.redo()
     :cancel => {
       gesture.cancel()
       sketch.choose(:adjust)
@@ -66,12 +67,12 @@ pub fn run(action: Action) {
 }
 
 pub fn slow_for_turns() {
-  redraft(Plan { ..editor.saved, speed: slowed_for_turns(editor.saved) })
+  redraft(Plan { ..saved.plan, speed: slowed_for_turns(saved.plan) })
 }
 
 pub fn match_flow() {
-  redraft(Plan { ..editor.saved, flow: matched_flow(editor.saved) })
-  if is_pump_too_small(editor.saved) {
+  redraft(Plan { ..saved.plan, flow: matched_flow(saved.plan) })
+  if is_pump_too_small(saved.plan) {
     toasts.show(
       "Full flow is too little for the target dose at this speed. Fly slower.",
       kind: :warning,
@@ -80,7 +81,7 @@ pub fn match_flow() {
 }
 
 pub fn fit_nozzles() {
-  plan = editor.saved
+  plan = saved.plan
   if plan.outline.is_empty() {
     return toasts.show("Draw a field first, and the nozzles can be fitted to it.")
   }
@@ -90,6 +91,6 @@ pub fn fit_nozzles() {
 
 // A button that changed nothing would otherwise seem to be broken.
 fn redraft(take plan: Plan) {
-  if plan == editor.saved { toasts.show("The tracks are like that already.") }
-  editor.change(plan)
+  if plan == saved.plan { toasts.show("The tracks are like that already.") }
+  saved.change(plan)
 }

@@ -6,6 +6,7 @@ import ../rules/track_edits { Grip }
 import ./editor
 import ./fingers
 import ./gesture { Drag, Held }
+import ./saved
 import ./tools
 
 // A hand that means to click, or to drag straight up, still strays by this many pixels.
@@ -41,7 +42,7 @@ pub fn begin(event: PointerEvent, held: Held, take base: Plan) {
 }
 
 pub fn grab(event: PointerEvent, part: Part, grip: Grip = :whole) {
-  begin(event, :part(part, grip), editor.saved)
+  begin(event, :part(part, grip), saved.plan)
 }
 
 // The drag that this event belongs to, if there is one.

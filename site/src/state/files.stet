@@ -3,21 +3,21 @@ import browser
 import json
 import widgets/toasts
 import ../rules/plan { Plan }
-import ./editor
 import ./playback
+import ./saved
 import ./sketch
 import ./trials
 
 // This is one step like any other, so Undo brings back the plan that it replaces.
 pub fn start_from(take plan: Plan) {
-  editor.change(plan)
+  saved.change(plan)
   trials.end()
   playback.reset()
   sketch.choose(:adjust)
 }
 
 pub fn save() {
-  Files.download(File([json.encode(editor.saved)], "spray-plan.json"))
+  Files.download(File([json.encode(saved.plan)], "spray-plan.json"))
 }
 
 pub action open(file: File) {

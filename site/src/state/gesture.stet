@@ -13,7 +13,8 @@ import ../rules/waypoint_moves { Moves }
 import ./selection
 import ./tools { Tool }
 
-pub data Draft { plan: Plan, moves: Moves? }
+// A change that isn't saved yet. A waypoint's has all of its moves so far, for the next to follow.
+pub type Draft = plan(Plan) | waypoint(Moves)
 
 pub type Held = part(Part, Grip) | new_burst(Side, anchor: Int) | tap(Point, reach: F64)
 
@@ -27,12 +28,10 @@ pub var drag: Drag? = none
 
 pub live is_dragging = @drag is not none
 
-pub fn preview(take changed: Plan, take moves: Moves? = none) {
-  @draft = Draft { plan: changed, moves }
-}
+pub fn preview(take changed: Draft) { @draft = changed }
 
 pub fn hold(take begun: Drag) {
-  preview(begun.base)
+  preview(:plan(begun.base))
   selection.select(if begun.held is :part(part, _) { some(part) } else { none })
   @drag = begun
 }

@@ -2,14 +2,16 @@
 import widgets/toasts
 import ../rules/geometry { map_height, map_width }
 import ../rules/land { narrowest_strip, widest_strip }
+import ../rules/map_edits { move_corner, move_strip }
 import ../rules/parts { Midpoint, Part }
 import ../rules/plan { Plan, most_corners, most_strips }
 import ../rules/route { longest_route, most_waypoints }
 import ../rules/track_edits { Grip }
-import ../rules/waypoint_moves { Moves }
 import ./drag
 import ./editor
-import ./gesture
+import ./gesture { Draft }
+import ./saved
+import ./waypoint_runs
 
 // Things move in steps of this many centimeters.
 const step = 25
@@ -21,24 +23,27 @@ fn snapped(centimeters: F64) -> Int {
 pub fn follow(event: PointerEvent) {
   current = drag.of(event) else return
   :part(part, grip) = current.held else return
+  if not part.is_on_map() { return }
   (right, down) = drag.travel(current, event)
   (east, south) = (snapped(right * F64(map_width)), snapped(down * F64(map_height)))
 
   // A waypoint stays where it last was while the path would be too long.
-  (plan, moves) = moved(current.base, part, grip, east, south) else return
-  gesture.preview(plan, moves: moves)
+  gesture.preview(moved(current.base, part, grip, east, south) else return)
 }
 
-// The plan with a part moved, and if that's a waypoint, all of its moves so far.
-fn moved(plan: Plan, part: Part, grip: Grip, east: Int, south: Int) -> (Plan, Moves?)? {
-  :waypoint(i) = part else return (try part.moved_in(plan, grip, east, south), none)
-  moves = try editor.moves_in(plan, i).moved(east, south)
-  (moves.plan, moves)
+// Gives none if the move is refused, for making the path too long.
+fn moved(plan: Plan, part: Part, grip: Grip, east: Int, south: Int) -> Draft? {
+  match part {
+    :corner(i) => :plan(move_corner(plan, i, plan.outline[i].moved(east, south)))
+    :strip(i) => :plan(move_strip(plan, i, grip, east, south))
+    :waypoint(i) => :waypoint(try waypoint_runs.moves_in(plan, i).moved(east, south))
+    :key(_, _) | :burst(_, _) => panic("{part.label()} isn't on the map")
+  }
 }
 
 pub fn shift(part: Part, grip: Grip, east: Int, south: Int) {
-  (plan, moves) = moved(editor.plan, part, grip, east, south) else return refuse()
-  editor.adjust(plan, part, moves: moves)
+  draft = moved(editor.plan, part, grip, east, south) else return refuse()
+  editor.apply(draft, part)
 }
 
 pub fn nudge(part: Part, grip: Grip, right: Int, down: Int) {
@@ -46,19 +51,19 @@ pub fn nudge(part: Part, grip: Grip, right: Int, down: Int) {
 }
 
 pub fn grab_midpoint(event: PointerEvent, midpoint: Midpoint) {
-  added = midpoint.added_to(editor.saved) else return refuse()
+  added = midpoint.added_to(saved.plan) else return refuse()
   drag.begin(event, :part(midpoint.part, :whole), added)
 }
 
 pub fn add_midpoint(midpoint: Midpoint) {
-  added = midpoint.added_to(editor.saved) else return refuse()
-  editor.adjust(added, midpoint.part)
+  added = midpoint.added_to(saved.plan) else return refuse()
+  editor.apply(:plan(added), midpoint.part)
 }
 
 pub fn set_strip_width(i: Int, width: Int) {
   var plan = copy editor.plan
   plan.strips[i].width = width.clamp(narrowest_strip, widest_strip)
-  editor.adjust(plan, :strip(i))
+  editor.apply(:plan(plan), :strip(i))
 }
 
 pub fn refuse() {

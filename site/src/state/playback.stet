@@ -8,6 +8,7 @@ import ../rules/spans { Span }
 import ../rules/valve { tick_ms }
 import ./editor
 import ./results
+import ./saved
 
 // With no playhead, the page shows the end of the flight, however long that becomes.
 var playhead: Int? = none
@@ -18,9 +19,9 @@ pub var rate = 4
 live flight = results.mission.flight
 live hover = results.mission.lag.closing
 
-live held_flight = if editor.plan.route == editor.saved.route
-    and editor.plan.speed != editor.saved.speed {
-  some(fly(editor.saved.route, editor.saved.speed, @hover))
+live held_flight = if editor.plan.route == saved.plan.route
+    and editor.plan.speed != saved.plan.speed {
+  some(fly(saved.plan.route, saved.plan.speed, @hover))
 } else {
   none
 }

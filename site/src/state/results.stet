@@ -11,6 +11,7 @@ import ../rules/spray { Side }
 import ../rules/traces { buffer_hits }
 import ../rules/trial { tried }
 import ./editor
+import ./saved
 import ./trials
 
 live uses_suggested = storage.slot("uses-suggested-times", false, shows_notice: false)
@@ -18,8 +19,8 @@ live uses_suggested = storage.slot("uses-suggested-times", false, shows_notice: 
 pub live timing: Timing = if @uses_suggested.value { :suggested } else { :drawn }
 
 // Only the flight that's on the map follows a drag. The other waits for its end, to save time.
-live drawn_plan = if @timing == :drawn { editor.plan } else { editor.saved }
-live suggested_plan = if @timing == :suggested { editor.plan } else { editor.saved }
+live drawn_plan = if @timing == :drawn { editor.plan } else { saved.plan }
+live suggested_plan = if @timing == :suggested { editor.plan } else { saved.plan }
 
 live drawn_mission = Mission(@drawn_plan, :drawn)
 pub live suggested_mission = Mission(@suggested_plan, :suggested)

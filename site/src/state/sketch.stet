@@ -13,6 +13,7 @@ import ./editor
 import ./gesture
 import ./map_actions { refuse }
 import ./playback
+import ./saved
 import ./tools { Tool }
 
 const new_strip_width = 300
@@ -55,7 +56,7 @@ pub fn press(event: PointerEvent) {
     tools.take_up(:adjust)
   } else if event.touch or event.pen {
     // A touch may yet turn into a pinch or be interrupted, so it only counts once it's lifted.
-    drag.begin(event, :tap(at, reach), editor.saved)
+    drag.begin(event, :tap(at, reach), saved.plan)
   } else {
     add_point(at, reach)
   }
@@ -75,7 +76,7 @@ pub fn press_at(at: Point) {
     :buffer => {
       (plan, strip) = with_new_strip(at) else return refuse()
       choose(:adjust)
-      editor.adjust(plan, strip)
+      editor.apply(:plan(plan), strip)
     }
   }
 }
@@ -101,8 +102,8 @@ fn add_point(at: Point, reach: F64) {
 
 // Gives the plan with a round strip added, and that strip.
 fn with_new_strip(at: Point) -> (Plan, Part)? {
-  plan = try add_strip(editor.saved, Strip { from: at, to: at, width: new_strip_width })
-  (plan, :strip(editor.saved.strips.size))
+  plan = try add_strip(saved.plan, Strip { from: at, to: at, width: new_strip_width })
+  (plan, :strip(saved.plan.strips.size))
 }
 
 pub fn remove_last_point() { _ = @points.pop() }
@@ -110,7 +111,7 @@ pub fn remove_last_point() { _ = @points.pop() }
 pub fn finish() {
   if not @can_finish { return }
   if tools.current == :field {
-    editor.change(Plan { ..editor.saved, outline: @points })
+    saved.change(Plan { ..saved.plan, outline: @points })
   } else {
     use_route(@points)
   }
@@ -119,7 +120,7 @@ pub fn finish() {
 }
 
 pub fn fill_field_with_rows() {
-  rows = lay_rows(editor.saved)
+  rows = lay_rows(saved.plan)
   route = Route.of(rows.waypoints) else return refuse()
   if route.is_empty() and rows.left_out > 0 {
     return toasts.show("Every row would be off the map, so nothing has changed.", kind: :warning)
@@ -138,7 +139,7 @@ pub fn fill_field_with_rows() {
 }
 
 fn use_route(route: Route) {
-  editor.change(with_route(editor.saved, route))
+  saved.change(with_route(saved.plan, route))
   playback.reset()
   toasts.show("The tracks have been drafted afresh for the new path.")
 }

@@ -8,6 +8,7 @@ import ./editor
 import ./gesture
 import ./playback
 import ./results
+import ./saved
 import ./selection
 
 // An arrow key moves a key or a burst this many centimeters along the path.
@@ -31,12 +32,12 @@ fn distance_for(width: F64, from: Int) -> Int {
 
 pub fn press_curve(event: PointerEvent, gauge: Gauge) {
   value = value_for(1.0 - event.y / event.height, gauge)
-  (plan, i) = add_key(editor.saved, gauge, along_under(event), value)
+  (plan, i) = add_key(saved.plan, gauge, along_under(event), value)
   drag.begin(event, :part(:key(gauge, i), :whole), plan)
 }
 
 pub fn press_nozzle(event: PointerEvent, side: Side) {
-  drag.begin(event, :new_burst(side, along_under(event)), editor.saved)
+  drag.begin(event, :new_burst(side, along_under(event)), saved.plan)
 }
 
 pub fn follow(event: PointerEvent) {
@@ -46,16 +47,16 @@ pub fn follow(event: PointerEvent) {
     :part(:key(gauge, i), _) => {
       key = current.base.keys(gauge)[i]
       (at, value) = (key.at + distance_for(right, key.at), key.value + value_for(-down, gauge))
-      gesture.preview(move_key(current.base, gauge, i, at, value))
+      gesture.preview(:plan(move_key(current.base, gauge, i, at, value)))
     }
     :part(:burst(side, i), grip) => {
       burst = current.base.bursts(side)[i]
       distance = distance_for(right, if grip == :end { burst.to } else { burst.from })
-      gesture.preview(move_burst(current.base, side, i, grip, distance))
+      gesture.preview(:plan(move_burst(current.base, side, i, grip, distance)))
     }
     :new_burst(side, anchor) => {
       added = add_burst(current.base, side, anchor, anchor + distance_for(right, anchor))
-      gesture.preview(added?.0 else current.base)
+      gesture.preview(:plan(added?.0 else current.base))
       selection.select(added.map(((_, i)) => :burst(side, i)))
     }
     :part(_, _) | :tap(_, _) => {}
@@ -63,11 +64,11 @@ pub fn follow(event: PointerEvent) {
 }
 
 pub fn set_key(gauge: Gauge, i: Int, at: Int, value: Int) {
-  editor.adjust(move_key(editor.plan, gauge, i, at, value), :key(gauge, i))
+  editor.apply(:plan(move_key(editor.plan, gauge, i, at, value)), :key(gauge, i))
 }
 
 pub fn shift_burst(side: Side, i: Int, grip: Grip, distance: Int) {
-  editor.adjust(move_burst(editor.plan, side, i, grip, distance), :burst(side, i))
+  editor.apply(:plan(move_burst(editor.plan, side, i, grip, distance)), :burst(side, i))
 }
 
 pub fn nudge_key(gauge: Gauge, i: Int, right: Int, down: Int) {
@@ -80,18 +81,18 @@ pub fn nudge_burst(side: Side, i: Int, right: Int) { shift_burst(side, i, :whole
 live playhead_along = results.mission.flight.along_at(playback.tick)
 
 pub fn add_key_at_playhead(gauge: Gauge) {
-  value = value_at(editor.saved.keys(gauge), @playhead_along)
-  (plan, i) = add_key(editor.saved, gauge, @playhead_along, value)
-  editor.adjust(plan, :key(gauge, i))
+  value = value_at(saved.plan.keys(gauge), @playhead_along)
+  (plan, i) = add_key(saved.plan, gauge, @playhead_along, value)
+  editor.apply(:plan(plan), :key(gauge, i))
 }
 
 // There's none if the nozzle is already on there, or if the flight is over.
 pub fn burst_at_playhead(side: Side) -> (Plan, Int)? {
-  add_burst(editor.saved, side, @playhead_along, @playhead_along + new_burst_length)
+  add_burst(saved.plan, side, @playhead_along, @playhead_along + new_burst_length)
 }
 
 pub fn add_burst_at_playhead(side: Side) {
-  if burst_at_playhead(side) is some((plan, i)) { editor.adjust(plan, :burst(side, i)) }
+  if burst_at_playhead(side) is some((plan, i)) { editor.apply(:plan(plan), :burst(side, i)) }
 }
 
 // Tab can give the focus to a handle that's off the side of the timeline.

@@ -2,8 +2,9 @@
 // undone.
 import ../rules/trial { Dial, Trial }
 import ./editor
+import ./saved
 
-live range = editor.saved.range()
+live range = saved.plan.range()
 
 var picked: Trial? = none
 

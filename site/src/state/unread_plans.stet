@@ -4,7 +4,7 @@ import browser
 import json { Json }
 import storage
 import ../rules/plan { Plan }
-import ./editor { plan_key }
+import ./saved { plan_key }
 
 data Unread { texts: List<Text> = [] }
 Unread is Json
@@ -28,6 +28,6 @@ pub fn download(text: Text) { Files.download(File([text], "unread-spray-plan.jso
 pub fn dismiss(text: Text) {
   // If it stayed in the plan's place, it would be found again at the next visit. The plan's slot
   // can't replace it, since that doesn't save a value that it already has.
-  _ = Storage.set_if_unchanged(:local, plan_key, text, json.encode(editor.saved))
+  _ = Storage.set_if_unchanged(:local, plan_key, text, json.encode(saved.plan))
   @store.change(kept => kept.texts.retain(other => other != text))
 }

@@ -1,8 +1,8 @@
 // What the things that can be dragged have in common, on the map and on the timeline.
 import ../rules/parts { Part }
 import ../rules/track_edits { Grip }
-import ../state/editor
 import ../state/gesture
+import ../state/held_keys
 import ../state/selection
 
 // A strip has two handles, which `grip` tells apart.
@@ -45,5 +45,5 @@ pub fn on_arrow(event: KeyEvent, move: fn(Int, Int)) {
   event.prevent_default()
   event.stop_propagation()
   steps = if event.shift { 10 } else { 1 }
-  editor.by_key(event.repeat, () => move(right * steps, down * steps))
+  held_keys.by_key(event.repeat, () => move(right * steps, down * steps))
 }

@@ -5,8 +5,8 @@ import widgets/menus
 import ../rules/examples { Example }
 import ../rules/plan { Plan }
 import ../state/commands
-import ../state/editor
 import ../state/files
+import ../state/saved
 import ./advice { Advice }
 import ./buttons { IconButton }
 import ./help { Help }
@@ -37,7 +37,7 @@ pub view Header() {
     <IconButton
       icon={icons.redo_2}
       label="Redo"
-      disabled={not editor.can_redo}
+      disabled={not saved.can_redo}
       on.click={commands.run(:redo)}
     />
     <IconButton

@@ -3,6 +3,8 @@ import ../rules/settings { Setting }
 import ../rules/spray { Wind }
 import ../state/editor
 import ../state/gesture
+import ../state/held_keys
+import ../state/saved
 import ./range_input { RangeInput }
 
 pub view Setup() {
@@ -37,7 +39,7 @@ pub view Slider(setting: Setting) {
 
   fn commit() {
     key = @held_key else return editor.commit()
-    editor.by_key(key.repeat, () => editor.commit())
+    held_keys.by_key(key.repeat, () => editor.commit())
   }
 
   <label class="slider">
@@ -63,7 +65,7 @@ pub view Slider(setting: Setting) {
 fn preview(setting: Setting, value: Int) {
   // The keys can move a slider during a drag, whose part may not be in the saved plan yet.
   if gesture.is_dragging { gesture.cancel() }
-  gesture.preview(setting.applied(editor.saved, value))
+  gesture.preview(:plan(setting.applied(saved.plan, value)))
 }
 
 // The arrow points the way that the wind blows, with north at the top as on the map.
