@@ -1,47 +1,13 @@
-// Whether a nozzle's spray would get at a buffer strip, in one wind or in any of a plan's range.
+// Whether a nozzle's spray would get at a buffer strip in any wind of a plan's range. Trying each
+// wind would be slow, so the search rules out a whole group of them at a time.
+import ./danger { Edge, endangers, is_exposed, is_off_limits }
 import ./flight { Flight, Pose }
-import ./land { Block, Land, Square }
+import ./land { Square }
 import ./plan { Plan }
-import ./reach { is_in_reach, reach_is_within, reaches }
-import ./spray { Drop, Side, Wind, footprint, footprint_block }
+import ./reach { is_in_reach, reach_is_within }
+import ./scene { Scene }
+import ./spray { Side, Wind, footprint, footprint_block }
 import ./wind_groups { Fans, WindGroup }
-
-// Off the map, a strip has the shape that it's drawn with. But a real creek runs on, so the guard
-// also allows no drop there whose nearest cell is a buffer's.
-pub type Edge = as_drawn | guarded
-
-// Something that a strip touches is within the nozzle's reach, or a drop lands behind the guard.
-pub spec fn endangers(pose: Pose, side: Side, wind: Wind, edge: Edge, plan: Plan) -> Bool {
-  opaque
-  drops = footprint(pose, side, plan.boom, wind)
-  (any drop in drops { is_off_limits(drop.square(), edge, plan) })
-    or (wind.speed > 0 and crosses_buffer(drops, plan))
-}
-
-spec fn crosses_buffer(drops: [Drop], plan: Plan) -> Bool {
-  opaque
-  any square: Square {
-    is_touched(square, plan) and is_in_reach(square, drops.map(drop => drop.square()))
-  }
-}
-
-spec fn is_off_limits(square: Square, edge: Edge, plan: Plan) -> Bool {
-  is_touched(square, plan)
-    or (edge == :guarded and plan.strips.any(strip => strip.touches(square.nearest_cell())))
-}
-
-spec fn is_touched(square: Square, plan: Plan) -> Bool {
-  plan.strips.any(strip => strip.touches(square.nearest_cell()))
-    and (square.is_on_map()
-      or plan.strips.any(strip => strip.touches_square(square.column, square.row)))
-}
-
-pub spec fn is_exposed(pose: Pose, side: Side, edge: Edge, plan: Plan) -> Bool {
-  opaque
-  any wind: Wind {
-    plan.range().has_wind(wind) and endangers(pose, side, wind, edge, plan)
-  }
-}
 
 // For each tick of a flight at which a nozzle may be open, whether some wind in the range would
 // take its spray to a buffer.
@@ -50,16 +16,15 @@ pub fn exposures(
   side: Side,
   is_open: [Bool],
   edge: Edge,
-  plan: Plan,
-  land: Land,
+  scene: Scene,
 ) -> List<Bool> {
-  proved require land.is_survey_of(plan.outline, plan.strips), is_open.size == flight.poses.size
+  proved require is_open.size == flight.poses.size
   claim result.size == flight.poses.size
   claim every tick, pose in flight.poses {
-    result[tick] == (is_open[tick] and is_exposed(pose, side, edge, plan))
+    result[tick] == (is_open[tick] and is_exposed(pose, side, edge, scene.plan))
   }
 
-  group = WindGroup(plan.range().winds(), plan.boom)
+  group = WindGroup(scene.plan.range().winds(), scene.plan.boom)
   var exposed = List<Bool>(), culprit: Wind? = none
   for tick, pose in flight.poses {
     invariant exposed.size == tick and if culprit is some(wind) { group.winds.has(wind) }
@@ -67,8 +32,8 @@ pub fn exposures(
     // The wind that was to blame at one tick nearly always is at the next.
     if not is_open[tick] {
       culprit = none
-    } else if not (culprit is some(wind) and reaches_buffer(pose, side, wind, edge, plan, land)) {
-      culprit = find_culprit(group, pose, side, edge, plan, land)
+    } else if not (culprit is some(wind) and scene.endangers(pose, side, wind, edge)) {
+      culprit = find_culprit(group, pose, side, edge, scene)
     }
 
     exposed.push(culprit is not none)
@@ -78,51 +43,46 @@ pub fn exposures(
 }
 
 // A wind of the group that would take the nozzle's spray to a buffer, if there is one.
-fn find_culprit(
-  group: WindGroup,
-  pose: Pose,
-  side: Side,
-  edge: Edge,
-  plan: Plan,
-  land: Land,
-) -> Wind? {
-  proved require land.is_survey_of(plan.outline, plan.strips), group.boom == plan.boom
-  claim is_culprit(result, group, pose, side, edge, plan)
+fn find_culprit(group: WindGroup, pose: Pose, side: Side, edge: Edge, scene: Scene) -> Wind? {
+  proved require group.boom == scene.plan.boom
+  claim is_culprit(result, group, pose, side, edge, scene.plan)
 
   if group.parts.is_empty() {
-    return group.winds.first_where(wind => reaches_buffer(pose, side, wind, edge, plan, land))
+    return group.winds.first_where(wind => scene.endangers(pose, side, wind, edge))
   }
 
-  near = buffers_near(group, Fans(pose, side, plan.boom), edge, plan, land)
-  prove every wind in group.winds { has_threats(near, pose, side, wind, edge, plan) } by {
+  near = buffers_near(group, Fans(pose, side, scene.plan.boom), edge, scene)
+  prove every wind in group.winds { has_threats(near, pose, side, wind, edge, scene.plan) } by {
     group.covers_reach(pose, side, wind)
   }
 
-  search(group, near, pose, side, edge, plan, land)
+  search(group, near, pose, side, edge, scene)
 }
 
-fn buffers_near(group: WindGroup, fans: Fans, edge: Edge, plan: Plan, land: Land) -> List<Square> {
-  proved require land.is_survey_of(plan.outline, plan.strips)
+fn buffers_near(group: WindGroup, fans: Fans, edge: Edge, scene: Scene) -> List<Square> {
   claim every square: Square {
-    if group.may_reach(fans, square) and is_off_limits(square, edge, plan) { result.has(square) }
+    if group.may_reach(fans, square) and is_off_limits(square, edge, scene.plan) {
+      result.has(square)
+    }
   }
 
-  in_block = land.buffers_in(group.block(fans))
+  in_block = scene.land.buffers_in(group.block(fans))
   near = group.narrowed(fans, in_block)
   prove every square: Square {
-    if group.may_reach(fans, square) and is_off_limits(square, edge, plan) { near.has(square) }
+    if group.may_reach(fans, square) and is_off_limits(square, edge, scene.plan) {
+      near.has(square)
+    }
   }
 
-  only_shunned(near, edge, plan, land)
+  only_off_limits(near, edge, scene)
 }
 
-fn only_shunned(squares: [Square], edge: Edge, plan: Plan, land: Land) -> List<Square> {
-  proved require land.is_survey_of(plan.outline, plan.strips)
+fn only_off_limits(squares: [Square], edge: Edge, scene: Scene) -> List<Square> {
   claim every square in squares {
-    if is_off_limits(square, edge, plan) { result.has(square) }
+    if is_off_limits(square, edge, scene.plan) { result.has(square) }
   }
 
-  squares.filter(square => is_shunned(square, edge, plan, land))
+  squares.filter(square => scene.is_off_limits(square, edge))
 }
 
 // Each part of the group is only tried against the squares that it may reach.
@@ -132,34 +92,33 @@ fn search(
   pose: Pose,
   side: Side,
   edge: Edge,
-  plan: Plan,
-  land: Land,
+  scene: Scene,
 ) -> Wind? {
-  proved require land.is_survey_of(plan.outline, plan.strips), group.boom == plan.boom
-  proved require every wind in group.winds { has_threats(near, pose, side, wind, edge, plan) }
-  claim is_culprit(result, group, pose, side, edge, plan)
+  proved require group.boom == scene.plan.boom
+  proved require every wind in group.winds { has_threats(near, pose, side, wind, edge, scene.plan) }
+  claim is_culprit(result, group, pose, side, edge, scene.plan)
 
   if near.is_empty() {
-    prove every wind in group.winds { not endangers(pose, side, wind, edge, plan) } by {
-      danger_is_near(near, pose, side, wind, edge, plan)
+    prove every wind in group.winds { not endangers(pose, side, wind, edge, scene.plan) } by {
+      danger_is_near(near, pose, side, wind, edge, scene.plan)
     }
 
     return none
   }
 
   if group.parts.is_empty() {
-    return group.winds.first_where(wind => reaches_buffer(pose, side, wind, edge, plan, land))
+    return group.winds.first_where(wind => scene.endangers(pose, side, wind, edge))
   }
 
-  fans = Fans(pose, side, plan.boom)
+  fans = Fans(pose, side, scene.plan.boom)
   for part in group.parts {
     nearer = part.narrowed(fans, near)
-    prove every wind in part.winds { has_threats(nearer, pose, side, wind, edge, plan) } by {
-      prove has_threats(near, pose, side, wind, edge, plan)
+    prove every wind in part.winds { has_threats(nearer, pose, side, wind, edge, scene.plan) } by {
+      prove has_threats(near, pose, side, wind, edge, scene.plan)
       part.covers_reach(pose, side, wind)
     }
 
-    if search(part, nearer, pose, side, edge, plan, land) is some(wind) { return wind }
+    if search(part, nearer, pose, side, edge, scene) is some(wind) { return wind }
   }
 
   none
@@ -208,65 +167,4 @@ proof fn danger_is_near(
 
   drops = footprint(pose, side, plan.boom, wind)
   reach_is_within(footprint_block(pose, side, plan.boom, wind), drops.map(drop => drop.square()))
-}
-
-pub fn reaches_buffer(
-  pose: Pose,
-  side: Side,
-  wind: Wind,
-  edge: Edge,
-  plan: Plan,
-  land: Land,
-) -> Bool {
-  proved require land.is_survey_of(plan.outline, plan.strips)
-  claim result == endangers(pose, side, wind, edge, plan)
-
-  spec drops = footprint(pose, side, plan.boom, wind)
-  block = footprint_block(pose, side, plan.boom, wind)
-  near = land.buffers_in(block)
-  proof reach_is_in_block(drops, block)
-  prove every square: Square {
-    if block.has(square) and is_off_limits(square, edge, plan) { near.has(square) }
-  }
-
-  if near.is_empty() { return false }
-  wet = footprint(pose, side, plan.boom, wind).map(drop => drop.square())
-  if wet.any(square => is_shunned(square, edge, plan, land)) { return true }
-
-  // In still air all the droplets land on one patch, which has no gaps.
-  if wind.speed == 0 { return false }
-  touched = near.filter(square => is_buffer(square, plan, land))
-  prove every square: Square { is_buffer(square, plan, land) == is_touched(square, plan) }
-  prove every square: Square {
-    touched.has(square) == (block.has(square) and is_touched(square, plan))
-  }
-
-  prove wet == drops.map(drop => drop.square())
-  reaches(wet, touched)
-}
-
-proof fn reach_is_in_block(drops: [Drop], block: Block) {
-  require every drop in drops { block.has(drop.square()) }
-  claim every square: Square {
-    if is_in_reach(square, drops.map(drop => drop.square())) { block.has(square) }
-  }
-
-  reach_is_within(block, drops.map(drop => drop.square()))
-}
-
-fn is_shunned(square: Square, edge: Edge, plan: Plan, land: Land) -> Bool {
-  proved require land.is_survey_of(plan.outline, plan.strips)
-  claim result == is_off_limits(square, edge, plan)
-
-  match edge {
-    :as_drawn => is_buffer(square, plan, land)
-    :guarded => land.zone(square.nearest_cell()) == :buffer
-  }
-}
-
-// A strip's ends are on the map, so one that touches a square off it touches the nearest cell too.
-pub fn is_buffer(square: Square, plan: Plan, land: Land) -> Bool {
-  land.zone(square.nearest_cell()) == :buffer
-    and (square.is_on_map()
-      or plan.strips.any(strip => strip.touches_square(square.column, square.row)))
 }

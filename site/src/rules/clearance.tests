@@ -144,14 +144,15 @@ test "at the widest margins, each run of exposed ticks ends just where trying ev
 
   flight = fly(plan.route, plan.speed, 0)
   land = survey(plan.outline, plan.strips)
-  exposed = exposures(flight, :left, flight.poses.map(_ => true), edge, plan, land)
+  scene = Scene(plan, land)
+  exposed = exposures(flight, :left, flight.poses.map(_ => true), edge, scene)
   for tick, pose in flight.poses {
     if tick > 0 and not exposed[tick - 1..min(tick + 2, exposed.size)].has(not exposed[tick]) {
       continue
     }
 
     expect exposed[tick]
-      == winds_within_margins(plan).any(it => reaches_buffer(pose, :left, it, edge, plan, land))
+      == winds_within_margins(plan).any(it => scene.endangers(pose, :left, it, edge))
   }
 }
 
@@ -164,7 +165,7 @@ test "no lag in the range sprays a strip, and no burst could be a step longer" (
   plan = Plan { ..busy_pass(seed, lag), margins: Margins { lag_steps } }
   mission = Mission(plan, :suggested)
   poses = fly(plan.route, plan.speed, 36).poses
-  is_wet = poses.map(pose => reaches_buffer(pose, :left, plan.wind, :guarded, plan, mission.land))
+  is_wet = poses.map(pose => mission.scene().endangers(pose, :left, plan.wind, :guarded))
   lags = lags_within_margin(plan)
   drawn = drawn_commands(:left, plan, mission.flight)
   commands = mission.commands(:left)

@@ -1,10 +1,12 @@
 // A plan that's ready to fly: the land is surveyed, and every switch has its time.
-import ./clearance { endangers, exposures, is_buffer, is_exposed, reaches_buffer }
+import ./clearance { exposures }
 import ./curve { FlowCurve, value_at }
+import ./danger { endangers, is_exposed }
 import ./flight { Flight, Pose, fly, hovering_only_adds }
 import ./land { Land, survey }
 import ./pauses { gap_of, is_short, is_spacing, leave_rests, short_pauses, spaced }
 import ./plan { Plan, Timing }
+import ./scene { Scene }
 import ./spans { Span, stretches, widened }
 import ./spray { Drop, Footprint, Side, Wind, footprint }
 import ./valve {
@@ -291,7 +293,7 @@ fn only_clear(wanted: [Bool], side: Side, plan: Plan, land: Land, flight: Flight
   // Spray may start this many ticks before its time, or stop this many after.
   wettest = plan.range().wettest_lag()
   (early, late) = (plan.lag.opening - wettest.opening, wettest.closing - plan.lag.closing)
-  exposed = exposures(flight, side, widened(wanted, early, late), :guarded, plan, land)
+  exposed = exposures(flight, side, widened(wanted, early, late), :guarded, Scene(plan, land))
   held_off = widened(exposed, late, early)
   List.filled_by(wanted.size, tick => wanted[tick] and not held_off[tick])
 }
@@ -299,6 +301,8 @@ fn only_clear(wanted: [Bool], side: Side, plan: Plan, land: Land, flight: Flight
 fn is_wanted(pose: Pose, side: Side, plan: Plan, flight: Flight) -> Bool {
   pose.along < flight.length and plan.bursts(side).any(burst => burst.has(pose.along))
 }
+
+pub fn Mission.scene(self) -> Scene { Scene(@plan, @land) }
 
 pub fn Mission.commands(self, side: Side) -> [Span] {
   match side {
@@ -334,7 +338,7 @@ pub fn Mission.is_open(self, side: Side, tick: Int, restarted_at: Int = 0) -> Bo
 
 // Whether a nozzle would be held off at a tick for the sake of a buffer, even with no margins.
 pub fn Mission.is_held_off(self, side: Side, tick: Int) -> Bool {
-  reaches_buffer(@flight.poses[tick], side, @plan.wind, :guarded, @plan, @land)
+  @scene().endangers(@flight.poses[tick], side, @plan.wind, :guarded)
 }
 
 pub fn Mission.drops_at(self, side: Side, tick: Int) -> Footprint {
@@ -360,10 +364,10 @@ pub fn Mission.drops_at(self, side: Side, tick: Int) -> Footprint {
   footprint(@flight.poses[tick], side, @plan.boom, @wind)
 }
 
-pub fn Mission.is_in_buffer(self, drop: Drop) -> Bool { is_buffer(drop.square(), @plan, @land) }
+pub fn Mission.is_in_buffer(self, drop: Drop) -> Bool { @scene().is_touched(drop.square()) }
 
 pub fn Mission.has_buffer_in_reach(self, side: Side, tick: Int) -> Bool {
-  reaches_buffer(@flight.poses[tick], side, @wind, :as_drawn, @plan, @land)
+  @scene().endangers(@flight.poses[tick], side, @wind, :as_drawn)
 }
 
 // The microliters that an open nozzle lets out in one tick. A hundredth of a liter is 10,000.

@@ -1,5 +1,6 @@
 // Whether spray that's clear of the buffers in one flight would be throughout the range.
-import ./clearance { exposures, is_exposed }
+import ./clearance { exposures }
+import ./danger { is_exposed }
 import ./mission { Mission }
 import ./run { Run }
 import ./spans { Span, stretches }
@@ -41,7 +42,7 @@ fn exposed_ticks(mission: Mission, side: Side) -> List<Bool> {
     mission.flight.ticks(),
     tick => mission.is_open(side, tick) and mission.liquid_per_tick(tick) > 0,
   )
-  exposures(mission.flight, side, is_open, :as_drawn, mission.plan, mission.land)
+  exposures(mission.flight, side, is_open, :as_drawn, mission.scene())
 }
 
 // `ticks` has some stretches for each side.
