@@ -3,9 +3,10 @@ import ./flight { fly }
 import ./geometry { Point }
 import ./land { Strip, survey }
 import ./margins { LagSteps, Margins }
-import ./mission { Mission, drawn_commands }
+import ./mission { Mission }
 import ./pilot { lags_within_margin, winds_within_margins, would_reach_a_strip, would_wet_a_strip }
 import ./samples { busy_pass, creek, creek_along, meters, one_puff, top_row, widest_margins }
+import ./schedule { drawn_commands }
 import ./spans { Span }
 import ./spray { Boom, SetWind }
 import ./valve { Lag, SetLag }

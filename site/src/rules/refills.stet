@@ -1,6 +1,7 @@
 // Where to take up the flight again after a refill.
 import ./flight { Pose }
-import ./mission { Mission, is_safe }
+import ./mission { Mission }
+import ./promises { is_safe }
 import ./run { Run, microliters_per_liter }
 import ./spray { Side }
 import ./switches { Switch, is_still_on, lists, own_off_stops_it, switches_of }

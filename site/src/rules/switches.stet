@@ -1,6 +1,8 @@
 // The suggested switches, one by one, each with the reason for its time.
-import ./mission { Mission, are_as_drawn, drawn_commands, is_safe }
+import ./mission { Mission }
 import ./pauses { gap_of, short_pauses }
+import ./promises { are_as_drawn, is_safe }
+import ./schedule { drawn_commands }
 import ./spans { Span }
 import ./spray { Side }
 import ./valve { Lag, is_spraying, take_turns }
