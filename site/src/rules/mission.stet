@@ -7,7 +7,7 @@ import ./land { Land, survey }
 import ./plan { Plan, Timing }
 import ./promises { are_as_drawn, are_as_suggested, is_clear, is_safe, may_spray }
 import ./scene { Scene }
-import ./schedule { Schedule, safe_commands }
+import ./schedule { Schedule }
 import ./spans { Span }
 import ./spray { Drop, Footprint, Side, Wind, footprint }
 import ./valve { Delay, Lag, is_spraying, is_spraying_after, tick_ms }
@@ -79,15 +79,6 @@ pub fn Mission.commands(self, side: Side) -> [Span] { @schedules[Int(side)].comm
 
 pub fn Mission.unspaced(self, side: Side) -> [Span] { @schedules[Int(side)].unspaced }
 
-// The commands that would be suggested if the plan had no margins, and no shortest pause.
-pub fn Mission.unspaced_without_margins(self, side: Side) -> List<Span> {
-  require @timing == :suggested
-
-  if @plan.margins.are_zero() { return @unspaced(side) }
-  plain = @plan.without_margins()
-  safe_commands(side, Scene(plain, @land), @longest)
-}
-
 // A flight is resumed one opening lag before its spray restarts, with its valves shut. So it
 // doesn't get the last of a burst whose "off" had been sent by then.
 pub fn Mission.is_open(self, side: Side, tick: Int, restarted_at: Int = 0) -> Bool {
@@ -96,11 +87,6 @@ pub fn Mission.is_open(self, side: Side, tick: Int, restarted_at: Int = 0) -> Bo
 
   resumed_at = restarted_at - @lag.opening
   @commands(side).any(command => command.to > resumed_at and @lag.sprays(command, tick))
-}
-
-// Whether a nozzle would be held off at a tick for the sake of a buffer, even with no margins.
-pub fn Mission.is_held_off(self, side: Side, tick: Int) -> Bool {
-  @scene().endangers(@flight.poses[tick], side, @plan.wind, :guarded)
 }
 
 pub spec fn Mission.may_spray(self, side: Side, tick: Int) -> Bool {

@@ -1,12 +1,14 @@
 // The shortest pause, in whole plans. A tick is 30 cm, and the lags are 12 ticks and 8.
 import ./land { Strip }
 import ./ledger { Ledger }
+import ./list_notes { bursts_left_out, pauses_lengthened, pauses_sprayed_through }
 import ./margins { LagSteps, Margins }
 import ./mission { Mission }
 import ./pilot {
   Order, read_orders, struck_out, winds_within_margins, would_reach_a_strip, would_wet_a_strip,
 }
 import ./plan { PauseTicks, Plan }
+import ./reasons { Reason }
 import ./refills { refills_of }
 import ./replay { Replay }
 import ./curve { Key }
@@ -14,9 +16,7 @@ import ./samples { busy_pass, creek, gapped_row, meters, top_row_with }
 import ./spans { Span }
 import ./spray { Side, Wind }
 import ./switch_table { csv_of, rows_of }
-import ./switches {
-  Reason, bursts_left_out, pauses_lengthened, pauses_sprayed_through, switches_of,
-}
+import ./switches { switches_of }
 import ./valve { Lag, SetLag }
 
 fn suggested(plan: Plan, ms: Int) -> Mission {

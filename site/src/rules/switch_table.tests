@@ -1,11 +1,11 @@
 import ./curve { Key }
+import ./list_notes { bursts_left_out }
 import ./pilot { open_ticks, read_orders, wets_a_strip }
 import ./plan { Plan }
 import ./replay { Replay }
 import ./samples { busy_pass, one_pass }
 import ./spans { Span }
 import ./spray { Side }
-import ./switches { bursts_left_out }
 import ./valve { Lag, SetLag }
 
 test "the file has both nozzles, and an odd tick keeps its last 50 ms" {

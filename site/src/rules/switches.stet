@@ -1,22 +1,17 @@
-// The suggested switches, one by one, each with the reason for its time.
+// The list of suggested switches, and the proofs that flying it is safe.
 import ./mission { Mission }
-import ./pauses { gap_of, short_pauses }
-import ./promises { are_as_drawn, is_safe }
-import ./schedule { drawn_commands }
+import ./promises { is_safe }
+import ./reasons { Explainer, Explanation, Reason }
 import ./spans { Span }
 import ./spray { Side }
 import ./valve { Lag, is_spraying, take_turns }
 
-pub table Reason | label: Str {
-  lag            | "Valve lag"
-  buffer         | "Lag and buffer"
-  too_soon       | "As soon as it can"
-  margin         | "Margin"
-  pause          | "Pause for a buffer"
-}
-
-// `drawn` is the tick at which this switch was drawn. One that's added to cross a buffer has none.
+// `drawn` and `reason` are its Explanation.
 pub data Switch { side: Side, is_on: Bool, sent: Int, drawn: Int?, reason: Reason }
+
+fn Switch.new(side: Side, is_on: Bool, sent: Int, why: Explanation) -> Switch {
+  Switch { side, is_on, sent, drawn: why.drawn, reason: why.reason }
+}
 
 // A nozzle that's switched on at `since` sprays from one opening lag later, until one closing lag
 // after the next "off" on the list.
@@ -153,9 +148,8 @@ fn switches_for(mission: Mission, side: Side) -> List<Switch> {
     every i in 0..later { result[i].sent < result[later].sent }
   }
 
-  bursts = drawn_commands(side, mission.plan, mission.longest)
   commands = mission.commands(side)
-  unmoved = mission.unspaced_without_margins(side)
+  explainer = Explainer(mission, side)
   var switches = List<Switch>()
   for at, command in commands {
     invariant switches.size == 2 * at
@@ -165,42 +159,8 @@ fn switches_for(mission: Mission, side: Side) -> List<Switch> {
         and switch.sent == if i % 2 == 0 { commands[i / 2].from } else { commands[i / 2].to }
     }
 
-    // Each switch keeps the drawn time and the reason that it has with no shortest pause.
-    first = piece_at(command.from, bursts, mission, side)
-    switches.push(Switch {
-      side,
-      is_on: true,
-      sent: command.from,
-      drawn: if commands_within(first.burst, mission, side).first() == first.command {
-        first.burst.from
-      } else {
-        none
-      },
-      reason: if command.from != first.command.from {
-        :pause
-      } else if unmoved.any(it => it.from == command.from) {
-        reason_for_start(command.from + mission.plan.lag.opening, first.burst, mission, side)
-      } else {
-        :margin
-      },
-    })
-
-    last = piece_at(command.to - 1, bursts, mission, side)
-    switches.push(Switch {
-      side,
-      is_on: false,
-      sent: command.to,
-      drawn: if commands_within(last.burst, mission, side).last() == last.command {
-        last.burst.to
-      } else {
-        none
-      },
-      reason: if unmoved.any(it => it.to == command.to) {
-        reason_for_stop(command.to + mission.plan.lag.closing, last.burst)
-      } else {
-        :margin
-      },
-    })
+    switches.push(Switch(side, true, command.from, explainer.explain_on(command.from)))
+    switches.push(Switch(side, false, command.to, explainer.explain_off(command.to)))
   }
 
   prove every i, command in commands {
@@ -211,78 +171,4 @@ fn switches_for(mission: Mission, side: Side) -> List<Switch> {
   }
 
   switches
-}
-
-// One of the commands with no shortest pause, and the drawn burst that it sprays in.
-data Piece { command: Span, burst: Span }
-
-fn piece_at(tick: Int, bursts: [Span], mission: Mission, side: Side) -> Piece {
-  proved require mission.unspaced(side).any(it => it.has(tick))
-  proved require mission.timing == :suggested
-  proved require are_as_drawn(bursts, side, mission.plan, mission.longest)
-
-  command = mission.unspaced(side).first_where(it => it.has(tick))
-    else panic("a command starts and ends within a piece")
-  starts = command.from + mission.plan.lag.opening
-
-  // The command sprays at that tick.
-  prove is_spraying(mission.unspaced(side), mission.plan.lag, starts)
-
-  // So the search can't fail.
-  prove bursts.any(it => it.has(starts))
-  burst = bursts.first_where(it => it.has(starts)) else panic("spray starts within a burst")
-  Piece { command, burst }
-}
-
-fn commands_within(burst: Span, mission: Mission, side: Side) -> List<Span> {
-  mission.unspaced(side).filter(command => burst.has(command.from + mission.plan.lag.opening))
-}
-
-fn reason_for_start(starts: Int, burst: Span, mission: Mission, side: Side) -> Reason {
-  if starts == burst.from { return :lag }
-  if mission.is_held_off(side, starts - 1) { :buffer } else { :too_soon }
-}
-
-fn reason_for_stop(stops: Int, burst: Span) -> Reason {
-  if stops == burst.to { :lag } else { :buffer }
-}
-
-pub fn pauses_sprayed_through(mission: Mission) -> Int {
-  Side.all.sum(side => gaps_sprayed_through(mission, side).size)
-}
-
-fn gaps_sprayed_through(mission: Mission, side: Side) -> List<Span> {
-  unspaced = mission.unspaced(side)
-  short_pauses(unspaced, mission.plan.shortest_pause)
-    .filter(i => mission.commands(side).any(it => it.has(unspaced[i - 1].to)))
-    .map(i => gap_of(i, unspaced, mission.plan.lag))
-}
-
-// How many pauses are too short, and still have their "off" for the sake of a buffer.
-pub fn pauses_lengthened(mission: Mission) -> Int {
-  Side.all.sum(side => {
-    unspaced = mission.unspaced(side)
-    short_pauses(unspaced, mission.plan.shortest_pause)
-      .count(i => mission.commands(side).any(it => it.to == unspaced[i - 1].to))
-  })
-}
-
-// How many of the drawn bursts get no spray at all.
-pub fn bursts_left_out(mission: Mission) -> Int {
-  Side.all.sum(side => {
-    gaps = gaps_sprayed_through(mission, side)
-    mission.plan.bursts(side).count(it => not gets_spray(it, gaps, mission, side))
-  })
-}
-
-fn gets_spray(burst: Span, sprayed_gaps: [Span], mission: Mission, side: Side) -> Bool {
-  (from, to) = (mission.flight.tick_at(burst.from), mission.flight.tick_at(burst.to))
-
-  // A burst that falls between two ticks has none of its own, but may be sprayed straight through.
-  if from == to { return sprayed_gaps.any(gap => gap.from <= from <= gap.to) }
-  for tick in from..to {
-    if mission.commands(side).any(command => mission.plan.lag.sprays(command, tick)) { return true }
-  }
-
-  false
 }

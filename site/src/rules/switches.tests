@@ -1,7 +1,9 @@
 import ./land { Strip }
+import ./list_notes { bursts_left_out }
 import ./margins { Margins }
 import ./plan { Plan }
 import ./samples { busy_pass, ditch_at, meters, one_pass, top_row }
+import ./schedule { drawn_commands }
 import ./spray { SetWind, Wind }
 import ./valve { Lag, SetLag }
 

@@ -4,6 +4,7 @@ import ./curve { Key }
 import ./dry_stretches { dry_stretches_of }
 import ./flight { fly }
 import ./ledger { Ledger }
+import ./list_notes { bursts_left_out }
 import ./margins { Margins }
 import ./pilot {
   Order, lags_within_margin, missed_stretches, open_ticks_in_any_lag, read_orders,
@@ -17,7 +18,6 @@ import ./samples { busy_pass, creek, top_row }
 import ./spray { Side }
 import ./spans { Span }
 import ./switch_table { csv_of, rows_of }
-import ./switches { bursts_left_out }
 import ./valve { SetLag }
 
 fn trial_of(plan: Plan, steps: [Int]) -> Trial {

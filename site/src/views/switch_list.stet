@@ -3,9 +3,9 @@ import browser
 import icons { Icon }
 import extra/data_table
 import widgets/dialog
+import ../rules/list_notes { bursts_left_out, pauses_lengthened, pauses_sprayed_through }
 import ../rules/settings { Setting }
 import ../rules/switch_table { csv_of, rows_of }
-import ../rules/switches { bursts_left_out, pauses_lengthened, pauses_sprayed_through }
 import ../state/results
 import ./words { range_text }
 
