@@ -2,11 +2,13 @@
 import storage
 import ../rules/coverage { coverage_of }
 import ../rules/dry_stretches { dry_stretches_of }
+import ../rules/ledger { Ledger }
 import ../rules/mission { Mission }
 import ../rules/plan { Timing }
 import ../rules/refills { refills_of }
 import ../rules/replay { Replay }
 import ../rules/risk { is_at_risk }
+import ../rules/run { Run }
 import ../rules/spray { Side }
 import ../rules/traces { buffer_hits }
 import ../rules/trial { tried }
@@ -46,9 +48,26 @@ pub live dry_stretches = dry_stretches_of(@replay.end)
 
 // For each side, the ticks at which spray as drawn reaches a buffer. The suggested times have none.
 pub live drawn_hits = Side.all.map(side => buffer_hits(@as_drawn.end, side))
-pub live does_drawn_cross = @drawn_hits.any(hits => not hits.is_empty())
+live does_drawn_cross = @drawn_hits.any(hits => not hits.is_empty())
 
 // With no margins, the range has only the flight that's shown.
-pub live is_drawn_at_risk = not @drawn_plan.margins.are_zero() and is_at_risk(@drawn_mission)
+live is_drawn_at_risk = not @drawn_plan.margins.are_zero() and is_at_risk(@drawn_mission)
+
+// The worst that a whole flight does to the buffers.
+pub type Verdict = no_buffers | wet(microliters: Int) | crossed | at_risk | dry
+
+pub live drawn_verdict = verdict_on(@as_drawn.end)
+pub live suggested_verdict = verdict_on(@as_suggested.end)
+pub live verdict = if @timing == :suggested { @suggested_verdict } else { @drawn_verdict }
+
+// The risk is slow to work out, so it's only asked for if there's nothing worse.
+fn verdict_on(end: Run) -> Verdict {
+  if end.mission.plan.strips.is_empty() { return :no_buffers }
+  in_buffers = Ledger(end).in_buffers
+  if in_buffers > 0 { return :wet(in_buffers) }
+  if end.mission.timing == :suggested { return :dry }
+  if @does_drawn_cross { return :crossed }
+  if @is_drawn_at_risk { :at_risk } else { :dry }
+}
 
 pub fn choose_timing(chosen: Timing) { @uses_suggested.set(chosen == :suggested) }

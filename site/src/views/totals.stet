@@ -1,11 +1,10 @@
 // The panel of results.
 import icons { Icon }
 import ../rules/coverage { Grade, coverage_of, heavy_above, light_below, missed_below }
-import ../rules/ledger { Ledger }
 import ../rules/run { Run }
 import ../state/editor
 import ../state/playback
-import ../state/results
+import ../state/results { Verdict }
 import ./margins { MarginSetup }
 import ./refills { RefillList }
 import ./switch_list { SwitchList }
@@ -19,8 +18,8 @@ pub view Totals() {
     <section>
       <h2>"Switch times"<TrialBadge/></h2>
       <div class="timings" role="radiogroup" aria-label="Switch times">
-        <TimingCard end={results.as_drawn.end}/>
-        <TimingCard end={results.as_suggested.end}/>
+        <TimingCard end={results.as_drawn.end} verdict={results.drawn_verdict}/>
+        <TimingCard end={results.as_suggested.end} verdict={results.suggested_verdict}/>
       </div>
       <p class="explanation">
         "Suggested times switch early to make up for valve lag, and never spray a buffer. "
@@ -36,10 +35,9 @@ pub view Totals() {
 }
 
 // Each card gives the result of the whole flight, so that the two can be compared.
-view TimingCard(end: Run) {
+view TimingCard(end: Run, verdict: Verdict) {
   live timing = end.mission.timing
   live coverage = coverage_of(end)
-  live in_buffers = Ledger(end).in_buffers
 
   <label class="timing" class.stale={end.mission.plan != editor.plan}>
     <span class="timing-name">
@@ -61,16 +59,12 @@ view TimingCard(end: Run) {
         "{percent(plain.cells(:on_target), plain.field_cells())} with no margins"
       </span>
     }
-    if end.mission.plan.strips.is_empty() {
-      <span class="verdict muted">"No buffers"</span>
-    } else if @in_buffers > 0 {
-      <span class="verdict danger">"{trace_amount(@in_buffers)} in buffers"</span>
-    } else if @timing == :drawn and results.does_drawn_cross {
-      <span class="verdict danger">"Spray crosses a buffer"</span>
-    } else if @timing == :drawn and results.is_drawn_at_risk {
-      <span class="verdict warning">"At risk within the margins"</span>
-    } else {
-      <span class="verdict success"><Icon name={icons.shield_check}/>"Buffers dry"</span>
+    match verdict {
+      :no_buffers => <span class="verdict muted">"No buffers"</span>
+      :wet(microliters) => <span class="verdict danger">"{trace_amount(microliters)} in buffers"</span>
+      :crossed => <span class="verdict danger">"Spray crosses a buffer"</span>
+      :at_risk => <span class="verdict warning">"At risk within the margins"</span>
+      :dry => <span class="verdict success"><Icon name={icons.shield_check}/>"Buffers dry"</span>
     }
   </label>
 }
