@@ -9,7 +9,6 @@ import ./rules/replay { Replay }
 import ./rules/samples { busy_pass, ditch_at, meters, thirsty_pass, top_row }
 import ./rules/spans { Span }
 import ./rules/valve { Lag }
-import ./views/words { hundredths }
 
 with test_tabs
 
@@ -141,8 +140,8 @@ test "with either timing, the page lists just what a far larger tank would have 
   plan = busy_pass(each(1, 2), Lag { opening: 2, closing: 25 })
   end = Replay(Mission(plan, timing)).end
   lines = missed_stretches(end).map(((side, from, to)) => {
-    (start, stop) = (end.mission.flight.along_at(from), end.mission.flight.along_at(to))
-    "{side.label} nozzle: dry from {hundredths(start)} to {hundredths(stop)} m"
+    places = [from, to].map(tick => (F64(end.mission.flight.along_at(tick)) / 100.0).to_fixed(2))
+    "{side.label} nozzle: dry from {places.join(" to ")} m"
   })
 
   tab = open_with(plan)

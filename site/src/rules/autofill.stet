@@ -9,7 +9,9 @@ import ./spray { Side, main_drift, nozzle_place }
 
 const turning_speed = 250
 const braking_distance = 1100
-const shortest_burst = 150
+
+// A nozzle that's over the field for fewer centimeters than this gets no burst there.
+const shortest_drafted_burst = 150
 
 // Gives the plan a new path, with tracks to suit it. The flow is steady, and right for cruising.
 pub fn with_route(plan: Plan, route: Route) -> Plan {
@@ -73,7 +75,7 @@ pub fn fitted_bursts(plan: Plan, side: Side) -> Bursts {
   drift = (east.round(), south.round())
   stretches(flight.poses.map(pose => lands_on_field(pose, side, drift, plan)))
     .map(span => Span { from: flight.along_at(span.from), to: flight.along_at(span.to) })
-    .filter(burst => burst.to - burst.from >= shortest_burst)
+    .filter(burst => burst.to - burst.from >= shortest_drafted_burst)
 }
 
 fn lands_on_field(pose: Pose, side: Side, drift: (F64, F64), plan: Plan) -> Bool {

@@ -1,12 +1,10 @@
 // The suggested switches as a person reads them: in the rows of a table, and in a file.
 import csv
 import fields
+import ./amount { Amount }
 import ./mission { Mission }
 import ./switches { Switch, switches_of }
 import ./valve { tick_ms }
-
-// Seconds or meters.
-pub type Amount = Decimal(2)
 
 pub data Row {
   send: Amount,

@@ -5,7 +5,8 @@ import ./route { length_of }
 import ./spans { Span }
 import ./spray { Side }
 
-pub const shortest_burst = 20
+// She can't add a burst of fewer centimeters than this, or shorten one to that.
+const shortest_edited_burst = 20
 
 // The part of a burst or a strip that's being moved.
 pub type Grip = whole | start | end
@@ -56,7 +57,7 @@ pub fn move_burst(plan: Plan, side: Side, i: Int, grip: Grip, distance: Int) -> 
   Span { from, to } = copy bursts[i]
   earliest = bursts.get(i - 1)?.to else 0
   latest = bursts.get(i + 1)?.from else max(length_of(plan.route), to)
-  slack = max(to - from - shortest_burst, 0)
+  slack = max(to - from - shortest_edited_burst, 0)
   bursts[i] = match grip {
     :start => Span { from: from + distance.clamp(earliest - from, slack), to }
     :end => Span { from, to: to + distance.clamp(-slack, latest - to) }
@@ -76,7 +77,7 @@ pub fn add_burst(plan: Plan, side: Side, anchor: Int, other: Int) -> (Plan, Int)
   i = bursts.partition_point(burst => burst.from < anchor)
   from = max(min(anchor, other), bursts.get(i - 1)?.to else 0)
   to = min(max(anchor, other), bursts.get(i)?.from else length_of(plan.route))
-  if anchor < from or to - from < shortest_burst { return none }
+  if anchor < from or to - from < shortest_edited_burst { return none }
   bursts.insert(i, Span { from, to })
   (with_bursts(plan, side, bursts), i)
 }

@@ -1,5 +1,6 @@
 // Fields for the exact numbers of whatever is selected.
 import icons
+import ../rules/amount { Amount }
 import ../rules/curve { Gauge }
 import ../rules/parts { Part }
 import ../rules/spray { Side }
@@ -84,8 +85,6 @@ view StripFields(i: Int) {
 
   <Number label="Width" unit="m" hundredths={strip.width} on.enter={set_strip_width(i, value)}/>
 }
-
-type Amount = Decimal(2)
 
 // No number in a plan is anywhere near this large, and nothing that's added to it overflows.
 const largest_entry = 1_000_000_000

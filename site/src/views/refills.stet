@@ -1,6 +1,6 @@
 // The places to resume after each refill: in a list, on the map and on the timeline.
+import ../rules/amount { Amount }
 import ../rules/refills { Refill, is_one_tank_enough }
-import ../rules/switch_table { Amount }
 import ../state/playback
 import ../state/results
 import ../state/trials

@@ -1,6 +1,7 @@
 // The timeline: its ruler and its tracks.
 import icons
 import extra/gestures
+import ../rules/amount { Amount }
 import ../rules/curve { Gauge, value_at }
 import ../rules/spray { Side }
 import ../rules/traces { dose_below }
@@ -15,7 +16,7 @@ import ./lanes { CurveLane, DoseLane, NozzleLane }
 import ./range_input { RangeInput }
 import ./refills { TimelineFlags }
 import ./toolbar { Toolbar }
-import ./words { clock, hundredths, whole_seconds }
+import ./words { clock, whole_seconds }
 
 pub view Timeline() {
   <section class="timeline" aria-label="Timeline">
@@ -59,7 +60,7 @@ view Names() {
     for gauge in Gauge.all {
       <div class="name curve">
         {gauge.label}
-        <small>"{hundredths(value_at(editor.plan.keys(gauge), pose.along))} {gauge.unit}"</small>
+        <small>"{Amount.units(value_at(editor.plan.keys(gauge), pose.along))} {gauge.unit}"</small>
         <IconButton
           icon={icons.plus}
           label="Add a {gauge.name} key at the playhead"

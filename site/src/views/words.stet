@@ -1,8 +1,8 @@
 // How amounts are written.
+import ../rules/amount { Amount }
 import ../rules/coverage { cells_per_square_meter }
 import ../rules/geometry { Point }
 import ../rules/margins { Range }
-import ../rules/switch_table { Amount }
 import ../rules/valve { tick_ms, ticks_per_second }
 
 pub fn whole_seconds(tick: Int) -> Text {
@@ -13,8 +13,6 @@ pub fn whole_seconds(tick: Int) -> Text {
 pub fn clock(tick: Int) -> Text {
   "{whole_seconds(tick)}.{(tick * tick_ms % 1000 / 10).zero_pad(2)}"
 }
-
-pub fn hundredths(value: Int) -> Text { (F64(value) / 100.0).to_fixed(2) }
 
 pub fn meters(centimeters: Int) -> Text {
   // She switches by these figures, and rounding one could move the spray into a buffer.
