@@ -1,11 +1,11 @@
 import test_tabs { css }
 import ./pages { open_with }
 import ./rules/curve { Key }
+import ./rules/flying { flown }
 import ./rules/geometry { Point }
 import ./rules/mission { Mission }
 import ./rules/pilot { missed_stretches, wets_a_strip }
 import ./rules/plan { Plan, Timing }
-import ./rules/replay { Replay }
 import ./rules/samples { busy_pass, ditch_at, meters, thirsty_pass, top_row }
 import ./rules/spans { Span }
 import ./rules/valve { Lag }
@@ -138,7 +138,7 @@ test "with either timing, the page lists just what a far larger tank would have 
   set_time_limit(120s)
   timing = each(Timing.drawn, Timing.suggested)
   plan = busy_pass(each(1, 2), Lag { opening: 2, closing: 25 })
-  end = Replay(Mission(plan, timing)).end
+  end = flown(plan, timing)
   lines = missed_stretches(end).map(((side, from, to)) => {
     places = [from, to].map(tick => (F64(end.mission.flight.along_at(tick)) / 100.0).to_fixed(2))
     "{side.label} nozzle: dry from {places.join(" to ")} m"

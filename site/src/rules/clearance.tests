@@ -4,7 +4,7 @@ import ./geometry { Point }
 import ./land { Strip, survey }
 import ./margins { LagSteps, Margins }
 import ./mission { Mission }
-import ./pilot { lags_within_margin, winds_within_margins, would_reach_a_strip, would_wet_a_strip }
+import ./pilot { is_unsafe, lags_within_margin, winds_within_margins }
 import ./samples { busy_pass, creek, creek_along, meters, one_puff, top_row, widest_margins }
 import ./schedule { drawn_commands }
 import ./spans { Span }
@@ -101,11 +101,6 @@ test "the guard at the map's edge holds in every wind of the range" {
   expect times(Plan { ..plan, margins: Margins { turn_steps: 9 } })[0] == [110, 555, 1085, 1130]
 }
 
-fn is_unsafe(plan: Plan, pose: Pose, side: Side, wind: Wind) -> Bool {
-  would_wet_a_strip(plan, pose, side, wind)
-    or (wind.speed > 0 and would_reach_a_strip(plan, pose, side, wind))
-}
-
 type FewSteps = Int where 0 <= it <= 2
 
 test "a nozzle is held off just when some wind in the range would bring a strip into reach" (
@@ -119,8 +114,7 @@ test "a nozzle is held off just when some wind in the range would bring a strip 
   plan = Plan { ..one_puff(seed, boom, wind), margins: Margins { speed_steps, turn_steps } }
   mission = Mission(plan, :suggested)
   pose = mission.flight.poses.first() else return
-  expect mission.is_open(:left, 0)
-    == not winds_within_margins(plan).any(it => is_unsafe(plan, pose, :left, it))
+  expect mission.is_open(:left, 0) == not is_unsafe(plan, pose, :left)
 }
 
 test "at the widest margins, each run of exposed ticks ends just where trying every wind says" (

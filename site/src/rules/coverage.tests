@@ -1,13 +1,7 @@
-import ./mission { Mission }
+import ./flying { flown }
 import ./plan { Plan }
 import ./samples { ditch_at, meters, one_pass }
 import ./spans { Span }
-
-fn flown_coverage(plan: Plan) -> Coverage {
-  var run = Run(Mission(plan, :drawn))
-  run.advance_to(Int.max_value())
-  coverage_of(run)
-}
 
 test "the grades change at a quarter, four fifths and six fifths of the target" {
   grades = [0, 249, 250, 799, 800, 1200, 1201].map(amount => grade_of(:field, amount, 40))
@@ -20,13 +14,15 @@ test "a single microliter in a buffer counts" {
 
 test "ground that's sprayed on two passes, or lies under two strips, is counted once" {
   there_and_back = [Span { from: 0, to: 16_800 }]
-  coverage = flown_coverage(Plan {
+  plan = Plan {
     ..one_pass(),
     strips: [ditch_at(48), ditch_at(49)],
     route: [meters(6, 28), meters(90, 28), meters(6, 28)],
     left: there_and_back,
     right: there_and_back,
-  })
+  }
+
+  coverage = coverage_of(flown(plan, :drawn))
 
   // The field is 120 cells by 32, and the two strips together are 8 cells wide.
   expect coverage.field_cells() == 112 * 32

@@ -1,16 +1,13 @@
 import ./curve { Key }
-import ./mission { Mission }
+import ./flying { flown }
 import ./pilot { missed_stretches }
 import ./plan { Plan, Timing }
-import ./replay { Replay }
 import ./samples { busy_pass, one_pass }
 import ./valve { Lag, SetLag }
 
 fn listed(end: Run) -> List<(Side, Int, Int)> {
   dry_stretches_of(end).map(dry => (dry.side, dry.ticks.from, dry.ticks.to))
 }
-
-fn flown(plan: Plan) -> Run { Replay(Mission(plan, :suggested)).end }
 
 // At 6 mL a tick from tick 40, a liter runs out during tick 206. The bursts end at tick 210.
 fn just_too_long() -> Plan {
@@ -20,15 +17,16 @@ fn just_too_long() -> Plan {
 
 test "the tick in which the tank empties doesn't count, even for the nozzle that gets none of it" {
   // The left nozzle starts a tick early, so only 1 mL is left for tick 206.
-  end = flown(Plan { ..just_too_long(), left: [Span { from: 1170, to: 6300 }] })
+  end = flown(Plan { ..just_too_long(), left: [Span { from: 1170, to: 6300 }] }, :suggested)
   expect end.has_sprayed(:left, 206) and not end.has_sprayed(:right, 206)
   expect listed(end) == [(:left, 207, 210), (:right, 207, 210)] and end.refills == []
 }
 
 test "nothing is missed where there's no flow, or where the refill comes in time" {
   flow = [Key { at: 6240, value: 360 }, Key { at: 6240, value: 0 }]
-  expect listed(flown(Plan { ..just_too_long(), flow })) == [(:left, 207, 208), (:right, 207, 208)]
-  expect listed(flown(Plan { ..one_pass(), tank: 1 })) == []
+  expect listed(flown(Plan { ..just_too_long(), flow }, :suggested))
+    == [(:left, 207, 208), (:right, 207, 208)]
+  expect listed(flown(Plan { ..one_pass(), tank: 1 }, :suggested)) == []
 }
 
 test "the dry stretches are what only a far larger tank would have sprayed" (
@@ -37,6 +35,6 @@ test "the dry stretches are what only a far larger tank would have sprayed" (
   timing: Timing,
 ) {
   set_time_limit(120s)
-  end = Replay(Mission(busy_pass(seed, lag), timing)).end
+  end = flown(busy_pass(seed, lag), timing)
   expect listed(end) == missed_stretches(end)
 }

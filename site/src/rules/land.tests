@@ -1,4 +1,4 @@
-fn meters(x: Int, y: Int) -> Point { Point { x: x * 100, y: y * 100 } }
+import ./samples { meters }
 
 fn cells_in(land: Land, zone: Zone) -> Int { land.zones.count(it => it == zone) }
 

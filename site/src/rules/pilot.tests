@@ -5,6 +5,7 @@ import ./flight { Pose }
 import ./land { GridLine }
 import ./mission { Mission }
 import ./plan { Plan }
+import ./refills { Refill }
 import ./replay { Replay }
 import ./run { Run }
 import ./spray { Side, Wind, footprint }
@@ -18,6 +19,18 @@ pub fn read_orders(file: Str) -> List<Order> {
     side: if cells[2] == "Left" { :left } else { :right },
     is_on: cells[3] == "On",
   })
+}
+
+// What she flies with the first load, and then with each refill. At a mark she switches on the
+// nozzles that it names, and goes on with the list.
+pub fn orders_for_each_load(listed: List<Order>, marks: [Refill]) -> List<List<Order>> {
+  var loads: List<List<Order>> = [listed]
+  for mark in marks {
+    named = mark.sides.map(side => Order { tick: mark.resume_tick, side, is_on: true })
+    loads.push(named + listed.filter(order => order.tick > mark.resume_tick))
+  }
+
+  loads
 }
 
 // The valve starts shut, and does each thing that it's told one lag later.
@@ -35,8 +48,9 @@ pub fn open_ticks(orders: [Order], side: Side, lag: Lag, end: Int) -> List<Int> 
   ticks
 }
 
-// With other lags than the list was made for, one order can overtake another. The valve then does
-// what it was told last, so one that's told to shut before it has opened never opens.
+// With other lags than the list was made for, one order can overtake another. The valve obeys the
+// latest that has taken effect. So it stays shut only if an "off" takes effect no later than its
+// "on", and otherwise sprays between the two.
 pub fn open_ticks_in_any_lag(orders: [Order], side: Side, lag: Lag, end: Int) -> List<Int> {
   List.filled_by(end, tick => tick).filter(tick => {
     heard = orders.last_where(order => {
@@ -99,6 +113,14 @@ pub fn lags_within_margin(plan: Plan) -> List<Lag> {
   lags
 }
 
+// Whether spray would get at a strip, in any wind within the margins.
+pub fn is_unsafe(plan: Plan, pose: Pose, side: Side) -> Bool {
+  winds_within_margins(plan).any(wind => {
+    would_wet_a_strip(plan, pose, side, wind)
+      or (wind.speed > 0 and would_reach_a_strip(plan, pose, side, wind))
+  })
+}
+
 pub fn wets_a_strip(mission: Mission, side: Side, tick: Int) -> Bool {
   would_wet_a_strip(mission.plan, mission.flight.poses[tick], side, mission.wind)
 }
@@ -114,7 +136,7 @@ pub fn reaches_a_strip(mission: Mission, side: Side, tick: Int) -> Bool {
 }
 
 // Whether a square that a strip touches is wetted, or lies on a straight line between two that are.
-pub fn would_reach_a_strip(plan: Plan, pose: Pose, side: Side, wind: Wind) -> Bool {
+fn would_reach_a_strip(plan: Plan, pose: Pose, side: Side, wind: Wind) -> Bool {
   var wet = List<(GridLine, GridLine)>()
   for drop in footprint(pose, side, plan.boom, wind) {
     square: (GridLine, GridLine) =

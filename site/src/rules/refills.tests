@@ -1,10 +1,9 @@
+import ./flying { flown, listed_orders }
 import ./land { Strip }
-import ./pilot { Order, open_ticks, read_orders, wets_a_strip }
+import ./pilot { open_ticks, orders_for_each_load, wets_a_strip }
 import ./plan { PauseTicks, Plan, Timing }
-import ./replay { Replay }
 import ./samples { busy_pass, meters, one_pass, thirsty_pass, top_row_in_gale }
 import ./spans { Span }
-import ./switch_table { csv_of, rows_of }
 import ./valve { Lag, SetLag }
 
 test "the flight resumes 3.6 m before the tank ran dry, with the nozzles that were on" {
@@ -13,7 +12,7 @@ test "the flight resumes 3.6 m before the tank ran dry, with the nozzles that we
 }
 
 test "resuming at the mark sprays just what the page paints after the refill" (lag: SetLag) {
-  end = Replay(Mission(Plan { ..one_pass(), tank: 1, lag }, :suggested)).end
+  end = flown(Plan { ..one_pass(), tank: 1, lag }, :suggested)
   refill = refill_at(end.mission, end.refills[0])
 
   // After the refill the valves start shut, and hear only what's sent from the mark on.
@@ -28,7 +27,7 @@ test "resuming at the mark sprays just what the page paints after the refill" (l
 
 // Each mark's tick, and the nozzles that it names.
 fn marks_for(plan: Plan) -> List<(Int, List<Side>)> {
-  refills_of(Replay(Mission(plan, :suggested)).end).map(it => (it.resume_tick, it.sides))
+  refills_of(flown(plan, :suggested)).map(it => (it.resume_tick, it.sides))
 }
 
 test "a nozzle whose own time comes after the mark isn't named" {
@@ -73,17 +72,12 @@ test "following each mark and the file sprays just what's painted, and no strip"
 ) {
   set_time_limit(120s)
   plan = Plan { ..busy_pass(seed, lag), shortest_pause: each(0, pause) }
-  end = Replay(Mission(plan, :suggested)).end
-  listed = read_orders(csv_of(rows_of(end.mission)))
-  var starts: List<List<Order>> = [listed]
-  for refill in refills_of(end) {
-    named = refill.sides.map(side => Order { tick: refill.resume_tick, side, is_on: true })
-    starts.push(named + listed.filter(order => order.tick > refill.resume_tick))
-  }
+  end = flown(plan, :suggested)
+  starts = orders_for_each_load(listed_orders(end.mission), refills_of(end))
 
   // Each load is flown from its own start, and the left nozzle has first call on what's in the
   // tank.
-  var flown: List<List<Int>> = [[], []]
+  var sprayed: List<List<Int>> = [[], []]
   for orders in starts {
     open = Side.all.map(side => open_ticks(orders, side, lag, end.tick))
     var tank = 1_000_000
@@ -91,15 +85,15 @@ test "following each mark and the file sprays just what's painted, and no strip"
       for side in Side.all {
         if tank <= 0 or not open[Int(side)].has(tick) { continue }
         tank -= Int(end.mission.liquid_per_tick(tick))
-        flown[Int(side)].push(tick)
+        sprayed[Int(side)].push(tick)
       }
     }
   }
 
   for side in Side.all {
-    expect flown[Int(side)]
+    expect sprayed[Int(side)]
       == List.filled_by(end.tick, tick => tick).filter(tick => end.has_sprayed(side, tick))
-    expect not flown[Int(side)].any(tick => wets_a_strip(end.mission, side, tick))
+    expect not sprayed[Int(side)].any(tick => wets_a_strip(end.mission, side, tick))
   }
 }
 
@@ -114,6 +108,6 @@ test "one tank is said to be enough just when a far larger one would spray no mo
   set_time_limit(120s)
   bursts = [Span { from: 1200, to: 1200 + 30 * ticks }]
   plan = Plan { ..thirsty_pass(), left: bursts, right: bursts, lag }
-  unlimited = Replay(Mission(Plan { ..plan, tank: 40 }, timing)).end
+  unlimited = flown(Plan { ..plan, tank: 40 }, timing)
   expect is_one_tank_enough(Mission(plan, timing)) == (unlimited.ground.amounts.sum() <= 1_000_000)
 }

@@ -1,4 +1,5 @@
 import ./coverage { Grade, coverage_of }
+import ./flying { flown }
 import ./ledger { Ledger }
 import ./plan { Plan, Timing }
 import ./refills { refills_of }
@@ -18,7 +19,7 @@ expect Replay(Mission(Plan.blank(), :drawn)).at(5).tick == 0
 // The proofs say nothing of a call that panics, and a file can hold any plan.
 test "any plan can be flown, added up and listed" (plan: Plan, timing: Timing) {
   set_time_limit(120s)
-  end = Replay(Mission(plan, timing)).end
+  end = flown(plan, timing)
   figures = Ledger(end).figures()
   expect figures.on_field + figures.outside + figures.in_tank == figures.loaded
   expect Grade.all.sum(grade => coverage_of(end).cells(grade)) == 192 * 112

@@ -1,16 +1,11 @@
 import ./curve { Key }
+import ./flying { flown }
 import ./land { Strip, cell_at, cell_count }
-import ./plan { Plan, Timing }
+import ./plan { Plan }
 import ./samples { ditch_at, meters, one_pass, thirsty_pass }
 import ./spans { Span }
 import ./spray { Boom, SetWind }
 import ./valve { Lag, SetLag }
-
-fn flown(plan: Plan, timing: Timing) -> Run {
-  var run = Run(Mission(plan, timing))
-  run.advance_to(Int.max_value())
-  run
-}
 
 // A cell is a quarter of a square meter, so 25 microliters on it are 1 L/ha.
 fn dose_at(run: Run, x: Int, y: Int) -> Int {

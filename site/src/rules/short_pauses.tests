@@ -1,21 +1,19 @@
 // The shortest pause, in whole plans. A tick is 30 cm, and the lags are 12 ticks and 8.
+import ./flying { flown, listed_orders }
 import ./land { Strip }
 import ./ledger { Ledger }
 import ./list_notes { bursts_left_out, pauses_lengthened, pauses_sprayed_through }
 import ./margins { LagSteps, Margins }
 import ./mission { Mission }
-import ./pilot {
-  Order, read_orders, struck_out, winds_within_margins, would_reach_a_strip, would_wet_a_strip,
-}
+import ./pilot { Order, is_unsafe, struck_out }
 import ./plan { PauseTicks, Plan }
 import ./reasons { Reason }
 import ./refills { refills_of }
-import ./replay { Replay }
 import ./curve { Key }
 import ./samples { busy_pass, creek, gapped_row, meters, top_row_with }
 import ./spans { Span }
 import ./spray { Side, Wind }
-import ./switch_table { csv_of, rows_of }
+import ./switch_table { rows_of }
 import ./switches { switches_of }
 import ./valve { Lag, SetLag }
 
@@ -35,19 +33,18 @@ fn left_switches(mission: Mission) -> List<(Int, Int?, Reason)> {
   switches_of(mission).filter(it => it.side == :left).map(it => (it.sent, it.drawn, it.reason))
 }
 
-fn tank_after(take mission: Mission) -> Int { Replay(mission).end.tank }
-
 test "a pause that equals the setting stays, and a shorter one is sprayed through" {
   kept = suggested(gapped_row(), each(0, 300))
-  expect both_have(kept, "1.10 6.30 6.60 11.30") and tank_after(kept) == 6_860_000
+  expect both_have(kept, "1.10 6.30 6.60 11.30")
+  expect flown(kept.plan, :suggested).tank == 6_860_000
   through = suggested(gapped_row(), 350)
-  expect both_have(through, "1.10 11.30") and tank_after(through) == 6_800_000
+  expect both_have(through, "1.10 11.30") and flown(through.plan, :suggested).tank == 6_800_000
   expect left_switches(through) == [(22, some(34), :lag), (226, some(234), :lag)]
 }
 
 test "the times as drawn ignore the setting" {
   plan = Plan { ..gapped_row(), shortest_pause: each(0, 7, 11, 30) }
-  expect tank_after(Mission(plan, :drawn)) == 6_908_000
+  expect flown(plan, :drawn).tank == 6_908_000
 }
 
 test "a pause of one tick goes at 100 ms" {
@@ -66,7 +63,7 @@ test "each pause and each nozzle is judged alone" {
     each((600, "1.10 8.80 10.10 11.30", 7_010_000), (1500, "1.10 11.30", 6_920_000))
   mission = suggested(plan, ms)
   expect times(mission, :left) == left and times(mission, :right) == "1.10 6.30 8.10 11.30"
-  expect tank_after(mission) == tank
+  expect flown(mission.plan, :suggested).tank == tank
 }
 
 test "a pause is between the switches, and not between the bursts" {
@@ -109,7 +106,7 @@ test "spraying through a pause empties the tank sooner" {
   flow = [Key { at: 0, value: 600 }]
   plan = Plan { ..top_row_with([(1000, 3000), (3300, 6400)]), tank: 1, flow }
   (ms, mark, left) = each((0, 132, 300_000), (350, 122, 200_000))
-  end = Replay(suggested(plan, ms)).end
+  end = flown(Plan { ..plan, shortest_pause: ms / 50 }, :suggested)
   expect refills_of(end).map(it => it.resume_tick) == [mark]
   expect (end.tank, end.loaded) == (left, 2_000_000)
 }
@@ -120,7 +117,8 @@ test "a pause over a creek is lengthened and not sprayed through, and the others
   expect both_have(suggested(plan, 600), "1.10 7.90 8.50 11.30")
   expect left_switches(suggested(plan, 650))[1..3] == [(158, none, :buffer), (171, none, :pause)]
   widest = suggested(plan, 1500)
-  expect both_have(widest, "1.10 7.90 9.40 11.30") and Ledger(Replay(widest).end).in_buffers == 0
+  expect both_have(widest, "1.10 7.90 9.40 11.30")
+  expect Ledger(flown(widest.plan, :suggested)).in_buffers == 0
 }
 
 test "a gap that she drew round a creek isn't sprayed through either" {
@@ -166,16 +164,7 @@ test "a pause isn't sprayed through behind the guard at the map's edge" {
 }
 
 fn orders_for(mission: Mission, side: Side) -> List<Order> {
-  read_orders(csv_of(rows_of(mission))).filter(order => order.side == side)
-}
-
-// Whether spray at a tick would get at a strip, in any wind within the margins.
-fn is_risky(mission: Mission, side: Side, tick: Int) -> Bool {
-  (plan, pose) = (mission.plan, mission.longest.poses[tick])
-  winds_within_margins(plan).any(wind => {
-    would_wet_a_strip(plan, pose, side, wind)
-      or (wind.speed > 0 and would_reach_a_strip(plan, pose, side, wind))
-  })
+  listed_orders(mission).filter(order => order.side == side)
 }
 
 test "the file is what she'd make of it by hand, and never hurries a valve" (
@@ -193,7 +182,7 @@ test "the file is what she'd make of it by hand, and never hurries a valve" (
     orders = orders_for(after, side)
     expect orders == struck_out(orders_for(before, side), plan, (off, on) => {
       (from, to) = (off + lag.closing, on + lag.opening)
-      (to - from).any_below(i => is_risky(after, side, from + i))
+      (to - from).any_below(i => is_unsafe(plan, after.longest.poses[from + i], side))
     })
 
     for i in 2..orders.size by 2 { expect orders[i].tick - orders[i - 1].tick >= shortest_pause }

@@ -1,8 +1,8 @@
 import ./curve { Key }
+import ./flying { flown, listed_orders }
 import ./list_notes { bursts_left_out }
-import ./pilot { open_ticks, read_orders, wets_a_strip }
+import ./pilot { open_ticks, wets_a_strip }
 import ./plan { Plan }
-import ./replay { Replay }
 import ./samples { busy_pass, one_pass }
 import ./spans { Span }
 import ./spray { Side }
@@ -33,14 +33,14 @@ test "a valve with no lag is shut at the very end of the path" {
 
 test "flying the file sprays just what the page paints, and no strip" (seed: u32, lag: SetLag) {
   set_time_limit(120s)
-  end = Replay(Mission(Plan { ..busy_pass(seed, lag), tank: 40 }, :suggested)).end
-  orders = read_orders(csv_of(rows_of(end.mission)))
+  end = flown(Plan { ..busy_pass(seed, lag), tank: 40 }, :suggested)
+  orders = listed_orders(end.mission)
   for side in Side.all {
     // This goes on past the end, to see that no valve is left open.
-    flown = open_ticks(orders, side, lag, end.tick + 100)
-    expect flown
+    sprayed = open_ticks(orders, side, lag, end.tick + 100)
+    expect sprayed
       == List.filled_by(end.tick, tick => tick).filter(tick => end.has_sprayed(side, tick))
-    expect not flown.any(tick => wets_a_strip(end.mission, side, tick))
+    expect not sprayed.any(tick => wets_a_strip(end.mission, side, tick))
   }
 }
 
@@ -51,7 +51,7 @@ test "the bursts that are said to be left out are those that flying the file lea
   set_time_limit(120s)
   plan = Plan { ..busy_pass(seed, lag), speed: [Key { at: 0, value: 1200 }] }
   mission = Mission(plan, :suggested)
-  orders = read_orders(csv_of(rows_of(mission)))
+  orders = listed_orders(mission)
   dry = Side.all.sum(side => {
     sprayed_at = open_ticks(orders, side, lag, mission.flight.ticks())
       .map(tick => mission.flight.poses[tick].along)

@@ -2,7 +2,7 @@
 // carry spray to much the same place are grouped, so that a whole group can be ruled out at once.
 import ./envelope { Direction, Envelope }
 import ./flight { Pose }
-import ./land { Block, GridLine, Square, cell_size }
+import ./land { Block, Square, cell_size }
 import ./reach { is_behind, is_in_reach, not_past, reach_stays_behind }
 import ./spray { Boom, Carry, Droplets, Side, Wind, carry_of, envelope_of, footprint }
 

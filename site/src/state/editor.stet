@@ -1,6 +1,5 @@
 // The plan that's on the page, and the edits that leave a part of it selected.
 import ../rules/parts { Part }
-import ../rules/plan { Plan }
 import ./gesture { Draft }
 import ./saved
 import ./selection
