@@ -1,6 +1,6 @@
 import test_tabs { css, wait }
 import ./figures { column, covered_area, verdict }
-import ./pages { click_map, drag_on_map, enter, listed, open_with, saved_plan }
+import ./pages { click_map, drag_on_map, enter, listed_for_both, open_with, saved_plan }
 import ./rules/land { Strip }
 import ./rules/plan { Plan }
 import ./rules/samples { ditch_at, meters, one_pass, row_over_creek }
@@ -50,11 +50,8 @@ test "a width past 15 m becomes 15 m, and the switches make room for it" {
   tab.focus("Buffer 1, start")
   enter(tab, "Width", "20")
   expect tab.value("Width") == "15.00" and verdict(tab, :drawn) == "320 mL in buffers"
-  for nozzle in ["Left", "Right"] {
-    expect listed(tab, nozzle)
-      == ["1.10 Valve lag", "6.70 Lag and buffer", "9.65 Lag and buffer", "11.30 Valve lag"]
-  }
-
+  expect listed_for_both(tab)
+    == ["1.10 Valve lag", "6.70 Lag and buffer", "9.65 Lag and buffer", "11.30 Valve lag"]
   tab.click("List them")
   expect column(tab, "Drawn at") == ["1.70", "1.70", "", "", "", "", "11.70", "11.70"]
 }

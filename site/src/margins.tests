@@ -1,11 +1,11 @@
 import json
 import test_tabs { BrowserTab, css }
 import ./figures { score, tank, verdict }
-import ./pages { listed, open_file, open_with, open_with_text, saved_plan, slide }
+import ./pages { listed, listed_for_both, open_file, open_with, open_with_text, saved_plan, slide }
 import ./rules/examples { Example }
 import ./rules/margins { Margins }
 import ./rules/plan { Plan }
-import ./rules/samples { creek, creek_along, top_row, widest_margins }
+import ./rules/samples { creek_along, row_over_creek, top_row, widest_margins }
 import ./rules/spray { Boom, Wind }
 
 with test_tabs
@@ -77,15 +77,11 @@ test "laying rows and drafting tracks ignore the margins" {
 }
 
 test "the list says which switches a margin moved, and the card says what that costs" {
-  tab = open_with(Plan { ..top_row(), strips: [creek] })
+  tab = open_with(row_over_creek())
   tab.click("Suggested")
   expect score(tab, :suggested) == "18.4% on target" and tab.count(css(".cost")) == 0
   slide(tab, "Lag margin", 2)
-  for nozzle in ["Left", "Right"] {
-    expect listed(tab, nozzle)
-      == ["1.10 Valve lag", "7.80 Margin", "8.60 Margin", "11.30 Valve lag"]
-  }
-
+  expect listed_for_both(tab) == ["1.10 Valve lag", "7.80 Margin", "8.60 Margin", "11.30 Valve lag"]
   expect tank(tab) == "6.920 L"
   expect score(tab, :suggested) == "17.9% on target"
   expect tab.texts(css(".cost")) == ["18.4% with no margins"]
@@ -109,7 +105,7 @@ fn stated_range(plan: Plan) -> List<Text> {
 test "the list states its range" {
   wind = Wind { speed: 300, from: 270 }
   margins = Margins { speed_steps: 20, lag_steps: 2 }
-  expect stated_range(Plan { ..top_row(), strips: [creek], wind, margins }) == [
+  expect stated_range(Plan { ..row_over_creek(), wind, margins }) == [
     "These times hold for a wind of 1.0 to 5.0 m/s from 270°, an opening lag of 500 to 700 ms "
       + "and a closing lag of 300 to 500 ms.",
   ]
@@ -153,7 +149,7 @@ test "as drawn, a buffer that's only in reach elsewhere in the range is at risk"
 }
 
 test "spray that lands in a buffer is said to, whatever the margins" {
-  tab = open_with(Plan { ..top_row(), strips: [creek], margins: widest_margins })
+  tab = open_with(Plan { ..row_over_creek(), margins: widest_margins })
   expect verdict(tab, :drawn).ends_with("mL in buffers")
   expect tab.texts(css(".advice span")) == ["Spray is landing in a buffer."]
 }

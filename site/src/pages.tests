@@ -39,22 +39,31 @@ pub fn is_untouched(tab: BrowserTab, plan: Plan) -> Bool {
   saved_plan(tab) == plan and tab.is_disabled("Undo")
 }
 
-// Opens the list of switches, and gives the time and the reason of each of a nozzle's.
+// Opens the list of switches, and gives the time and the reason of each of a nozzle's. They have to
+// turn it on and off by turns.
 pub fn listed(tab: BrowserTab, nozzle: Str) -> List<Text> {
   tab.click("List them")
-  (nozzles, times, reasons) = (column(tab, "Nozzle"), column(tab, "Send at"), column(tab, "Why"))
-  tab.click("Close")
+  (times, turns, reasons) = (column(tab, "Send at"), column(tab, "Turn"), column(tab, "Why"))
   var rows = List<Text>()
-  for i, its_nozzle in nozzles {
-    if its_nozzle == nozzle { rows.push("{times[i]} {reasons[i]}") }
+  for i, its_nozzle in column(tab, "Nozzle") {
+    if its_nozzle != nozzle { continue }
+    expect turns[i] == if rows.size % 2 == 0 { "On" } else { "Off" }
+    rows.push("{times[i]} {reasons[i]}")
   }
 
+  tab.click("Close")
   rows
+}
+
+pub fn listed_for_both(tab: BrowserTab) -> List<Text> {
+  left = listed(tab, "Left")
+  expect listed(tab, "Right") == left
+  left
 }
 
 // The times in that list, which have to be the same for both nozzles. They're read from its CSV,
 // since a phone only draws the columns that are in sight.
-pub fn listed_times(tab: BrowserTab) -> List<Text> {
+pub fn downloaded_times(tab: BrowserTab) -> List<Text> {
   tab.click("List them")
   tab.click("Download CSV")
   tab.click("Close")

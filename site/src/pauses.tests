@@ -1,7 +1,7 @@
 import json
-import test_tabs { BrowserTab, css, open_blank_tab }
+import test_tabs { BrowserTab, css }
 import ./figures { liquid, score, tank, verdict }
-import ./pages { listed, open_file, open_with, open_with_text, saved_plan, slide }
+import ./pages { listed, open_file, open_for_touch, open_with, open_with_text, saved_plan, slide }
 import ./rules/curve { Key }
 import ./rules/examples { Example }
 import ./rules/margins { Margins }
@@ -58,11 +58,7 @@ test "the shortest pause is set by keyboard, in steps of 50 ms up to 1500" {
 }
 
 test "the shortest pause is set on a phone" {
-  tab = open_blank_tab()
-  tab.add_touch_screen()
-  tab.resize(360, 740)
-  tab.store(:local, "plan", older_plan)
-  tab.visit("/")
+  tab = open_for_touch(gapped_row(), width: 360, height: 740)
   tab.tap("Shortest pause")
   expect saved_plan(tab).shortest_pause == 15 and not tab.overflows_horizontally(css("html"))
 }
@@ -76,7 +72,7 @@ fn remarks(tab: BrowserTab) -> List<Text> {
 }
 
 // How many bars the left nozzle's track has for its bursts, its signal and its spray.
-fn bars(tab: BrowserTab) -> List<Int> {
+fn bar_counts(tab: BrowserTab) -> List<Int> {
   [
     tab.count(css("#lane-left .burst")),
     tab.count(css("#lane-left .signal")),
@@ -89,9 +85,9 @@ test "the list, its file, the timeline and the totals spray through a pause, and
   tab = open_with(gapped_row())
   tab.click("Suggested")
   slide(tab, "Shortest pause", 6)
-  expect tank(tab) == "6.860 L" and bars(tab) == [2, 2, 2] and remarks(tab) == []
+  expect tank(tab) == "6.860 L" and bar_counts(tab) == [2, 2, 2] and remarks(tab) == []
   slide(tab, "Shortest pause", 7)
-  expect tank(tab) == "6.800 L" and bars(tab) == [2, 1, 1]
+  expect tank(tab) == "6.800 L" and bar_counts(tab) == [2, 1, 1]
   expect remarks(tab) == ["2 pauses are sprayed through, for being shorter than 350 ms."]
   tab.click("List them")
   expect tab.texts(css("tbody td")).chunks(7).map(row => row.join("|")) == [
@@ -110,7 +106,7 @@ test "the list, its file, the timeline and the totals spray through a pause, and
   ]
   tab.click("Close")
   tab.click("As drawn")
-  expect tank(tab) == "6.908 L" and bars(tab) == [2, 2, 2]
+  expect tank(tab) == "6.908 L" and bar_counts(tab) == [2, 2, 2]
 }
 
 test "the list stops saying that a burst is left out once it's sprayed through" {

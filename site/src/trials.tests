@@ -1,16 +1,16 @@
 import json
-import test_tabs { BrowserTab, css, open_blank_tab, open_tab, wait }
+import test_tabs { BrowserTab, css, open_tab, wait }
 import ./figures { liquid, score, tank, trial_limits, trial_reading, verdict }
-import ./pages { is_untouched, listed, open_file, open_with, saved_plan, slide }
+import ./pages { is_untouched, listed, open_file, open_for_touch, open_with, saved_plan, slide }
 import ./rules/curve { Key }
 import ./rules/margins { Margins }
 import ./rules/plan { Plan }
-import ./rules/samples { creek, creek_along, top_row, widest_margins }
+import ./rules/samples { creek, creek_along, row_over_creek, top_row, widest_margins }
 import ./rules/spray { Boom, Wind }
 
 with test_tabs
 
-const late_valves = Plan { ..top_row(), strips: [creek], margins: Margins { lag_steps: 2 } }
+const late_valves = Plan { ..row_over_creek(), margins: Margins { lag_steps: 2 } }
 
 const breezy = Plan {
   ..top_row(),
@@ -234,11 +234,7 @@ test "a trial is begun, changed and ended by keyboard" {
 }
 
 test "on a phone, the margins and a trial fit, and its sliders are in sight with the map" {
-  tab = open_blank_tab()
-  tab.add_touch_screen()
-  tab.resize(360, 740)
-  tab.store(:local, "plan", json.encode(breezy))
-  tab.visit("/")
+  tab = open_for_touch(breezy, width: 360, height: 740)
   tab.tap("Lag margin")
   expect saved_plan(tab).margins.lag_steps == 3
   tab.tap("Try other conditions")

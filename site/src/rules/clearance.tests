@@ -5,7 +5,9 @@ import ./land { Strip, survey }
 import ./margins { LagSteps, Margins }
 import ./mission { Mission }
 import ./pilot { is_unsafe, lags_within_margin, winds_within_margins }
-import ./samples { busy_pass, creek, creek_along, meters, one_puff, top_row, widest_margins }
+import ./samples {
+  busy_pass, creek, creek_along, meters, one_puff, row_over_creek, top_row, widest_margins,
+}
 import ./schedule { drawn_commands }
 import ./spans { Span }
 import ./spray { Boom, SetWind }
@@ -22,20 +24,20 @@ fn both(sent: List<Int>) -> List<List<Int>> { [sent, sent] }
 const lag_of_100_ms = Margins { lag_steps: 2 }
 
 test "a lag margin moves just the switches beside a creek" {
-  plan = Plan { ..top_row(), strips: [creek] }
+  plan = row_over_creek()
   expect times(plan) == both([110, 790, 850, 1130])
   expect times(Plan { ..plan, margins: lag_of_100_ms }) == both([110, 780, 860, 1130])
 }
 
 test "a valve with no opening lag can't open early" {
   lag = Lag { opening: 0, closing: 8 }
-  expect times(Plan { ..top_row(), strips: [creek], lag, margins: lag_of_100_ms })
+  expect times(Plan { ..row_over_creek(), lag, margins: lag_of_100_ms })
     == both([170, 780, 910, 1130])
 }
 
 test "a burst that ends just short of a creek is cut back, in case the valve is late" {
   bursts = [Span { from: 1000, to: 4950 }]
-  plan = Plan { ..top_row(), strips: [creek], left: bursts, right: bursts }
+  plan = Plan { ..row_over_creek(), left: bursts, right: bursts }
   expect times(plan) == both([110, 785])
   expect times(Plan { ..plan, margins: lag_of_100_ms }) == both([110, 780])
 }
@@ -58,7 +60,7 @@ test "a late valve is allowed for while the drone hovers, even if the set one ne
 }
 
 test "a wind speed margin holds off sooner and longer, and a lag margin adds to that" {
-  plan = Plan { ..top_row(), strips: [creek], wind: Wind { speed: 300, from: 270 } }
+  plan = Plan { ..row_over_creek(), wind: Wind { speed: 300, from: 270 } }
   expect times(plan) == both([110, 740, 820, 1130])
   expect times(Plan { ..plan, margins: Margins { speed_steps: 20 } }) == both([110, 705, 835, 1130])
   expect times(Plan { ..plan, margins: Margins { speed_steps: 20, lag_steps: 2 } })

@@ -6,7 +6,7 @@ import ./margins { Margins }
 import ./pilot { lags_within_margin, winds_within_margins }
 import ./plan { Plan }
 import ./replay { Replay }
-import ./samples { creek, creek_along, meters, top_row, top_row_in_gale }
+import ./samples { creek, creek_along, meters, row_over_creek, top_row, top_row_in_gale }
 import ./spray { Boom, Wind }
 import ./traces { buffer_hits }
 
@@ -15,7 +15,7 @@ fn is_risky(plan: Plan) -> Bool { is_at_risk(Mission(plan, :drawn)) }
 // The creek is within reach from tick 166, and as drawn the spray stops `spare` ticks before that.
 fn stopping_short(spare: Int) -> Plan {
   bursts = [Span { from: 1000, to: 30 * (158 - spare) }]
-  Plan { ..top_row(), strips: [creek], left: bursts, right: bursts }
+  Plan { ..row_over_creek(), left: bursts, right: bursts }
 }
 
 test "a burst is at risk just when a late valve would take it to a creek" {

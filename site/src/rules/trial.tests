@@ -13,7 +13,7 @@ import ./pilot {
 }
 import ./plan { PauseTicks, Plan }
 import ./refills { refills_of }
-import ./samples { busy_pass, creek, top_row }
+import ./samples { busy_pass, row_over_creek, top_row }
 import ./spray { Side }
 import ./spans { Span }
 import ./switch_table { rows_of }
@@ -50,7 +50,7 @@ test "the dials reach every wind and lag in the range, and no other" (range: Ran
 }
 
 test "a trial's lags change how long the valves spray, and the final hover" {
-  plan = Plan { ..top_row(), strips: [creek], margins: Margins { lag_steps: 2 } }
+  plan = Plan { ..row_over_creek(), margins: Margins { lag_steps: 2 } }
   late_to_close = flown(plan, :suggested, trial: trial_of(plan, [0, 0, -2, 2]))
   expect (late_to_close.tick, late_to_close.tank) == (277, 6_872_000)
   late_to_open = flown(plan, :suggested, trial: trial_of(plan, [0, 0, 2, -2]))
@@ -59,7 +59,7 @@ test "a trial's lags change how long the valves spray, and the final hover" {
 
 test "a trial's resume mark goes by its own opening lag" {
   flow = [Key { at: 0, value: 600 }]
-  plan = Plan { ..top_row(), strips: [creek], flow, tank: 1, margins: Margins { lag_steps: 2 } }
+  plan = Plan { ..row_over_creek(), flow, tank: 1, margins: Margins { lag_steps: 2 } }
   marks = [none, some(trial_of(plan, [0, 0, -2, 2]))].map(trial => {
     end = flown(plan, :suggested, trial: trial)
     (refills_of(end).map(it => (it.resume_tick, it.restart.along - it.resume.along)), end.tank)

@@ -61,7 +61,9 @@ view TimingCard(end: Run, verdict: Verdict) {
     }
     match verdict {
       :no_buffers => <span class="verdict muted">"No buffers"</span>
-      :wet(microliters) => <span class="verdict danger">"{trace_amount(microliters)} in buffers"</span>
+      :wet(microliters) => <span class="verdict danger">
+        "{trace_amount(microliters)} in buffers"
+      </span>
       :crossed => <span class="verdict danger">"Spray crosses a buffer"</span>
       :at_risk => <span class="verdict warning">"At risk within the margins"</span>
       :dry => <span class="verdict success"><Icon name={icons.shield_check}/>"Buffers dry"</span>

@@ -1,8 +1,8 @@
 import test_tabs { BrowserTab, css }
-import ./pages { open_for_touch, saved_plan }
-import ./rules/plan { Plan }
-import ./rules/samples { ditch_at, one_pass }
-import ./rules/spans { Span }
+import ../pages { open_for_touch, saved_plan }
+import ../rules/plan { Plan }
+import ../rules/samples { ditch_at, one_pass }
+import ../rules/spans { Span }
 
 with test_tabs
 

@@ -1,8 +1,8 @@
 import test_tabs { BrowserTab, css, wait }
-import ./pages { is_untouched, listed_times, open_for_touch, saved_plan }
-import ./rules/plan { Plan }
-import ./rules/samples { meters, row_over_creek }
-import ./state/tools { Tool }
+import ../pages { downloaded_times, is_untouched, open_for_touch, saved_plan }
+import ../rules/plan { Plan }
+import ../rules/samples { meters, row_over_creek }
+import ../state/tools { Tool }
 
 with test_tabs
 
@@ -45,7 +45,7 @@ test "a pinch with a finger on the creek zooms the map, and leaves the creek whe
   (first, second) = each((45, 60), (60, 45))
   spread(tab, first, second)
   expect is_untouched(tab, row_over_creek()) and is_zoomed_by(tab, 35.0 / 15.0)
-  expect listed_times(tab) == ["1.10", "7.90", "8.50", "11.30"]
+  expect downloaded_times(tab) == ["1.10", "7.90", "8.50", "11.30"]
 }
 
 test "one finger still moves the creek" {

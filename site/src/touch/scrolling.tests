@@ -1,6 +1,6 @@
 import test_tabs { BrowserTab, css }
-import ./pages { is_untouched, open_for_touch }
-import ./rules/samples { row_over_creek }
+import ../pages { is_untouched, open_for_touch }
+import ../rules/samples { row_over_creek }
 
 with test_tabs
 

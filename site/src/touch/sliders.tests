@@ -1,10 +1,10 @@
 import test_tabs { BrowserTab, css }
-import ./pages { is_untouched, listed_times, open_for_touch, saved_plan, slide }
-import ./rules/margins { Margins }
-import ./rules/plan { Plan }
-import ./rules/samples { gapped_row, row_over_creek }
-import ./rules/settings { Setting }
-import ./rules/trial { Dial }
+import ../pages { downloaded_times, is_untouched, open_for_touch, saved_plan, slide }
+import ../rules/margins { Margins }
+import ../rules/plan { Plan }
+import ../rules/samples { gapped_row, row_over_creek }
+import ../rules/settings { Setting }
+import ../rules/trial { Dial }
 
 with test_tabs
 
@@ -38,7 +38,7 @@ test "a swipe up from Closing lag only scrolls" {
   tab.hover("Closing lag")
   swipe(tab, "Closing lag", 20.0, 200.0)
   expect shown(tab, "Closing lag") == ("400 ms", "8") and is_untouched(tab, row_over_creek())
-  expect listed_times(tab) == creek_times
+  expect downloaded_times(tab) == creek_times
 }
 
 test "a swipe up from Shortest pause leaves it at 0, and a tap there sets it" {
@@ -55,10 +55,11 @@ test "an interrupted slide of Shortest pause is dropped, and the next is one ste
   slide_to(tab, :shortest_pause, 8)
   tab.cancel_touch()
   expect shown(tab, "Shortest pause") == ("0 ms", "0") and is_untouched(tab, gapped_row())
-  expect listed_times(tab) == ["1.10", "6.30", "6.60", "11.30"]
+  expect downloaded_times(tab) == ["1.10", "6.30", "6.60", "11.30"]
   slide_to(tab, :shortest_pause, 8)
   tab.finger_up()
-  expect shown(tab, "Shortest pause") == ("400 ms", "8") and listed_times(tab) == ["1.10", "11.30"]
+  expect shown(tab, "Shortest pause") == ("400 ms", "8")
+    and downloaded_times(tab) == ["1.10", "11.30"]
   tab.click("Undo")
   expect shown(tab, "Shortest pause") == ("0 ms", "0") and is_untouched(tab, gapped_row())
 }
@@ -76,7 +77,7 @@ test "an interrupted slide of Lag margin is dropped" {
   tab.click("Suggested")
   slide_to(tab, :lag_margin, 5)
   tab.cancel_touch()
-  expect shown(tab, "Lag margin") == ("0 ms", "0") and listed_times(tab) == creek_times
+  expect shown(tab, "Lag margin") == ("0 ms", "0") and downloaded_times(tab) == creek_times
 }
 
 const with_margins = Plan {
